@@ -1,0 +1,217 @@
+// Reads a roast log from CSV, or says why it's refused.
+import csv
+import ./timeline { Millis, Span }
+
+pub data Reading { time: Millis, degrees: F64 }
+
+// `end` is the drop, or the last row's time in a log that doesn't mark one.
+pub data Events { charge: Millis, first_crack: Millis, end: Millis }
+  where charge < first_crack <= end
+
+pub fn Events.roast(self) -> Span { Span { start: @charge, end: @end } }
+
+pub data RoastLog {
+  events: Events,
+  readings: List<Reading>,
+  missing: List<Millis>,  // when the probe was read and gave no temperature
+  marks: List<Millis>,    // when an event was marked beside an empty temperature
+}
+  where every i in 1..readings.size { readings[i - 1].time < readings[i].time },
+    missing.is_sorted(),
+    marks.is_sorted()
+
+// In both tables, `spellings` has the accepted names as `name_key` gives them.
+pub table Event | title: Str    | spellings: Str {
+  charge        | "charge"      | "charge"
+  first_crack   | "first crack" | "firstcrack firstcrackstart 1stcrack fc fcs fcstart"
+  drop          | "drop"        | "drop"
+}
+
+pub table Column | spellings: Str {
+  time           | "time times timesec timeseconds timemmss seconds"
+  temperature    | "temperature temp beantemperature beantemp bt"
+  event          | "event events"
+}
+
+pub type Refusal =
+  | not_csv(csv.ParseError)
+  | no_column(Column)
+  | repeated_column(Column)
+  | extra_cells(line: Int)
+  | bad_time(line: Int, cell: Text)
+  | bad_temperature(line: Int, cell: Text)
+  | time_goes_back(line: Int)
+  | repeated_event(line: Int, event: Event)
+  | no_events
+  | no_event(Event)
+  | crack_not_after_charge
+  | drop_before_crack
+
+pub fn Refusal.explanation(self) -> Text {
+  match self {
+    :not_csv(error) => "it isn't valid CSV: {error}"
+    :no_column(column) =>
+      "its first row names no {column.name} column. Expected a header like time,temperature,event"
+    :repeated_column(column) => "it has more than one {column.name} column"
+    :extra_cells(line) => "line {line} has more cells than the header"
+    :bad_time(line, cell) => "line {line}: '{cell}' isn't a time. Expected seconds, m:ss or h:mm:ss"
+    :bad_temperature(line, cell) =>
+      "line {line}: '{cell}' isn't a temperature. Leave the cell empty if the reading is missing"
+    :time_goes_back(line) => "line {line}: the time is earlier than that of the reading above it"
+    :repeated_event(line, event) => "line {line}: {event.title} is already marked at another time"
+    :no_events => "neither charge nor first crack is marked, so it can't be lined up. "
+      + "Write 'charge' and 'first crack' in the event column, at the times they happened"
+    :no_event(event) => "{event.title} isn't marked, so it can't be lined up. "
+      + "Write '{event.title}' in the event column, at the time it happened"
+    :crack_not_after_charge => "first crack has to come after charge"
+    :drop_before_crack => "drop is marked before first crack"
+  }
+}
+
+// Ignores case, spaces and punctuation, so that "First Crack" and "first_crack" are one name.
+fn name_key(name: Str) -> Text {
+  name.lower_ascii().bytes.filter(byte => byte.is_letter() or byte.is_digit()).utf8_lossy()
+}
+
+fn Column.is_named(self, heading: Str) -> Bool {
+  key = name_key(heading)
+  has_unit = self is :temperature and (key.ends_with("c") or key.ends_with("f"))
+  @spellings.words().has(key.first_bytes(if has_unit { key.size - 1 } else { key.size }))
+}
+
+fn Column.find_in(self, header: [Text]) -> Int {
+  if header.count(heading => @is_named(heading)) > 1 { fail Refusal.repeated_column(self) }
+  header.find_where(heading => @is_named(heading)) else fail Refusal.no_column(self)
+}
+
+type Temperature = measured(F64) | empty | probe_fault
+
+// Loggers write a number such as -1, 0 or 9999 for an unplugged probe. Beans in a roaster are never
+// outside this range, in Celsius or in Fahrenheit.
+fn is_plausible(degrees: F64) -> Bool { 0.0 < degrees <= 900.0 }
+
+fn parse_temperature(cell: Str) -> Temperature? {
+  if cell.is_empty() { return :empty }
+  if "- -- ? na n/a nan null".words().has(cell.lower_ascii()) { return :probe_fault }
+  degrees = try cell.replace(",", ".").to_float()
+  if is_plausible(degrees) { :measured(degrees) } else { :probe_fault }
+}
+
+type Entry { line: Int, time: Millis, temperature: Temperature, label: Text }
+
+// A mark only says when something happened, so it may be anywhere in the file.
+fn Entry.is_mark(self) -> Bool { @temperature is :empty and not @label.is_empty() }
+
+// A row may leave off its last cells.
+fn cell_at(row: [Text], index: Int) -> Str {
+  if index < row.size { row[index].trim() } else { "" }
+}
+
+fn read_entries(text: Str) -> List<Entry> {
+  var reader = csv.reader(text, csv.guess_separator(text))
+  if not reader.next() { fail Refusal.no_column(:time) }
+  column_count = reader.row.size
+  time_at = Column.time.find_in(reader.row)
+  temperature_at = Column.temperature.find_in(reader.row)
+  event_at = Column.event.find_in(reader.row)
+
+  var entries = List<Entry>()
+  while reader.next() {
+    row = reader.row
+    line = reader.line
+    last_filled = row.find_last_where(cell => not cell.is_blank()) else continue
+    if last_filled >= column_count { fail Refusal.extra_cells(line) }
+    time = timeline.parse_time(cell_at(row, time_at).replace(",", "."))
+      else fail Refusal.bad_time(line, cell_at(row, time_at))
+    temperature = parse_temperature(cell_at(row, temperature_at))
+      else fail Refusal.bad_temperature(line, cell_at(row, temperature_at))
+    entries.push(Entry { line, time, temperature, label: name_key(cell_at(row, event_at)) })
+  }
+
+  entries
+}
+
+fn Entry.marks(self, event: Event) -> Bool { event.spellings.words().has(@label) }
+
+fn time_of(event: Event, entries: [Entry]) -> Millis? {
+  claim if succeeds {
+    (result is none) == not entries.any(entry => entry.marks(event))
+  }
+
+  claim if succeeds {
+    every entry in entries {
+      if entry.marks(event) { result == entry.time }
+    }
+  }
+
+  first = try entries.first_where(entry => entry.marks(event))
+  if entries.first_where(entry => entry.marks(event) and entry.time != first.time) is some(other) {
+    fail Refusal.repeated_event(other.line, event)
+  }
+
+  first.time
+}
+
+fn find_events(entries: [Entry]) -> Events {
+  // A log that lacks either event is refused.
+  claim if not entries.any(entry => entry.marks(:charge)) { fails }
+  claim if not entries.any(entry => entry.marks(:first_crack)) { fails }
+
+  // Each event is exactly where the log marks it.
+  claim if succeeds {
+    every entry in entries {
+      if entry.marks(:charge) { result.charge == entry.time }
+    }
+  }
+
+  claim if succeeds {
+    every entry in entries {
+      if entry.marks(:first_crack) { result.first_crack == entry.time }
+    }
+  }
+
+  (charge, first_crack) = match (time_of(:charge, entries), time_of(:first_crack, entries)) {
+    (some(charged), some(cracked)) => (charged, cracked)
+    (none, none) => fail Refusal.no_events
+    (none, _) => fail Refusal.no_event(:charge)
+    (_, none) => fail Refusal.no_event(:first_crack)
+  }
+
+  if first_crack <= charge { fail Refusal.crack_not_after_charge }
+
+  latest = entries.max_by(entry => entry.time) else panic("the events came from entries")
+  end = time_of(:drop, entries) else latest.time
+  if end < first_crack { fail Refusal.drop_before_crack }
+  Events { charge, first_crack, end }
+}
+
+// Averages readings that share a time, as they do if a logger samples faster than its clock ticks.
+fn average_reading(simultaneous: [Entry]) -> Reading? {
+  values = simultaneous.filter_map(entry => {
+    if entry.temperature is :measured(degrees) { some(degrees) } else { none }
+  })
+
+  if values.is_empty() { return none }
+  Reading { time: simultaneous[0].time, degrees: values.sum() / F64(values.size) }
+}
+
+pub fn parse(text: Str) -> RoastLog fails Refusal {
+  var entries = read_entries(text) catch csv.ParseError(error) { fail Refusal.not_csv(error) }
+  events = find_events(entries)
+  marks = entries.filter(entry => entry.is_mark()).map(entry => entry.time).sorted()
+
+  entries.retain(entry => not entry.is_mark())
+  for i in 1..entries.size {
+    if entries[i].time < entries[i - 1].time { fail Refusal.time_goes_back(entries[i].line) }
+  }
+
+  var readings = List<Reading>(), missing = List<Millis>()
+  for simultaneous in entries.chunks_by(entry => entry.time) {
+    match average_reading(simultaneous) {
+      some(reading) => readings.push(reading)
+      none => missing.push(simultaneous[0].time)
+    }
+  }
+
+  RoastLog { events, readings, missing, marks }
+}

@@ -1,0 +1,58 @@
+fn parse_rows(rows: Str) -> RoastLog { parse("time,temperature,event\n{rows}") }
+
+test "a log has its readings and its events" {
+  log = parse_rows("-5,200\n0,199.5,charge\n4:00,150,dry end\n8:00,196,first crack\n9:00,204\n")
+  expect log.events == Events { charge: 0, first_crack: 480_000, end: 540_000 }
+  expect log.readings.map(reading => reading.degrees) == [200.0, 199.5, 150.0, 196.0, 204.0]
+}
+
+test "a drop ends the roast" {
+  expect parse_rows("0,90,charge\n5,95,fc\n7,97,drop\n9,40").events.end == 7000
+}
+
+test "a spreadsheet's export is read" {
+  log = parse("\u{feff}Event;ET;BT (°C);Time (s)\r\nCHARGE;1;90,5;0,5\r\n;;;\r\nFCs;1;95;5\r\n")
+  expect log.readings[0] == Reading { time: 500, degrees: 90.5 }
+  expect log.events.first_crack == 5000
+}
+
+test "what loggers write for a missing reading isn't a temperature" {
+  cell = each("", " ", "NaN", "n/a", "-", "-1", "0.0", "999.9")
+  log = parse_rows("0,90,charge\n1,{cell},\n2,92,first_crack")
+  expect log.missing == [1000] and log.readings.size == 2
+}
+
+test "an event may have a row of its own, anywhere in the file" {
+  log = parse_rows("0,90\n1,91\n2,92\n1.5,,first crack\n0.25,,charge")
+  expect log.events == Events { charge: 250, first_crack: 1500, end: 2000 }
+  expect log.marks == [250, 1500] and log.missing.is_empty()
+}
+
+test "readings that share a time are averaged" {
+  log = parse_rows("0,90,charge\n0,91,charge\n0,\n1,95,fc")
+  expect log.readings[0].degrees == 90.5 and log.missing.is_empty()
+}
+
+test "a log that lacks an event is refused" {
+  expect parse_rows("") fails :no_events
+  expect parse_rows("0,90\n5,95,first crack") fails :no_event(:charge)
+  expect parse_rows("0,90,charge\n5,95,first crack end") fails :no_event(:first_crack)
+}
+
+test "a log whose events make no sense is refused" {
+  expect parse_rows("0,90,fc\n{each(0, 5)},95,charge") fails :crack_not_after_charge
+  expect parse_rows("0,90,charge\n4,94,drop\n5,95,fc") fails :drop_before_crack
+  expect parse_rows("0,90,charge\n4,94,fc\n5,95,fc") fails :repeated_event(4, :first_crack)
+}
+
+test "a malformed log is refused" {
+  expect parse("") fails :no_column(:time)
+  expect parse("time (min),bt,event") fails :no_column(:time)
+  expect parse("time,bt") fails :no_column(:event)
+  expect parse("time,bt,temp,event") fails :repeated_column(:temperature)
+  expect parse_rows("0,90,5,charge") fails :extra_cells(2)
+  expect parse_rows("soon,90") fails :bad_time(2, "soon")
+  expect parse_rows("0,hot") fails :bad_temperature(2, "hot")
+  expect parse_rows("0,\"90") fails :not_csv(_)
+  expect parse_rows("0,90,charge\n5,95,fc\n4,94") fails :time_goes_back(4)
+}
