@@ -18,6 +18,12 @@ pub fn Span.contains(self, inner: Span) -> Bool { @start <= inner.start and inne
 // Spans that only touch don't overlap.
 pub fn Span.overlaps(self, other: Span) -> Bool { @start < other.end and other.start < @end }
 
+// Returns none unless the spans have some time in common.
+pub fn Span.intersection(self, other: Span) -> Span? {
+  (start, end) = (max(@start, other.start), min(@end, other.end))
+  if start < end { Span { start, end } } else { none }
+}
+
 // Reads seconds, m:ss or h:mm:ss. Each may have a minus sign and a fraction of a second.
 pub fn parse_time(text: Str) -> Millis? {
   (whole, fraction) = text.trim_prefix("-").cut('.')

@@ -1,0 +1,118 @@
+// Decides where a log's probe dropped out.
+import ./roast_log { Reading, RoastLog }
+import ./timeline { Millis, Span, second }
+
+// A log with hardly any readings would otherwise make any gap look usual.
+const longest_trusted_gap: Millis = 90 * second
+
+// `usual_gap` is the median time between readings during the roast, or 0 if there are too few.
+pub type Probe { pub readonly log: RoastLog, pub readonly usual_gap: Millis }
+
+// The time from the reading before `index` to the one at it.
+fn gap_before(readings: [Reading], index: Int) -> Span {
+  Span { start: readings[index - 1].time, end: readings[index].time }
+}
+
+fn gaps(readings: [Reading]) -> List<Span> {
+  var spans = List<Span>()
+  for i in 1..readings.size { spans.push(gap_before(readings, i)) }
+  spans
+}
+
+pub fn Probe.new(take log: RoastLog) -> Probe {
+  roast = log.events.roast()
+  lengths = gaps(log.readings).filter(gap => gap.overlaps(roast)).map(gap => gap.length()).sorted()
+  Probe { log, usual_gap: if lengths.is_empty() { 0 } else { lengths[lengths.size / 2] } }
+}
+
+fn has_time_inside(times: [Millis], span: Span) -> Bool {
+  proved require times.is_sorted()
+  claim result == any time in times { span.start < time < span.end }
+
+  next = times.partition_point(time => time <= span.start)
+  next < times.size and times[next] < span.end
+}
+
+// The rule for a dropout between two neighboring readings. An event beside an empty temperature
+// counts as a missing reading only if the gap shows that one was due.
+pub spec fn Probe.lost_between(self, earlier: Millis, later: Millis) -> Bool {
+  (any time in @log.missing { earlier < time < later })
+    or 2 * (later - earlier) > 5 * @usual_gap
+    or later - earlier > 90_000
+    or (2 * (later - earlier) > 3 * @usual_gap
+      and any time in @log.marks { earlier < time < later })
+}
+
+fn Probe.is_dropout(self, gap: Span) -> Bool {
+  claim result == @lost_between(gap.start, gap.end)
+
+  is_long = 2 * gap.length() > 5 * @usual_gap or gap.length() > longest_trusted_gap
+  skips_a_reading = 2 * gap.length() > 3 * @usual_gap
+  is_long
+    or has_time_inside(@log.missing, gap)
+    or (skips_a_reading and has_time_inside(@log.marks, gap))
+}
+
+// Readings reach both ends of the span, and no part of it is in a dropout.
+pub spec fn Probe.worked_throughout(self, span: Span) -> Bool {
+  readings = @log.readings
+  readings.size > 0
+    and readings[0].time <= span.start
+    and span.end <= readings[readings.size - 1].time
+    and every i in 1..readings.size {
+      if readings[i - 1].time < span.end and span.start < readings[i].time {
+        not @lost_between(readings[i - 1].time, readings[i].time)
+      }
+    }
+}
+
+proof fn times_increase(readings: [Reading]) {
+  require every i in 1..readings.size { readings[i - 1].time < readings[i].time }
+  claim every j in 0..readings.size {
+    every i in 0..j { readings[i].time < readings[j].time }
+  }
+
+  if readings.size > 1 { times_increase(readings[..readings.size - 1]) }
+}
+
+// Returns the fewest readings that reach both ends of the span, or none if the probe dropped out.
+pub fn Probe.readings_over(self, span: Span) -> [Reading]? {
+  require span.start < span.end
+  claim (result is not none) == @worked_throughout(span)
+
+  readings = @log.readings
+  proof times_increase(readings)
+  after_start = readings.partition_point(reading => reading.time <= span.start)
+  last = readings.partition_point(reading => reading.time < span.end)
+  if after_start == 0 or last == readings.size { return none }
+
+  for i in after_start..last + 1 {
+    if @is_dropout(gap_before(readings, i)) { return none }
+  }
+
+  readings[after_start - 1..last + 1]
+}
+
+// Lists the unknown stretches of the roast in order, including any time before the first reading
+// or after the last.
+pub fn Probe.dropouts(self) -> List<Span> {
+  roast = @log.events.roast()
+  readings = @log.readings
+  if readings.is_empty() { return [roast] }
+
+  (first, last) = (readings[0].time, readings[readings.size - 1].time)
+  var lost = gaps(readings).filter(gap => @is_dropout(gap))
+  if roast.start < first { lost.insert(0, Span { start: roast.start, end: first }) }
+  if last < roast.end { lost.push(Span { start: last, end: roast.end }) }
+
+  var merged = List<Span>()
+  for span in lost.filter_map(each => each.intersection(roast)) {
+    if merged.last() is some(previous) and previous.end == span.start {
+      merged[merged.size - 1] = Span { start: previous.start, end: span.end }
+    } else {
+      merged.push(span)
+    }
+  }
+
+  merged
+}

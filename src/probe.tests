@@ -1,0 +1,52 @@
+import ./helpers { Burst, flaky_probe, seconds }
+
+// The rows are separated by spaces.
+fn dropouts_in(rows: Str) -> List<Span> {
+  Probe(roast_log.parse("time,bt,event\n" + rows.replace(" ", "\n"))).dropouts()
+}
+
+test "a missing reading makes the time between its neighbors unknown" {
+  expect dropouts_in("0,90,charge 1,91 2, 3,93 4,94,fc") == [seconds(1, 3)]
+}
+
+test "a gap is a dropout once it's over two and a half times the usual one" {
+  expect dropouts_in("0,90,charge 2,91 4,92 9,93 11,94,fc").is_empty()
+  expect dropouts_in("0,90,charge 2,91 4,92 10,93 12,94,fc") == [seconds(4, 10)]
+}
+
+test "a log kept by hand has no dropouts, but one with hardly any readings does" {
+  expect dropouts_in("0,90,charge 60,91 120,92 180,93,fc").is_empty()
+  expect dropouts_in("0,90,charge 240,150 480,196,fc") == [seconds(0, 480)]
+}
+
+test "slow sampling before charge doesn't hide a dropout" {
+  rows = "-150,90 -120,90 -90,90 -60,90 -30,90 0,90,charge 1,91 2,92 20,93 21,94,fc"
+  expect dropouts_in(rows) == [seconds(2, 20)]
+}
+
+test "an event with no temperature is a dropout only if a reading was due" {
+  expect dropouts_in("0,90,charge 2,91 3,,fc 4,92 6,93").is_empty()
+  expect dropouts_in("0,90,charge 2,91 4,,fc 6,93 8,94") == [seconds(2, 6)]
+}
+
+test "the time before the first reading and after the last is unknown" {
+  expect dropouts_in("0,,charge 1,91 2,92,fc 3, 4,") == [seconds(0, 1), seconds(2, 4)]
+  expect dropouts_in("0,,charge 9,,fc") == [seconds(0, 9)]
+}
+
+test "readings are given for just the spans that no listed dropout overlaps" (
+  bursts: List<Burst>,
+  crack: u16,
+) {
+  probe = flaky_probe(bursts, crack)
+  dropouts = probe.dropouts()
+  for start in 0..probe.log.events.end - 1500 by 500 {
+    span = Span { start, end: start + 1500 }
+    found = probe.readings_over(span)
+    expect (found is none) == dropouts.any(dropout => dropout.overlaps(span))
+    if found is some(readings) {
+      expect readings[0].time <= span.start < readings[1].time
+      expect readings[readings.size - 2].time < span.end <= readings[readings.size - 1].time
+    }
+  }
+}
