@@ -1,0 +1,57 @@
+// Measures a smoothed rate of rise, as the slope of the straight line that best fits a window.
+import ./probe { Probe }
+import ./roast_log { Reading }
+import ./timeline { Millis, Span, minute }
+
+// Degrees per minute of the log's own time.
+pub type Rate = Decimal(1)
+
+pub data Measurement { rate: Rate, window: Span }
+
+// Widens `focus` toward `width`, by the same amount on both sides. If `bounds` stops one side, it
+// stops the other too, since a lopsided window would lag or lead.
+pub fn centered_window(focus: Span, bounds: Span, width: Millis) -> Span {
+  require bounds.contains(focus)
+  claim result.start + result.end == focus.start + focus.end
+  claim bounds.contains(result) and result.contains(focus)
+
+  wanted = max(width - focus.length(), 0) / 2
+  margin = min(wanted, min(focus.start - bounds.start, bounds.end - focus.end))
+  Span { start: focus.start - margin, end: focus.end + margin }
+}
+
+// The share of a fit's weight that lies before `time`, from 0 at the window's start to 1 at its
+// end.
+fn weight_before(time: Millis, window: Span) -> F64 {
+  position = F64(time.clamp(window.start, window.end) - window.start) / F64(window.length())
+  position * position * (3.0 - 2.0 * position)
+}
+
+// The least-squares slope of the curve that joins the readings, which is a weighted mean of the
+// slopes between them. A fit to the readings alone would be pulled off center, toward wherever they
+// are densest.
+fn fitted_slope(readings: [Reading], window: Span) -> F64 {
+  var slope = 0.0
+  for i in 1..readings.size {
+    (earlier, later) = (readings[i - 1], readings[i])
+    weight = weight_before(later.time, window) - weight_before(earlier.time, window)
+    slope += weight * (later.degrees - earlier.degrees) / F64(later.time - earlier.time)
+  }
+
+  slope
+}
+
+fn per_minute(degrees_per_milli: F64) -> Rate {
+  Rate.from_float(degrees_per_milli * F64(minute), :half_even)
+    else panic("temperatures are bounded, and readings are at least a millisecond apart")
+}
+
+// Returns none if the probe dropped out anywhere in the window.
+pub fn measure(probe: Probe, window: Span) -> Measurement? {
+  require window.start < window.end
+  claim (result is not none) == probe.worked_throughout(window)
+  claim if result is some(measured) { measured.window == window }
+
+  readings = try probe.readings_over(window)
+  Measurement { rate: per_minute(fitted_slope(readings, window)), window }
+}

@@ -1,0 +1,80 @@
+import ./helpers { probe_of, seconds }
+
+test "a window shrinks on both sides near a boundary" {
+  bounds = seconds(0, 300)
+  expect centered_window(seconds(60, 90), bounds, minute) == seconds(45, 105)
+  expect centered_window(seconds(5, 35), bounds, minute) == seconds(0, 40)
+  expect centered_window(seconds(270, 300), bounds, minute) == seconds(270, 300)
+  expect centered_window(seconds(60, 180), bounds, minute) == seconds(60, 180)
+}
+
+test "a falling rate of rise is measured with no lag" {
+  // The true rate is 30 degrees a minute at first, and falls by 0.1 each second.
+  probe = probe_of(200, 300, time => 90.0 + time / 2.0 - time * time / 1200.0)
+  reach = each(1, 15, 30)
+  for center in 30..=270 {
+    expect measure(probe, seconds(center - reach, center + reach))?.rate == Rate.units(300 - center)
+  }
+}
+
+test "a sharp turn stays where it is, even if readings are denser on one side" {
+  times = [0, 10, 20, 30, 31, 32, 33, 34, 35, 36, 60]
+  readings =
+    times.map(time => Reading { time: time * 1000, degrees: 90.0 + F64((time - 30).abs()) })
+  expect per_minute(fitted_slope(readings, seconds(0, 60))) == 0
+}
+
+test "noise is smoothed away" {
+  probe = probe_of(200, 300, time => 90.0 + time / 5.0 + 0.5 * (2.0 * time).sin())
+  expect measure(probe, seconds(100, 160))?.rate == 12.0
+}
+
+test "nothing leaks across a dropout" {
+  probe = probe_of(200, 300, time => {
+    if time == 100.0 { return none }
+    time / 5.0 + if time < 100.0 { 90.0 } else { 400.0 }
+  })
+
+  expect measure(probe, seconds(40, 99))?.rate == 12.0
+  expect measure(probe, seconds(40, 100)) is none
+  expect measure(probe, seconds(70, 130)) is none
+  expect measure(probe, seconds(101, 160))?.rate == 12.0
+}
+
+// Unevenly spaced readings, from a pause in milliseconds and a temperature for each.
+fn uneven_readings(steps: [(u8, u8)]) -> List<Reading> {
+  var readings: List<Reading> = [Reading { time: 0, degrees: 90.0 }], time = 0
+  for (pause, degrees) in steps {
+    time += 100 + Int(pause)
+    readings.push(Reading { time, degrees: F64(degrees) })
+  }
+
+  readings + [Reading { time: time + 500, degrees: 100.0 }]
+}
+
+// A method that lagged would lead when it's run backward, and so give another answer.
+test "the past and the future count equally" (steps: List<(u8, u8)>) {
+  readings = uneven_readings(steps)
+  end = readings[readings.size - 1].time - 70
+  mirrored = readings.reversed().map(reading => Reading { ..reading, time: -reading.time })
+  forward = fitted_slope(readings, Span { start: 30, end })
+  expect (forward + fitted_slope(mirrored, Span { start: -end, end: -30 })).abs() < 1e-12
+}
+
+test "the slope is that of a plain regression on each millisecond" (steps: List<(u8, u8)>) {
+  readings = uneven_readings(steps)
+  window = Span { start: 30, end: readings[readings.size - 1].time - 70 }
+  var covariance = 0.0, variance = 0.0
+  for i in 1..readings.size {
+    (a, b) = (readings[i - 1], readings[i])
+    for tick in max(a.time, window.start)..min(b.time, window.end) {
+      time = F64(tick) + 0.5
+      degrees = a.degrees + (b.degrees - a.degrees) * (time - F64(a.time)) / F64(b.time - a.time)
+      offset = time - F64(window.start + window.end) / 2.0
+      covariance += offset * degrees
+      variance += offset * offset
+    }
+  }
+
+  expect (fitted_slope(readings, window) - covariance / variance).abs() < 1e-5
+}
