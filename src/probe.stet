@@ -1,6 +1,6 @@
 // Decides where a log's probe dropped out.
 import ./roast_log { Reading, RoastLog }
-import ./timeline { Millis, Span, second }
+import ./timeline { Millis, Span, Time, second }
 
 // A log with hardly any readings would otherwise make any gap look usual.
 const longest_trusted_gap: Millis = 90 * second
@@ -25,7 +25,7 @@ pub fn Probe.new(take log: RoastLog) -> Probe {
   Probe { log, usual_gap: if lengths.is_empty() { 0 } else { lengths[lengths.size / 2] } }
 }
 
-fn has_time_inside(times: [Millis], span: Span) -> Bool {
+fn has_time_inside(times: [Time], span: Span) -> Bool {
   proved require times.is_sorted()
   claim result == any time in times { span.start < time < span.end }
 

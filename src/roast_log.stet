@@ -1,20 +1,22 @@
 // Reads a roast log from CSV, or says why it's refused.
 import csv
-import ./timeline { Millis, Span }
+import ./timeline { Millis, Span, Time }
 
-pub data Reading { time: Millis, degrees: F64 }
+pub data Reading { time: Time, degrees: F64 }
 
 // `end` is the drop, or the last row's time in a log that doesn't mark one.
-pub data Events { charge: Millis, first_crack: Millis, end: Millis }
-  where charge < first_crack <= end
+pub data Events { charge: Time, first_crack: Time, end: Time } where charge < first_crack <= end
 
 pub fn Events.roast(self) -> Span { Span { start: @charge, end: @end } }
+
+// How long the roast went on after first crack.
+pub fn Events.development(self) -> Millis { @end - @first_crack }
 
 pub data RoastLog {
   events: Events,
   readings: List<Reading>,
-  missing: List<Millis>,  // when the probe was read and gave no temperature
-  marks: List<Millis>,    // when an event was marked beside an empty temperature
+  missing: List<Time>,  // when the probe was read and gave no temperature
+  marks: List<Time>,    // when an event was marked beside an empty temperature
 }
   where every i in 1..readings.size { readings[i - 1].time < readings[i].time },
     missing.is_sorted(),
@@ -97,7 +99,7 @@ fn parse_temperature(cell: Str) -> Temperature? {
   if is_plausible(degrees) { :measured(degrees) } else { :probe_fault }
 }
 
-type Entry { line: Int, time: Millis, temperature: Temperature, label: Text }
+type Entry { line: Int, time: Time, temperature: Temperature, label: Text }
 
 // A mark only says when something happened, so it may be anywhere in the file.
 fn Entry.is_mark(self) -> Bool { @temperature is :empty and not @label.is_empty() }
@@ -133,7 +135,7 @@ fn read_entries(text: Str) -> List<Entry> {
 
 fn Entry.marks(self, event: Event) -> Bool { event.spellings.words().has(@label) }
 
-fn time_of(event: Event, entries: [Entry]) -> Millis? {
+fn time_of(event: Event, entries: [Entry]) -> Time? {
   claim if succeeds {
     (result is none) == not entries.any(entry => entry.marks(event))
   }
@@ -205,7 +207,7 @@ pub fn parse(text: Str) -> RoastLog fails Refusal {
     if entries[i].time < entries[i - 1].time { fail Refusal.time_goes_back(entries[i].line) }
   }
 
-  var readings = List<Reading>(), missing = List<Millis>()
+  var readings = List<Reading>(), missing = List<Time>()
   for simultaneous in entries.chunks_by(entry => entry.time) {
     match average_reading(simultaneous) {
       some(reading) => readings.push(reading)

@@ -1,7 +1,7 @@
 // Measures a smoothed rate of rise, as the slope of the straight line that best fits a window.
 import ./probe { Probe }
 import ./roast_log { Reading }
-import ./timeline { Millis, Span, minute }
+import ./timeline { Millis, Span, Time, minute }
 
 // Degrees per minute of the log's own time.
 pub type Rate = Decimal(1)
@@ -22,7 +22,7 @@ pub fn centered_window(focus: Span, bounds: Span, width: Millis) -> Span {
 
 // The share of a fit's weight that lies before `time`, from 0 at the window's start to 1 at its
 // end.
-fn weight_before(time: Millis, window: Span) -> F64 {
+fn weight_before(time: Time, window: Span) -> F64 {
   position = F64(time.clamp(window.start, window.end) - window.start) / F64(window.length())
   position * position * (3.0 - 2.0 * position)
 }

@@ -9,7 +9,9 @@ pub const minute: Millis = 60 * second
 // Leaves room for Unix times, and keeps every millisecond exact in an F64.
 const max_time: Millis = 1_000_000_000_000 * second
 
-pub data Span { start: Millis, end: Millis } where start <= end
+pub type Time = Millis where -max_time <= it <= max_time
+
+pub data Span { start: Time, end: Time } where start <= end
 
 pub fn Span.length(self) -> Millis { @end - @start }
 
@@ -25,7 +27,7 @@ pub fn Span.intersection(self, other: Span) -> Span? {
 }
 
 // Reads seconds, m:ss or h:mm:ss. Each may have a minus sign and a fraction of a second.
-pub fn parse_time(text: Str) -> Millis? {
+pub fn parse_time(text: Str) -> Time? {
   (whole, fraction) = text.trim_prefix("-").cut('.')
   fields = whole.split(':').list()
   if fields.size > 3 { return none }
@@ -61,7 +63,7 @@ fn exact_clock(elapsed: Millis) -> Text {
 
 // Writes the span as times since `origin`. One that's under a second keeps its milliseconds, so
 // that it doesn't look empty.
-pub fn Span.text_since(self, origin: Millis) -> Text {
+pub fn Span.text_since(self, origin: Time) -> Text {
   (start, end) = (@start - origin, @end - origin)
   if @length() < second { return "{exact_clock(start)}-{exact_clock(end)}" }
   "{clock(start)}-{clock(end)}"

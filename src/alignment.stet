@@ -1,0 +1,73 @@
+// Lines a batch's timeline up with the reference's.
+import ./roast_log { Events }
+import ./timeline { Millis, Span, Time }
+
+// The same part of two roasts, each on its own log's clock.
+pub data Aligned { reference: Span, batch: Span }
+
+// The batch is stretched evenly between charge and first crack.
+pub fn before_crack(reference: Events, batch: Events) -> Aligned {
+  Aligned {
+    reference: Span { start: reference.charge, end: reference.first_crack },
+    batch: Span { start: batch.charge, end: batch.first_crack },
+  }
+}
+
+// Roasters time development by the clock, so it's compared second for second until one roast ends.
+pub fn after_crack(reference: Events, batch: Events) -> Aligned {
+  length = min(reference.development(), batch.development())
+  Aligned {
+    reference: Span { start: reference.first_crack, end: reference.first_crack + length },
+    batch: Span { start: batch.first_crack, end: batch.first_crack + length },
+  }
+}
+
+// Returns the batch's time for a time of the reference's.
+pub fn Aligned.batch_time(self, time: Time) -> Time {
+  require @reference.length() > 0, @reference.start <= time <= @reference.end
+  claim @batch.start <= result <= @batch.end
+
+  rescale(time, @reference, @batch, :floor)
+}
+
+fn rescale(time: Time, source: Span, target: Span, rounding: Round) -> Time {
+  offset = (time - source.start).mul_div(target.length(), source.length(), rounding)
+    else panic("the time is within a span that isn't empty")
+  target.start + offset
+}
+
+// Pairs a part of the reference's span with the same part of the batch's.
+pub fn Aligned.part(self, span: Span) -> Aligned {
+  Aligned {
+    reference: span,
+    batch: Span { start: @batch_time(span.start), end: @batch_time(span.end) },
+  }
+}
+
+// Returns the reference's span for one of the batch's. It's rounded outward, so that the parts on
+// either side of a dropout don't reach into it.
+pub fn Aligned.reference_span(self, span: Span) -> Span {
+  require @reference.length() > 0, @batch.length() > 0, @batch.contains(span)
+  claim @batch_time(result.start) <= span.start and span.end <= @batch_time(result.end)
+
+  Span {
+    start: rescale(span.start, @batch, @reference, :floor),
+    end: rescale(span.end, @batch, @reference, :ceiling),
+  }
+}
+
+pub proof fn events_line_up(reference: Events, batch: Events) {
+  claim before_crack(reference, batch).batch_time(reference.charge) == batch.charge
+  claim before_crack(reference, batch).batch_time(reference.first_crack) == batch.first_crack
+}
+
+pub proof fn time_never_runs_backward(aligned: Aligned, earlier: Time, later: Time) {
+  require aligned.reference.start <= earlier < later <= aligned.reference.end
+  claim aligned.batch_time(earlier) <= aligned.batch_time(later)
+}
+
+pub proof fn development_is_not_stretched(reference: Events, batch: Events, elapsed: Millis) {
+  require 0 < elapsed <= min(reference.end - reference.first_crack, batch.end - batch.first_crack)
+  claim after_crack(reference, batch).batch_time(reference.first_crack + elapsed)
+    == batch.first_crack + elapsed
+}
