@@ -1,0 +1,148 @@
+// Cuts a phase of two roasts into rows, and measures both rates of rise in each.
+import ./alignment { Aligned }
+import ./probe { Probe }
+import ./smoothing { Measurement }
+import ./timeline { Millis, Span, Time, second }
+
+// In less time than this, a rate would be mostly noise.
+pub const shortest_window: Millis = 5 * second
+
+// The length of a row and of its smoothing window, both in the reference's time.
+pub data Resolution { step: Millis, window: Millis } where step > 0
+
+pub data Rates { reference: Measurement, batch: Measurement }
+
+// Which probes dropped out. If neither did, the stretch was too short to measure.
+pub data Dropped { reference: Bool = false, batch: Bool = false }
+
+pub type Outcome = measured(Rates) | unknown(Dropped)
+pub data Row { span: Aligned, outcome: Outcome }
+
+// The time before or after first crack. No window leaves its phase, so none blurs an event.
+pub data Phase { reference: read Probe, batch: read Probe, span: Aligned, resolution: Resolution }
+
+spec fn is_sound_window(window: Span, focus: Span, phase: Span, probe: Probe) -> Bool {
+  window.start + window.end == focus.start + focus.end
+    and phase.start <= window.start
+    and window.end <= phase.end
+    and probe.worked_throughout(window)
+}
+
+// Each rate comes from a window that's centered on its row, and crosses no event and no dropout.
+spec fn Phase.is_sound(self, row: Row) -> Bool {
+  match row.outcome {
+    :unknown(_) => true
+    :measured(rates) => is_sound_window(
+      rates.reference.window, row.span.reference, @span.reference, @reference,
+    ) and is_sound_window(rates.batch.window, row.span.batch, @span.batch, @batch)
+  }
+}
+
+// The rows run from `start` to `end` on the reference's clock, with no hole and no overlap.
+spec fn covers(rows: [Row], start: Millis, end: Millis) -> Bool {
+  if rows.size == 0 { return start == end }
+  rows[0].span.reference.start == start
+    and rows[rows.size - 1].span.reference.end == end
+    and every i in 1..rows.size {
+      rows[i - 1].span.reference.end == rows[i].span.reference.start
+    }
+}
+
+pub fn Phase.rows(self) -> List<Row> {
+  claim every row in result { @is_sound(row) }
+  claim covers(result, @span.reference.start, @span.reference.end)
+
+  var rows = List<Row>(), start = @span.reference.start
+  end = @span.reference.end
+  for edge in @dropout_edges() {
+    invariant start <= end and covers(rows, @span.reference.start, start)
+    invariant every row in rows { @is_sound(row) }
+
+    if start < edge < end {
+      @add_section(edit rows, Span { start, end: edge })
+      start = edge
+    }
+  }
+
+  if start < end { @add_section(edit rows, Span { start, end }) }
+  rows
+}
+
+// The reference's times at which either probe drops out or comes back, in order.
+fn Phase.dropout_edges(self) -> List<Time> {
+  var dropouts = @reference.dropouts()
+  for dropout in @batch.dropouts() {
+    if dropout.intersection(@span.batch) is some(part) { dropouts.push(@span.reference_span(part)) }
+  }
+
+  var edges = List<Time>()
+  for dropout in dropouts { edges.extend([dropout.start, dropout.end]) }
+  edges.sorted()
+}
+
+// Adds the rows for a section, which is the time between two neighboring edges.
+fn Phase.add_section(self, edit rows: List<Row>, section: Span) {
+  proved require covers(rows, @span.reference.start, section.start)
+  proved require every row in rows { @is_sound(row) }
+  claim covers(rows, @span.reference.start, section.end)
+  claim every row in rows { @is_sound(row) }
+
+  whole = @measure_row(section, section)
+  if whole.outcome is :unknown(_) { return @add_row(edit rows, whole) }
+
+  var start = section.start
+  while start < section.end {
+    invariant start <= section.end and covers(rows, @span.reference.start, start)
+    invariant every row in rows { @is_sound(row) }
+
+    end = @row_end(start, section.end)
+    @add_row(edit rows, @measure_row(Span { start, end }, section))
+    start = end
+  }
+}
+
+// Rows end at whole steps from the phase's start. A section's first and last rows have no room for
+// a wider window, so they take in any leftover time, and are never under a step.
+fn Phase.row_end(self, start: Time, limit: Time) -> Time {
+  (origin, step) = (@span.reference.start, @resolution.step)
+  end = origin + (start - origin + step).round_up(step)
+  if end + step <= limit { end } else { limit }
+}
+
+// The batch's window is stretched like its row, so that both curves are smoothed alike. Each rate
+// is then measured on its own log's clock.
+fn Phase.measure_row(self, focus: Span, section: Span) -> Row {
+  require @span.reference.contains(section)
+  claim @is_sound(result) and result.span.reference == focus
+
+  span = @span.part(focus)
+  window = smoothing.centered_window(focus, section, @resolution.window)
+  stretched = @span.part(window).batch
+  batch_window = smoothing.centered_window(span.batch, stretched, stretched.length())
+  if batch_window.length() == 0 { return Row { span, outcome: :unknown(Dropped {}) } }
+
+  reference = smoothing.measure(@reference, window)
+  batch = smoothing.measure(@batch, batch_window)
+  is_long_enough = min(window.length(), batch_window.length()) >= shortest_window
+  if is_long_enough and reference is some(expected) and batch is some(actual) {
+    return Row { span, outcome: :measured(Rates { reference: expected, batch: actual }) }
+  }
+
+  Row { span, outcome: :unknown(Dropped { reference: reference is none, batch: batch is none }) }
+}
+
+// Unknown rows that meet are joined, so that a flickering probe doesn't fill the report.
+fn Phase.add_row(self, edit rows: List<Row>, row: Row) {
+  proved require covers(rows, @span.reference.start, row.span.reference.start)
+  proved require @is_sound(row) and every earlier in rows { @is_sound(earlier) }
+  claim covers(rows, @span.reference.start, row.span.reference.end)
+  claim every kept in rows { @is_sound(kept) }
+
+  if rows.last() is some(last) and last.outcome is :unknown(a) and row.outcome is :unknown(b) {
+    span = @span.part(Span { start: last.span.reference.start, end: row.span.reference.end })
+    dropped = Dropped { reference: a.reference or b.reference, batch: a.batch or b.batch }
+    rows[rows.size - 1] = Row { span, outcome: :unknown(dropped) }
+  } else {
+    rows.push(row)
+  }
+}

@@ -1,0 +1,80 @@
+import ./helpers { Burst, flaky_probe, probe_of, seconds }
+
+fn rows_in(span: Aligned, reference: Probe, batch: Probe, step: Int = 30) -> List<Row> {
+  resolution = Resolution { step: step * second, window: 60 * second }
+  Phase { reference, batch, span, resolution }.rows()
+}
+
+fn rows_before_crack(reference: Probe, batch: Probe) -> List<Row> {
+  rows_in(alignment.before_crack(reference.log.events, batch.log.events), reference, batch)
+}
+
+fn steady() -> Probe { probe_of(130, 200, time => 90.0 + time / 5.0) }
+
+test "a stretched batch's rate is per minute of its own time" {
+  // Once it's lined up, this batch has the reference's temperatures, but it took twice as long.
+  rows = rows_before_crack(steady(), probe_of(260, 400, time => 90.0 + time / 10.0))
+  expect rows.map(row => row.span.batch)
+    == [seconds(0, 60), seconds(60, 120), seconds(120, 180), seconds(180, 260)]
+  for row in rows {
+    expect row.outcome is :measured(rates)
+      and rates.reference.rate == 12.0
+      and rates.batch.rate == 6.0
+  }
+}
+
+test "a change at first crack shows on neither the wrong side of it, nor late" {
+  batch = probe_of(130, 200, time => 90.0 + min(time, 130.0) / 5.0)
+  before = rows_before_crack(steady(), batch)
+  after = rows_in(alignment.after_crack(steady().log.events, batch.log.events), steady(), batch)
+  expect before.count(row => row.outcome is :measured(rates) and rates.batch.rate == 12.0) == 4
+  expect after.count(row => row.outcome is :measured(rates) and rates.batch.rate == 0.0) == 2
+}
+
+test "a flickering probe is one unknown row, and the rest is measured" {
+  batch = probe_of(130, 200, time => {
+    if time == 50.0 or time == 54.0 { none } else { 90.0 + time / 5.0 }
+  })
+
+  rows = rows_before_crack(steady(), batch)
+  expect rows.map(row => row.span.reference)
+    == [seconds(0, 49), seconds(49, 55), seconds(55, 90), seconds(90, 130)]
+  expect rows[1].outcome == :unknown(Dropped { batch: true })
+  expect rows.count(row => row.outcome is :measured(_)) == 3
+  expect rows_before_crack(batch, steady())[1].outcome == :unknown(Dropped { reference: true })
+}
+
+test "a mistyped time that makes a huge gap is a single row" {
+  typo = probe_of(999_999_999_999, 40, time => 90.0 + time)
+  expect rows_before_crack(typo, typo).size == 2
+  expect rows_before_crack(typo, steady()).size == 1
+  expect rows_before_crack(steady(), typo).size == 1
+}
+
+test "with flaky probes, a time is unknown if it's in a dropout, and known if it's far from one" (
+  reference_log: (List<Burst>, u16),
+  batch_log: (List<Burst>, u16),
+) {
+  reference = flaky_probe(reference_log.0, reference_log.1)
+  batch = flaky_probe(batch_log.0, batch_log.1)
+  (a, b) = (reference.log.events, batch.log.events)
+  for phase in [alignment.before_crack(a, b), alignment.after_crack(a, b)] {
+    var batch_reached = phase.batch.start
+    for row in rows_in(phase, reference, batch, step: 15) {
+      expect row.span.batch.start == batch_reached
+      batch_reached = row.span.batch.end
+      if row.outcome is :measured(_) {
+        expect not reference.dropouts().any(dropout => dropout.overlaps(row.span.reference))
+        expect not batch.dropouts().any(dropout => dropout.overlaps(row.span.batch))
+      } else if 2 * phase.batch.length() >= phase.reference.length() {
+        for start in row.span.reference.start..row.span.reference.end - 12_000 by 3000 {
+          part = phase.part(Span { start, end: start + 12_000 })
+          expect reference.readings_over(part.reference) is none
+            or batch.readings_over(part.batch) is none
+        }
+      }
+    }
+
+    expect batch_reached == phase.batch.end
+  }
+}
