@@ -1,0 +1,38 @@
+import ./helpers { seconds }
+import ./smoothing { Measurement }
+
+fn measured_row(window: Span, reference: Rate, batch: Rate) -> Row {
+  rates = Rates {
+    reference: Measurement { rate: reference, window },
+    batch: Measurement { rate: batch, window },
+  }
+
+  Row { span: Aligned { reference: window, batch: window }, outcome: :measured(rates) }
+}
+
+test "a difference has to exceed the tolerance" {
+  expect judge(measured_row(seconds(0, 30), 10.0, 11.0), 1.0) == :similar
+  expect judge(measured_row(seconds(0, 30), 10.0, 9.0), 1.0) == :similar
+  expect judge(measured_row(seconds(0, 30), 10.0, 11.1), 1.0) == :faster
+  expect judge(measured_row(seconds(0, 30), 10.0, 8.9), 1.0) == :slower
+}
+
+test "while the temperature falls after charge, the batch that falls less is heating faster" {
+  expect judge(measured_row(seconds(0, 30), -90.0, -80.0), 1.0) == :faster
+}
+
+test "rows with one verdict are averaged by time, but never across a dropout" {
+  lost = seconds(90, 95)
+  rows = [
+    measured_row(seconds(0, 30), 10.0, 12.0),
+    measured_row(seconds(30, 90), 10.0, 15.0),
+    Row {
+      span: Aligned { reference: lost, batch: lost },
+      outcome: :unknown(Dropped { batch: true }),
+    },
+    measured_row(seconds(95, 150), 10.0, 13.0),
+  ]
+  found = stretches(rows, 1.0)
+  expect found.map(stretch => stretch.span.batch) == [seconds(0, 90), lost, seconds(95, 150)]
+  expect found[0].mean_difference == 4.0 and found[1].mean_difference is none
+}
