@@ -9,6 +9,8 @@ pub data Events { charge: Time, first_crack: Time, end: Time } where charge < fi
 
 pub fn Events.roast(self) -> Span { Span { start: @charge, end: @end } }
 
+pub fn Events.time_to_crack(self) -> Millis { @first_crack - @charge }
+
 // How long the roast went on after first crack.
 pub fn Events.development(self) -> Millis { @end - @first_crack }
 

@@ -1,0 +1,104 @@
+// Writes the report. Every time in it is counted from its own log's charge.
+import unicode
+import ./alignment { Aligned }
+import ./comparison { Phase, Resolution, Row }
+import ./probe { Probe }
+import ./roast_log { Events }
+import ./timeline { Millis, clock, second }
+import ./verdict { Stretch, Tolerance, Verdict }
+
+pub fn on_reference(name: Str, reference: Probe) -> Text {
+  events = reference.log.events
+  """
+    Reference: {name}
+      First crack: {clock(events.time_to_crack())} after charge
+      Development: {clock(events.development())} after first crack
+      Probe dropouts: {dropout_list(reference)}
+
+    """
+}
+
+pub fn on_batch(
+  name: Str,
+  reference: Probe,
+  batch: Probe,
+  resolution: Resolution,
+  tolerance: Tolerance,
+) -> Text {
+  (expected, actual) = (reference.log.events, batch.log.events)
+  var text = """
+    Batch: {name}
+      First crack: {timing(actual.time_to_crack(), expected.time_to_crack(), "earlier", "later")}
+      Development: {timing(actual.development(), expected.development(), "shorter", "longer")}
+      Probe dropouts: {dropout_list(batch)}
+
+    """
+
+  tables = Tables { reference: expected, batch: actual, tolerance }
+  phases = [
+    ("Charge to first crack, stretched to line up", alignment.before_crack(expected, actual)),
+    ("After first crack, until either roast ends", alignment.after_crack(expected, actual)),
+  ]
+  for (heading, span) in phases {
+    rows = Phase { reference, batch, span, resolution }.rows()
+    text.add("\n  {heading}:\n")
+    text.add(if rows.is_empty() { "    nothing to compare\n" } else { tables.summary(rows) })
+  }
+
+  text
+}
+
+fn timing(actual: Millis, expected: Millis, less: Str, more: Str) -> Text {
+  apart = (actual - expected).abs()
+  if apart < second / 2 { return "{clock(actual)}, the same as the reference" }
+  "{clock(actual)}, {clock(apart)} {if actual < expected { less } else { more }} than the reference"
+}
+
+fn dropout_list(probe: Probe) -> Text {
+  spans = probe.dropouts().map(span => span.text_since(probe.log.events.charge))
+  if spans.is_empty() { "none" } else { spans.join(", ") }
+}
+
+table why_unknown(reference_dropped: Bool, batch_dropped: Bool) -> Str {
+  true  | true  => "both probes dropped out"
+  true  | false => "reference probe dropped out"
+  false | true  => "batch probe dropped out"
+  false | false => "too short to measure"
+}
+
+fn verdict_text(judged: Verdict) -> Text {
+  match judged {
+    :faster => "faster"
+    :slower => "slower"
+    :similar => "no clear difference"
+    :unknown(dropped) => "unknown: {why_unknown(dropped.reference, dropped.batch)}"
+  }
+}
+
+fn finding(stretch: Stretch) -> Text {
+  if stretch.verdict is not :similar and stretch.mean_difference is some(mean) {
+    return "{verdict_text(stretch.verdict)} by {mean.abs()}°/min"
+  }
+
+  verdict_text(stretch.verdict)
+}
+
+fn indented_table(rows: [List<Text>], alignments: [unicode.Align]) -> Text {
+  unicode.format_table(rows, alignments).lines().map(line => "    {line.trim_end()}\n").join("")
+}
+
+// What the tables for one batch have in common.
+type Tables { reference: Events, batch: Events, tolerance: Tolerance }
+
+fn Tables.time_cells(self, span: Aligned) -> List<Text> {
+  [span.reference.text_since(@reference.charge), span.batch.text_since(@batch.charge)]
+}
+
+fn Tables.summary(self, rows: [Row]) -> Text {
+  var lines: List<List<Text>> = [["reference", "batch", "the batch's rate of rise"]]
+  for stretch in verdict.stretches(rows, @tolerance) {
+    lines.push(@time_cells(stretch.span) + [finding(stretch)])
+  }
+
+  indented_table(lines, [])
+}
