@@ -1,4 +1,5 @@
 // These tests run the real main on a simulated machine.
+import random
 import server/scenarios { CommandResult, run_command, write_file }
 import ./helpers { log_text }
 
@@ -48,6 +49,16 @@ test "nothing differs from itself, or within the tolerance" with scenarios {
     output = run_command(each("batch batch", "good batch --tolerance 3")).stdout
     expect output.contains("no clear difference")
     expect not output.contains("faster") and not output.contains("slower")
+  })
+}
+
+test "a noisy probe doesn't make up a difference, or hide a real one" with scenarios {
+  with_logs(() => {
+    var rng = random.new(each(1..=5))
+    write_file("same", log_text(480, 600, time => 89.0 + time / 5.0 + 3.0 * rng.float()))
+    write_file("slow", log_text(480, 600, time => 89.0 + time * 0.15 + 3.0 * rng.float()))
+    expect not run_command("good same").stdout.contains("er by")
+    expect run_command("good slow").stdout.contains("slower by")
   })
 }
 

@@ -6,7 +6,12 @@ import ./timeline { Millis, Span, Time, second }
 const longest_trusted_gap: Millis = 90 * second
 
 // `usual_gap` is the median time between readings during the roast, or 0 if there are too few.
-pub type Probe { pub readonly log: RoastLog, pub readonly usual_gap: Millis }
+// `scatter` is the standard deviation of a reading's noise, in degrees.
+pub type Probe {
+  pub readonly log: RoastLog,
+  pub readonly usual_gap: Millis,
+  pub readonly scatter: F64,
+}
 
 // The time from the reading before `index` to the one at it.
 fn gap_before(readings: [Reading], index: Int) -> Span {
@@ -22,7 +27,34 @@ fn gaps(readings: [Reading]) -> List<Span> {
 pub fn Probe.new(take log: RoastLog) -> Probe {
   roast = log.events.roast()
   lengths = gaps(log.readings).filter(gap => gap.overlaps(roast)).map(gap => gap.length()).sorted()
-  Probe { log, usual_gap: if lengths.is_empty() { 0 } else { lengths[lengths.size / 2] } }
+  usual_gap = if lengths.is_empty() { 0 } else { lengths[lengths.size / 2] }
+  var probe = Probe { log, usual_gap, scatter: 0.0 }
+  probe.scatter = probe.estimate_scatter()
+  probe
+}
+
+// How far the reading at `index` is above the line between its neighbors.
+fn bulge(readings: [Reading], index: Int) -> F64 {
+  (before, middle, after) = (readings[index - 1], readings[index], readings[index + 1])
+  share = F64(middle.time - before.time) / F64(after.time - before.time)
+  middle.degrees - before.degrees - share * (after.degrees - before.degrees)
+}
+
+// A smooth curve bulges alike at neighboring readings, so a change in bulge is mostly noise. Taking
+// the upper quartile ignores the sharp bend after charge. For normal noise, it's 2.57 standard
+// deviations.
+fn Probe.estimate_scatter(self) -> F64 {
+  readings = @log.readings
+  var changes = List<F64>()
+  for i in 3..readings.size {
+    span = Span { start: readings[i - 3].time, end: readings[i].time }
+    if @log.events.roast().contains(span) and @readings_over(span) is some(four) {
+      changes.push((bulge(four, 2) - bulge(four, 1)).abs())
+    }
+  }
+
+  changes.sort_by(change => change)
+  if changes.is_empty() { 0.0 } else { changes[(changes.size - 1) * 3 / 4] / 2.57 }
 }
 
 fn has_time_inside(times: [Time], span: Span) -> Bool {

@@ -1,4 +1,4 @@
-import ./helpers { Burst, flaky_probe, seconds }
+import ./helpers { Burst, flaky_probe, probe_of, seconds }
 
 // The rows are separated by spaces.
 fn dropouts_in(rows: Str) -> List<Span> {
@@ -32,6 +32,18 @@ test "an event with no temperature is a dropout only if a reading was due" {
 test "the time before the first reading and after the last is unknown" {
   expect dropouts_in("0,,charge 1,91 2,92,fc 3, 4,") == [seconds(0, 1), seconds(2, 4)]
   expect dropouts_in("0,,charge 9,,fc") == [seconds(0, 9)]
+}
+
+test "a smooth bend isn't noise" {
+  expect probe_of(10, 20, time => 90.0 + time * time).scatter == 0.0
+}
+
+test "a jump across a dropout isn't noise" {
+  probe = probe_of(50, 99, time => {
+    if time % 5.0 == 4.0 { none } else if time % 10.0 < 5.0 { 90.0 } else { 150.0 }
+  })
+
+  expect probe.scatter == 0.0
 }
 
 test "readings are given for just the spans that no listed dropout overlaps" (

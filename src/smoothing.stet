@@ -6,7 +6,8 @@ import ./timeline { Millis, Span, Time, minute }
 // Degrees per minute of the log's own time.
 pub type Rate = Decimal(1)
 
-pub data Measurement { rate: Rate, window: Span }
+// `noise` is the rate's standard error, from the probe's scatter.
+pub data Measurement { rate: Rate, noise: F64, window: Span }
 
 // Widens `focus` toward `width`, by the same amount on both sides. If `bounds` stops one side, it
 // stops the other too, since a lopsided window would lag or lead.
@@ -46,6 +47,15 @@ fn per_minute(degrees_per_milli: F64) -> Rate {
     else panic("temperatures are bounded, and readings are at least a millisecond apart")
 }
 
+// The textbook standard error of a slope, in degrees per minute. Even the narrowest window takes
+// its slope from two readings that are a whole gap apart.
+fn standard_error(probe: Probe, window: Span) -> F64 {
+  length = F64(max(window.length(), probe.usual_gap))
+  gap = F64(probe.usual_gap)
+  probe.scatter * F64(minute)
+    * (12.0 * gap / (length * (length + gap) * (length + 2.0 * gap))).sqrt()
+}
+
 // Returns none if the probe dropped out anywhere in the window.
 pub fn measure(probe: Probe, window: Span) -> Measurement? {
   require window.start < window.end
@@ -53,5 +63,6 @@ pub fn measure(probe: Probe, window: Span) -> Measurement? {
   claim if result is some(measured) { measured.window == window }
 
   readings = try probe.readings_over(window)
-  Measurement { rate: per_minute(fitted_slope(readings, window)), window }
+  rate = per_minute(fitted_slope(readings, window))
+  Measurement { rate, noise: standard_error(probe, window), window }
 }

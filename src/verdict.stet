@@ -9,6 +9,14 @@ pub type Verdict = faster | slower | similar | unknown(Dropped)
 
 pub fn difference(rates: Rates) -> Rate { rates.batch.rate - rates.reference.rate }
 
+// The largest difference that isn't reported. Noise alone seldom makes one of three standard
+// errors.
+pub fn margin(rates: Rates, tolerance: Tolerance) -> Rate {
+  noise = Rate.from_float(3.0 * rates.reference.noise.hypot(rates.batch.noise), :half_even)
+    else panic("noise is bounded, as temperatures are")
+  max(noise, tolerance)
+}
+
 pub fn judge(row: Row, tolerance: Tolerance) -> Verdict {
   // The verdict never points the wrong way, and what wasn't measured is never passed off as
   // similar.
@@ -24,7 +32,7 @@ pub fn judge(row: Row, tolerance: Tolerance) -> Verdict {
 
   match row.outcome {
     :unknown(dropped) => :unknown(dropped)
-    :measured(rates) if difference(rates).abs() <= tolerance => :similar
+    :measured(rates) if difference(rates).abs() <= margin(rates, tolerance) => :similar
     :measured(rates) => if difference(rates) > 0 { :faster } else { :slower }
   }
 }

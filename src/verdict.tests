@@ -1,10 +1,10 @@
 import ./helpers { seconds }
 import ./smoothing { Measurement }
 
-fn measured_row(window: Span, reference: Rate, batch: Rate) -> Row {
+fn measured_row(window: Span, reference: Rate, batch: Rate, noise: F64 = 0.0) -> Row {
   rates = Rates {
-    reference: Measurement { rate: reference, window },
-    batch: Measurement { rate: batch, window },
+    reference: Measurement { rate: reference, noise, window },
+    batch: Measurement { rate: batch, noise, window },
   }
 
   Row { span: Aligned { reference: window, batch: window }, outcome: :measured(rates) }
@@ -15,6 +15,11 @@ test "a difference has to exceed the tolerance" {
   expect judge(measured_row(seconds(0, 30), 10.0, 9.0), 1.0) == :similar
   expect judge(measured_row(seconds(0, 30), 10.0, 11.1), 1.0) == :faster
   expect judge(measured_row(seconds(0, 30), 10.0, 8.9), 1.0) == :slower
+}
+
+test "a difference has to exceed the noise too" {
+  expect judge(measured_row(seconds(0, 30), 10.0, 14.2, noise: 1.0), 1.0) == :similar
+  expect judge(measured_row(seconds(0, 30), 10.0, 14.3, noise: 1.0), 1.0) == :faster
 }
 
 test "while the temperature falls after charge, the batch that falls less is heating faster" {
