@@ -23,6 +23,7 @@ data Options {
   tolerance: Tolerance = 1.0,  // ignore differences of up to this many degrees per minute
   step: Seconds = 30,          // compare the roasts in rows this long
   window: Seconds = 60,        // smooth over this long, and at least over a row
+  rows: Bool,                  // also list both rates of rise for each row
 }
 
 type Batches = List<cli.File> where it.size > 0
@@ -61,6 +62,7 @@ fn shown_name(file: cli.File) -> Text { printf.replace_control_chars(file.text()
 fn main() -> u8 {
   options = cli.read<Options>("roastcmp") catch e { return cli.report(e) }
   resolution = Resolution { step: options.step * second, window: options.window * second }
+  settings = report.Settings { resolution, tolerance: options.tolerance, shows_rows: options.rows }
   reference = load(options.reference) else return exit_refused
   Console.print(report.on_reference(shown_name(options.reference), reference).trim_end())
 
@@ -71,7 +73,7 @@ fn main() -> u8 {
       continue
     }
 
-    text = report.on_batch(shown_name(file), reference, batch, resolution, options.tolerance)
+    text = report.on_batch(shown_name(file), reference, batch, settings)
     Console.print("\n{text.trim_end()}")
   }
 

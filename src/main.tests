@@ -44,6 +44,30 @@ test "the report says where a batch was slower, faster and unknown" with scenari
   })
 }
 
+test "--rows lists both rates at each step" with scenarios {
+  expected = """
+        reference  batch       ref °/min  batch °/min  difference  margin
+        0:00-3:59  0:00-4:59        12.0          9.0        -3.0     1.0  slower
+        3:59-4:01  4:59-5:01           ?            ?           ?          unknown
+        4:01-8:00  5:01-10:00       12.0          9.0        -3.0     1.0  slower
+    """
+  with_logs(() => {
+    expect run_command("good batch --rows --step 120").stdout.contains(expected)
+    expect run_command("good batch --rows").stdout.count("15.0        +3.0     1.0  faster") == 3
+  })
+}
+
+test "--window sets how far to either side a change is blurred" with scenarios {
+  with_logs(() => {
+    write_file(
+      "jump",
+      log_text(480, 600, time => 90.0 + time / 5.0 + (time - 240.0).clamp(0.0, 30.0)),
+    )
+    expect run_command("good jump").stdout.contains("3:30-5:00  faster")
+    expect run_command("good jump --window 30").stdout.contains("4:00-4:30  faster by 60.0")
+  })
+}
+
 test "nothing differs from itself, or within the tolerance" with scenarios {
   with_logs(() => {
     output = run_command(each("batch batch", "good batch --tolerance 3")).stdout
@@ -114,6 +138,7 @@ test "a damaged log is refused or compared, and never crashes the program" (
 
   (damaged, good) = (Probe(log), Probe(roast_log.parse(intact)))
   resolution = Resolution { step: 10 * second, window: 20 * second }
-  expect report.on_batch("a", good, damaged, resolution, 1.0).contains("After first crack")
-  expect report.on_batch("b", damaged, good, resolution, 1.0).contains("After first crack")
+  settings = report.Settings { resolution, tolerance: 1.0, shows_rows: true }
+  expect report.on_batch("a", good, damaged, settings).contains("After first crack")
+  expect report.on_batch("b", damaged, good, settings).contains("After first crack")
 }

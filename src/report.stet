@@ -4,8 +4,11 @@ import ./alignment { Aligned }
 import ./comparison { Phase, Resolution, Row }
 import ./probe { Probe }
 import ./roast_log { Events }
+import ./smoothing { Rate }
 import ./timeline { Millis, clock, second }
 import ./verdict { Stretch, Tolerance, Verdict }
+
+pub data Settings { resolution: Resolution, tolerance: Tolerance, shows_rows: Bool }
 
 pub fn on_reference(name: Str, reference: Probe) -> Text {
   events = reference.log.events
@@ -18,13 +21,7 @@ pub fn on_reference(name: Str, reference: Probe) -> Text {
     """
 }
 
-pub fn on_batch(
-  name: Str,
-  reference: Probe,
-  batch: Probe,
-  resolution: Resolution,
-  tolerance: Tolerance,
-) -> Text {
+pub fn on_batch(name: Str, reference: Probe, batch: Probe, settings: Settings) -> Text {
   (expected, actual) = (reference.log.events, batch.log.events)
   var text = """
     Batch: {name}
@@ -34,15 +31,21 @@ pub fn on_batch(
 
     """
 
-  tables = Tables { reference: expected, batch: actual, tolerance }
+  tables = Tables { reference: expected, batch: actual, tolerance: settings.tolerance }
   phases = [
     ("Charge to first crack, stretched to line up", alignment.before_crack(expected, actual)),
     ("After first crack, until either roast ends", alignment.after_crack(expected, actual)),
   ]
   for (heading, span) in phases {
-    rows = Phase { reference, batch, span, resolution }.rows()
+    rows = Phase { reference, batch, span, resolution: settings.resolution }.rows()
     text.add("\n  {heading}:\n")
-    text.add(if rows.is_empty() { "    nothing to compare\n" } else { tables.summary(rows) })
+    if rows.is_empty() {
+      text.add("    nothing to compare\n")
+      continue
+    }
+
+    text.add(tables.summary(rows))
+    if settings.shows_rows { text.add("\n{tables.details(rows)}") }
   }
 
   text
@@ -75,12 +78,16 @@ fn verdict_text(judged: Verdict) -> Text {
   }
 }
 
-fn finding(stretch: Stretch) -> Text {
-  if stretch.verdict is not :similar and stretch.mean_difference is some(mean) {
-    return "{verdict_text(stretch.verdict)} by {mean.abs()}°/min"
-  }
+fn signed(rate: Rate) -> Text {
+  if rate > 0 { "+{rate}" } else { "{rate}" }
+}
 
-  verdict_text(stretch.verdict)
+// A small difference is shown too, since one that lasts for minutes adds up.
+fn finding(stretch: Stretch) -> Text {
+  words = verdict_text(stretch.verdict)
+  mean = stretch.mean_difference else return words
+  if stretch.verdict is :similar { return "{words} ({signed(mean)}°/min)" }
+  "{words} by {mean.abs()}°/min"
 }
 
 fn indented_table(rows: [List<Text>], alignments: [unicode.Align]) -> Text {
@@ -101,4 +108,24 @@ fn Tables.summary(self, rows: [Row]) -> Text {
   }
 
   indented_table(lines, [])
+}
+
+fn Tables.details(self, rows: [Row]) -> Text {
+  var lines: List<List<Text>> = [
+    ["reference", "batch", "ref °/min", "batch °/min", "difference", "margin"],
+  ]
+  for row in rows { lines.push(@time_cells(row.span) + @rate_cells(row)) }
+  indented_table(lines, [:left, :left, :right, :right, :right, :right])
+}
+
+fn Tables.rate_cells(self, row: Row) -> List<Text> {
+  :measured(rates) = row.outcome else return ["?", "?", "?", "", "unknown"]
+  judged = verdict.judge(row, @tolerance)
+  [
+    "{rates.reference.rate}",
+    "{rates.batch.rate}",
+    signed(verdict.difference(rates)),
+    "{verdict.margin(rates, @tolerance)}",
+    if judged is :similar { "" } else { verdict_text(judged) },
+  ]
 }
