@@ -86,6 +86,14 @@ test "a noisy probe doesn't make up a difference, or hide a real one" with scena
   })
 }
 
+test "mixing Celsius and Fahrenheit gets a warning" with scenarios {
+  with_logs(() => {
+    write_file("fahrenheit", log_text(480, 600, time => 194.0 + time * 0.36))
+    expect run_command(each("good fahrenheit", "fahrenheit good")).stdout.contains("Warning")
+    expect not run_command("fahrenheit fahrenheit").stdout.contains("Warning")
+  })
+}
+
 const no_crack = "roastcmp: uncracked is refused: first crack isn't marked, so it can't be lined "
   + "up. Write 'first crack' in the event column, at the time it happened\n"
 

@@ -3,9 +3,9 @@ import unicode
 import ./alignment { Aligned }
 import ./comparison { Phase, Resolution, Row }
 import ./probe { Probe }
-import ./roast_log { Events }
+import ./roast_log { Events, RoastLog }
 import ./smoothing { Rate }
-import ./timeline { Millis, clock, second }
+import ./timeline { Millis, clock, minute, second }
 import ./verdict { Stretch, Tolerance, Verdict }
 
 pub data Settings { resolution: Resolution, tolerance: Tolerance, shows_rows: Bool }
@@ -31,6 +31,10 @@ pub fn on_batch(name: Str, reference: Probe, batch: Probe, settings: Settings) -
 
     """
 
+  if seem_in_different_units(reference.log, batch.log) {
+    text.add("  Warning: one log seems to be in °C and the other in °F. Nothing is converted.\n")
+  }
+
   tables = Tables { reference: expected, batch: actual, tolerance: settings.tolerance }
   phases = [
     ("Charge to first crack, stretched to line up", alignment.before_crack(expected, actual)),
@@ -49,6 +53,17 @@ pub fn on_batch(name: Str, reference: Probe, batch: Probe, settings: Settings) -
   }
 
   text
+}
+
+// Beans crack at about 200 °C, which is nearly twice that in °F.
+fn seem_in_different_units(reference: RoastLog, batch: RoastLog) -> Bool {
+  (some(a), some(b)) = (degrees_near_crack(reference), degrees_near_crack(batch)) else return false
+  max(a, b) > 300.0 and min(a, b) < 250.0
+}
+
+fn degrees_near_crack(log: RoastLog) -> F64? {
+  crack = log.events.first_crack
+  log.readings.first_where(reading => (reading.time - crack).abs() <= minute)?.degrees
 }
 
 fn timing(actual: Millis, expected: Millis, less: Str, more: Str) -> Text {
