@@ -15,3 +15,23 @@
 5. A log without charge or first crack is refused, and I'm told why.
 6. A batch is only called faster where its rate of rise was higher, and slower where it was lower.
 7. No part of the time that's compared is left out of the report, or reported twice.
+
+## Other rules
+- Names of columns and events ignore case, spaces and punctuation. Common short forms such as `BT`
+  and `FCs` are accepted. The tables in src/roast_log.stet list them.
+- Cells may be separated by commas, semicolons, tabs or bars, and a number may have a decimal comma.
+  A file that isn't UTF-8 is read as Latin-1.
+- `NaN`, `NA`, `N/A`, `null`, `?`, `-`, `--`, and any temperature of 0 or less or over 900, are
+  missing readings. Any other text in place of a temperature gets the log refused.
+- An event beside an empty temperature may be anywhere in the file. It counts as a missing reading
+  only if the readings around it are over 1.5 median gaps apart.
+- Readings with the same time are averaged, and a missing one at that time is ignored.
+- A log is also refused if its readings go back in time, if an event is marked at two times, if first
+  crack isn't after charge, or if drop is before first crack.
+- The curve joins neighboring readings with straight lines. So where an event falls between two
+  readings, the windows on both sides of it share that line.
+- A stretch is unknown if either probe dropped out, or if either window would be under 5 seconds.
+  Unknown stretches that meet are shown as one, except across first crack.
+- A row beside an event or a dropout takes in the leftover time, so it may be longer than a step.
+- The report warns of mixed units if, near first crack, one log is over 300 degrees and the other
+  under 250.
