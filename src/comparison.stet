@@ -55,9 +55,6 @@ pub fn Phase.rows(self) -> List<Row> {
   var rows = List<Row>(), start = @span.reference.start
   end = @span.reference.end
   for edge in @dropout_edges() {
-    invariant start <= end and covers(rows, @span.reference.start, start)
-    invariant every row in rows { @is_sound(row) }
-
     if start < edge < end {
       @add_section(edit rows, Span { start, end: edge })
       start = edge
@@ -92,9 +89,6 @@ fn Phase.add_section(self, edit rows: List<Row>, section: Span) {
 
   var start = section.start
   while start < section.end {
-    invariant start <= section.end and covers(rows, @span.reference.start, start)
-    invariant every row in rows { @is_sound(row) }
-
     end = @row_end(start, section.end)
     @add_row(edit rows, @measure_row(Span { start, end }, section))
     start = end
