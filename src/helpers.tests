@@ -5,16 +5,19 @@ import ./timeline { Span }
 
 pub fn seconds(start: Int, end: Int) -> Span { Span { start: start * 1000, end: end * 1000 } }
 
-// A log with a row for each second from charge, at 0, to `end`.
-pub fn log_text(first_crack: Int, end: Int, degrees_at: fn(F64) -> F64?) -> Text {
-  var text = "time,temperature,event\n0,,charge\n{first_crack},,first crack\n"
-  for time in 0..=end {
-    text.add(
-      if degrees_at(F64(time)) is some(degrees) { "{time},{degrees}\n" } else { "{time},\n" }
-    )
+// A log with a row for each second from charge to `end`. All times but `charge` count from it.
+pub fn log_text_from(charge: Int, first_crack: Int, end: Int, degrees_at: fn(F64) -> F64?) -> Text {
+  var text = "time,temperature,event\n{charge},,charge\n{charge + first_crack},,first crack\n"
+  for elapsed in 0..=end {
+    cell = if degrees_at(F64(elapsed)) is some(degrees) { "{degrees}" } else { "" }
+    text.add("{charge + elapsed},{cell}\n")
   }
 
   text
+}
+
+pub fn log_text(first_crack: Int, end: Int, degrees_at: fn(F64) -> F64?) -> Text {
+  log_text_from(0, first_crack, end, degrees_at)
 }
 
 pub fn probe_of(first_crack: Int, end: Int, degrees_at: fn(F64) -> F64?) -> Probe {
@@ -26,9 +29,10 @@ pub fn probe_of(first_crack: Int, end: Int, degrees_at: fn(F64) -> F64?) -> Prob
 pub type Burst = readings(count: Few, gain: i8) | missing | silence(Few)
 pub type Few = Int where 1 <= it <= 40
 
-// Charge is at 0, and first crack may fall between readings, in a dropout or after the last row.
-pub fn flaky_probe(bursts: [Burst], crack_millis: u16) -> Probe {
-  var text = "time,bt,event\n0,,charge\n{(F64(crack_millis) + 1.0) / 1000.0},,fc\n", time = 0
+// First crack may fall between readings, in a dropout or after the last row.
+pub fn flaky_probe(bursts: [Burst], crack_millis: u16, charge: Int = 0) -> Probe {
+  crack = F64(charge * 1000 + Int(crack_millis) + 1) / 1000.0
+  var text = "time,bt,event\n{charge},,charge\n{crack},,fc\n", time = charge
   for burst in bursts {
     match burst {
       :readings(count, gain) => for i in 0..count {

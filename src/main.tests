@@ -1,7 +1,7 @@
 // These tests run the real main on a simulated machine.
 import random
 import server/scenarios { CommandResult, run_command, write_file }
-import ./helpers { log_text }
+import ./helpers { log_text, log_text_from }
 
 // The reference gains 12 degrees a minute throughout. The batch gains 9 until its first crack, and
 // then 15, and misses one reading.
@@ -41,6 +41,48 @@ test "the report says where a batch was slower, faster and unknown" with scenari
     """
   with_logs(() => {
     expect run_command("good batch") == CommandResult { stdout: expected }
+  })
+}
+
+test "times count from each log's own charge, and each dropout names its probe" with scenarios {
+  expected = """
+    Reference: a
+      First crack: 4:00 after charge
+      Development: 2:00 after first crack
+      Probe dropouts: 0:59-1:01, 4:59-5:01
+
+    Batch: b
+      First crack: 8:00, 4:00 later than the reference
+      Development: 2:30, 0:30 longer than the reference
+      Probe dropouts: 5:58-6:02, 8:59-9:01
+
+      Charge to first crack, stretched to line up:
+        reference  batch      the batch's rate of rise
+        0:00-0:59  0:00-1:58  slower by 6.0°/min
+        0:59-1:01  1:58-2:02  unknown: reference probe dropped out
+        1:01-2:59  2:02-5:58  slower by 6.0°/min
+        2:59-3:01  5:58-6:02  unknown: batch probe dropped out
+        3:01-4:00  6:02-8:00  slower by 6.0°/min
+
+      After first crack, until either roast ends:
+        reference  batch       the batch's rate of rise
+        4:00-4:59  8:00-8:59   slower by 6.0°/min
+        4:59-5:01  8:59-9:01   unknown: both probes dropped out
+        5:01-6:00  9:01-10:00  slower by 6.0°/min
+
+    """
+  reference = log_text_from(each(0, 45, 1_799_213_938), 240, 360, time => {
+    if time == 60.0 or time == 300.0 { none } else { 90.0 + time / 5.0 }
+  })
+
+  batch = log_text_from(each(-20, 0, 100), 480, 630, time => {
+    if 359.0 <= time <= 361.0 or time == 540.0 { none } else { 90.0 + time / 10.0 }
+  })
+
+  with_logs(() => {
+    write_file("a", reference)
+    write_file("b", batch)
+    expect run_command("a b") == CommandResult { stdout: expected }
   })
 }
 

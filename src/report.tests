@@ -1,0 +1,74 @@
+import ./helpers { Burst, flaky_probe, probe_of }
+
+fn whole_report(reference: Probe, batch: Probe, shows_rows: Bool = true) -> Text {
+  resolution = Resolution { step: 10 * second, window: 20 * second }
+  settings = Settings { resolution, tolerance: 1.0, shows_rows }
+  on_reference("a", reference) + on_batch("b", reference, batch, settings)
+}
+
+test "a report is the same whenever either log's clock was started" (
+  reference: (List<Burst>, u16),
+  batch: (List<Burst>, u16),
+  charges: (i32, i32),
+) {
+  from_zero = whole_report(flaky_probe(reference.0, reference.1), flaky_probe(batch.0, batch.1))
+  shifted = whole_report(
+    flaky_probe(reference.0, reference.1, charges.0),
+    flaky_probe(batch.0, batch.1, charges.1),
+  )
+  expect shifted == from_zero
+}
+
+// Reads one column of times back from the tables, and returns where it ends. Each line has to start
+// where the one above it ended. The report rounds most times to the second, so this rounds them
+// all.
+fn end_of_column(text: Str, column: Int) -> Text {
+  var reached = "0:00"
+  for line in text.lines() {
+    if not line.starts_with("    ") or not line.trim()[0].is_digit() { continue }
+    cell = line.words().get(column) else panic("a line has two columns of times")
+    times = cell.split('-').filter_map(time => timeline.parse_time(time)).map(time => clock(time))
+    expect times.size == 2 and times[0] == reached
+    reached = times[1]
+  }
+
+  reached
+}
+
+test "the printed stretches cover the compared time once, on both clocks" (
+  reference_log: (List<Burst>, u16),
+  batch_log: (List<Burst>, u16),
+) {
+  reference = flaky_probe(reference_log.0, reference_log.1, charge: 7)
+  batch = flaky_probe(batch_log.0, batch_log.1, charge: 100)
+  (a, b) = (reference.log.events, batch.log.events)
+  development = min(a.end - a.first_crack, b.end - b.first_crack)
+  text = whole_report(reference, batch, shows_rows: false)
+  expect end_of_column(text, 0) == clock(a.first_crack - a.charge + development)
+  expect end_of_column(text, 1) == clock(b.first_crack - b.charge + development)
+}
+
+test "a batch's events are earlier, later or the same" {
+  expect timing(470_000, 480_000, "earlier", "later") == "7:50, 0:10 earlier than the reference"
+  expect timing(480_500, 480_000, "earlier", "later") == "8:01, 0:01 later than the reference"
+  expect timing(480_499, 480_000, "earlier", "later") == "8:00, the same as the reference"
+}
+
+test "a difference within the margin is shown with its sign" {
+  (steady, quicker) =
+    (probe_of(60, 60, time => 90.0 + time / 5.0), probe_of(60, 60, time => 90.0 + time * 0.21))
+  expect whole_report(steady, quicker).contains("no clear difference (+0.6°/min)")
+  expect whole_report(quicker, steady).contains("no clear difference (-0.6°/min)")
+}
+
+fn warns(reference_degrees: F64?, batch_degrees: F64?) -> Bool {
+  // Both logs are cool until just over a minute before first crack.
+  reference = probe_of(100, 100, time => if time < 40.0 { some(90.0) } else { reference_degrees })
+  batch = probe_of(100, 100, time => if time < 40.0 { some(90.0) } else { batch_degrees })
+  whole_report(reference, batch).contains("Warning")
+}
+
+test "units seem mixed if, near first crack, one log is over 300 and the other under 250" {
+  expect warns(301.0, 249.0) and warns(249.0, 301.0)
+  expect not warns(300.0, 249.0) and not warns(301.0, 250.0) and not warns(none, 400.0)
+}
