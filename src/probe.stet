@@ -1,5 +1,5 @@
 // Decides where a log's probe dropped out.
-import ./roast_log { Reading, RoastLog }
+import ./roast_log { Events, Reading, RoastLog }
 import ./timeline { Millis, Span, Time, second }
 
 // A log with hardly any readings would otherwise make any gap look usual.
@@ -12,6 +12,22 @@ pub type Probe {
   pub readonly usual_gap: Millis,
   pub readonly scatter: F64,
 }
+  claim is_median(@usual_gap, gap_lengths(@log.readings, @log.events))
+
+// The lengths of the gaps between readings that are at least partly between charge and the end.
+spec fn gap_lengths(readings: [Reading], events: Events) -> [Int] {
+  if readings.size < 2 { return [] }
+  (earlier, later) = (readings[readings.size - 2].time, readings[readings.size - 1].time)
+  before = gap_lengths(readings[..readings.size - 1], events)
+  if earlier < events.end and events.charge < later { before + [later - earlier] } else { before }
+}
+
+// Of two middle values, this is the greater.
+spec fn is_median(middle: Int, values: [Int]) -> Bool {
+  if values.size == 0 { return middle == 0 }
+  2 * values.count(value => value < middle) <= values.size
+    and 2 * values.count(value => value <= middle) > values.size
+}
 
 // The time from the reading before `index` to the one at it.
 fn gap_before(readings: [Reading], index: Int) -> Span {
@@ -19,15 +35,44 @@ fn gap_before(readings: [Reading], index: Int) -> Span {
 }
 
 fn gaps(readings: [Reading]) -> List<Span> {
+  claim result.size == max(readings.size - 1, 0)
+  claim every i, gap in result {
+    gap.start == readings[i].time and gap.end == readings[i + 1].time
+  }
+
   var spans = List<Span>()
   for i in 1..readings.size { spans.push(gap_before(readings, i)) }
   spans
 }
 
+fn median(take values: List<Millis>) -> Millis {
+  claim is_median(result, old values)
+
+  values.sort()
+  if values.is_empty() { 0 } else { values[values.size / 2] }
+}
+
+proof fn lengths_agree(readings: [Reading], events: Events, spans: [Span]) {
+  require spans.size == max(readings.size - 1, 0)
+  require every i, gap in spans {
+    gap.start == readings[i].time and gap.end == readings[i + 1].time
+  }
+
+  claim spans.filter(gap => gap.overlaps(events.roast())).map(gap => gap.length())
+    == gap_lengths(readings, events)
+
+  if spans.size > 0 {
+    lengths_agree(readings[..readings.size - 1], events, spans[..spans.size - 1])
+  }
+}
+
 pub fn Probe.new(take log: RoastLog) -> Probe {
+  claim identical(result.log, old log)
+
   roast = log.events.roast()
-  lengths = gaps(log.readings).filter(gap => gap.overlaps(roast)).map(gap => gap.length()).sorted()
-  usual_gap = if lengths.is_empty() { 0 } else { lengths[lengths.size / 2] }
+  lengths = gaps(log.readings).filter(gap => gap.overlaps(roast)).map(gap => gap.length())
+  proof lengths_agree(log.readings, log.events, gaps(log.readings))
+  usual_gap = median(lengths)
   var probe = Probe { log, usual_gap, scatter: 0.0 }
   probe.scatter = probe.estimate_scatter()
   probe

@@ -1,9 +1,11 @@
 import ./helpers { Burst, flaky_probe, probe_of, seconds }
 
 // The rows are separated by spaces.
-fn dropouts_in(rows: Str) -> List<Span> {
-  Probe(roast_log.parse("time,bt,event\n" + rows.replace(" ", "\n"))).dropouts()
+fn probe_from(rows: Str) -> Probe {
+  Probe(roast_log.parse("time,bt,event\n" + rows.replace(" ", "\n")))
 }
+
+fn dropouts_in(rows: Str) -> List<Span> { probe_from(rows).dropouts() }
 
 test "a missing reading makes the time between its neighbors unknown" {
   expect dropouts_in("0,90,charge 1,91 2, 3,93 4,94,fc") == [seconds(1, 3)]
@@ -12,6 +14,19 @@ test "a missing reading makes the time between its neighbors unknown" {
 test "a gap is a dropout once it's over two and a half times the usual one" {
   expect dropouts_in("0,90,charge 2,91 4,92 9,93 11,94,fc").is_empty()
   expect dropouts_in("0,90,charge 2,91 4,92 10,93 12,94,fc") == [seconds(4, 10)]
+}
+
+test "the usual gap is the median, and the longer of two in the middle" {
+  // The gaps are 9, 1, 4, 30 and 2 seconds, and then 6.
+  rows = "0,90,charge 9,91 10,92 14,93 44,94 46,95,fc"
+  expect probe_from(rows).usual_gap == 4000 and dropouts_in(rows) == [seconds(14, 44)]
+  expect probe_from("{rows} 52,96").usual_gap == 6000
+  expect probe_from("{rows} 46,,drop 146,40 246,30").usual_gap == 4000
+}
+
+test "a gap of over 90 seconds is a dropout, however usual" {
+  expect dropouts_in("0,90,charge 90,91 180,92 270.001,93,fc")
+    == [Span { start: 180_000, end: 270_001 }]
 }
 
 test "a log kept by hand has no dropouts, but one with hardly any readings does" {
