@@ -1,6 +1,7 @@
 // Builds logs for the other tests, with times in seconds.
+import random
 import ./probe { Probe }
-import ./roast_log
+import ./roast_log { Events, Reading, RoastLog }
 import ./timeline { Span }
 
 pub fn seconds(start: Int, end: Int) -> Span { Span { start: start * 1000, end: end * 1000 } }
@@ -22,6 +23,19 @@ pub fn log_text(first_crack: Int, end: Int, degrees_at: fn(F64) -> F64?) -> Text
 
 pub fn probe_of(first_crack: Int, end: Int, degrees_at: fn(F64) -> F64?) -> Probe {
   Probe(roast_log.parse(log_text(first_crack, end, degrees_at)))
+}
+
+// Gains 12 degrees a minute, with normal noise whose standard deviation is `noise`. It has a
+// reading every `gap` seconds, and ends at first crack.
+pub fn noisy_probe(seed: u64, noise: F64, gap: Int, end: Int) -> Probe {
+  var rng = random.new(seed), readings = List<Reading>()
+  for time in 0..=end by gap {
+    degrees = 90.0 + F64(time) / 5.0 + noise * rng.normal()
+    readings.push(Reading { time: time * 1000, degrees })
+  }
+
+  events = Events { charge: 0, first_crack: end * 1000, end: end * 1000 }
+  Probe(RoastLog { events, readings, missing: [], marks: [] })
 }
 
 // What a logger does next: take a run of readings, write a missing one, or write nothing for a

@@ -1,4 +1,4 @@
-import ./helpers { Burst, flaky_probe, probe_of, seconds }
+import ./helpers { Burst, flaky_probe, noisy_probe, probe_of, seconds }
 
 // The rows are separated by spaces.
 fn probe_from(rows: Str) -> Probe {
@@ -47,6 +47,21 @@ test "an event with no temperature is a dropout only if a reading was due" {
 test "the time before the first reading and after the last is unknown" {
   expect dropouts_in("0,,charge 1,91 2,92,fc 3, 4,") == [seconds(0, 1), seconds(2, 4)]
   expect dropouts_in("0,,charge 9,,fc") == [seconds(0, 9)]
+}
+
+test "the scatter is the standard deviation of a reading's noise" {
+  noise = each(0.1, 2.0)
+  probe = noisy_probe(each(1, 2), noise, gap: each(1, 5), end: 50_000)
+  expect (probe.scatter / noise - 1.0).abs() < 0.04
+}
+
+test "noise before charge and after drop isn't counted" {
+  rows = "-4,90 -3,150 -2,90 -1,150 0,90,charge 1,91 2,92,fc 3,93,drop 4,150 5,90 6,150 7,90"
+  expect probe_from(rows).scatter == 0.0
+}
+
+test "uneven sampling isn't noise" {
+  expect probe_from("0,90,charge 2,92 3,93 6,96 8,98 9,99 12,102,fc").scatter < 1e-12
 }
 
 test "a smooth bend isn't noise" {

@@ -1,4 +1,4 @@
-import ./helpers { probe_of, seconds }
+import ./helpers { noisy_probe, probe_of, seconds }
 
 test "a window shrinks on both sides near a boundary" {
   bounds = seconds(0, 300)
@@ -27,6 +27,33 @@ test "a sharp turn stays where it is, even if readings are denser on one side" {
 test "noise is smoothed away" {
   probe = probe_of(200, 300, time => 90.0 + time / 5.0 + 0.5 * (2.0 * time).sin())
   expect measure(probe, seconds(100, 160))?.rate == 12.0
+}
+
+test "a rate's standard error is that of a regression on the window's readings" {
+  gap = each(1, 5)
+  probe = noisy_probe(1, noise: 2.0, gap: gap, end: 300)
+  width = each(10, 60)
+  var squares = 0.0
+  for time in 0..=width by gap { squares += (F64(time - width / 2) / 60.0).powi(2) }
+  measured = measure(probe, seconds(100, 100 + width)) else panic("no reading is lost")
+  expect (measured.noise - probe.scatter / squares.sqrt()).abs() < 1e-9
+}
+
+// The fit is to the line between the readings, which noise moves up to 9% more than it would move a
+// regression on the readings alone.
+test "a rate's standard error is within a tenth of how far noise really moves it" {
+  // Each case has the seconds between readings, and the seconds in a window.
+  (gap, width) = each((1, 60), (1, 10), (5, 30), (10, 5))
+  count = 2000
+  probe = noisy_probe(1, noise: 2.0, gap: gap, end: count * width)
+  var actual = 0.0, predicted = 0.0
+  for i in 0..count {
+    measured = measure(probe, seconds(i * width, (i + 1) * width)) else panic("no reading is lost")
+    actual += (F64(measured.rate.units) / 10.0 - 12.0).powi(2)
+    predicted += measured.noise.powi(2)
+  }
+
+  expect ((actual / predicted).sqrt() - 1.0).abs() < 0.1
 }
 
 test "nothing leaks across a dropout" {
