@@ -17,7 +17,26 @@ pub fn margin(rates: Rates, tolerance: Tolerance) -> Rate {
   max(noise, tolerance)
 }
 
+// A difference is clear if it's over both the tolerance and three standard errors.
+spec fn is_clear(rates: Rates, tolerance: Tolerance) -> Bool {
+  apart = (rates.batch.rate.units - rates.reference.rate.units).abs()
+  noise = Rate.from_float(3.0 * rates.reference.noise.hypot(rates.batch.noise), :half_even)
+  apart > tolerance.units and noise is some(limit) and apart > limit.units
+}
+
+// Each row has just one verdict that fits it.
+spec fn Verdict.fits(self, row: Row, tolerance: Tolerance) -> Bool {
+  match row.outcome {
+    :unknown(dropped) => self == :unknown(dropped)
+    :measured(rates) if not is_clear(rates, tolerance) => self is :similar
+    :measured(rates) if rates.batch.rate > rates.reference.rate => self is :faster
+    :measured(_) => self is :slower
+  }
+}
+
 pub fn judge(row: Row, tolerance: Tolerance) -> Verdict {
+  claim result.fits(row, tolerance)
+
   // The verdict never points the wrong way, and what wasn't measured is never passed off as
   // similar.
   claim if result is :faster {

@@ -22,6 +22,27 @@ test "a difference has to exceed the noise too" {
   expect judge(measured_row(seconds(0, 30), 10.0, 14.3, noise: 1.0), 1.0) == :faster
 }
 
+test "a difference well over the noise is never called unclear" (
+  rate: i16,
+  excess: u16,
+  noise: u8,
+) {
+  (low, high) = (Rate.units(rate), Rate.units(Int(rate) + 11 + 5 * Int(noise) + Int(excess)))
+  expect judge(measured_row(seconds(0, 30), low, high, F64(noise) / 10.0), 1.0) == :faster
+  expect judge(measured_row(seconds(0, 30), high, low, F64(noise) / 10.0), 1.0) == :slower
+}
+
+test "the margin counts the noise of both probes" {
+  (a, b) = each((3.0, 4.0), (5.0, 0.0), (0.0, 5.0))
+  quiet = Measurement { rate: 10.0, noise: 0.0, window: seconds(0, 30) }
+  rates = Rates {
+    reference: Measurement { ..quiet, noise: a },
+    batch: Measurement { ..quiet, noise: b },
+  }
+
+  expect margin(rates, 1.0) == 15.0 and margin(rates, 20.0) == 20.0
+}
+
 test "while the temperature falls after charge, the batch that falls less is heating faster" {
   expect judge(measured_row(seconds(0, 30), -90.0, -80.0), 1.0) == :faster
 }
