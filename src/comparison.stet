@@ -21,20 +21,33 @@ pub data Row { span: Aligned, outcome: Outcome }
 // The time before or after first crack. No window leaves its phase, so none blurs an event.
 pub data Phase { reference: read Probe, batch: read Probe, span: Aligned, resolution: Resolution }
 
-spec fn is_sound_window(window: Span, focus: Span, phase: Span, probe: Probe) -> Bool {
-  window.start + window.end == focus.start + focus.end
+// The rate is the probe's own, over a window that's centered on the row and takes all of it in, and
+// that crosses no event and no dropout.
+spec fn is_sound_rate(measured: Measurement, focus: Span, phase: Span, probe: Probe) -> Bool {
+  window = measured.window
+  measured.is_from(probe)
+    and window.start + window.end == focus.start + focus.end
+    and window.contains(focus)
+    and window.length() >= 5000
     and phase.start <= window.start
     and window.end <= phase.end
     and probe.worked_throughout(window)
 }
 
-// Each rate comes from a window that's centered on its row, and crosses no event and no dropout.
+// The span isn't empty, and is the same part of the phase in both logs.
+spec fn Phase.is_lined_up(self, span: Aligned) -> Bool {
+  span.reference.start < span.reference.end
+    and @span.reference.contains(span.reference)
+    and span.batch.start == @span.batch_time(span.reference.start)
+    and span.batch.end == @span.batch_time(span.reference.end)
+}
+
 spec fn Phase.is_sound(self, row: Row) -> Bool {
-  match row.outcome {
+  @is_lined_up(row.span) and match row.outcome {
     :unknown(_) => true
-    :measured(rates) => is_sound_window(
-      rates.reference.window, row.span.reference, @span.reference, @reference,
-    ) and is_sound_window(rates.batch.window, row.span.batch, @span.batch, @batch)
+    :measured(rates) => is_sound_rate(
+      rates.reference, row.span.reference, @span.reference, @reference,
+    ) and is_sound_rate(rates.batch, row.span.batch, @span.batch, @batch)
   }
 }
 
@@ -106,7 +119,7 @@ fn Phase.row_end(self, start: Time, limit: Time) -> Time {
 // The batch's window is stretched like its row, so that both curves are smoothed alike. Each rate
 // is then measured on its own log's clock.
 fn Phase.measure_row(self, focus: Span, section: Span) -> Row {
-  require @span.reference.contains(section)
+  require @span.reference.contains(section), focus.length() > 0
   claim @is_sound(result) and result.span.reference == focus
 
   span = @span.part(focus)

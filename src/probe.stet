@@ -152,10 +152,24 @@ proof fn times_increase(readings: [Reading]) {
   if readings.size > 1 { times_increase(readings[..readings.size - 1]) }
 }
 
+// The readings start with the last one at or before the span, and stop with the first at or after
+// it.
+spec fn just_reach(readings: [Reading], span: Span) -> Bool {
+  readings.size >= 2
+    and readings[0].time <= span.start < readings[1].time
+    and readings[readings.size - 2].time < span.end <= readings[readings.size - 1].time
+}
+
 // Returns the fewest readings that reach both ends of the span, or none if the probe dropped out.
 pub fn Probe.readings_over(self, span: Span) -> [Reading]? {
   require span.start < span.end
   claim (result is not none) == @worked_throughout(span)
+  claim if result is some(found) { just_reach(found, span) }
+  claim if result is some(found) {
+    any first in 0..=@log.readings.size - found.size {
+      identical(found, @log.readings[first..first + found.size])
+    }
+  }
 
   readings = @log.readings
   proof times_increase(readings)

@@ -56,11 +56,19 @@ fn standard_error(probe: Probe, window: Span) -> F64 {
     * (12.0 * gap / (length * (length + gap) * (length + 2.0 * gap))).sqrt()
 }
 
+// The rate and its noise come from this probe's readings in the window, on its own clock.
+pub spec fn Measurement.is_from(self, probe: Probe) -> Bool {
+  @window.start < @window.end
+    and probe.readings_over(@window) is some(readings)
+    and @rate == per_minute(fitted_slope(readings, @window))
+    and identical(@noise, standard_error(probe, @window))
+}
+
 // Returns none if the probe dropped out anywhere in the window.
 pub fn measure(probe: Probe, window: Span) -> Measurement? {
   require window.start < window.end
   claim (result is not none) == probe.worked_throughout(window)
-  claim if result is some(measured) { measured.window == window }
+  claim if result is some(measured) { measured.window == window and measured.is_from(probe) }
 
   readings = try probe.readings_over(window)
   rate = per_minute(fitted_slope(readings, window))
