@@ -42,13 +42,19 @@ spec fn Phase.is_lined_up(self, span: Aligned) -> Bool {
     and span.batch.end == @span.batch_time(span.reference.end)
 }
 
+// An unknown row blames just the probes that dropped out during it.
 spec fn Phase.is_sound(self, row: Row) -> Bool {
   @is_lined_up(row.span) and match row.outcome {
-    :unknown(_) => true
+    :unknown(dropped) => dropped.reference == @reference.dropped_during(row.span.reference)
+      and dropped.batch == @batch.dropped_during(row.span.batch)
     :measured(rates) => is_sound_rate(
       rates.reference, row.span.reference, @span.reference, @reference,
     ) and is_sound_rate(rates.batch, row.span.batch, @span.batch, @batch)
   }
+}
+
+spec fn Phase.both_worked(self, span: Span) -> Bool {
+  @reference.worked_throughout(span) and @batch.worked_throughout(@span.part(span).batch)
 }
 
 // The rows run from `start` to `end` on the reference's clock, with no hole and no overlap.
@@ -120,15 +126,28 @@ fn Phase.row_end(self, start: Time, limit: Time) -> Time {
 // is then measured on its own log's clock.
 fn Phase.measure_row(self, focus: Span, section: Span) -> Row {
   require @span.reference.contains(section), focus.length() > 0
+  proved require focus == section or @both_worked(section)
   claim @is_sound(result) and result.span.reference == focus
 
   span = @span.part(focus)
   window = smoothing.centered_window(focus, section, @resolution.window)
   stretched = @span.part(window).batch
   batch_window = smoothing.centered_window(span.batch, stretched, stretched.length())
-  if batch_window.length() == 0 { return Row { span, outcome: :unknown(Dropped {}) } }
+  prove @span.part(section).batch.contains(batch_window)
+  prove if focus == section { window == focus and batch_window == span.batch }
+  prove if focus != section {
+    @reference.worked_throughout(window) and @reference.worked_throughout(focus)
+  }
+
+  prove if focus != section {
+    @batch.worked_throughout(batch_window) and @batch.worked_throughout(span.batch)
+  }
 
   reference = smoothing.measure(@reference, window)
+  if batch_window.length() == 0 {
+    return Row { span, outcome: :unknown(Dropped { reference: reference is none }) }
+  }
+
   batch = smoothing.measure(@batch, batch_window)
   is_long_enough = min(window.length(), batch_window.length()) >= shortest_window
   if is_long_enough and reference is some(expected) and batch is some(actual) {

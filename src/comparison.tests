@@ -1,4 +1,5 @@
 import ./helpers { Burst, flaky_probe, probe_of, seconds }
+import ./roast_log
 
 fn rows_in(span: Aligned, reference: Probe, batch: Probe, step: Int = 30) -> List<Row> {
   resolution = Resolution { step: step * second, window: 60 * second }
@@ -42,6 +43,13 @@ test "a flickering probe is one unknown row, and the rest is measured" {
   expect rows[1].outcome == :unknown(Dropped { batch: true })
   expect rows.count(row => row.outcome is :measured(_)) == 3
   expect rows_before_crack(batch, steady())[1].outcome == :unknown(Dropped { reference: true })
+}
+
+test "the reference's dropout is named even where it takes up no time in the batch" {
+  reference = probe_of(130, 200, time => if time == 50.0 { none } else { 90.0 + time / 5.0 })
+  instant = Probe(roast_log.parse("time,bt,event\n0,90,charge\n0.01,91,fc"))
+  expect rows_before_crack(reference, instant).map(row => row.outcome)
+    == [:unknown(Dropped { reference: true })]
 }
 
 test "a mistyped time that makes a huge gap is a single row" {

@@ -143,6 +143,10 @@ pub spec fn Probe.worked_throughout(self, span: Span) -> Bool {
     }
 }
 
+pub spec fn Probe.dropped_during(self, span: Span) -> Bool {
+  span.start < span.end and not @worked_throughout(span)
+}
+
 proof fn times_increase(readings: [Reading]) {
   require every i in 1..readings.size { readings[i - 1].time < readings[i].time }
   claim every j in 0..readings.size {
