@@ -188,26 +188,102 @@ pub fn Probe.readings_over(self, span: Span) -> [Reading]? {
   readings[after_start - 1..last + 1]
 }
 
+pub spec fn any_overlaps(spans: [Span], span: Span) -> Bool {
+  any each in spans { each.start < span.end and span.start < each.end }
+}
+
 // Lists the unknown stretches of the roast in order, including any time before the first reading
 // or after the last.
 pub fn Probe.dropouts(self) -> List<Span> {
+  claim every dropout in result {
+    @log.events.charge <= dropout.start < dropout.end <= @log.events.end
+  }
+
+  claim every i in 1..result.size { result[i - 1].end < result[i].start }
+
+  // Every dropout is listed, and no other time is.
+  claim every span: Span {
+    if @log.events.charge <= span.start < span.end <= @log.events.end {
+      any_overlaps(result, span) == @dropped_during(span)
+    }
+  }
+
+  join_within(@lost_spans(), @log.events.roast())
+}
+
+// No span is empty, and none starts before the one before it ends.
+spec fn are_in_order(spans: [Span]) -> Bool {
+  (every span in spans { span.start < span.end })
+    and every i in 1..spans.size { spans[i - 1].end <= spans[i].start }
+}
+
+// Lists each gap that's a dropout, and any of the roast that the readings don't reach.
+fn Probe.lost_spans(self) -> List<Span> {
+  claim are_in_order(result)
+  claim every span: Span {
+    if @log.events.charge <= span.start < span.end <= @log.events.end {
+      any_overlaps(result, span) == @dropped_during(span)
+    }
+  }
+
   roast = @log.events.roast()
   readings = @log.readings
   if readings.is_empty() { return [roast] }
 
   (first, last) = (readings[0].time, readings[readings.size - 1].time)
-  var lost = gaps(readings).filter(gap => @is_dropout(gap))
-  if roast.start < first { lost.insert(0, Span { start: roast.start, end: first }) }
-  if last < roast.end { lost.push(Span { start: last, end: roast.end }) }
+  var lost = List<Span>()
+  if roast.start < first { lost.push(Span { start: roast.start, end: first }) }
+  for i in 1..readings.size {
+    invariant are_in_order(lost)
+    invariant every each in lost { each.end <= readings[i - 1].time }
+    invariant every span: Span {
+      if roast.start <= span.start < span.end {
+        any_overlaps(lost, span)
+          == (span.start < first or any j in 1..i {
+            readings[j - 1].time < span.end
+              and span.start < readings[j].time
+              and @lost_between(readings[j - 1].time, readings[j].time)
+          })
+      }
+    }
 
-  var merged = List<Span>()
-  for span in lost.filter_map(each => each.intersection(roast)) {
-    if merged.last() is some(previous) and previous.end == span.start {
-      merged[merged.size - 1] = Span { start: previous.start, end: span.end }
-    } else {
-      merged.push(span)
+    gap = gap_before(readings, i)
+    if @is_dropout(gap) { lost.push(gap) }
+  }
+
+  if last < roast.end { lost.push(Span { start: last, end: roast.end }) }
+  lost
+}
+
+// Cuts the spans down to `bounds`, and joins those that meet.
+fn join_within(spans: [Span], bounds: Span) -> List<Span> {
+  proved require are_in_order(spans)
+  claim every i in 1..result.size { result[i - 1].end < result[i].start }
+  claim every span in result { bounds.start <= span.start < span.end <= bounds.end }
+  claim every span: Span {
+    if bounds.start <= span.start < span.end <= bounds.end {
+      any_overlaps(result, span) == any_overlaps(spans, span)
     }
   }
 
-  merged
+  var joined = List<Span>()
+  for at, whole in spans {
+    invariant every i in 1..joined.size { joined[i - 1].end < joined[i].start }
+    invariant if joined.size > 0 { at > 0 and joined[joined.size - 1].end <= spans[at - 1].end }
+    invariant every span in joined { bounds.start <= span.start < span.end <= bounds.end }
+    invariant every span: Span {
+      if bounds.start <= span.start < span.end <= bounds.end {
+        any_overlaps(joined, span) == any_overlaps(spans[..at], span)
+      }
+    }
+
+    part = whole.intersection(bounds) else continue
+    if joined.last() is some(previous) and previous.end == part.start {
+      joined[joined.size - 1] = Span { start: previous.start, end: part.end }
+    } else {
+      joined.push(part)
+    }
+  }
+
+  joined
 }
