@@ -49,6 +49,24 @@ pub fn Aligned.part(self, span: Span) -> Aligned {
 pub fn Aligned.reference_span(self, span: Span) -> Span {
   require @reference.length() > 0, @batch.length() > 0, @batch.contains(span)
   claim @batch_time(result.start) <= span.start and span.end <= @batch_time(result.end)
+  claim @reference.contains(result)
+
+  claim every time: Time {
+    if @reference.start <= time <= result.start { @batch_time(time) <= span.start }
+  }
+
+  claim every time: Time {
+    if result.end <= time <= @reference.end { span.end <= @batch_time(time) }
+  }
+
+  // It's rounded no further than it has to be.
+  claim every time: Time {
+    if result.start < time <= @reference.end { span.start <= @batch_time(time) }
+  }
+
+  claim every time: Time {
+    if @reference.start <= time < result.end { @batch_time(time) < span.end }
+  }
 
   Span {
     start: rescale(span.start, @batch, @reference, :floor),
@@ -70,4 +88,18 @@ pub proof fn development_is_not_stretched(reference: Events, batch: Events, elap
   require 0 < elapsed <= min(reference.end - reference.first_crack, batch.end - batch.first_crack)
   claim after_crack(reference, batch).batch_time(reference.first_crack + elapsed)
     == batch.first_crack + elapsed
+}
+
+pub proof fn stretching_is_even(aligned: Aligned, span: Span, least: Millis) {
+  require aligned.reference.contains(span), span.start < span.end
+  require span.length() * aligned.batch.length() >= least * aligned.reference.length()
+  claim aligned.part(span).batch.length() >= least
+
+  (source, target) = (aligned.reference.length(), aligned.batch.length())
+  early = aligned.batch_time(span.start) - aligned.batch.start
+  late = aligned.batch_time(span.end) - aligned.batch.start
+  prove early * source <= (span.start - aligned.reference.start) * target
+  prove (span.end - aligned.reference.start) * target < (late + 1) * source
+  prove (early + least) * source < (late + 1) * source
+  prove early + least < late + 1
 }

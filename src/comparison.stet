@@ -1,6 +1,6 @@
 // Cuts a phase of two roasts into rows, and measures both rates of rise in each.
 import ./alignment { Aligned }
-import ./probe { Probe }
+import ./probe { Probe, any_overlaps }
 import ./smoothing { Measurement }
 import ./timeline { Millis, Span, Time, second }
 
@@ -20,6 +20,8 @@ pub data Row { span: Aligned, outcome: Outcome }
 
 // The time before or after first crack. No window leaves its phase, so none blurs an event.
 pub data Phase { reference: read Probe, batch: read Probe, span: Aligned, resolution: Resolution }
+  where reference.log.events.roast().contains(span.reference),
+    batch.log.events.roast().contains(span.batch)
 
 // The rate is the probe's own, over a window that's centered on the row and takes all of it in, and
 // that crosses no event and no dropout.
@@ -57,6 +59,38 @@ spec fn Phase.both_worked(self, span: Span) -> Bool {
   @reference.worked_throughout(span) and @batch.worked_throughout(@span.part(span).batch)
 }
 
+// Both probes worked throughout the span, which lasts 5 seconds or more in both logs.
+spec fn Phase.can_measure(self, span: Span) -> Bool {
+  @span.reference.contains(span)
+    and span.length() >= 5000
+    and @span.part(span).batch.length() >= 5000
+    and @both_worked(span)
+}
+
+// The same, and the batch's probe worked for a millisecond more, since its times are rounded down.
+spec fn Phase.is_clear(self, span: Span) -> Bool {
+  if not @can_measure(span) { return false }
+  batch = @span.part(span).batch
+  @batch.worked_throughout(Span { start: batch.start, end: min(batch.end + 1, @span.batch.end) })
+}
+
+spec fn Phase.has_no_clear_time(self, span: Span) -> Bool {
+  every clear: Span {
+    if @is_clear(clear) { not clear.overlaps(span) }
+  }
+}
+
+// A step lasts 5 seconds or more in both logs. If it doesn't, a row may be too short to measure.
+spec fn Phase.has_long_steps(self) -> Bool {
+  @resolution.step >= 5000
+    and @resolution.step * @span.batch.length() >= 5000 * @span.reference.length()
+}
+
+// Wherever both probes worked for long enough, the row is measured.
+spec fn Phase.hides_nothing(self, row: Row) -> Bool {
+  row.outcome is :measured(_) or not @has_long_steps() or @has_no_clear_time(row.span.reference)
+}
+
 // The rows run from `start` to `end` on the reference's clock, with no hole and no overlap.
 spec fn covers(rows: [Row], start: Millis, end: Millis) -> Bool {
   if rows.size == 0 { return start == end }
@@ -69,46 +103,144 @@ spec fn covers(rows: [Row], start: Millis, end: Millis) -> Bool {
 
 pub fn Phase.rows(self) -> List<Row> {
   claim every row in result { @is_sound(row) }
+  claim every row in result { @hides_nothing(row) }
   claim covers(result, @span.reference.start, @span.reference.end)
 
   var rows = List<Row>(), start = @span.reference.start
   end = @span.reference.end
-  for edge in @dropout_edges() {
+  edges = @dropout_edges()
+  for at, edge in edges {
+    invariant start == @span.reference.start or edges.has(start)
+    invariant every earlier in edges[..at] { earlier <= start or end <= earlier }
+
     if start < edge < end {
+      proof section_is_whole(self, edges, Span { start, end: edge })
       @add_section(edit rows, Span { start, end: edge })
       start = edge
     }
   }
 
-  if start < end { @add_section(edit rows, Span { start, end }) }
+  if start < end {
+    proof section_is_whole(self, edges, Span { start, end })
+    @add_section(edit rows, Span { start, end })
+  }
+
   rows
+}
+
+// Both probes' dropouts, on the reference's clock.
+fn Phase.dropouts(self) -> List<Span> {
+  claim every span: Span {
+    if @is_clear(span) { not any_overlaps(result, span) }
+  }
+
+  claim every span: Span {
+    if @span.reference.contains(span) and span.start < span.end and not any_overlaps(result, span) {
+      not @reference.dropped_during(span) and not @batch.dropped_during(@span.part(span).batch)
+    }
+  }
+
+  var dropouts = @reference.dropouts()
+  lost = @batch.dropouts()
+  for at, dropout in lost {
+    invariant every span: Span {
+      if @is_clear(span) { not any_overlaps(dropouts, span) }
+    }
+
+    invariant every span: Span {
+      if @span.reference.contains(span)
+          and span.start < span.end
+          and not any_overlaps(dropouts, span) {
+        not @reference.dropped_during(span)
+          and (@span.part(span).batch.length() == 0
+            or not any_overlaps(lost[..at], @span.part(span).batch))
+      }
+    }
+
+    part = dropout.intersection(@span.batch) else continue
+    mapped = @span.reference_span(part)
+    prove every span: Span {
+      if @span.reference.contains(span) and @span.part(span).batch.overlaps(part) {
+        span.overlaps(mapped)
+      }
+    }
+
+    dropouts.push(mapped)
+  }
+
+  dropouts
+}
+
+// No edge is inside clear time, and clear time goes on as far as the nearest edge on each side.
+spec fn Phase.are_edges(self, edges: [Time]) -> Bool {
+  (every clear: Span {
+    if @is_clear(clear) {
+      every edge in edges { not clear.start < edge < clear.end }
+    }
+  })
+    and every clear: Span {
+      every wider: Span {
+        if @is_clear(clear)
+            and wider.contains(clear)
+            and @span.reference.contains(wider)
+            and (every edge in edges { not wider.start < edge < wider.end }) {
+          @can_measure(wider)
+        }
+      }
+    }
 }
 
 // The reference's times at which either probe drops out or comes back, in order.
 fn Phase.dropout_edges(self) -> List<Time> {
-  var dropouts = @reference.dropouts()
-  for dropout in @batch.dropouts() {
-    if dropout.intersection(@span.batch) is some(part) { dropouts.push(@span.reference_span(part)) }
-  }
+  claim result.is_sorted() and @are_edges(result)
 
   var edges = List<Time>()
-  for dropout in dropouts { edges.extend([dropout.start, dropout.end]) }
+  dropouts = @dropouts()
+  for at, dropout in dropouts {
+    invariant every each in dropouts[..at] { edges.has(each.start) and edges.has(each.end) }
+    invariant every edge in edges {
+      any each in dropouts { edge == each.start or edge == each.end }
+    }
+
+    edges.extend([dropout.start, dropout.end])
+  }
+
   edges.sorted()
+}
+
+proof fn section_is_whole(phase: Phase, edges: [Time], section: Span) {
+  require phase.are_edges(edges), phase.span.reference.contains(section)
+  require section.start == phase.span.reference.start or edges.has(section.start)
+  require section.end == phase.span.reference.end or edges.has(section.end)
+  require every edge in edges { not section.start < edge < section.end }
+  claim phase.can_measure(section) or phase.has_no_clear_time(section)
 }
 
 // Adds the rows for a section, which is the time between two neighboring edges.
 fn Phase.add_section(self, edit rows: List<Row>, section: Span) {
   proved require covers(rows, @span.reference.start, section.start)
-  proved require every row in rows { @is_sound(row) }
+  proved require every row in rows { @is_sound(row) and @hides_nothing(row) }
+  proved require @can_measure(section) or @has_no_clear_time(section)
   claim covers(rows, @span.reference.start, section.end)
-  claim every row in rows { @is_sound(row) }
+  claim every row in rows { @is_sound(row) and @hides_nothing(row) }
 
   whole = @measure_row(section, section)
   if whole.outcome is :unknown(_) { return @add_row(edit rows, whole) }
 
   var start = section.start
   while start < section.end {
+    invariant start == section.start
+      or start == section.end
+      or section.end - start >= @resolution.step
+
     end = @row_end(start, section.end)
+    prove if @has_long_steps() and end - start >= @resolution.step {
+      @span.part(Span { start, end }).batch.length() >= 5000
+    } by {
+      alignment.stretching_is_even(@span, Span { start, end }, 5000)
+    }
+
+    prove if @has_long_steps() { @can_measure(Span { start, end }) }
     @add_row(edit rows, @measure_row(Span { start, end }, section))
     start = end
   }
@@ -128,6 +260,8 @@ fn Phase.measure_row(self, focus: Span, section: Span) -> Row {
   require @span.reference.contains(section), focus.length() > 0
   proved require focus == section or @both_worked(section)
   claim @is_sound(result) and result.span.reference == focus
+  claim if @can_measure(focus) { result.outcome is :measured(_) }
+  claim if focus == section and result.outcome is :measured(_) { @can_measure(section) }
 
   span = @span.part(focus)
   window = smoothing.centered_window(focus, section, @resolution.window)
@@ -160,9 +294,10 @@ fn Phase.measure_row(self, focus: Span, section: Span) -> Row {
 // Unknown rows that meet are joined, so that a flickering probe doesn't fill the report.
 fn Phase.add_row(self, edit rows: List<Row>, row: Row) {
   proved require covers(rows, @span.reference.start, row.span.reference.start)
-  proved require @is_sound(row) and every earlier in rows { @is_sound(earlier) }
+  proved require @is_sound(row) and @hides_nothing(row)
+  proved require every earlier in rows { @is_sound(earlier) and @hides_nothing(earlier) }
   claim covers(rows, @span.reference.start, row.span.reference.end)
-  claim every kept in rows { @is_sound(kept) }
+  claim every kept in rows { @is_sound(kept) and @hides_nothing(kept) }
 
   if rows.last() is some(last) and last.outcome is :unknown(a) and row.outcome is :unknown(b) {
     span = @span.part(Span { start: last.span.reference.start, end: row.span.reference.end })
