@@ -5,6 +5,26 @@ import ./timeline { Millis, Span, Time }
 // The same part of two roasts, each on its own log's clock.
 pub data Aligned { reference: Span, batch: Span }
 
+// Each part starts where the one before it ended, on both clocks, and none is empty in the
+// reference.
+pub spec fn are_consecutive(parts: [Aligned]) -> Bool {
+  (every part in parts { part.reference.start < part.reference.end }) and every i in 1..parts.size {
+    parts[i - 1].reference.end == parts[i].reference.start
+      and parts[i - 1].batch.end == parts[i].batch.start
+  }
+}
+
+// The parts cover this time on both clocks, with no hole and no overlap.
+pub spec fn Aligned.is_covered_by(self, parts: [Aligned]) -> Bool {
+  if parts.size == 0 { return @reference.length() == 0 and @batch.length() == 0 }
+  (first, last) = (parts[0], parts[parts.size - 1])
+  are_consecutive(parts)
+    and first.reference.start == @reference.start
+    and first.batch.start == @batch.start
+    and last.reference.end == @reference.end
+    and last.batch.end == @batch.end
+}
+
 // The batch is stretched evenly between charge and first crack.
 pub fn before_crack(reference: Events, batch: Events) -> Aligned {
   Aligned {
@@ -77,6 +97,15 @@ pub fn Aligned.reference_span(self, span: Span) -> Span {
 pub proof fn events_line_up(reference: Events, batch: Events) {
   claim before_crack(reference, batch).batch_time(reference.charge) == batch.charge
   claim before_crack(reference, batch).batch_time(reference.first_crack) == batch.first_crack
+}
+
+pub proof fn phases_run_from_charge_until_a_roast_ends(reference: Events, batch: Events) {
+  spec before = before_crack(reference, batch)
+  spec after = after_crack(reference, batch)
+  claim before.reference.start == reference.charge and before.batch.start == batch.charge
+  claim before.reference.end == after.reference.start and before.batch.end == after.batch.start
+  claim after.reference.end <= reference.end and after.batch.end <= batch.end
+  claim after.reference.end == reference.end or after.batch.end == batch.end
 }
 
 pub proof fn time_never_runs_backward(aligned: Aligned, earlier: Time, later: Time) {

@@ -21,7 +21,8 @@ pub data Row { span: Aligned, outcome: Outcome }
 // The time before or after first crack. No window leaves its phase, so none blurs an event.
 pub data Phase { reference: read Probe, batch: read Probe, span: Aligned, resolution: Resolution }
   where reference.log.events.roast().contains(span.reference),
-    batch.log.events.roast().contains(span.batch)
+    batch.log.events.roast().contains(span.batch),
+    span.reference.length() > 0 or span.batch.length() == 0
 
 // The rate is the probe's own, over a window that's centered on the row and takes all of it in, and
 // that crosses no event and no dropout.
@@ -104,7 +105,7 @@ spec fn covers(rows: [Row], start: Millis, end: Millis) -> Bool {
 pub fn Phase.rows(self) -> List<Row> {
   claim every row in result { @is_sound(row) }
   claim every row in result { @hides_nothing(row) }
-  claim covers(result, @span.reference.start, @span.reference.end)
+  claim @span.is_covered_by(result.map(row => row.span))
 
   var rows = List<Row>(), start = @span.reference.start
   end = @span.reference.end

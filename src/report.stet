@@ -117,6 +117,8 @@ fn Tables.time_cells(self, span: Aligned) -> List<Text> {
 }
 
 fn Tables.summary(self, rows: [Row]) -> Text {
+  proved require alignment.are_consecutive(rows.map(row => row.span))
+
   var lines: List<List<Text>> = [["reference", "batch", "the batch's rate of rise"]]
   for stretch in verdict.stretches(rows, @tolerance) {
     lines.push(@time_cells(stretch.span) + [finding(stretch)])
