@@ -137,6 +137,23 @@ fn read_entries(text: Str) -> List<Entry> {
 
 fn Entry.marks(self, event: Event) -> Bool { event.spellings.words().has(@label) }
 
+spec fn is_marked(event: Event, entries: [Entry]) -> Bool {
+  any entry in entries { entry.marks(event) }
+}
+
+// Any two marks are in the order of their events, and marks of the same event agree.
+spec fn marks_make_sense(entries: [Entry]) -> Bool {
+  every a in entries {
+    every b in entries {
+      (not (a.marks(:charge) and b.marks(:charge)) or a.time == b.time)
+        and (not (a.marks(:first_crack) and b.marks(:first_crack)) or a.time == b.time)
+        and (not (a.marks(:drop) and b.marks(:drop)) or a.time == b.time)
+        and (not (a.marks(:charge) and b.marks(:first_crack)) or a.time < b.time)
+        and (not (a.marks(:first_crack) and b.marks(:drop)) or a.time <= b.time)
+    }
+  }
+}
+
 fn time_of(event: Event, entries: [Entry]) -> Time? {
   claim if succeeds {
     (result is none) == not entries.any(entry => entry.marks(event))
@@ -161,6 +178,18 @@ fn find_events(entries: [Entry]) -> Events {
   claim if not entries.any(entry => entry.marks(:charge)) { fails }
   claim if not entries.any(entry => entry.marks(:first_crack)) { fails }
 
+  // A log whose marks make sense is refused only for the event that it lacks.
+  spec has_charge = is_marked(:charge, entries)
+  spec has_crack = is_marked(:first_crack, entries)
+  claim succeeds == (has_charge and has_crack and marks_make_sense(entries))
+  claim if marks_make_sense(entries) and not has_charge {
+    if has_crack { fails :no_event(:charge) } else { fails :no_events }
+  }
+
+  claim if marks_make_sense(entries) and has_charge and not has_crack {
+    fails :no_event(:first_crack)
+  }
+
   // Each event is exactly where the log marks it.
   claim if succeeds {
     every entry in entries {
@@ -171,6 +200,18 @@ fn find_events(entries: [Entry]) -> Events {
   claim if succeeds {
     every entry in entries {
       if entry.marks(:first_crack) { result.first_crack == entry.time }
+    }
+  }
+
+  // The roast ends at its drop, or else at the latest row.
+  claim if succeeds {
+    if is_marked(:drop, entries) {
+      every entry in entries {
+        if entry.marks(:drop) { result.end == entry.time }
+      }
+    } else {
+      (any entry in entries { result.end == entry.time })
+        and every entry in entries { entry.time <= result.end }
     }
   }
 
@@ -200,6 +241,13 @@ fn average_reading(simultaneous: [Entry]) -> Reading? {
 }
 
 pub fn parse(text: Str) -> RoastLog fails Refusal {
+  // Nothing that's done to the readings moves an event, or lets a log through without one.
+  claim if succeeds {
+    read_entries(text) returns entries
+      and find_events(entries) returns events
+      and result.events == events
+  }
+
   var entries = read_entries(text) catch csv.ParseError(error) { fail Refusal.not_csv(error) }
   events = find_events(entries)
   marks = entries.filter(entry => entry.is_mark()).map(entry => entry.time).sorted()
