@@ -154,6 +154,14 @@ test "a refused or unreadable batch doesn't hold up the others" with scenarios {
   })
 }
 
+test "control characters in a refused log don't reach the terminal" with scenarios {
+  with_logs(() => {
+    write_file("odd", "time,bt,event\n0,\u{1b}[2J,charge\n")
+    stderr = run_command("good odd").stderr
+    expect stderr.contains("isn't a temperature") and not stderr.contains("\u{1b}")
+  })
+}
+
 test "a Latin-1 log that ends at first crack is compared that far" with scenarios {
   with_logs(() => {
     write_file("short", concat(["time,BT ", [0xb0], "C,event\n0,90,charge\n60,102,fc"]))

@@ -16,8 +16,18 @@ test "a spreadsheet's export is read" {
   expect log.events.first_crack == 5000
 }
 
+test "cells may be separated by commas, semicolons, tabs or bars" {
+  text = "time,bt,event\n0,90,charge\n5,95,fc\n"
+  expect parse(text.replace(",", each(";", "\t", "|"))) == parse(text)
+}
+
+test "a temperature may be just over 0, or as high as 900" {
+  expect parse_rows("0,0.1,charge\n1,900,fc").readings.map(reading => reading.degrees)
+    == [0.1, 900.0]
+}
+
 test "what loggers write for a missing reading isn't a temperature" {
-  cell = each("", " ", "NaN", "n/a", "-", "-1", "0.0", "999.9")
+  cell = each("", " ", "NaN", "NA", "n/a", "null", "?", "-", "--", "-1", "0.0", "900.1", "999.9")
   log = parse_rows("0,90,charge\n1,{cell},\n2,92,first_crack")
   expect log.missing == [1000] and log.readings.size == 2
 }
@@ -31,6 +41,52 @@ test "an event may have a row of its own, anywhere in the file" {
 test "readings that share a time are averaged" {
   log = parse_rows("0,90,charge\n0,91,charge\n0,\n1,95,fc")
   expect log.readings[0].degrees == 90.5 and log.missing.is_empty()
+}
+
+type Cell = degrees(Degrees) | empty | fault
+type Degrees = Int where 1 <= it <= 900
+type Line { is_later: Bool, cell: Cell, has_label: Bool }
+
+test "readings, missing ones and marks agree with a plain reading of the rows" (lines: List<Line>) {
+  var text = "0,90,charge\n", time = 1, timed = List<(Int, Line)>()
+  for line in lines {
+    if line.is_later { time += 1 }
+    cell = match line.cell {
+      :degrees(degrees) => "{degrees}"
+      :empty => ""
+      :fault => "NaN"
+    }
+
+    text.add("{time},{cell},{if line.has_label { "gas up" } else { "" }}\n")
+    timed.push((time, line))
+  }
+
+  log = parse_rows("{text}{time + 1},99,fc")
+  var readings: List<Reading> = [Reading { time: 0, degrees: 90.0 }]
+  var missing = List<Time>(), marks = List<Time>()
+  for now in 1..=time {
+    var total = 0, count = 0, is_lost = false
+    for (at, line) in timed {
+      if at != now { continue }
+      match line.cell {
+        :degrees(degrees) => {
+          total += degrees
+          count += 1
+        }
+        :empty if line.has_label => marks.push(now * 1000)
+        :empty | :fault => is_lost = true
+      }
+    }
+
+    if count > 0 {
+      readings.push(Reading { time: now * 1000, degrees: F64(total) / F64(count) })
+    }
+
+    if count == 0 and is_lost { missing.push(now * 1000) }
+  }
+
+  readings.push(Reading { time: (time + 1) * 1000, degrees: 99.0 })
+  expect log.readings == readings and log.missing == missing and log.marks == marks
 }
 
 test "a log that lacks an event is refused" {
@@ -55,4 +111,30 @@ test "a malformed log is refused" {
   expect parse_rows("0,hot") fails :bad_temperature(2, "hot")
   expect parse_rows("0,\"90") fails :not_csv(_)
   expect parse_rows("0,90,charge\n5,95,fc\n4,94") fails :time_goes_back(4)
+}
+
+fn explanation_for(text: Str) -> Text {
+  _ = parse(text) catch refusal { return refusal.explanation() }
+  "accepted"
+}
+
+test "a refusal says what's wrong, and where" {
+  (rows, words) = each(
+    ("0,90", "neither charge nor first crack is marked"),
+    ("0,90,fc", "charge isn't marked"),
+    ("0,90,charge", "first crack isn't marked"),
+    ("0,90,fc\n1,91,charge", "first crack has to come after charge"),
+    ("0,90,charge\n1,91,drop\n2,92,fc", "drop is marked before first crack"),
+    ("0,90,charge\n1,91,charge", "line 3: charge is already marked at another time"),
+    ("0,90,charge\n5,95,fc\n4,94", "line 4: the time is earlier"),
+    ("soon,90", "line 2: 'soon' isn't a time"),
+    ("0,hot", "line 2: 'hot' isn't a temperature"),
+    ("0,90,5,charge", "line 2 has more cells than the header"),
+  )
+  expect explanation_for("time,bt,event\n{rows}").starts_with(words)
+}
+
+test "a refusal names the column that's missing or repeated" {
+  expect explanation_for("time,event").starts_with("its first row names no temperature column")
+  expect explanation_for("time,bt,event,events") == "it has more than one event column"
 }
