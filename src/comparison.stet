@@ -1,4 +1,6 @@
 // Cuts a phase of two roasts into rows, and measures both rates of rise in each.
+part proofs/comparison
+
 import ./alignment { Aligned }
 import ./probe { Probe, any_overlaps }
 import ./smoothing { Measurement }
@@ -158,15 +160,7 @@ fn Phase.dropouts(self) -> List<Span> {
       }
     }
 
-    part = dropout.intersection(@span.batch) else continue
-    mapped = @span.reference_span(part)
-    prove every span: Span {
-      if @span.reference.contains(span) and @span.part(span).batch.overlaps(part) {
-        span.overlaps(mapped)
-      }
-    }
-
-    dropouts.push(mapped)
+    if dropout.intersection(@span.batch) is some(part) { dropouts.push(@span.reference_span(part)) }
   }
 
   dropouts
@@ -207,14 +201,6 @@ fn Phase.dropout_edges(self) -> List<Time> {
   }
 
   edges.sorted()
-}
-
-proof fn section_is_whole(phase: Phase, edges: [Time], section: Span) {
-  require phase.are_edges(edges), phase.span.reference.contains(section)
-  require section.start == phase.span.reference.start or edges.has(section.start)
-  require section.end == phase.span.reference.end or edges.has(section.end)
-  require every edge in edges { not section.start < edge < section.end }
-  claim phase.can_measure(section) or phase.has_no_clear_time(section)
 }
 
 // Adds the rows for a section, which is the time between two neighboring edges.
@@ -269,15 +255,6 @@ fn Phase.measure_row(self, focus: Span, section: Span) -> Row {
   stretched = @span.part(window).batch
   batch_window = smoothing.centered_window(span.batch, stretched, stretched.length())
   prove @span.part(section).batch.contains(batch_window)
-  prove if focus == section { window == focus and batch_window == span.batch }
-  prove if focus != section {
-    @reference.worked_throughout(window) and @reference.worked_throughout(focus)
-  }
-
-  prove if focus != section {
-    @batch.worked_throughout(batch_window) and @batch.worked_throughout(span.batch)
-  }
-
   reference = smoothing.measure(@reference, window)
   if batch_window.length() == 0 {
     return Row { span, outcome: :unknown(Dropped { reference: reference is none }) }

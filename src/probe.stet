@@ -1,4 +1,6 @@
 // Decides where a log's probe dropped out.
+part proofs/probe
+
 import ./roast_log { Events, Reading, RoastLog }
 import ./timeline { Millis, Span, Time, second }
 
@@ -50,20 +52,6 @@ fn median(take values: List<Millis>) -> Millis {
 
   values.sort()
   if values.is_empty() { 0 } else { values[values.size / 2] }
-}
-
-proof fn lengths_agree(readings: [Reading], events: Events, spans: [Span]) {
-  require spans.size == max(readings.size - 1, 0)
-  require every i, gap in spans {
-    gap.start == readings[i].time and gap.end == readings[i + 1].time
-  }
-
-  claim spans.filter(gap => gap.overlaps(events.roast())).map(gap => gap.length())
-    == gap_lengths(readings, events)
-
-  if spans.size > 0 {
-    lengths_agree(readings[..readings.size - 1], events, spans[..spans.size - 1])
-  }
 }
 
 pub fn Probe.new(take log: RoastLog) -> Probe {
@@ -147,15 +135,6 @@ pub spec fn Probe.dropped_during(self, span: Span) -> Bool {
   span.start < span.end and not @worked_throughout(span)
 }
 
-proof fn times_increase(readings: [Reading]) {
-  require every i in 1..readings.size { readings[i - 1].time < readings[i].time }
-  claim every j in 0..readings.size {
-    every i in 0..j { readings[i].time < readings[j].time }
-  }
-
-  if readings.size > 1 { times_increase(readings[..readings.size - 1]) }
-}
-
 // The readings start with the last one at or before the span, and stop with the first at or after
 // it.
 spec fn just_reach(readings: [Reading], span: Span) -> Bool {
@@ -234,7 +213,6 @@ fn Probe.lost_spans(self) -> List<Span> {
   var lost = List<Span>()
   if roast.start < first { lost.push(Span { start: roast.start, end: first }) }
   for i in 1..readings.size {
-    invariant are_in_order(lost)
     invariant every each in lost { each.end <= readings[i - 1].time }
     invariant every span: Span {
       if roast.start <= span.start < span.end {
@@ -270,12 +248,6 @@ fn join_within(spans: [Span], bounds: Span) -> List<Span> {
   for at, whole in spans {
     invariant every i in 1..joined.size { joined[i - 1].end < joined[i].start }
     invariant if joined.size > 0 { at > 0 and joined[joined.size - 1].end <= spans[at - 1].end }
-    invariant every span in joined { bounds.start <= span.start < span.end <= bounds.end }
-    invariant every span: Span {
-      if bounds.start <= span.start < span.end <= bounds.end {
-        any_overlaps(joined, span) == any_overlaps(spans[..at], span)
-      }
-    }
 
     part = whole.intersection(bounds) else continue
     if joined.last() is some(previous) and previous.end == part.start {

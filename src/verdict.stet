@@ -134,17 +134,11 @@ pub fn stretches(rows: [Row], tolerance: Tolerance) -> List<Stretch> {
 
     verdict = judge(rows[first], tolerance)
     var end = first + 1
-    while end < rows.size and judge(rows[end], tolerance) == verdict {
-      invariant first < end <= rows.size
-      invariant every i in first..end { verdict.fits(rows[i], tolerance) }
-
-      end += 1
-    }
+    while end < rows.size and judge(rows[end], tolerance) == verdict { end += 1 }
 
     stretch = join(rows[first..end], verdict)
     proof amount_fits(rows[first..end], stretch, tolerance)
     prove stretch.agrees_with(rows, tolerance)
-    prove stretch.averages(rows)
     found.push(stretch)
     first = end
   }

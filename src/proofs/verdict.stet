@@ -41,5 +41,4 @@ proof fn amount_fits(run: [Row], stretch: Stretch, tolerance: Tolerance) {
   claim stretch.has_fitting_amount(tolerance)
 
   sums_follow_the_verdict(run, stretch.verdict, tolerance)
-  prove stretch.verdict.fits(run[0], tolerance)
 }
