@@ -24,6 +24,13 @@ test "a stretched batch's rate is per minute of its own time" {
   }
 }
 
+test "the batch's window is stretched like its row" {
+  rows = rows_before_crack(steady(), probe_of(260, 400, time => 90.0 + time / 10.0))
+  expect rows[1].outcome is :measured(rates)
+    and rates.reference.window == seconds(15, 75)
+    and rates.batch.window == seconds(30, 150)
+}
+
 test "a change at first crack shows on neither the wrong side of it, nor late" {
   batch = probe_of(130, 200, time => 90.0 + min(time, 130.0) / 5.0)
   before = rows_before_crack(steady(), batch)

@@ -110,6 +110,14 @@ test "--window sets how far to either side a change is blurred" with scenarios {
   })
 }
 
+test "the defaults are those that the README gives" with scenarios {
+  with_logs(() => {
+    write_file("wavy", log_text(480, 600, time => 90.0 + time / 5.0 + 3.0 * (time / 20.0).sin()))
+    expect run_command("good wavy --rows")
+      == run_command("good wavy --rows --tolerance 1.0 --step 30 --window 60")
+  })
+}
+
 test "nothing differs from itself, or within the tolerance" with scenarios {
   with_logs(() => {
     output = run_command(each("batch batch", "good batch --tolerance 3")).stdout
@@ -154,8 +162,12 @@ test "a refused or unreadable batch doesn't hold up the others" with scenarios {
   })
 }
 
-test "control characters in a refused log don't reach the terminal" with scenarios {
+test "control characters in a log or its name don't reach the terminal" with scenarios {
   with_logs(() => {
+    write_file("a\u{1b}b", log_text(480, 600, time => 90.0 + time / 5.0))
+    stdout = run_command("good a\u{1b}b").stdout
+    expect stdout.contains("Batch: a") and not stdout.contains("\u{1b}")
+
     write_file("odd", "time,bt,event\n0,\u{1b}[2J,charge\n")
     stderr = run_command("good odd").stderr
     expect stderr.contains("isn't a temperature") and not stderr.contains("\u{1b}")

@@ -1,4 +1,6 @@
-import ./helpers { Burst, flaky_probe, probe_of }
+import ./comparison { Rates }
+import ./helpers { Burst, flaky_probe, probe_of, seconds }
+import ./smoothing { Measurement }
 
 fn whole_report(reference: Probe, batch: Probe, shows_rows: Bool = true) -> Text {
   resolution = Resolution { step: 10 * second, window: 20 * second }
@@ -59,6 +61,19 @@ test "a difference within the margin is shown with its sign" {
     (probe_of(60, 60, time => 90.0 + time / 5.0), probe_of(60, 60, time => 90.0 + time * 0.21))
   expect whole_report(steady, quicker).contains("no clear difference (+0.6°/min)")
   expect whole_report(quicker, steady).contains("no clear difference (-0.6°/min)")
+}
+
+test "a noisy row shows its wider margin, and no verdict for a difference within it" {
+  window = seconds(0, 30)
+  rates = Rates {
+    reference: Measurement { rate: 10.0, noise: 0.0, window },
+    batch: Measurement { rate: 12.5, noise: 1.0, window },
+  }
+
+  row = Row { span: Aligned { reference: window, batch: window }, outcome: :measured(rates) }
+  events = Events { charge: 0, first_crack: 30_000, end: 30_000 }
+  tables = Tables { reference: events, batch: events, tolerance: 1.0 }
+  expect tables.rate_cells(row) == ["10.0", "12.5", "+2.5", "3.0", ""]
 }
 
 fn warns(reference_degrees: F64?, batch_degrees: F64?) -> Bool {

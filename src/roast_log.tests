@@ -16,6 +16,21 @@ test "a spreadsheet's export is read" {
   expect log.events.first_crack == 5000
 }
 
+test "first crack has several usual names" {
+  name = each("First Crack", "first-crack start", "1st crack", "FC", "FCs", "FC start")
+  expect parse_rows("0,90,charge\n5,95,{name}").events.first_crack == 5000
+}
+
+test "each column has several usual names" {
+  header = each(
+    "Time (sec),Temp (°F),Events",
+    "Time (seconds),Bean Temperature,event",
+    "Time (mm:ss),Bean temp (C),event",
+    "Seconds,temperature_f,event",
+  )
+  expect parse("{header}\n0,90,charge\n5,95,fc") == parse_rows("0,90,charge\n5,95,fc")
+}
+
 test "cells may be separated by commas, semicolons, tabs or bars" {
   text = "time,bt,event\n0,90,charge\n5,95,fc\n"
   expect parse(text.replace(",", each(";", "\t", "|"))) == parse(text)
