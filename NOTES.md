@@ -25,13 +25,16 @@
   missing readings. Any other text in place of a temperature gets the log refused.
 - An event beside an empty temperature may be anywhere in the file. It counts as a missing reading
   only if the readings around it are over 1.5 median gaps apart.
+- The median gap is taken over the gaps that are at least partly between charge and the roast's end.
+  Of two in the middle, it's the longer.
 - Readings with the same time are averaged, and a missing one at that time is ignored.
 - A log is also refused if its readings go back in time, if an event is marked at two times, if first
   crack isn't after charge, or if drop is before first crack.
 - The curve joins neighboring readings with straight lines. So where an event falls between two
   readings, the windows on both sides of it share that line.
 - A stretch is unknown if either probe dropped out, or if either window would be under 5 seconds.
-  Unknown stretches that meet are shown as one, except across first crack.
+  Unknown stretches that meet are shown as one, except across first crack. It names each probe that
+  dropped out anywhere in it, and is called too short to measure only if neither did.
 - A row beside an event or a dropout takes in the leftover time, so it may be longer than a step.
 - The report warns of mixed units if, near first crack, one log is over 300 degrees and the other
   under 250.

@@ -75,16 +75,41 @@ A log is a CSV file with these three columns, in any order. Other columns and ev
 
 ## What's proved
 
-- Stretching puts both events exactly on the reference's, never runs time backward, and leaves the
-  time after first crack unstretched.
-- Every rate's window is exactly centered on its row, in both logs, and crosses no event and no
-  dropout. That the fit within a window doesn't lag is only tested, as is finding the median gap.
-- The rows cover the reference's compared time with no hole and no overlap.
-- A log that lacks either event is refused, and otherwise both events keep their marked times.
-  Reading the marks, times and missing readings from the CSV is only tested.
-- A row is called faster or slower only if its rates differ that way by more than the tolerance, and
-  a row that wasn't measured is always called unknown.
+The proofs start from a log's rows, once they're read, and stop at the stretches, before they're
+written as text. They cover every call that returns.
 
-The rest is only tested, including the rates themselves, the noise estimate, that time away from
-dropouts does get measured, and the averages, dropout lists and text of the report. The order of a
-parsed log's readings is checked at run time, as are indexes and overflow.
+- **Events.** A log that lacks charge or first crack is refused. If its other marks make sense, the
+  refusal is for the event that it lacks. A log's events are accepted if both are marked and its
+  marks are in order and agree. They then keep their marked times, and the roast ends at its drop
+  or its latest row.
+- **Lining up.** Stretching puts both events exactly on the reference's, is even to the millisecond,
+  never runs time backward, and leaves the time after first crack unstretched. The two phases meet
+  at first crack, and run from charge until either roast ends.
+- **Dropouts.** The usual gap is the median of the roast's gaps. A log's list of dropouts is in
+  order, and has all the time that the rule above calls unknown, and no other.
+- **Rates.** Each rate is the fit to its own log's readings, on that log's clock. Its window is
+  exactly centered on its row, lasts at least 5 seconds, and crosses no event and no dropout. That
+  the fit gives the right slope, and doesn't lag, is only tested.
+- **Unknown time.** An unknown row blames just the probes that dropped out during it. Any time in
+  which both probes worked for 5 seconds of each log, and a millisecond more of the batch's, is
+  measured. That last proof needs a step to last 5 seconds in the batch too, as the default one
+  does unless the batch reaches first crack over six times as quickly.
+- **Verdicts.** A measured row is called faster or slower exactly when its rates differ that way by
+  more than both the tolerance and three standard errors. A row is called unknown exactly when it
+  wasn't measured. The size of a standard error is only tested.
+- **Stretches.** The rows, and the stretches that are made from them, cover each phase on both
+  clocks with no hole and no overlap. A stretch has the verdict of every row in it, and its
+  neighbors have other verdicts. Its amount is its rows' mean difference, weighted by time, to the
+  nearest tenth. If it's faster or slower, that amount is over the tolerance, in that direction.
+
+## What's only tested
+
+- Reading times, temperatures, marks and missing readings from the CSV, partly against a model.
+- The fit, against a plain regression and on curves whose rates are known, and a window's width.
+- The noise estimate and the standard errors, on simulated normal noise. A rate's standard error is
+  the textbook one, which is up to a tenth too low for a window that has only a few readings.
+- The command line, the words of a refusal, and the report. That includes giving each phase its two
+  logs, counting times from each log's charge, and the words for each verdict and each probe.
+
+It's checked at run time that a parsed log's readings are in order and that a phase lies within both
+roasts, as are indexes and overflow.
