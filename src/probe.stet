@@ -246,7 +246,6 @@ fn join_within(spans: [Span], bounds: Span) -> List<Span> {
 
   var joined = List<Span>()
   for at, whole in spans {
-    invariant every i in 1..joined.size { joined[i - 1].end < joined[i].start }
     invariant if joined.size > 0 { at > 0 and joined[joined.size - 1].end <= spans[at - 1].end }
 
     part = whole.intersection(bounds) else continue

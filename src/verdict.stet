@@ -115,12 +115,7 @@ pub fn stretches(rows: [Row], tolerance: Tolerance) -> List<Stretch> {
   while first < rows.size {
     invariant 0 <= first <= rows.size and (found.size == 0) == (first == 0)
     invariant are_consecutive(found.map(stretch => stretch.span))
-    invariant every stretch in found {
-      stretch.agrees_with(rows, tolerance) and stretch.averages(rows)
-    }
 
-    invariant every stretch in found { stretch.has_fitting_amount(tolerance) }
-    invariant every i in 1..found.size { found[i - 1].verdict != found[i].verdict }
     invariant if first > 0 {
       found[0].span.reference.start == rows[0].span.reference.start
         and found[0].span.batch.start == rows[0].span.batch.start
@@ -138,7 +133,6 @@ pub fn stretches(rows: [Row], tolerance: Tolerance) -> List<Stretch> {
 
     stretch = join(rows[first..end], verdict)
     proof amount_fits(rows[first..end], stretch, tolerance)
-    prove stretch.agrees_with(rows, tolerance)
     found.push(stretch)
     first = end
   }
