@@ -87,3 +87,23 @@ test "units seem mixed if, near first crack, one log is over 300 and the other u
   expect warns(301.0, 249.0) and warns(249.0, 301.0)
   expect not warns(300.0, 249.0) and not warns(301.0, 250.0) and not warns(none, 400.0)
 }
+
+// Has a reading each minute. First crack and drop have rows of their own, between readings.
+fn kept_by_hand(degrees_at: fn(Int) -> Int) -> Probe {
+  var text = "time,bt,event\n0,,charge\n505,,fc\n745,,drop\n"
+  for time in 0..=840 by 60 { text.add("{time},{degrees_at(time)}\n") }
+  Probe(roast_log.parse(text))
+}
+
+test "a probe that cools after the drop doesn't make the batch slower" {
+  cooled = kept_by_hand(time => if time <= 745 { 90 + time / 5 } else { 150 })
+  expect not whole_report(kept_by_hand(time => 90 + time / 5), cooled).contains("slower")
+}
+
+test "a batch that stalls at first crack isn't slower before it" {
+  stalled = kept_by_hand(time => 90 + min(time, 505) / 5)
+  text = whole_report(kept_by_hand(time => 90 + time / 5), stalled, shows_rows: false)
+  (before, after) = text.cut_text("After first crack")
+  expect not before.contains("slower")
+  expect after is some(rest) and rest.contains("slower by 12.0°/min")
+}
