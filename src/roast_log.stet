@@ -14,6 +14,10 @@ pub fn Events.time_to_crack(self) -> Millis { @first_crack - @charge }
 // How long the roast went on after first crack.
 pub fn Events.development(self) -> Millis { @end - @first_crack }
 
+pub spec fn Events.any_between(self, earlier: Millis, later: Millis) -> Bool {
+  earlier < @charge < later or earlier < @first_crack < later or earlier < @end < later
+}
+
 pub data RoastLog {
   events: Events,
   readings: List<Reading>,

@@ -56,10 +56,14 @@ fn standard_error(probe: Probe, window: Span) -> F64 {
     * (12.0 * gap / (length * (length + gap) * (length + 2.0 * gap))).sqrt()
 }
 
-// The rate and its noise come from this probe's readings in the window, on its own clock.
+// The rate and its noise come from this probe's readings in the window, on its own clock. No event
+// falls between two of those readings.
 pub spec fn Measurement.is_from(self, probe: Probe) -> Bool {
   @window.start < @window.end
     and probe.readings_over(@window) is some(readings)
+    and (every i in 1..readings.size {
+      not probe.log.events.any_between(readings[i - 1].time, readings[i].time)
+    })
     and @rate == per_minute(fitted_slope(readings, @window))
     and identical(@noise, standard_error(probe, @window))
 }
