@@ -30,11 +30,10 @@
 - Readings with the same time are averaged, and a missing one at that time is ignored.
 - A log is also refused if its readings go back in time, if an event is marked at two times, if first
   crack isn't after charge, or if drop is before first crack.
-- The curve joins neighboring readings with straight lines. So where an event falls between two
-  readings, the windows on both sides of it share that line.
-- A stretch is unknown if either probe dropped out, or if either window would be under 5 seconds.
-  Unknown stretches that meet are shown as one, except across first crack. It names each probe that
-  dropped out anywhere in it, and is called too short to measure only if neither did.
+- The curve joins neighboring readings with straight lines, except across a dropout or an event.
+- A stretch is unknown if either log has no curve there, or if either window would be under 5
+  seconds. Unknown stretches that meet are shown as one, except across first crack. It names each
+  probe that dropped out anywhere in it, and says "too few readings to measure" only if neither did.
 - A row beside an event or a dropout takes in the leftover time, so it may be longer than a step.
 - The report warns of mixed units if, near first crack, one log is over 300 degrees and the other
   under 250.

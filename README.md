@@ -58,7 +58,8 @@ A log is a CSV file with these three columns, in any order. Other columns and ev
 - A **time** is seconds, `m:ss` or `h:mm:ss`, and may have a fraction. Charge needn't be at zero.
 - A **temperature** is left empty if the reading is missing. Use the same unit in every log.
 - The **events** `charge` and `first crack` are required, and may have rows of their own. The roast
-  ends at `drop`, or else at the last row.
+  ends at `drop`, or else at the last row. Write a temperature beside each event if you can. If an
+  event falls between two readings, the time between them is unknown.
 
 ## Method
 
@@ -88,12 +89,14 @@ written as text. They cover every call that returns.
 - **Dropouts.** The usual gap is the median of the roast's gaps. A log's list of dropouts is in
   order, and has all the time that the rule above calls unknown, and no other.
 - **Rates.** Each rate is the fit to its own log's readings, on that log's clock. Its window is
-  exactly centered on its row, lasts at least 5 seconds, and crosses no event and no dropout. That
-  the fit gives the right slope, and doesn't lag, is only tested.
+  exactly centered on its row, lasts at least 5 seconds, and crosses no event and no dropout. It
+  uses no reading from the far side of an event. That the fit gives the right slope, and doesn't
+  lag, is only tested.
 - **Unknown time.** An unknown row blames just the probes that dropped out during it. Any time in
   which both probes worked for 5 seconds of each log, and a millisecond more of the batch's, is
-  measured. That last proof needs a step to last 5 seconds in the batch too, as the default one
-  does unless the batch reaches first crack over six times as quickly.
+  measured, unless it's in a gap that holds an event. That last proof needs a step to last 5 seconds
+  in the batch too, as the default one does unless the batch reaches first crack over six times as
+  quickly.
 - **Verdicts.** A measured row is called faster or slower exactly when its rates differ that way by
   more than both the tolerance and three standard errors. A row is called unknown exactly when it
   wasn't measured. The size of a standard error is only tested.

@@ -14,7 +14,7 @@ pub data Resolution { step: Millis, window: Millis } where step > 0
 
 pub data Rates { reference: Measurement, batch: Measurement }
 
-// Which probes dropped out. If neither did, the stretch was too short to measure.
+// Which probes dropped out. If neither did, the stretch is too short, or an event has no reading.
 pub data Dropped { reference: Bool = false, batch: Bool = false }
 
 pub type Outcome = measured(Rates) | unknown(Dropped)
@@ -58,23 +58,23 @@ spec fn Phase.is_sound(self, row: Row) -> Bool {
   }
 }
 
-spec fn Phase.both_worked(self, span: Span) -> Bool {
-  @reference.worked_throughout(span) and @batch.worked_throughout(@span.part(span).batch)
+spec fn Phase.both_know(self, span: Span) -> Bool {
+  @reference.knows(span) and @batch.knows(@span.part(span).batch)
 }
 
-// Both probes worked throughout the span, which lasts 5 seconds or more in both logs.
+// Both curves are known throughout the span, which lasts 5 seconds or more in both logs.
 spec fn Phase.can_measure(self, span: Span) -> Bool {
   @span.reference.contains(span)
     and span.length() >= 5000
     and @span.part(span).batch.length() >= 5000
-    and @both_worked(span)
+    and @both_know(span)
 }
 
-// The same, and the batch's probe worked for a millisecond more, since its times are rounded down.
+// The same, and the batch's is known for a millisecond more, since its times are rounded down.
 spec fn Phase.is_clear(self, span: Span) -> Bool {
   if not @can_measure(span) { return false }
   batch = @span.part(span).batch
-  @batch.worked_throughout(Span { start: batch.start, end: min(batch.end + 1, @span.batch.end) })
+  @batch.knows(Span { start: batch.start, end: min(batch.end + 1, @span.batch.end) })
 }
 
 spec fn Phase.has_no_clear_time(self, span: Span) -> Bool {
@@ -89,7 +89,7 @@ spec fn Phase.has_long_steps(self) -> Bool {
     and @resolution.step * @span.batch.length() >= 5000 * @span.reference.length()
 }
 
-// Wherever both probes worked for long enough, the row is measured.
+// Wherever both curves are known for long enough, the row is measured.
 spec fn Phase.hides_nothing(self, row: Row) -> Bool {
   row.outcome is :measured(_) or not @has_long_steps() or @has_no_clear_time(row.span.reference)
 }
@@ -111,7 +111,7 @@ pub fn Phase.rows(self) -> List<Row> {
 
   var rows = List<Row>(), start = @span.reference.start
   end = @span.reference.end
-  edges = @dropout_edges()
+  edges = @unknown_edges()
   for at, edge in edges {
     invariant start == @span.reference.start or edges.has(start)
     invariant every earlier in edges[..at] { earlier <= start or end <= earlier }
@@ -128,42 +128,44 @@ pub fn Phase.rows(self) -> List<Row> {
     @add_section(edit rows, Span { start, end })
   }
 
+  proof covers_both_clocks(self, rows)
   rows
 }
 
-// Both probes' dropouts, on the reference's clock.
-fn Phase.dropouts(self) -> List<Span> {
+// Where either curve is unknown, on the reference's clock.
+fn Phase.unknown_spans(self) -> List<Span> {
   claim every span: Span {
     if @is_clear(span) { not any_overlaps(result, span) }
   }
 
   claim every span: Span {
     if @span.reference.contains(span) and span.start < span.end and not any_overlaps(result, span) {
-      not @reference.dropped_during(span) and not @batch.dropped_during(@span.part(span).batch)
+      @reference.knows(span)
+        and (@span.part(span).batch.length() == 0 or @batch.knows(@span.part(span).batch))
     }
   }
 
-  var dropouts = @reference.dropouts()
-  lost = @batch.dropouts()
-  for at, dropout in lost {
+  var unknown = @reference.unknown_spans()
+  lost = @batch.unknown_spans()
+  for at, whole in lost {
     invariant every span: Span {
-      if @is_clear(span) { not any_overlaps(dropouts, span) }
+      if @is_clear(span) { not any_overlaps(unknown, span) }
     }
 
     invariant every span: Span {
       if @span.reference.contains(span)
           and span.start < span.end
-          and not any_overlaps(dropouts, span) {
-        not @reference.dropped_during(span)
+          and not any_overlaps(unknown, span) {
+        @reference.knows(span)
           and (@span.part(span).batch.length() == 0
             or not any_overlaps(lost[..at], @span.part(span).batch))
       }
     }
 
-    if dropout.intersection(@span.batch) is some(part) { dropouts.push(@span.reference_span(part)) }
+    if whole.intersection(@span.batch) is some(part) { unknown.push(@span.reference_span(part)) }
   }
 
-  dropouts
+  unknown
 }
 
 // No edge is inside clear time, and clear time goes on as far as the nearest edge on each side.
@@ -185,19 +187,19 @@ spec fn Phase.are_edges(self, edges: [Time]) -> Bool {
     }
 }
 
-// The reference's times at which either probe drops out or comes back, in order.
-fn Phase.dropout_edges(self) -> List<Time> {
+// The reference's times at which either curve is lost or comes back, in order.
+fn Phase.unknown_edges(self) -> List<Time> {
   claim result.is_sorted() and @are_edges(result)
 
   var edges = List<Time>()
-  dropouts = @dropouts()
-  for at, dropout in dropouts {
-    invariant every each in dropouts[..at] { edges.has(each.start) and edges.has(each.end) }
+  unknown = @unknown_spans()
+  for at, span in unknown {
+    invariant every each in unknown[..at] { edges.has(each.start) and edges.has(each.end) }
     invariant every edge in edges {
-      any each in dropouts { edge == each.start or edge == each.end }
+      any each in unknown { edge == each.start or edge == each.end }
     }
 
-    edges.extend([dropout.start, dropout.end])
+    edges.extend([span.start, span.end])
   }
 
   edges.sorted()
@@ -245,7 +247,7 @@ fn Phase.row_end(self, start: Time, limit: Time) -> Time {
 // is then measured on its own log's clock.
 fn Phase.measure_row(self, focus: Span, section: Span) -> Row {
   require @span.reference.contains(section), focus.length() > 0
-  proved require focus == section or @both_worked(section)
+  proved require focus == section or @both_know(section)
   claim @is_sound(result) and result.span.reference == focus
   claim if @can_measure(focus) { result.outcome is :measured(_) }
   claim if focus == section and result.outcome is :measured(_) { @can_measure(section) }
@@ -255,18 +257,18 @@ fn Phase.measure_row(self, focus: Span, section: Span) -> Row {
   stretched = @span.part(window).batch
   batch_window = smoothing.centered_window(span.batch, stretched, stretched.length())
   prove @span.part(section).batch.contains(batch_window)
-  reference = smoothing.measure(@reference, window)
-  if batch_window.length() == 0 {
-    return Row { span, outcome: :unknown(Dropped { reference: reference is none }) }
+  if min(window.length(), batch_window.length()) >= shortest_window
+      and smoothing.measure(@reference, window) is some(reference)
+      and smoothing.measure(@batch, batch_window) is some(batch) {
+    return Row { span, outcome: :measured(Rates { reference, batch }) }
   }
 
-  batch = smoothing.measure(@batch, batch_window)
-  is_long_enough = min(window.length(), batch_window.length()) >= shortest_window
-  if is_long_enough and reference is some(expected) and batch is some(actual) {
-    return Row { span, outcome: :measured(Rates { reference: expected, batch: actual }) }
+  dropped = Dropped {
+    reference: @reference.has_dropout_in(span.reference),
+    batch: @batch.has_dropout_in(span.batch),
   }
 
-  Row { span, outcome: :unknown(Dropped { reference: reference is none, batch: batch is none }) }
+  Row { span, outcome: :unknown(dropped) }
 }
 
 // Unknown rows that meet are joined, so that a flickering probe doesn't fill the report.

@@ -66,7 +66,7 @@ test "a mistyped time that makes a huge gap is a single row" {
   expect rows_before_crack(steady(), typo).size == 1
 }
 
-test "with flaky probes, a time is unknown if it's in a dropout, and known if it's far from one" (
+test "with flaky probes, a dropout is unknown, and time that's far from any hole in a curve is known" (
   reference_log: (List<Burst>, u16),
   batch_log: (List<Burst>, u16),
 ) {
@@ -84,12 +84,25 @@ test "with flaky probes, a time is unknown if it's in a dropout, and known if it
       } else if 2 * phase.batch.length() >= phase.reference.length() {
         for start in row.span.reference.start..row.span.reference.end - 12_000 by 3000 {
           part = phase.part(Span { start, end: start + 12_000 })
-          expect reference.readings_over(part.reference) is none
-            or batch.readings_over(part.batch) is none
+          expect reference.curve_over(part.reference) is none
+            or batch.curve_over(part.batch) is none
         }
       }
     }
 
     expect batch_reached == phase.batch.end
   }
+}
+
+test "between readings on either side of an event, the rate is unknown and no probe is blamed" {
+  var text = "time,bt,event\n0,,charge\n130,,fc\n200,,drop\n"
+  for time in 0..=205 by 5 { text.add("{time - 2},{90 + time / 5}\n") }
+  offbeat = Probe(roast_log.parse(text))
+  (reference, batch) = each((offbeat, steady()), (steady(), offbeat))
+  rows = rows_before_crack(reference, batch)
+    + rows_in(alignment.after_crack(reference.log.events, batch.log.events), reference, batch)
+  unknown = rows.filter(row => row.outcome is :unknown(_))
+  expect unknown.map(row => row.span.reference)
+    == [seconds(0, 3), seconds(128, 130), seconds(130, 133), seconds(198, 200)]
+  expect unknown.all(row => row.outcome == :unknown(Dropped {})) and offbeat.dropouts().is_empty()
 }

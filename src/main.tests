@@ -179,7 +179,7 @@ test "a Latin-1 log that ends at first crack is compared that far" with scenario
     write_file("short", concat(["time,BT ", [0xb0], "C,event\n0,90,charge\n60,102,fc"]))
     output = run_command("good short").stdout
     expect output.contains("0:30-7:30  0:04-0:56  no clear difference")
-    expect output.contains("7:30-8:00  0:56-1:00  unknown: too short to measure")
+    expect output.contains("7:30-8:00  0:56-1:00  unknown: too few readings to measure")
     expect output.ends_with("nothing to compare\n")
   })
 }

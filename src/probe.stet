@@ -1,4 +1,4 @@
-// Decides where a log's probe dropped out.
+// Decides where a log's probe dropped out, and where else its curve is unknown.
 part proofs/probe
 
 import ./roast_log { Events, Reading, RoastLog }
@@ -167,11 +167,75 @@ pub fn Probe.readings_over(self, span: Span) -> [Reading]? {
   readings[after_start - 1..last + 1]
 }
 
+pub fn Probe.has_dropout_in(self, span: Span) -> Bool {
+  claim result == @dropped_during(span)
+
+  span.start < span.end and @readings_over(span) is none
+}
+
+// Some of the span is between two readings that have an event between them.
+spec fn Probe.is_beside_event(self, span: Span) -> Bool {
+  readings = @log.readings
+  any i in 1..readings.size {
+    readings[i - 1].time < span.end
+      and span.start < readings[i].time
+      and @log.events.any_between(readings[i - 1].time, readings[i].time)
+  }
+}
+
+// The curve can turn sharply at an event, so two readings on either side of one don't tell how
+// quickly it rose on each side. That time is unknown, though the probe worked.
+pub spec fn Probe.knows(self, span: Span) -> Bool {
+  @worked_throughout(span) and not @is_beside_event(span)
+}
+
+fn Probe.holds_event(self, gap: Span) -> Bool {
+  claim result == @log.events.any_between(gap.start, gap.end)
+
+  Events { charge, first_crack, end } = @log.events
+  [charge, first_crack, end].any(time => gap.start < time < gap.end)
+}
+
+// Returns the readings that give the curve over the span, or none if any of it is unknown.
+pub fn Probe.curve_over(self, span: Span) -> [Reading]? {
+  require span.start < span.end
+  claim (result is not none) == @knows(span)
+  claim if result is some(found) {
+    @readings_over(span) is some(reaching) and identical(found, reaching)
+  }
+
+  readings = try @readings_over(span)
+  for i in 1..readings.size {
+    if @holds_event(gap_before(readings, i)) { return none }
+  }
+
+  proof times_increase(@log.readings)
+  readings
+}
+
+// Lists the dropouts, and then the gaps that hold an event.
+pub fn Probe.unknown_spans(self) -> List<Span> {
+  claim every unknown in result { unknown.start < unknown.end }
+  claim every span: Span {
+    if @log.events.charge <= span.start < span.end <= @log.events.end {
+      any_overlaps(result, span) == not @knows(span)
+    }
+  }
+
+  var unknown = @dropouts()
+  for i in 1..@log.readings.size {
+    gap = gap_before(@log.readings, i)
+    if @holds_event(gap) { unknown.push(gap) }
+  }
+
+  unknown
+}
+
 pub spec fn any_overlaps(spans: [Span], span: Span) -> Bool {
   any each in spans { each.start < span.end and span.start < each.end }
 }
 
-// Lists the unknown stretches of the roast in order, including any time before the first reading
+// Lists the roast's dropouts in order, including any time before the first reading
 // or after the last.
 pub fn Probe.dropouts(self) -> List<Span> {
   claim every dropout in result {

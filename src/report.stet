@@ -81,7 +81,7 @@ table why_unknown(reference_dropped: Bool, batch_dropped: Bool) -> Str {
   true  | true  => "both probes dropped out"
   true  | false => "reference probe dropped out"
   false | true  => "batch probe dropped out"
-  false | false => "too short to measure"
+  false | false => "too few readings to measure"
 }
 
 fn verdict_text(judged: Verdict) -> Text {

@@ -68,13 +68,13 @@ pub spec fn Measurement.is_from(self, probe: Probe) -> Bool {
     and identical(@noise, standard_error(probe, @window))
 }
 
-// Returns none if the probe dropped out anywhere in the window.
+// Returns none if the curve is unknown anywhere in the window.
 pub fn measure(probe: Probe, window: Span) -> Measurement? {
   require window.start < window.end
-  claim (result is not none) == probe.worked_throughout(window)
+  claim (result is not none) == probe.knows(window)
   claim if result is some(measured) { measured.window == window and measured.is_from(probe) }
 
-  readings = try probe.readings_over(window)
+  readings = try probe.curve_over(window)
   rate = per_minute(fitted_slope(readings, window))
   Measurement { rate, noise: standard_error(probe, window), window }
 }

@@ -1,4 +1,4 @@
-// A lemma for cutting a phase at its dropouts.
+// Lemmas for cutting a phase where a curve is unknown.
 part of comparison
 
 proof fn section_is_whole(phase: Phase, edges: [Time], section: Span) {
@@ -7,4 +7,10 @@ proof fn section_is_whole(phase: Phase, edges: [Time], section: Span) {
   require section.end == phase.span.reference.end or edges.has(section.end)
   require every edge in edges { not section.start < edge < section.end }
   claim phase.can_measure(section) or phase.has_no_clear_time(section)
+}
+
+proof fn covers_both_clocks(phase: Phase, rows: [Row]) {
+  require covers(rows, phase.span.reference.start, phase.span.reference.end)
+  require every row in rows { phase.is_lined_up(row.span) }
+  claim phase.span.is_covered_by(rows.map(row => row.span))
 }
