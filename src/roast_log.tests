@@ -31,6 +31,21 @@ test "each column has several usual names" {
   expect parse("{header}\n0,90,charge\n5,95,fc") == parse_rows("0,90,charge\n5,95,fc")
 }
 
+test "a column for the change in temperature isn't the temperature" {
+  delta = each("ΔBT", "Δ BT", "∆BT")
+  expect parse("time,BT,{delta},event\n0,90,12,charge\n5,95,12,fc")
+    == parse_rows("0,90,charge\n5,95,fc")
+  expect parse("time,{delta},event\n0,12,charge\n5,12,fc") fails :no_column(:temperature)
+}
+
+test "the end of first crack isn't first crack, in any language" {
+  expect parse_rows("0,90,charge\n5,95,FC结束") fails :no_event(:first_crack)
+}
+
+test "a note in another alphabet isn't a missing reading" {
+  expect parse_rows("0,90,charge\n0.5,,газ\n1,91,fc").missing.is_empty()
+}
+
 test "cells may be separated by commas, semicolons, tabs or bars" {
   text = "time,bt,event\n0,90,charge\n5,95,fc\n"
   expect parse(text.replace(",", each(";", "\t", "|"))) == parse(text)
