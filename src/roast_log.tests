@@ -1,3 +1,5 @@
+import unicode
+
 fn parse_rows(rows: Str) -> RoastLog { parse("time,temperature,event\n{rows}") }
 
 test "a log has its readings and its events" {
@@ -44,6 +46,24 @@ test "the end of first crack isn't first crack, in any language" {
 
 test "a note in another alphabet isn't a missing reading" {
   expect parse_rows("0,90,charge\n0.5,,газ\n1,91,fc").missing.is_empty()
+}
+
+// The ordinal sign is left out, since it's often typed for a degree sign.
+test "a name with one more letter or digit, of any script, is another name" (code: u16) {
+  extra = Char.of(code) else return
+  if extra == 'º' or not (unicode.is_letter(extra) or unicode.is_digit(extra)) { return }
+
+  name = "{extra}"
+  expect parse("time,bt,event,{name}{each("time", "bt", "event")}\n0,90,charge\n5,95,fc")
+    == parse_rows("0,90,charge\n5,95,fc")
+  expect parse_rows("0,90,charge\n5,95,{name}fc") fails :no_event(:first_crack)
+  expect parse_rows("0,90,charge\n1,,{name}\n5,95,fc").marks == [1000]
+}
+
+test "spaces, punctuation and degree signs of any script leave a name as it is" {
+  heading = each("BT (ºC)", "BT ˚F", "BT（℃）", "bean\u{a0}temp", "«BT»")
+  expect parse("time,{heading},event\n0,90,“charge”\n5,95,first–crack ✓")
+    == parse_rows("0,90,charge\n5,95,fc")
 }
 
 test "cells may be separated by commas, semicolons, tabs or bars" {
