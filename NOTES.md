@@ -17,10 +17,11 @@
 7. No part of the time that's compared is left out of the report, or reported twice.
 
 ## Other rules
-- Names of columns and events ignore case, spaces and punctuation. Common short forms such as `BT`
-  and `FCs` are accepted. The tables in src/roast_log.stet list them.
+- Names of columns and events ignore case, spaces, punctuation and symbols, but no letter of any
+  script, so `ΔBT` isn't `BT`. Common short forms such as `BT` and `FCs` are accepted. The tables in
+  src/roast_log.stet list them.
 - Cells may be separated by commas, semicolons, tabs or bars, and a number may have a decimal comma.
-  A file that isn't UTF-8 is read as Latin-1.
+  A line that isn't UTF-8 is read as Latin-1.
 - `NaN`, `NA`, `N/A`, `null`, `?`, `-`, `--`, and any temperature of 0 or less or over 900, are
   missing readings. Any other text in place of a temperature gets the log refused.
 - An event beside an empty temperature may be anywhere in the file. It counts as a missing reading

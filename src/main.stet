@@ -40,6 +40,18 @@ fn complain(message: Str) {
   io.print_error("roastcmp: {printf.replace_control_chars(message)}")
 }
 
+// A spreadsheet on Windows writes a degree sign as Latin-1 does. Lines are decoded separately, so
+// that one such note doesn't garble a header that's in UTF-8.
+fn decode(bytes: [u8]) -> Text {
+  var text = ""
+  for line in bytes.split('\n') {
+    if line.utf8() is some(valid) { text.add(valid) } else { text.add(Text.from_latin1(line)) }
+    text.push('\n')
+  }
+
+  text
+}
+
 // Explains on standard error why a file can't be used, and then returns none.
 fn load(file: cli.File) -> Probe? {
   bytes = io.read(file.path()) catch e {
@@ -47,9 +59,7 @@ fn load(file: cli.File) -> Probe? {
     return none
   }
 
-  // A spreadsheet on Windows writes a degree sign as Latin-1 does.
-  text: Text = bytes.utf8() else Text.from_latin1(bytes)
-  log = roast_log.parse(text) catch refusal {
+  log = roast_log.parse(decode(bytes)) catch refusal {
     complain("{file.text()} is refused: {refusal.explanation()}")
     return none
   }

@@ -184,6 +184,13 @@ test "a Latin-1 log that ends at first crack is compared that far" with scenario
   })
 }
 
+test "a Latin-1 note doesn't garble a UTF-8 header" with scenarios {
+  with_logs(() => {
+    write_file("mixed", concat(["\u{feff}time,BT °C,event\n0,90,charge\n60,102,fc\n90,,", [0xb0]]))
+    expect run_command("good mixed").exit_code == 0
+  })
+}
+
 test "a wrong command line exits with 2" with scenarios {
   with_logs(() => {
     arguments = each("", "good", "good batch --step 0", "good batch --tolerance -1")

@@ -1,5 +1,6 @@
 // Reads a roast log from CSV, or says why it's refused.
 import csv
+import unicode
 import ./timeline { Millis, Span, Time }
 
 pub data Reading { time: Time, degrees: F64 }
@@ -76,9 +77,19 @@ pub fn Refusal.explanation(self) -> Text {
   }
 }
 
+// People type the letter º for a degree sign, and the symbol ∆ for the letter delta.
+fn counts_in_name(c: Char) -> Bool {
+  c == '∆' or (c != 'º' and (unicode.is_letter(c) or unicode.is_digit(c)))
+}
+
 // Ignores case, spaces and punctuation, so that "First Crack" and "first_crack" are one name.
 fn name_key(name: Str) -> Text {
-  name.lower_ascii().bytes.filter(byte => byte.is_letter() or byte.is_digit()).utf8_lossy()
+  var key = ""
+  for c in name.chars {
+    if counts_in_name(c) { key.push_char(c.lower_ascii()) }
+  }
+
+  key
 }
 
 fn Column.is_named(self, heading: Str) -> Bool {
