@@ -1,3 +1,4 @@
+import random
 import ./comparison { Rates }
 import ./helpers { Burst, flaky_probe, probe_of, seconds }
 import ./smoothing { Measurement }
@@ -74,6 +75,39 @@ test "a noisy row shows its wider margin, and no verdict for a difference within
   events = Events { charge: 0, first_crack: 30_000, end: 30_000 }
   tables = Tables { reference: events, batch: events, tolerance: 1.0 }
   expect tables.rate_cells(row) == ["10.0", "12.5", "+2.5", "3.0", ""]
+}
+
+// Gains 12 degrees a minute until its first crack at 10:00, with normal noise.
+fn noisy_log(seed: u64, noise: F64, has_reading: fn(Int) -> Bool) -> Probe {
+  var rng = random.new(seed), text = "time,bt,event\n0,,charge\n600,,fc\n"
+  for time in 0..=600 {
+    if has_reading(time) {
+      text.add("{time},{90.0 + F64(time) / 5.0 + noise * rng.normal()}\n")
+    }
+  }
+
+  Probe(roast_log.parse(text))
+}
+
+// The share of measured rows that are called faster or slower, when only noise tells two logs
+// apart. At three standard errors, it should be about 0.3%.
+fn share_of_false_findings(noise: F64, has_reading: fn(Int) -> Bool) -> F64 {
+  resolution = Resolution { step: 30 * second, window: 60 * second }
+  var measured = 0, mistaken = 0
+  for seed in 0..100 {
+    reference = noisy_log(u64(2 * seed), noise, has_reading)
+    batch = noisy_log(u64(2 * seed + 1), noise, has_reading)
+    span = alignment.before_crack(reference.log.events, batch.log.events)
+    rows = Phase { reference, batch, span, resolution }.rows()
+    measured += rows.count(row => row.outcome is :measured(_))
+    mistaken += rows.count(row => verdict.judge(row, 1.0) is :faster | :slower)
+  }
+
+  F64(mistaken) / F64(measured)
+}
+
+test "noise isn't called a difference where a logger took fewer readings" {
+  expect share_of_false_findings(1.5, time => time % (if time < 400 { 5 } else { 2 }) == 0) < 0.01
 }
 
 fn warns(reference_degrees: F64?, batch_degrees: F64?) -> Bool {
