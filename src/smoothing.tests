@@ -1,4 +1,5 @@
 import ./helpers { noisy_probe, probe_of, seconds }
+import ./roast_log { Events, RoastLog }
 
 test "a window shrinks on both sides near a boundary" {
   bounds = seconds(0, 300)
@@ -77,6 +78,24 @@ fn uneven_readings(steps: [(u8, u8)]) -> List<Reading> {
   }
 
   readings + [Reading { time: time + 500, degrees: 100.0 }]
+}
+
+test "a standard error is how far the noise of each reading moves the fit" (steps: List<(u8, u8)>) {
+  // No gap is over twice another, so none is a dropout.
+  readings = uneven_readings(steps.map(((pause, degrees)) => (pause / 3 + 150, degrees)))
+  end = readings[readings.size - 1].time
+  events = Events { charge: 0, first_crack: end, end }
+  probe = Probe(RoastLog { events, readings, missing: [], marks: [] })
+  window = Span { start: 30, end: end - 70 }
+  var variance = 0.0
+  for i in 0..readings.size {
+    var nudged = copy readings
+    nudged[i].degrees += probe.scatter
+    variance += (fitted_slope(nudged, window) - fitted_slope(readings, window)).powi(2)
+  }
+
+  measured = measure(probe, window) else panic("no reading is lost")
+  expect (measured.noise - variance.sqrt() * F64(minute)).abs() < 1e-6
 }
 
 // A method that lagged would lead when it's run backward, and so give another answer.
