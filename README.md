@@ -109,8 +109,7 @@ written as text. They cover every call that returns.
 
 - Reading times, temperatures, marks and missing readings from the CSV, partly against a model.
 - The fit, against a plain regression and on curves whose rates are known, and a window's width.
-- The noise estimate and the standard errors, on simulated normal noise. A rate's standard error is
-  the textbook one, which is up to a tenth too low for a window that has only a few readings.
+- The noise estimate and the standard errors, on simulated normal noise.
 - The command line, the words of a refusal, and the report. That includes giving each phase its two
   logs, counting times from each log's charge, and the words for each verdict and each probe.
 

@@ -229,6 +229,7 @@ fn Phase.add_section(self, edit rows: List<Row>, section: Span) {
       alignment.stretching_is_even(@span, Span { start, end }, 5000)
     }
 
+    proof parts_are_known(self, section, Span { start, end })
     prove if @has_long_steps() { @can_measure(Span { start, end }) }
     @add_row(edit rows, @measure_row(Span { start, end }, section))
     start = end

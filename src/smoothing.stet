@@ -28,6 +28,12 @@ fn weight_before(time: Time, window: Span) -> F64 {
   position * position * (3.0 - 2.0 * position)
 }
 
+// What each degree that's gained between two neighboring readings adds to the fitted slope.
+fn pull_of_gap(earlier: Reading, later: Reading, window: Span) -> F64 {
+  weight = weight_before(later.time, window) - weight_before(earlier.time, window)
+  weight / F64(later.time - earlier.time)
+}
+
 // The least-squares slope of the curve that joins the readings, which is a weighted mean of the
 // slopes between them. A fit to the readings alone would be pulled off center, toward wherever they
 // are densest.
@@ -35,8 +41,7 @@ fn fitted_slope(readings: [Reading], window: Span) -> F64 {
   var slope = 0.0
   for i in 1..readings.size {
     (earlier, later) = (readings[i - 1], readings[i])
-    weight = weight_before(later.time, window) - weight_before(earlier.time, window)
-    slope += weight * (later.degrees - earlier.degrees) / F64(later.time - earlier.time)
+    slope += pull_of_gap(earlier, later, window) * (later.degrees - earlier.degrees)
   }
 
   slope
@@ -47,13 +52,17 @@ fn per_minute(degrees_per_milli: F64) -> Rate {
     else panic("temperatures are bounded, and readings are at least a millisecond apart")
 }
 
-// The textbook standard error of a slope, in degrees per minute. Even the narrowest window takes
-// its slope from two readings that are a whole gap apart.
-fn standard_error(probe: Probe, window: Span) -> F64 {
-  length = F64(max(window.length(), probe.usual_gap))
-  gap = F64(probe.usual_gap)
-  probe.scatter * F64(minute)
-    * (12.0 * gap / (length * (length + gap) * (length + 2.0 * gap))).sqrt()
+// How far the readings' noise moves the fitted slope, in degrees per minute. A reading that's too
+// high raises the slope before it and lowers the one after it, so only the difference counts.
+fn standard_error(readings: [Reading], window: Span, scatter: F64) -> F64 {
+  var squares = 0.0, pull_before = 0.0
+  for i in 1..readings.size {
+    pull = pull_of_gap(readings[i - 1], readings[i], window)
+    squares += (pull_before - pull).powi(2)
+    pull_before = pull
+  }
+
+  scatter * F64(minute) * (squares + pull_before.powi(2)).sqrt()
 }
 
 // The rate and its noise come from this probe's readings in the window, on its own clock. No event
@@ -65,7 +74,7 @@ pub spec fn Measurement.is_from(self, probe: Probe) -> Bool {
       not probe.log.events.any_between(readings[i - 1].time, readings[i].time)
     })
     and @rate == per_minute(fitted_slope(readings, @window))
-    and identical(@noise, standard_error(probe, @window))
+    and identical(@noise, standard_error(readings, @window, probe.scatter))
 }
 
 // Returns none if the curve is unknown anywhere in the window.
@@ -76,5 +85,5 @@ pub fn measure(probe: Probe, window: Span) -> Measurement? {
 
   readings = try probe.curve_over(window)
   rate = per_minute(fitted_slope(readings, window))
-  Measurement { rate, noise: standard_error(probe, window), window }
+  Measurement { rate, noise: standard_error(readings, window, probe.scatter), window }
 }

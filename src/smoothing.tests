@@ -30,19 +30,7 @@ test "noise is smoothed away" {
   expect measure(probe, seconds(100, 160))?.rate == 12.0
 }
 
-test "a rate's standard error is that of a regression on the window's readings" {
-  gap = each(1, 5)
-  probe = noisy_probe(1, noise: 2.0, gap: gap, end: 300)
-  width = each(10, 60)
-  var squares = 0.0
-  for time in 0..=width by gap { squares += (F64(time - width / 2) / 60.0).powi(2) }
-  measured = measure(probe, seconds(100, 100 + width)) else panic("no reading is lost")
-  expect (measured.noise - probe.scatter / squares.sqrt()).abs() < 1e-9
-}
-
-// The fit is to the line between the readings, which noise moves up to 9% more than it would move a
-// regression on the readings alone.
-test "a rate's standard error is within a tenth of how far noise really moves it" {
+test "a rate's standard error is within a twentieth of how far noise really moves it" {
   // Each case has the seconds between readings, and the seconds in a window.
   (gap, width) = each((1, 60), (1, 10), (5, 30), (10, 5))
   count = 2000
@@ -54,7 +42,7 @@ test "a rate's standard error is within a tenth of how far noise really moves it
     predicted += measured.noise.powi(2)
   }
 
-  expect ((actual / predicted).sqrt() - 1.0).abs() < 0.1
+  expect ((actual / predicted).sqrt() - 1.0).abs() < 0.05
 }
 
 test "nothing leaks across a dropout" {

@@ -9,6 +9,11 @@ proof fn section_is_whole(phase: Phase, edges: [Time], section: Span) {
   claim phase.can_measure(section) or phase.has_no_clear_time(section)
 }
 
+proof fn parts_are_known(phase: Phase, section: Span, part: Span) {
+  require phase.can_measure(section), section.contains(part)
+  claim phase.both_know(part)
+}
+
 proof fn covers_both_clocks(phase: Phase, rows: [Row]) {
   require covers(rows, phase.span.reference.start, phase.span.reference.end)
   require every row in rows { phase.is_lined_up(row.span) }
