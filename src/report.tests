@@ -110,6 +110,10 @@ test "noise isn't called a difference where a logger took fewer readings" {
   expect share_of_false_findings(1.5, time => time % (if time < 400 { 5 } else { 2 }) == 0) < 0.01
 }
 
+test "noise isn't called a difference where the probe keeps dropping out" {
+  expect share_of_false_findings(0.5, time => time % 20 is 0 | 4 | 8) < 0.01
+}
+
 fn warns(reference_degrees: F64?, batch_degrees: F64?) -> Bool {
   // Both logs are cool until just over a minute before first crack.
   reference = probe_of(100, 100, time => if time < 40.0 { some(90.0) } else { reference_degrees })
