@@ -1,3 +1,4 @@
+import random
 import ./helpers { Burst, flaky_probe, noisy_probe, probe_of, seconds }
 
 // The rows are separated by spaces.
@@ -53,6 +54,18 @@ test "the scatter is the standard deviation of a reading's noise" {
   noise = each(0.1, 2.0)
   probe = noisy_probe(each(1, 2), noise, gap: each(1, 5), end: 50_000)
   expect (probe.scatter / noise - 1.0).abs() < 0.04
+}
+
+test "the scatter is about the same whichever readings are missing" (pattern: [Bool; 12]) {
+  if not pattern.has(true) { return }
+
+  var rng = random.new(1)
+  probe = probe_of(3000, 3000, time => {
+    tick = time.to_int() else panic("a log has a row for each second")
+    if pattern[tick % pattern.size] { 90.0 + time / 5.0 + rng.normal() } else { none }
+  })
+
+  expect 0.75 < probe.scatter < 1.25
 }
 
 test "noise before charge and after drop isn't counted" {
