@@ -7,6 +7,9 @@ import ./timeline { Millis, Span, Time, second }
 // A log with hardly any readings would otherwise make any gap look usual.
 const longest_trusted_gap: Millis = 90 * second
 
+// With fewer samples than this, an estimate of the noise is often far too low.
+const enough_noise_samples = 20
+
 // `usual_gap` is the median time between readings during the roast, or 0 if there are too few.
 // `scatter` is the standard deviation of a reading's noise, in degrees.
 pub type Probe {
@@ -78,13 +81,17 @@ fn bulge(readings: [Reading], index: Int) -> F64 {
 // deviations.
 fn Probe.estimate_scatter(self) -> F64 {
   readings = @log.readings
-  var changes = List<F64>()
+  var changes = List<F64>(), across_dropouts = List<F64>()
   for i in 3..readings.size {
     span = Span { start: readings[i - 3].time, end: readings[i].time }
-    if @log.events.roast().contains(span) and @readings_over(span) is some(four) {
-      changes.push((bulge(four, 2) - bulge(four, 1)).abs())
-    }
+    if not @log.events.roast().contains(span) { continue }
+    change = (bulge(readings, i - 1) - bulge(readings, i - 2)).abs()
+    if @has_dropout_in(span) { across_dropouts.push(change) } else { changes.push(change) }
   }
+
+  // A probe that keeps dropping out mustn't look free of noise. Whatever the curve did during a
+  // dropout then counts as noise too, which errs toward a wide margin.
+  if changes.size < enough_noise_samples { changes.append(across_dropouts) }
 
   changes.sort_by(change => change)
   if changes.is_empty() { 0.0 } else { changes[(changes.size - 1) * 3 / 4] / 2.57 }
