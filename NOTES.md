@@ -36,7 +36,8 @@
   seconds. Unknown stretches that meet are shown as one, except across first crack. It names each
   probe that dropped out anywhere in it, and says "too few readings to measure" only if neither did.
 - A probe's noise is estimated from each run of four readings in the roast. Runs with a dropout are
-  left out, unless that leaves under 20. A roast with under four readings is taken to have no noise.
+  left out, unless they're the majority and there are under 20 others. A roast with under four
+  readings is taken to have no noise.
 - A row beside an event or a dropout takes in the leftover time, so it may be longer than a step.
 - The report warns of mixed units if, near first crack, one log is over 300 degrees and the other
   under 250.

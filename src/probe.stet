@@ -91,7 +91,9 @@ fn Probe.estimate_scatter(self) -> F64 {
 
   // A probe that keeps dropping out mustn't look free of noise. Whatever the curve did during a
   // dropout then counts as noise too, which errs toward a wide margin.
-  if changes.size < enough_noise_samples { changes.append(across_dropouts) }
+  if changes.size < min(across_dropouts.size, enough_noise_samples) {
+    changes.append(across_dropouts)
+  }
 
   changes.sort_by(change => change)
   if changes.is_empty() { 0.0 } else { changes[(changes.size - 1) * 3 / 4] / 2.57 }

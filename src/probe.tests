@@ -89,6 +89,14 @@ test "a jump across a dropout isn't noise" {
   expect probe.scatter == 0.0
 }
 
+test "a jump across a short log's only dropout isn't noise" {
+  probe = probe_of(10, 10, time => {
+    if time == 5.0 { none } else if time < 5.0 { 90.0 } else { 150.0 }
+  })
+
+  expect probe.scatter == 0.0
+}
+
 test "readings are given for just the spans that no listed dropout overlaps" (
   bursts: List<Burst>,
   crack: u16,
