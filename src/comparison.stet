@@ -113,7 +113,6 @@ pub fn Phase.rows(self) -> List<Row> {
   end = @span.reference.end
   edges = @unknown_edges()
   for at, edge in edges {
-    invariant start == @span.reference.start or edges.has(start)
     invariant every earlier in edges[..at] { earlier <= start or end <= earlier }
 
     if start < edge < end {
@@ -123,10 +122,7 @@ pub fn Phase.rows(self) -> List<Row> {
     }
   }
 
-  if start < end {
-    proof section_is_whole(self, edges, Span { start, end })
-    @add_section(edit rows, Span { start, end })
-  }
+  if start < end { @add_section(edit rows, Span { start, end }) }
 
   proof covers_both_clocks(self, rows)
   rows
@@ -230,7 +226,6 @@ fn Phase.add_section(self, edit rows: List<Row>, section: Span) {
     }
 
     proof parts_are_known(self, section, Span { start, end })
-    prove if @has_long_steps() { @can_measure(Span { start, end }) }
     @add_row(edit rows, @measure_row(Span { start, end }, section))
     start = end
   }

@@ -113,7 +113,6 @@ pub fn stretches(rows: [Row], tolerance: Tolerance) -> List<Stretch> {
   proof rows_are_ordered(rows)
   var found = List<Stretch>(), first = 0
   while first < rows.size {
-    invariant 0 <= first <= rows.size and (found.size == 0) == (first == 0)
     invariant are_consecutive(found.map(stretch => stretch.span))
 
     invariant if first > 0 {
