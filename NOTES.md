@@ -4,7 +4,22 @@
 - The spec names no file format. Logs are read as CSV with a time, a temperature and an event
   column. Does the owner need a logger's own format too?
 - The spec names no unit. Temperatures aren't converted, so all the logs of one run have to use the
-  same one.
+  same one. The warning about mixed units needs a reading within a minute of first crack in both
+  logs. Should a unit in the header, such as `BT (°F)`, be trusted as well?
+- Will a log that's kept by hand be compared with a logger's? Readings a minute apart miss the dip
+  after charge, so the same roast shows as some 40°/min faster and then slower there. Rows could be
+  made as long as the sparser log's gaps, at the cost of detail.
+- Does the logger filter or repeat its readings? The margin assumes that each reading has its own
+  noise. With each one written three times, noise was called a difference in a tenth of the rows.
+  The margin could be estimated over longer spans, which would hide more real differences.
+- Should a lone wild reading count as missing? Anything up to 900 is believed, so a spike to 850
+  shows as much faster and then much slower.
+- Does a log ever change its pace? It has one usual gap. So if it's read each minute and then every
+  15 seconds near first crack, all of its slow part may be called a dropout.
+- If an event falls between two readings, the time between them is unknown, which can be a minute
+  of a log that's kept by hand. Is a rate that blurs the event better than none?
+- If a log's readings start just after charge or stop just before drop, that time is called a
+  dropout, even if no reading was due. Should it be unknown without blaming the probe?
 
 ## Rules that must always hold
 1. My batch's charge and first crack line up exactly with the reference's.
@@ -29,8 +44,8 @@
 - The median gap is taken over the gaps that are at least partly between charge and the roast's end.
   Of two in the middle, it's the longer.
 - Readings with the same time are averaged, and a missing one at that time is ignored.
-- A log is also refused if its readings go back in time, if an event is marked at two times, if first
-  crack isn't after charge, or if drop is before first crack.
+- A log is also refused if its readings go back in time, if an event is marked at two times, if
+  first crack isn't after charge, or if drop is before first crack.
 - The curve joins neighboring readings with straight lines, except across a dropout or an event.
 - A stretch is unknown if either log has no curve there, or if either window would be under 5
   seconds. Unknown stretches that meet are shown as one, except across first crack. It names each

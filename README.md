@@ -74,6 +74,10 @@ A log is a CSV file with these three columns, in any order. Other columns and ev
 - **Noise.** A difference counts only if it exceeds the row's *margin*: the tolerance, or three
   standard errors of the probes' estimated noise if that's more.
 
+The margin only allows for noise that's new in each reading. So a difference may be false next to a
+wild reading, or if a logger filters or repeats its readings. It may also be false in the dip after
+charge, if a log's readings are half a minute or more apart.
+
 ## What's proved
 
 The proofs start from a log's rows, once they're read, and stop at the stretches, before they're
