@@ -66,7 +66,7 @@ test "a mistyped time that makes a huge gap is a single row" {
   expect rows_before_crack(steady(), typo).size == 1
 }
 
-test "with flaky probes, a dropout is unknown, and time that's far from any hole in a curve is known" (
+test "with flaky probes, a dropout is unknown, and time far from any hole in a curve is known" (
   reference_log: (List<Burst>, u16),
   batch_log: (List<Burst>, u16),
 ) {

@@ -244,8 +244,8 @@ pub spec fn any_overlaps(spans: [Span], span: Span) -> Bool {
   any each in spans { each.start < span.end and span.start < each.end }
 }
 
-// Lists the roast's dropouts in order, including any time before the first reading
-// or after the last.
+// Lists the roast's dropouts in order, including any time before the first reading or after the
+// last.
 pub fn Probe.dropouts(self) -> List<Span> {
   claim every dropout in result {
     @log.events.charge <= dropout.start < dropout.end <= @log.events.end
