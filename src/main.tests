@@ -219,3 +219,77 @@ test "a damaged log is refused or compared, and never crashes the program" (
   expect report.on_batch("a", good, damaged, settings).contains("After first crack")
   expect report.on_batch("b", damaged, good, settings).contains("After first crack")
 }
+
+fn every_few(gap: Int, start: Int, end: Int) -> List<Int> {
+  var times = List<Int>()
+  for time in start..=end by gap { times.push(time) }
+  times
+}
+
+// A log with a reading at each of the times. The first is charge, and the last is drop.
+fn log_at(times: [Int], first_crack: Int, degrees_at: fn(F64) -> F64) -> Text {
+  var text = "time,temperature,event\n"
+  for i, time in times {
+    text.add("{time},{degrees_at(F64(time)).to_fixed(1)},")
+    if i == 0 { text.add("charge") }
+    if time == first_crack { text.add("first crack") }
+    if i == times.size - 1 { text.add("drop") }
+    text.push('\n')
+  }
+
+  text
+}
+
+fn climbing(time: F64) -> F64 { 100.0 + time / 5.0 }
+
+// Falls from 200 degrees to under 108, and from 2:00 gains 12 degrees a minute.
+fn dipping(time: F64) -> F64 {
+  88.0 + time / 5.0 + 112.0 * max(1.0 - time / 120.0, 0.0).powi(3)
+}
+
+// Compares two logs, and returns both lists of dropouts and each stretch.
+fn findings(reference: Str, batch: Str, options: Str = "") -> List<Text> {
+  write_file("a", reference)
+  write_file("b", batch)
+  run = run_command("a b{options}")
+  expect run.exit_code == 0 and run.stderr.is_empty()
+  run.stdout.lines()
+    .map(line => line.words().list().join(" "))
+    .filter(line => line.starts_with("Probe") or (line.size > 0 and line[0].is_digit()))
+}
+
+test "a log that's kept each minute says nothing about the dip after charge" with scenarios {
+  with_logs(() => {
+    logger = log_at(every_few(5, 0, 600), 480, dipping)
+    expect findings(logger, log_at(every_few(60, 0, 600), 480, dipping)) == [
+      "Probe dropouts: none",
+      "Probe dropouts: none",
+      "0:00-2:00 0:00-2:00 unknown: too few readings to measure",
+      "2:00-8:00 2:00-8:00 no clear difference (0.0°/min)",
+      "8:00-10:00 8:00-10:00 no clear difference (0.0°/min)",
+    ]
+  })
+}
+
+test "in the dip, readings may be 12 seconds apart but not 13" with scenarios {
+  with_logs(() => {
+    reference = log_at(every_few(5, 0, 320), 260, climbing)
+    development = every_few(10, 290, 350)
+    twelve = log_at(every_few(12, 30, 282) + development, 290, time => 85.0 + time / 2.0)
+    expect findings(reference, twelve) == [
+      "Probe dropouts: none",
+      "Probe dropouts: none",
+      "0:00-4:20 0:00-4:20 faster by 18.0°/min",
+      "4:20-5:20 4:20-5:20 faster by 18.0°/min",
+    ]
+
+    thirteen = log_at(every_few(13, 30, 277) + development, 290, time => 85.0 + time / 2.0)
+    expect findings(reference, thirteen) == [
+      "Probe dropouts: none",
+      "Probe dropouts: none",
+      "0:00-2:10 0:00-2:10 unknown: too few readings to measure",
+      "2:10-4:20 2:10-4:20 faster by 18.0°/min",
+      "4:20-5:20 4:20-5:20 faster by 18.0°/min",
+    ]
+  })
+}
