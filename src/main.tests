@@ -293,3 +293,13 @@ test "in the dip, readings may be 12 seconds apart but not 13" with scenarios {
     ]
   })
 }
+
+test "a roast doesn't differ from itself, however often it's read" with scenarios {
+  with_logs(() => {
+    logger = log_at(every_few(1, 0, 600), 480, dipping)
+    for gap in 2..=90 {
+      sparse = log_at(every_few(gap, 0, 479) + every_few(gap, 480, 660), 480, dipping)
+      expect not findings(logger, sparse).any(line => line.contains("er by"))
+    }
+  })
+}

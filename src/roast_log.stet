@@ -19,6 +19,10 @@ pub spec fn Events.any_between(self, earlier: Millis, later: Millis) -> Bool {
   earlier < @charge < later or earlier < @first_crack < later or earlier < @end < later
 }
 
+pub spec fn Events.dip_is_missed_between(self, earlier: Millis, later: Millis) -> Bool {
+  later - earlier > 12_000 and earlier < @charge + 120_000
+}
+
 pub data RoastLog {
   events: Events,
   readings: List<Reading>,

@@ -66,12 +66,13 @@ fn standard_error(readings: [Reading], window: Span, scatter: F64) -> F64 {
 }
 
 // The rate and its noise come from this probe's readings in the window, on its own clock. No event
-// falls between two of those readings.
+// falls between two of those readings, and none of them is too far from the next to follow the dip.
 pub spec fn Measurement.is_from(self, probe: Probe) -> Bool {
   @window.start < @window.end
     and probe.readings_over(@window) is some(readings)
     and (every i in 1..readings.size {
       not probe.log.events.any_between(readings[i - 1].time, readings[i].time)
+        and not probe.log.events.dip_is_missed_between(readings[i - 1].time, readings[i].time)
     })
     and @rate == per_minute(fitted_slope(readings, @window))
     and identical(@noise, standard_error(readings, @window, probe.scatter))
