@@ -6,9 +6,6 @@
 - The spec names no unit. Temperatures aren't converted, so all the logs of one run have to use the
   same one. The warning about mixed units needs a reading within a minute of first crack in both
   logs. Should a unit in the header, such as `BT (°F)`, be trusted as well?
-- Will a log that's kept by hand be compared with a logger's? Readings a minute apart miss the dip
-  after charge, so the same roast shows as some 40°/min faster and then slower there. Rows could be
-  made as long as the sparser log's gaps, at the cost of detail.
 - Does the logger filter or repeat its readings? The margin assumes that each reading has its own
   noise. With each one written three times, noise was called a difference in a tenth of the rows.
   The margin could be estimated over longer spans, which would hide more real differences.
@@ -46,7 +43,7 @@
 - Readings with the same time are averaged, and a missing one at that time is ignored.
 - A log is also refused if its readings go back in time, if an event is marked at two times, if
   first crack isn't after charge, or if drop is before first crack.
-- The curve joins neighboring readings with straight lines, except across a dropout or an event.
+- The curve joins neighboring readings with straight lines, except where its time is unknown.
 - A stretch is unknown if either log has no curve there, or if either window would be under 5
   seconds. Unknown stretches that meet are shown as one, except across first crack. It names each
   probe that dropped out anywhere in it, and says "too few readings to measure" only if neither did.

@@ -71,12 +71,13 @@ A log is a CSV file with these three columns, in any order. Other columns and ev
 - **Dropouts.** The time between two readings is unknown if a reading is missing there, or if it's
   over 2.5 times the roast's median gap, or over 90 seconds. So is any part of the roast before the
   first reading or after the last.
+- **The dip.** The time between two readings is also unknown if it's over 12 seconds, and starts
+  earlier than 2:00 after charge. That alone isn't a dropout.
 - **Noise.** A difference counts only if it exceeds the row's *margin*: the tolerance, or three
   standard errors of the probes' estimated noise if that's more.
 
 The margin only allows for noise that's new in each reading. So a difference may be false next to a
-wild reading, or if a logger filters or repeats its readings. It may also be false in the dip after
-charge, if a log's readings are half a minute or more apart.
+wild reading, or if a logger filters or repeats its readings.
 
 ## What's proved
 

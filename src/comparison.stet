@@ -14,7 +14,7 @@ pub data Resolution { step: Millis, window: Millis } where step > 0
 
 pub data Rates { reference: Measurement, batch: Measurement }
 
-// Which probes dropped out. If neither did, the stretch is too short, or an event has no reading.
+// Which probes dropped out. If neither did, the stretch is too short, or has too few readings.
 pub data Dropped { reference: Bool = false, batch: Bool = false }
 
 pub type Outcome = measured(Rates) | unknown(Dropped)

@@ -176,7 +176,8 @@ test "control characters in a log or its name don't reach the terminal" with sce
 
 test "a Latin-1 log that ends at first crack is compared that far" with scenarios {
   with_logs(() => {
-    write_file("short", concat(["time,BT ", [0xb0], "C,event\n0,90,charge\n60,102,fc"]))
+    rows = "0,90,charge\n10,92\n20,94\n30,96\n40,98\n50,100\n60,102,fc"
+    write_file("short", concat(["time,BT ", [0xb0], "C,event\n{rows}"]))
     output = run_command("good short").stdout
     expect output.contains("0:30-7:30  0:04-0:56  no clear difference")
     expect output.contains("7:30-8:00  0:56-1:00  unknown: too few readings to measure")

@@ -2,10 +2,14 @@
 part proofs/probe
 
 import ./roast_log { Events, Reading, RoastLog }
-import ./timeline { Millis, Span, Time, second }
+import ./timeline { Millis, Span, Time, minute, second }
 
 // A log with hardly any readings would otherwise make any gap look usual.
 const longest_trusted_gap: Millis = 90 * second
+
+// The temperature dips and turns after charge, too sharply for sparse readings to follow.
+const dip_length: Millis = 2 * minute
+const longest_gap_in_dip: Millis = 12 * second
 
 // With fewer samples than this, an estimate of the noise is often far too low.
 const enough_noise_samples = 20
@@ -182,27 +186,31 @@ pub fn Probe.has_dropout_in(self, span: Span) -> Bool {
   span.start < span.end and @readings_over(span) is none
 }
 
-// Some of the span is between two readings that have an event between them.
-spec fn Probe.is_beside_event(self, span: Span) -> Bool {
+// Some of the span is between two readings that have an event between them, or that miss the dip.
+spec fn Probe.is_near_hidden_turn(self, span: Span) -> Bool {
   readings = @log.readings
   any i in 1..readings.size {
     readings[i - 1].time < span.end
       and span.start < readings[i].time
-      and @log.events.any_between(readings[i - 1].time, readings[i].time)
+      and (@log.events.any_between(readings[i - 1].time, readings[i].time)
+        or @log.events.dip_is_missed_between(readings[i - 1].time, readings[i].time))
   }
 }
 
-// The curve can turn sharply at an event, so two readings on either side of one don't tell how
-// quickly it rose on each side. That time is unknown, though the probe worked.
+// The curve can turn sharply at an event and in the dip, so two readings on either side of the turn
+// don't tell how quickly it rose between them. That time is unknown, though the probe worked.
 pub spec fn Probe.knows(self, span: Span) -> Bool {
-  @worked_throughout(span) and not @is_beside_event(span)
+  @worked_throughout(span) and not @is_near_hidden_turn(span)
 }
 
-fn Probe.holds_event(self, gap: Span) -> Bool {
-  claim result == @log.events.any_between(gap.start, gap.end)
+fn Probe.may_hide_turn(self, gap: Span) -> Bool {
+  claim result
+    == (@log.events.any_between(gap.start, gap.end)
+      or @log.events.dip_is_missed_between(gap.start, gap.end))
 
   Events { charge, first_crack, end } = @log.events
-  [charge, first_crack, end].any(time => gap.start < time < gap.end)
+  misses_dip = gap.length() > longest_gap_in_dip and gap.start < charge + dip_length
+  misses_dip or [charge, first_crack, end].any(time => gap.start < time < gap.end)
 }
 
 // Returns the readings that give the curve over the span, or none if any of it is unknown.
@@ -215,14 +223,14 @@ pub fn Probe.curve_over(self, span: Span) -> [Reading]? {
 
   readings = try @readings_over(span)
   for i in 1..readings.size {
-    if @holds_event(gap_before(readings, i)) { return none }
+    if @may_hide_turn(gap_before(readings, i)) { return none }
   }
 
   proof times_increase(@log.readings)
   readings
 }
 
-// Lists the dropouts, and then the gaps that hold an event.
+// Lists the dropouts, and then the gaps that may hide a turn.
 pub fn Probe.unknown_spans(self) -> List<Span> {
   claim every unknown in result { unknown.start < unknown.end }
   claim every span: Span {
@@ -234,7 +242,7 @@ pub fn Probe.unknown_spans(self) -> List<Span> {
   var unknown = @dropouts()
   for i in 1..@log.readings.size {
     gap = gap_before(@log.readings, i)
-    if @holds_event(gap) { unknown.push(gap) }
+    if @may_hide_turn(gap) { unknown.push(gap) }
   }
 
   unknown

@@ -50,6 +50,15 @@ test "the time before the first reading and after the last is unknown" {
   expect dropouts_in("0,,charge 9,,fc") == [seconds(0, 9)]
 }
 
+test "a gap of over 12 seconds is wholly unknown if it starts before 2:00, but isn't a dropout" {
+  rows = "0,90,charge 12,90 24,90 36,90 48,90 60,90 72,90 84,90 96,90 108,90"
+  expect probe_from("{rows} 120,90 145,90,fc").unknown_spans().is_empty()
+
+  early = probe_from("{rows} 119.999,90 132,90 145,90,fc")
+  expect early.unknown_spans() == [Span { start: 119_999, end: 132_000 }]
+  expect early.dropouts().is_empty()
+}
+
 test "the scatter is the standard deviation of a reading's noise" {
   noise = each(0.1, 2.0)
   probe = noisy_probe(each(1, 2), noise, gap: each(1, 5), end: 50_000)
