@@ -304,3 +304,44 @@ test "a roast doesn't differ from itself, however often it's read" with scenario
     }
   })
 }
+
+// Has a reading every 5 seconds, first crack at 4:00 and drop at 5:00.
+fn plain_log() -> Text { log_at(every_few(5, 0, 300), 240, climbing) }
+
+test "a lone spike is a missing reading, and its event keeps its time" with scenarios {
+  with_logs(() => {
+    spiked = plain_log().replace("\n100,120.0", "\n100,850").replace("\n240,148.0", "\n240,20")
+    expect findings(plain_log(), spiked) == [
+      "Probe dropouts: none",
+      "Probe dropouts: 1:35-1:45, 3:55-4:05",
+      "0:00-1:35 0:00-1:35 no clear difference (0.0°/min)",
+      "1:35-1:45 1:35-1:45 unknown: batch probe dropped out",
+      "1:45-3:55 1:45-3:55 no clear difference (0.0°/min)",
+      "3:55-4:00 3:55-4:00 unknown: batch probe dropped out",
+      "4:00-4:05 4:00-4:05 unknown: batch probe dropped out",
+      "4:05-5:00 4:05-5:00 no clear difference (0.0°/min)",
+    ]
+  })
+}
+
+test "a spike is over 10 degrees from both of its neighbors" with scenarios {
+  with_logs(() => {
+    ten = plain_log().replace("\n150,130.0", "\n150,141")
+    expect findings(plain_log(), ten, " --tolerance 20") == [
+      "Probe dropouts: none",
+      "Probe dropouts: none",
+      "0:00-4:00 0:00-4:00 no clear difference (0.0°/min)",
+      "4:00-5:00 4:00-5:00 no clear difference (0.0°/min)",
+    ]
+
+    more = plain_log().replace("\n150,130.0", "\n150,141.5")
+    expect findings(plain_log(), more, " --tolerance 20") == [
+      "Probe dropouts: none",
+      "Probe dropouts: 2:25-2:35",
+      "0:00-2:25 0:00-2:25 no clear difference (0.0°/min)",
+      "2:25-2:35 2:25-2:35 unknown: batch probe dropped out",
+      "2:35-4:00 2:35-4:00 no clear difference (0.0°/min)",
+      "4:00-5:00 4:00-5:00 no clear difference (0.0°/min)",
+    ]
+  })
+}
