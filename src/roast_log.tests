@@ -136,7 +136,64 @@ test "readings, missing ones and marks agree with a plain reading of the rows" (
   }
 
   readings.push(Reading { time: (time + 1) * 1000, degrees: 99.0 })
-  expect log.readings == readings and log.missing == missing and log.marks == marks
+  spikes = spike_times(readings)
+  expect log.readings == readings.filter(reading => not spikes.has(reading.time))
+  expect log.missing == (missing + spikes).sorted() and log.marks == marks
+}
+
+// The rule for a spike, worked out in whole millionths of a degree.
+fn spike_times(readings: [Reading]) -> List<Time> {
+  var times = List<Time>()
+  for i in 1..readings.size - 1 {
+    (reading, neighbors) = (readings[i], [readings[i - 1], readings[i + 1]])
+    rises = neighbors.map(neighbor => ((reading.degrees - neighbor.degrees) * 1e6).round())
+    if (rises.all(rise => rise > 1e7) or rises.all(rise => rise < -1e7))
+        and neighbors.all(neighbor => (neighbor.time - reading.time).abs() <= 12_000) {
+      times.push(reading.time)
+    }
+  }
+
+  times
+}
+
+// These are on either side of each limit. As floats, 130.3 and 120.3 are over 10 apart.
+table Pause | millis: Int {
+  short     | 1000
+  longest   | 12_000
+  too_long  | 12_001
+}
+
+table Level     | degrees: F64 {
+  low           | 120.3
+  ten_more      | 130.3
+  over_ten_more | 130.4
+  wild          | 850.0
+}
+
+test "a log is read as if NaN were written for each spike, and for nothing else" (
+  steps: List<(Pause, Level)>,
+) {
+  var readings = List<Reading>(), time = 0
+  for (pause, level) in steps {
+    time += pause.millis
+    readings.push(Reading { time, degrees: level.degrees })
+  }
+
+  spikes = spike_times(readings)
+  var spiked = "0,,charge\n", blanked = "0,,charge\n"
+  for i, reading in readings {
+    (at, label) = (F64(reading.time) / 1000.0, if i == readings.size / 2 { "fc" } else { "" })
+    cell = if spikes.has(reading.time) { "NaN" } else { "{reading.degrees}" }
+    spiked.add("{at},{reading.degrees},{label}\n")
+    blanked.add("{at},{cell},{label}\n")
+  }
+
+  if readings.is_empty() { return }
+  log = parse_rows(spiked)
+  expect log.missing == spikes and log.events.first_crack == readings[readings.size / 2].time
+
+  // Writing NaN gives the readings beside it new neighbors, which may make spikes of them.
+  if spike_times(log.readings).is_empty() { expect log == parse_rows(blanked) }
 }
 
 test "a log that lacks an event is refused" {
