@@ -9,8 +9,6 @@
 - Does the logger filter or repeat its readings? The margin assumes that each reading has its own
   noise. With each one written three times, noise was called a difference in a tenth of the rows.
   The margin could be estimated over longer spans, which would hide more real differences.
-- Should a lone wild reading count as missing? Anything up to 900 is believed, so a spike to 850
-  shows as much faster and then much slower.
 - Does a log ever change its pace? It has one usual gap. So if it's read each minute and then every
   15 seconds near first crack, all of its slow part may be called a dropout.
 - If an event falls between two readings, the time between them is unknown, which can be a minute
@@ -27,6 +25,8 @@
 5. A log without charge or first crack is refused, and I'm told why.
 6. A batch is only called faster where its rate of rise was higher, and slower where it was lower.
 7. No part of the time that's compared is left out of the report, or reported twice.
+8. A spike gives the same report as `NaN` in its place would, so long as no other reading becomes or
+   stops being a spike.
 
 ## Other rules
 - Names of columns and events ignore case, spaces, punctuation and symbols, but no letter of any
@@ -43,6 +43,8 @@
 - Readings with the same time are averaged, and a missing one at that time is ignored.
 - A log is also refused if its readings go back in time, if an event is marked at two times, if
   first crack isn't after charge, or if drop is before first crack.
+- A spike's neighbors are found after that averaging, and before any spike is taken out. The first
+  and last readings are never spikes. An event on a spike's row keeps its time.
 - The curve joins neighboring readings with straight lines, except where its time is unknown.
 - A stretch is unknown if either log has no curve there, or if either window would be under 5
   seconds. Unknown stretches that meet are shown as one, except across first crack. It names each

@@ -68,6 +68,8 @@ A log is a CSV file with these three columns, in any order. Other columns and ev
 - **Smoothing.** A row's rate is the slope of the straight line that best fits the curve over a
   window centered on that row, on the log's own clock. Near an event or a dropout, the window
   shrinks equally on both sides.
+- **Spikes.** A reading counts as missing if it's over 10 degrees above both of its neighbors, or
+  over 10 below both, and each is within 12 seconds of it.
 - **Dropouts.** The time between two readings is unknown if a reading is missing there, or if it's
   over 2.5 times the roast's median gap, or over 90 seconds. So is any part of the roast before the
   first reading or after the last.
@@ -112,7 +114,7 @@ written as text. They cover every call that returns.
 
 ## What's only tested
 
-- Reading times, temperatures, marks and missing readings from the CSV, partly against a model.
+- Reading times, temperatures, marks, missing readings and spikes from the CSV, partly against a model.
 - The fit, against a plain regression and on curves whose rates are known, and a window's width.
 - The noise estimate and the standard errors, on simulated normal noise.
 - The command line, the words of a refusal, and the report. That includes giving each phase its two

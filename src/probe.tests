@@ -78,7 +78,7 @@ test "the scatter is about the same whichever readings are missing" (pattern: [B
 }
 
 test "noise before charge and after drop isn't counted" {
-  rows = "-4,90 -3,150 -2,90 -1,150 0,90,charge 1,91 2,92,fc 3,93,drop 4,150 5,90 6,150 7,90"
+  rows = "-4,90 -3,99 -2,90 -1,99 0,90,charge 1,91 2,92,fc 3,93,drop 4,99 5,90 6,99 7,90"
   expect probe_from(rows).scatter == 0.0
 }
 

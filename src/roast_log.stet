@@ -1,7 +1,7 @@
 // Reads a roast log from CSV, or says why it's refused.
 import csv
 import unicode
-import ./timeline { Millis, Span, Time }
+import ./timeline { Millis, Span, Time, second }
 
 pub data Reading { time: Time, degrees: F64 }
 
@@ -26,7 +26,7 @@ pub spec fn Events.dip_is_missed_between(self, earlier: Millis, later: Millis) -
 pub data RoastLog {
   events: Events,
   readings: List<Reading>,
-  missing: List<Time>,  // when the probe was read and gave no temperature
+  missing: List<Time>,  // when the probe was read and gave no temperature, or a spike
   marks: List<Time>,    // when an event was marked beside an empty temperature
 }
   where every i in 1..readings.size { readings[i - 1].time < readings[i].time },
@@ -259,6 +259,28 @@ fn average_reading(simultaneous: [Entry]) -> Reading? {
   Reading { time: simultaneous[0].time, degrees: values.sum() / F64(values.size) }
 }
 
+// It's a hair over 10 degrees, since floats put 130.3 and 120.3 a little more than 10 apart.
+const spike_height = 10.0 + 1e-9
+
+// With a neighbor that's further off than this, the beans may really have turned.
+const spike_reach: Millis = 12 * second
+
+fn is_spike(before: Reading, reading: Reading, after: Reading) -> Bool {
+  above = reading.degrees - max(before.degrees, after.degrees)
+  below = min(before.degrees, after.degrees) - reading.degrees
+  max(above, below) > spike_height
+    and max(reading.time - before.time, after.time - reading.time) <= spike_reach
+}
+
+fn find_spikes(readings: [Reading]) -> Set<Time> {
+  var spikes = Set<Time>()
+  for i in 1..readings.size - 1 {
+    if is_spike(readings[i - 1], readings[i], readings[i + 1]) { spikes.add(readings[i].time) }
+  }
+
+  spikes
+}
+
 pub fn parse(text: Str) -> RoastLog fails Refusal {
   // Nothing that's done to the readings moves an event, or lets a log through without one.
   claim if succeeds {
@@ -284,5 +306,9 @@ pub fn parse(text: Str) -> RoastLog fails Refusal {
     }
   }
 
+  spikes = find_spikes(readings)
+  readings.retain(reading => not spikes.has(reading.time))
+  missing.append(spikes.keys())
+  missing.sort()
   RoastLog { events, readings, missing, marks }
 }
