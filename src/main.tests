@@ -345,3 +345,45 @@ test "a spike is over 10 degrees from both of its neighbors" with scenarios {
     ]
   })
 }
+
+test "a change of pace isn't a dropout, but a reading that's missing there is" with scenarios {
+  with_logs(() => {
+    paced = log_at(every_few(10, 0, 190) + every_few(2, 200, 300), 240, time => 100.0 + time * 0.4)
+    expect findings(plain_log(), paced) == [
+      "Probe dropouts: none",
+      "Probe dropouts: none",
+      "0:00-4:00 0:00-4:00 faster by 12.0°/min",
+      "4:00-5:00 4:00-5:00 faster by 12.0°/min",
+    ]
+
+    expect findings(plain_log(), paced.replace("\n100,140.0", "\n100,")) == [
+      "Probe dropouts: none",
+      "Probe dropouts: 1:30-1:50",
+      "0:00-1:30 0:00-1:30 faster by 12.0°/min",
+      "1:30-1:50 1:30-1:50 unknown: batch probe dropped out",
+      "1:50-4:00 1:50-4:00 faster by 12.0°/min",
+      "4:00-5:00 4:00-5:00 faster by 12.0°/min",
+    ]
+  })
+}
+
+test "five like gaps in a row are a pace, and four are a dropout" with scenarios {
+  with_logs(() => {
+    (early, late) = (every_few(2, 0, 130), every_few(2, 190, 300))
+    expect findings(plain_log(), log_at(early + [140, 152, 167, 178] + late, 240, climbing)) == [
+      "Probe dropouts: none",
+      "Probe dropouts: none",
+      "0:00-4:00 0:00-4:00 no clear difference (0.0°/min)",
+      "4:00-5:00 4:00-5:00 no clear difference (0.0°/min)",
+    ]
+
+    expect findings(plain_log(), log_at(early + [145, 160, 175] + late, 240, climbing)) == [
+      "Probe dropouts: none",
+      "Probe dropouts: 2:10-3:10",
+      "0:00-2:10 0:00-2:10 no clear difference (0.0°/min)",
+      "2:10-3:10 2:10-3:10 unknown: batch probe dropped out",
+      "3:10-4:00 3:10-4:00 no clear difference (0.0°/min)",
+      "4:00-5:00 4:00-5:00 no clear difference (0.0°/min)",
+    ]
+  })
+}
