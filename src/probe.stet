@@ -111,19 +111,31 @@ fn has_time_inside(times: [Time], span: Span) -> Bool {
   next < times.size and times[next] < span.end
 }
 
-// The rule for a dropout between two neighboring readings. An event beside an empty temperature
-// counts as a missing reading only if the gap shows that one was due.
-pub spec fn Probe.lost_between(self, earlier: Millis, later: Millis) -> Bool {
-  (any time in @log.missing { earlier < time < later })
-    or 2 * (later - earlier) > 5 * @usual_gap
-    or later - earlier > 90_000
+// Of the five gaps that follow the reading at `first`, none is over 1.5 times another.
+spec fn keeps_pace(readings: [Reading], first: Int) -> Bool {
+  0 <= first and first + 5 < readings.size and every a in first..first + 5 {
+    every b in first..first + 5 {
+      2 * (readings[a + 1].time - readings[a].time) <= 3 * (readings[b + 1].time - readings[b].time)
+    }
+  }
+}
+
+// The rule for a dropout in the gap before the reading at `index`. An event beside an empty
+// temperature counts as a missing reading only if the gap shows that one was due.
+spec fn Probe.lost_before(self, index: Int) -> Bool {
+  (earlier, later) = (@log.readings[index - 1].time, @log.readings[index].time)
+  if later - earlier > 90_000 or any time in @log.missing { earlier < time < later } { return true }
+  if any first in index - 5..index { keeps_pace(@log.readings, first) } { return false }
+  2 * (later - earlier) > 5 * @usual_gap
     or (2 * (later - earlier) > 3 * @usual_gap
       and any time in @log.marks { earlier < time < later })
 }
 
-fn Probe.is_dropout(self, gap: Span) -> Bool {
-  claim result == @lost_between(gap.start, gap.end)
+fn Probe.is_dropout_before(self, index: Int) -> Bool {
+  require 0 < index < @log.readings.size
+  claim result == @lost_before(index)
 
+  gap = gap_before(@log.readings, index)
   is_long = 2 * gap.length() > 5 * @usual_gap or gap.length() > longest_trusted_gap
   skips_a_reading = 2 * gap.length() > 3 * @usual_gap
   is_long
@@ -138,9 +150,7 @@ pub spec fn Probe.worked_throughout(self, span: Span) -> Bool {
     and readings[0].time <= span.start
     and span.end <= readings[readings.size - 1].time
     and every i in 1..readings.size {
-      if readings[i - 1].time < span.end and span.start < readings[i].time {
-        not @lost_between(readings[i - 1].time, readings[i].time)
-      }
+      if readings[i - 1].time < span.end and span.start < readings[i].time { not @lost_before(i) }
     }
 }
 
@@ -174,7 +184,7 @@ pub fn Probe.readings_over(self, span: Span) -> [Reading]? {
   if after_start == 0 or last == readings.size { return none }
 
   for i in after_start..last + 1 {
-    if @is_dropout(gap_before(readings, i)) { return none }
+    if @is_dropout_before(i) { return none }
   }
 
   readings[after_start - 1..last + 1]
@@ -299,15 +309,12 @@ fn Probe.lost_spans(self) -> List<Span> {
       if roast.start <= span.start < span.end {
         any_overlaps(lost, span)
           == (span.start < first or any j in 1..i {
-            readings[j - 1].time < span.end
-              and span.start < readings[j].time
-              and @lost_between(readings[j - 1].time, readings[j].time)
+            readings[j - 1].time < span.end and span.start < readings[j].time and @lost_before(j)
           })
       }
     }
 
-    gap = gap_before(readings, i)
-    if @is_dropout(gap) { lost.push(gap) }
+    if @is_dropout_before(i) { lost.push(gap_before(readings, i)) }
   }
 
   if last < roast.end { lost.push(Span { start: last, end: roast.end }) }

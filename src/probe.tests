@@ -1,5 +1,5 @@
 import random
-import ./helpers { Burst, flaky_probe, noisy_probe, probe_of, seconds }
+import ./helpers { Burst, Few, flaky_probe, noisy_probe, probe_of, seconds }
 
 // The rows are separated by spaces.
 fn probe_from(rows: Str) -> Probe {
@@ -33,6 +33,31 @@ test "a gap of over 90 seconds is a dropout, however usual" {
 test "a log kept by hand has no dropouts, but one with hardly any readings does" {
   expect dropouts_in("0,90,charge 60,91 120,92 180,93,fc").is_empty()
   expect dropouts_in("0,90,charge 240,150 480,196,fc") == [seconds(0, 480)]
+}
+
+type Pace = Int where 1 <= it <= 90
+
+test "a logger that keeps each pace for five gaps or more loses nothing" (
+  paces: List<(Pace, Few)>,
+) {
+  var rows = "0,90,charge 0.5,,fc", time = 0
+  for (gap, count) in paces {
+    for _ in 0..4 + count {
+      rows.add(" {time}.5,,gas {time + gap},90")
+      time += gap
+    }
+  }
+
+  expect paces.is_empty() or dropouts_in(rows).is_empty()
+}
+
+test "a steady gap is a dropout only if it's over 90 seconds, or a reading is missing in it" {
+  quick = "0,90,charge 1,90 2,90 3,90 4,90 5,90 6,90 7,90 8,90 9,90 10,90,fc"
+  expect dropouts_in("{quick} 20,90 30,90 35,,gas 40,90 50,90 65,90").is_empty()
+  expect dropouts_in("{quick} 20,90 30,90 35,NaN 40,90 50,90 65,90") == [seconds(30, 40)]
+  expect dropouts_in("{quick} 20,90 30,90 40,90 50,90 65.001,90")
+    == [Span { start: 10_000, end: 65_001 }]
+  expect dropouts_in("{quick} 100,90 190,90 281,90 371,90 461,90") == [seconds(190, 281)]
 }
 
 test "slow sampling before charge doesn't hide a dropout" {
