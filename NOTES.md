@@ -9,8 +9,6 @@
 - Does the logger filter or repeat its readings? The margin assumes that each reading has its own
   noise. With each one written three times, noise was called a difference in a tenth of the rows.
   The margin could be estimated over longer spans, which would hide more real differences.
-- Does a log ever change its pace? It has one usual gap. So if it's read each minute and then every
-  15 seconds near first crack, all of its slow part may be called a dropout.
 - If an event falls between two readings, the time between them is unknown, which can be a minute
   of a log that's kept by hand. Is a rate that blurs the event better than none?
 - If a log's readings start just after charge or stop just before drop, that time is called a
@@ -37,7 +35,9 @@
 - `NaN`, `NA`, `N/A`, `null`, `?`, `-`, `--`, and any temperature of 0 or less or over 900, are
   missing readings. Any other text in place of a temperature gets the log refused.
 - An event beside an empty temperature may be anywhere in the file. It counts as a missing reading
-  only if the readings around it are over 1.5 median gaps apart.
+  only if the readings around it are over 1.5 median gaps apart, and that gap isn't steady.
+- The five gaps that make one steady may be before charge or after the roast's end, and may hold
+  missing readings.
 - The median gap is taken over the gaps that are at least partly between charge and the roast's end.
   Of two in the middle, it's the longer.
 - Readings with the same time are averaged, and a missing one at that time is ignored.

@@ -70,9 +70,10 @@ A log is a CSV file with these three columns, in any order. Other columns and ev
   shrinks equally on both sides.
 - **Spikes.** A reading counts as missing if it's over 10 degrees above both of its neighbors, or
   over 10 below both, and each is within 12 seconds of it.
-- **Dropouts.** The time between two readings is unknown if a reading is missing there, or if it's
-  over 2.5 times the roast's median gap, or over 90 seconds. So is any part of the roast before the
-  first reading or after the last.
+- **Dropouts.** The time between two readings is a dropout if a reading is missing there, or if it's
+  over 90 seconds. So is a gap of over 2.5 times the roast's median gap, unless it's *steady*: one
+  of five in a row whose longest is at most 1.5 times their shortest. So is any part of the roast
+  before the first reading or after the last.
 - **The dip.** The time between two readings is also unknown if it's over 12 seconds, and starts
   earlier than 2:00 after charge. That alone isn't a dropout.
 - **Noise.** A difference counts only if it exceeds the row's *margin*: the tolerance, or three

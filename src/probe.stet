@@ -7,6 +7,9 @@ import ./timeline { Millis, Span, Time, minute, second }
 // A log with hardly any readings would otherwise make any gap look usual.
 const longest_trusted_gap: Millis = 90 * second
 
+// This many like gaps in a row are a pace that the logger chose.
+const steady_run = 5
+
 // The temperature dips and turns after charge, too sharply for sparse readings to follow.
 const dip_length: Millis = 2 * minute
 const longest_gap_in_dip: Millis = 12 * second
@@ -131,16 +134,34 @@ spec fn Probe.lost_before(self, index: Int) -> Bool {
       and any time in @log.marks { earlier < time < later })
 }
 
+// The gap before the reading at `index` is one of five in a row that are about equally long.
+fn is_steady(readings: [Reading], index: Int) -> Bool {
+  claim result == any first in index - 5..index { keeps_pace(readings, first) }
+
+  for first in max(index - steady_run, 0)..min(index, readings.size - steady_run) {
+    var shortest = gap_before(readings, first + 1).length(), longest = shortest
+    for i in first + 2..first + steady_run + 1 {
+      length = gap_before(readings, i).length()
+      shortest = min(shortest, length)
+      longest = max(longest, length)
+    }
+
+    if 2 * longest <= 3 * shortest { return true }
+  }
+
+  false
+}
+
 fn Probe.is_dropout_before(self, index: Int) -> Bool {
   require 0 < index < @log.readings.size
   claim result == @lost_before(index)
 
   gap = gap_before(@log.readings, index)
-  is_long = 2 * gap.length() > 5 * @usual_gap or gap.length() > longest_trusted_gap
-  skips_a_reading = 2 * gap.length() > 3 * @usual_gap
-  is_long
-    or has_time_inside(@log.missing, gap)
-    or (skips_a_reading and has_time_inside(@log.marks, gap))
+  if gap.length() > longest_trusted_gap or has_time_inside(@log.missing, gap) { return true }
+
+  is_long = 2 * gap.length() > 5 * @usual_gap
+  skips_a_reading = 2 * gap.length() > 3 * @usual_gap and has_time_inside(@log.marks, gap)
+  (is_long or skips_a_reading) and not is_steady(@log.readings, index)
 }
 
 // Readings reach both ends of the span, and no part of it is in a dropout.
