@@ -387,3 +387,35 @@ test "five like gaps in a row are a pace, and four are a dropout" with scenarios
     ]
   })
 }
+
+test "at either end of a log, the probe is blamed only if a reading was due" with scenarios {
+  with_logs(() => {
+    whole = log_at(every_few(10, 0, 300), 240, climbing)
+    near =
+      whole.replace("0,100.0,charge", "4,100.8,").replace("300,160.0,drop", "0,,charge\n300,,drop")
+    expect findings(plain_log(), near) == [
+      "Probe dropouts: none",
+      "Probe dropouts: none",
+      "0:00-0:04 0:00-0:04 unknown: too few readings to measure",
+      "0:04-4:00 0:04-4:00 no clear difference (0.0°/min)",
+      "4:00-4:50 4:00-4:50 no clear difference (0.0°/min)",
+      "4:50-5:00 4:50-5:00 unknown: too few readings to measure",
+    ]
+
+    expect findings(plain_log(), whole.replace("290,158.0,\n300,160.0,drop", "291,,drop")) == [
+      "Probe dropouts: none",
+      "Probe dropouts: 4:40-4:51",
+      "0:00-4:00 0:00-4:00 no clear difference (0.0°/min)",
+      "4:00-4:40 4:00-4:40 no clear difference (0.0°/min)",
+      "4:40-4:51 4:40-4:51 unknown: batch probe dropped out",
+    ]
+
+    expect findings(plain_log(), whole.replace("300,160.0,drop", "296,NaN,drop")) == [
+      "Probe dropouts: none",
+      "Probe dropouts: 4:50-4:56",
+      "0:00-4:00 0:00-4:00 no clear difference (0.0°/min)",
+      "4:00-4:50 4:00-4:50 no clear difference (0.0°/min)",
+      "4:50-4:56 4:50-4:56 unknown: batch probe dropped out",
+    ]
+  })
+}
