@@ -6,6 +6,12 @@ import ./timeline { Span }
 
 pub fn seconds(start: Int, end: Int) -> Span { Span { start: start * 1000, end: end * 1000 } }
 
+pub fn every_few(gap: Int, start: Int, end: Int) -> List<Int> {
+  var times = List<Int>()
+  for time in start..=end by gap { times.push(time) }
+  times
+}
+
 // A log with a row for each second from charge to `end`. All times but `charge` count from it.
 pub fn log_text_from(charge: Int, first_crack: Int, end: Int, degrees_at: fn(F64) -> F64?) -> Text {
   var text = "time,temperature,event\n{charge},,charge\n{charge + first_crack},,first crack\n"

@@ -1,7 +1,7 @@
 // These tests run the real main on a simulated machine.
 import random
 import server/scenarios { CommandResult, run_command, write_file }
-import ./helpers { log_text, log_text_from }
+import ./helpers { every_few, log_text, log_text_from }
 
 // The reference gains 12 degrees a minute throughout. The batch gains 9 until its first crack, and
 // then 15, and misses one reading.
@@ -219,12 +219,6 @@ test "a damaged log is refused or compared, and never crashes the program" (
   settings = report.Settings { resolution, tolerance: 1.0, shows_rows: true }
   expect report.on_batch("a", good, damaged, settings).contains("After first crack")
   expect report.on_batch("b", damaged, good, settings).contains("After first crack")
-}
-
-fn every_few(gap: Int, start: Int, end: Int) -> List<Int> {
-  var times = List<Int>()
-  for time in start..=end by gap { times.push(time) }
-  times
 }
 
 // A log with a reading at each of the times. The first is charge, and the last is drop.

@@ -175,8 +175,21 @@ pub spec fn Probe.worked_throughout(self, span: Span) -> Bool {
     }
 }
 
+// The rule for a dropout from charge to the first reading, or from the last one to the roast's end.
+spec fn Probe.lost_at_edge(self, start: Millis, end: Millis) -> Bool {
+  end - start > @usual_gap or any time in @log.missing { start <= time <= end }
+}
+
+// Some of the span is in a dropout.
 pub spec fn Probe.dropped_during(self, span: Span) -> Bool {
-  span.start < span.end and not @worked_throughout(span)
+  readings = @log.readings
+  if span.start == span.end or readings.size == 0 { return span.start < span.end }
+  (first, last) = (readings[0].time, readings[readings.size - 1].time)
+  (span.start < first and @lost_at_edge(@log.events.charge, first))
+    or (last < span.end and @lost_at_edge(last, @log.events.end))
+    or any i in 1..readings.size {
+      readings[i - 1].time < span.end and span.start < readings[i].time and @lost_before(i)
+    }
 }
 
 // The readings start with the last one at or before the span, and stop with the first at or after

@@ -1,5 +1,5 @@
 import random
-import ./helpers { Burst, Few, flaky_probe, noisy_probe, probe_of, seconds }
+import ./helpers { Burst, Few, every_few, flaky_probe, noisy_probe, probe_of, seconds }
 
 // The rows are separated by spaces.
 fn probe_from(rows: Str) -> Probe {
@@ -73,6 +73,16 @@ test "an event with no temperature is a dropout only if a reading was due" {
 test "the time before the first reading and after the last is unknown" {
   expect dropouts_in("0,,charge 1,91 2,92,fc 3, 4,") == [seconds(0, 1), seconds(2, 4)]
   expect dropouts_in("0,,charge 9,,fc") == [seconds(0, 9)]
+}
+
+test "a logger that misses nothing has no dropout, wherever charge and drop fall" (
+  gap: Pace,
+  lead: u16,
+  tail: u16,
+) {
+  (charge, drop) = (100 - Int(lead) % (gap + 1), 100 + 3 * gap + Int(tail) % (gap + 1))
+  readings = every_few(gap, 100, 100 + 3 * gap).map(time => "{time},90").join(" ")
+  expect dropouts_in("{charge},,charge {100 + gap},,fc {drop},,drop {readings}").is_empty()
 }
 
 test "a gap of over 12 seconds is wholly unknown if it starts before 2:00, but isn't a dropout" {
