@@ -11,8 +11,6 @@
   The margin could be estimated over longer spans, which would hide more real differences.
 - If an event falls between two readings, the time between them is unknown, which can be a minute
   of a log that's kept by hand. Is a rate that blurs the event better than none?
-- If a log's readings start just after charge or stop just before drop, that time is called a
-  dropout, even if no reading was due. Should it be unknown without blaming the probe?
 
 ## Rules that must always hold
 1. My batch's charge and first crack line up exactly with the reference's.

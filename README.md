@@ -72,8 +72,10 @@ A log is a CSV file with these three columns, in any order. Other columns and ev
   over 10 below both, and each is within 12 seconds of it.
 - **Dropouts.** The time between two readings is a dropout if a reading is missing there, or if it's
   over 90 seconds. So is a gap of over 2.5 times the roast's median gap, unless it's *steady*: one
-  of five in a row whose longest is at most 1.5 times their shortest. So is any part of the roast
-  before the first reading or after the last.
+  of five in a row whose longest is at most 1.5 times their shortest.
+- **A log's ends.** Any part of the roast before the first reading or after the last is unknown.
+  It's a dropout only if it's longer than the median gap, or has a missing reading in it or at
+  either end. An event beside an empty temperature isn't a missing reading there.
 - **The dip.** The time between two readings is also unknown if it's over 12 seconds, and starts
   earlier than 2:00 after charge. That alone isn't a dropout.
 - **Noise.** A difference counts only if it exceeds the row's *margin*: the tolerance, or three

@@ -180,6 +180,14 @@ spec fn Probe.lost_at_edge(self, start: Millis, end: Millis) -> Bool {
   end - start > @usual_gap or any time in @log.missing { start <= time <= end }
 }
 
+fn Probe.is_dropout_at_edge(self, start: Time, end: Time) -> Bool {
+  claim result == @lost_at_edge(start, end)
+
+  missing = @log.missing
+  next = missing.partition_point(time => time < start)
+  end - start > @usual_gap or (next < missing.size and missing[next] <= end)
+}
+
 // Some of the span is in a dropout.
 pub spec fn Probe.dropped_during(self, span: Span) -> Bool {
   readings = @log.readings
@@ -200,7 +208,8 @@ spec fn just_reach(readings: [Reading], span: Span) -> Bool {
     and readings[readings.size - 2].time < span.end <= readings[readings.size - 1].time
 }
 
-// Returns the fewest readings that reach both ends of the span, or none if the probe dropped out.
+// Returns the fewest readings that reach both ends of the span, or none if they don't reach that
+// far or the probe dropped out.
 pub fn Probe.readings_over(self, span: Span) -> [Reading]? {
   require span.start < span.end
   claim (result is not none) == @worked_throughout(span)
@@ -227,7 +236,17 @@ pub fn Probe.readings_over(self, span: Span) -> [Reading]? {
 pub fn Probe.has_dropout_in(self, span: Span) -> Bool {
   claim result == @dropped_during(span)
 
-  span.start < span.end and @readings_over(span) is none
+  readings = @log.readings
+  if span.length() == 0 { return false }
+  if readings.is_empty() { return true }
+
+  (first, last) = (readings[0].time, readings[readings.size - 1].time)
+  if span.start < first and @is_dropout_at_edge(@log.events.charge, first) { return true }
+  if last < span.end and @is_dropout_at_edge(last, @log.events.end) { return true }
+
+  proof times_increase(readings)
+  span.intersection(Span { start: first, end: last }) is some(reached)
+    and @readings_over(reached) is none
 }
 
 // Some of the span is between two readings that have an event between them, or that miss the dip.
@@ -274,7 +293,7 @@ pub fn Probe.curve_over(self, span: Span) -> [Reading]? {
   readings
 }
 
-// Lists the dropouts, and then the gaps that may hide a turn.
+// Lists the dropouts, any time that the readings don't reach, and the gaps that may hide a turn.
 pub fn Probe.unknown_spans(self) -> List<Span> {
   claim every unknown in result { unknown.start < unknown.end }
   claim every span: Span {
@@ -284,6 +303,15 @@ pub fn Probe.unknown_spans(self) -> List<Span> {
   }
 
   var unknown = @dropouts()
+  roast = @log.events.roast()
+  if @log.readings.first() is some(first) and roast.start < first.time {
+    unknown.push(Span { start: roast.start, end: first.time })
+  }
+
+  if @log.readings.last() is some(last) and last.time < roast.end {
+    unknown.push(Span { start: last.time, end: roast.end })
+  }
+
   for i in 1..@log.readings.size {
     gap = gap_before(@log.readings, i)
     if @may_hide_turn(gap) { unknown.push(gap) }
@@ -296,8 +324,7 @@ pub spec fn any_overlaps(spans: [Span], span: Span) -> Bool {
   any each in spans { each.start < span.end and span.start < each.end }
 }
 
-// Lists the roast's dropouts in order, including any time before the first reading or after the
-// last.
+// Lists the roast's dropouts in order.
 pub fn Probe.dropouts(self) -> List<Span> {
   claim every dropout in result {
     @log.events.charge <= dropout.start < dropout.end <= @log.events.end
@@ -321,7 +348,7 @@ spec fn are_in_order(spans: [Span]) -> Bool {
     and every i in 1..spans.size { spans[i - 1].end <= spans[i].start }
 }
 
-// Lists each gap that's a dropout, and any of the roast that the readings don't reach.
+// Lists each gap that's a dropout, and any dropout before the first reading or after the last.
 fn Probe.lost_spans(self) -> List<Span> {
   claim are_in_order(result)
   claim every span: Span {
@@ -336,13 +363,16 @@ fn Probe.lost_spans(self) -> List<Span> {
 
   (first, last) = (readings[0].time, readings[readings.size - 1].time)
   var lost = List<Span>()
-  if roast.start < first { lost.push(Span { start: roast.start, end: first }) }
+  if roast.start < first and @is_dropout_at_edge(roast.start, first) {
+    lost.push(Span { start: roast.start, end: first })
+  }
+
   for i in 1..readings.size {
     invariant every each in lost { each.end <= readings[i - 1].time }
     invariant every span: Span {
       if roast.start <= span.start < span.end {
         any_overlaps(lost, span)
-          == (span.start < first or any j in 1..i {
+          == ((span.start < first and @lost_at_edge(roast.start, first)) or any j in 1..i {
             readings[j - 1].time < span.end and span.start < readings[j].time and @lost_before(j)
           })
       }
@@ -351,7 +381,10 @@ fn Probe.lost_spans(self) -> List<Span> {
     if @is_dropout_before(i) { lost.push(gap_before(readings, i)) }
   }
 
-  if last < roast.end { lost.push(Span { start: last, end: roast.end }) }
+  if last < roast.end and @is_dropout_at_edge(last, roast.end) {
+    lost.push(Span { start: last, end: roast.end })
+  }
+
   lost
 }
 

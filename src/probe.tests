@@ -70,9 +70,20 @@ test "an event with no temperature is a dropout only if a reading was due" {
   expect dropouts_in("0,90,charge 2,91 4,,fc 6,93 8,94") == [seconds(2, 6)]
 }
 
-test "the time before the first reading and after the last is unknown" {
-  expect dropouts_in("0,,charge 1,91 2,92,fc 3, 4,") == [seconds(0, 1), seconds(2, 4)]
+test "before the first reading and after the last, a dropout is longer than the usual gap" {
+  expect dropouts_in("0,,charge 1,91 2,92,fc 3, 4,") == [seconds(2, 4)]
+  expect dropouts_in("-0.001,,charge 1,91 2,92,fc 3.001,,drop")
+    == [Span { start: -1, end: 1000 }, Span { start: 2000, end: 3001 }]
   expect dropouts_in("0,,charge 9,,fc") == [seconds(0, 9)]
+}
+
+test "before the first reading and after the last, a reading that's missing makes a dropout" {
+  rows = "4,90 14,91 24,92,fc 0,,charge 28,,drop"
+  expect dropouts_in("{each(0, 2)},NaN {rows} {each(26, 28)},") == [seconds(0, 4), seconds(24, 28)]
+
+  unblamed = probe_from("-1,NaN {rows} 26,,gas 29,NaN")
+  expect unblamed.dropouts().is_empty()
+  expect unblamed.unknown_spans() == [seconds(0, 4), seconds(24, 28)]
 }
 
 test "a logger that misses nothing has no dropout, wherever charge and drop fall" (
