@@ -413,3 +413,17 @@ test "at either end of a log, the probe is blamed only if a reading was due" wit
     ]
   })
 }
+
+test "a dropout isn't blamed for the unknown time beside it" with scenarios {
+  with_logs(() => {
+    by_hand = log_at(every_few(60, 0, 600), 480, dipping).replace("\n180,124.0", "\n180,")
+    expect findings(log_at(every_few(5, 0, 600), 480, dipping), by_hand) == [
+      "Probe dropouts: none",
+      "Probe dropouts: 2:00-4:00",
+      "0:00-2:00 0:00-2:00 unknown: too few readings to measure",
+      "2:00-4:00 2:00-4:00 unknown: batch probe dropped out",
+      "4:00-8:00 4:00-8:00 no clear difference (0.0°/min)",
+      "8:00-10:00 8:00-10:00 no clear difference (0.0°/min)",
+    ]
+  })
+}
