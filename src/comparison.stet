@@ -58,6 +58,24 @@ spec fn Phase.is_sound(self, row: Row) -> Bool {
   }
 }
 
+// Each millisecond of the reference's span lines up with a dropout of the batch's, or with the
+// millisecond before one, since the batch's times are rounded down.
+spec fn Phase.batch_dropped_throughout(self, span: Span) -> Bool {
+  @span.reference.contains(span) and every time: Time {
+    if span.start <= time < span.end {
+      end = min(@span.batch_time(time + 1) + 1, @span.batch.end)
+      @batch.dropped_during(Span { start: @span.batch_time(time), end })
+    }
+  }
+}
+
+// A probe that's blamed for a row was out for all of it.
+spec fn Phase.blames_fairly(self, row: Row) -> Bool {
+  :unknown(dropped) = row.outcome else return true
+  (not dropped.reference or @reference.dropped_throughout(row.span.reference))
+    and (not dropped.batch or @batch_dropped_throughout(row.span.reference))
+}
+
 spec fn Phase.both_know(self, span: Span) -> Bool {
   @reference.knows(span) and @batch.knows(@span.part(span).batch)
 }
@@ -107,6 +125,7 @@ spec fn covers(rows: [Row], start: Millis, end: Millis) -> Bool {
 pub fn Phase.rows(self) -> List<Row> {
   claim every row in result { @is_sound(row) }
   claim every row in result { @hides_nothing(row) }
+  claim every row in result { @blames_fairly(row) }
   claim @span.is_covered_by(result.map(row => row.span))
 
   var rows = List<Row>(), start = @span.reference.start

@@ -200,6 +200,12 @@ pub spec fn Probe.dropped_during(self, span: Span) -> Bool {
     }
 }
 
+pub spec fn Probe.dropped_throughout(self, span: Span) -> Bool {
+  every time: Time {
+    if span.start <= time < span.end { @dropped_during(Span { start: time, end: time + 1 }) }
+  }
+}
+
 // The readings start with the last one at or before the span, and stop with the first at or after
 // it.
 spec fn just_reach(readings: [Reading], span: Span) -> Bool {
