@@ -17,12 +17,14 @@
 2. A rate of rise is in degrees per minute of real roasting time, however far a timeline is
    stretched.
 3. Smoothing never moves an event, and never makes the curve lag.
-4. Nothing is smoothed, and no rate is given, across a probe dropout. I see it as unknown.
+4. Time that's unknown, for a dropout or any other reason, never gets a rate, and no rate is
+   smoothed across it. I see it as unknown.
 5. A log without charge or first crack is refused, and I'm told why.
 6. A batch is only called faster where its rate of rise was higher, and slower where it was lower.
 7. No part of the time that's compared is left out of the report, or reported twice.
 8. A spike gives the same report as `NaN` in its place would, so long as no other reading becomes or
    stops being a spike.
+9. A probe is blamed for just the time of its dropouts.
 
 ## Other rules
 - Names of columns and events ignore case, spaces, punctuation and symbols, but no letter of any
@@ -45,8 +47,9 @@
   and last readings are never spikes. An event on a spike's row keeps its time.
 - The curve joins neighboring readings with straight lines, except where its time is unknown.
 - A stretch is unknown if either log has no curve there, or if either window would be under 5
-  seconds. Unknown stretches that meet are shown as one, except across first crack. It names each
-  probe that dropped out anywhere in it, and says "too few readings to measure" only if neither did.
+  seconds. Unknown stretches that meet are shown as one only if they blame the same probes, and
+  never across first crack. One that blames neither says "too few readings to measure", as the
+  moments between a flickering probe's dropouts do.
 - A probe's noise is estimated from each run of four readings in the roast. Runs with a dropout are
   left out, unless they're the majority and there are under 20 others. A roast with under four
   readings is taken to have no noise.

@@ -76,6 +76,12 @@ spec fn Phase.blames_fairly(self, row: Row) -> Bool {
     and (not dropped.batch or @batch_dropped_throughout(row.span.reference))
 }
 
+// Each probe was out for all of the span, or for none of it.
+spec fn Phase.is_blamed_evenly(self, span: Span) -> Bool {
+  (not @reference.dropped_during(span) or @reference.dropped_throughout(span))
+    and (not @batch.dropped_during(@span.part(span).batch) or @batch_dropped_throughout(span))
+}
+
 spec fn Phase.both_know(self, span: Span) -> Bool {
   @reference.knows(span) and @batch.knows(@span.part(span).batch)
 }
@@ -110,6 +116,10 @@ spec fn Phase.has_long_steps(self) -> Bool {
 // Wherever both curves are known for long enough, the row is measured.
 spec fn Phase.hides_nothing(self, row: Row) -> Bool {
   row.outcome is :measured(_) or not @has_long_steps() or @has_no_clear_time(row.span.reference)
+}
+
+spec fn Phase.is_right(self, row: Row) -> Bool {
+  @is_sound(row) and @blames_fairly(row) and @hides_nothing(row)
 }
 
 // The rows run from `start` to `end` on the reference's clock, with no hole and no overlap.
@@ -160,7 +170,24 @@ fn Phase.unknown_spans(self) -> List<Span> {
     }
   }
 
+  claim every span: Span {
+    if @span.reference.contains(span)
+        and span.start < span.end
+        and @reference.dropped_during(span) {
+      any each in result { each.overlaps(span) and @reference.dropped_throughout(each) }
+    }
+  }
+
+  claim every span: Span {
+    if @span.reference.contains(span)
+        and span.start < span.end
+        and @batch.dropped_during(@span.part(span).batch) {
+      any each in result { each.overlaps(span) and @batch_dropped_throughout(each) }
+    }
+  }
+
   var unknown = @reference.unknown_spans()
+  spec own = unknown
   lost = @batch.unknown_spans()
   for at, whole in lost {
     invariant every span: Span {
@@ -177,7 +204,19 @@ fn Phase.unknown_spans(self) -> List<Span> {
       }
     }
 
-    if whole.intersection(@span.batch) is some(part) { unknown.push(@span.reference_span(part)) }
+    invariant unknown.size >= own.size and every j in 0..own.size { unknown[j] == own[j] }
+    invariant every span: Span {
+      if @span.reference.contains(span) and span.start < span.end and any done in lost[..at] {
+        @span.part(span).batch.intersection(done) is not none and @batch.dropped_throughout(done)
+      } {
+        any each in unknown { each.overlaps(span) and @batch_dropped_throughout(each) }
+      }
+    }
+
+    if whole.intersection(@span.batch) is some(part) {
+      proof dropout_lines_up(self, part)
+      unknown.push(@span.reference_span(part))
+    }
   }
 
   unknown
@@ -205,6 +244,13 @@ spec fn Phase.are_edges(self, edges: [Time]) -> Bool {
 // The reference's times at which either curve is lost or comes back, in order.
 fn Phase.unknown_edges(self) -> List<Time> {
   claim result.is_sorted() and @are_edges(result)
+  claim every span: Span {
+    if @span.reference.contains(span)
+        and span.start < span.end
+        and every edge in result { not span.start < edge < span.end } {
+      @is_blamed_evenly(span)
+    }
+  }
 
   var edges = List<Time>()
   unknown = @unknown_spans()
@@ -223,10 +269,11 @@ fn Phase.unknown_edges(self) -> List<Time> {
 // Adds the rows for a section, which is the time between two neighboring edges.
 fn Phase.add_section(self, edit rows: List<Row>, section: Span) {
   proved require covers(rows, @span.reference.start, section.start)
-  proved require every row in rows { @is_sound(row) and @hides_nothing(row) }
+  proved require every row in rows { @is_right(row) }
   proved require @can_measure(section) or @has_no_clear_time(section)
+  proved require @is_blamed_evenly(section)
   claim covers(rows, @span.reference.start, section.end)
-  claim every row in rows { @is_sound(row) and @hides_nothing(row) }
+  claim every row in rows { @is_right(row) }
 
   whole = @measure_row(section, section)
   if whole.outcome is :unknown(_) { return @add_row(edit rows, whole) }
@@ -286,17 +333,18 @@ fn Phase.measure_row(self, focus: Span, section: Span) -> Row {
   Row { span, outcome: :unknown(dropped) }
 }
 
-// Unknown rows that meet are joined, so that a flickering probe doesn't fill the report.
+// Unknown rows that meet are joined, but only if they blame the same probes.
 fn Phase.add_row(self, edit rows: List<Row>, row: Row) {
   proved require covers(rows, @span.reference.start, row.span.reference.start)
-  proved require @is_sound(row) and @hides_nothing(row)
-  proved require every earlier in rows { @is_sound(earlier) and @hides_nothing(earlier) }
+  proved require @is_right(row)
+  proved require every earlier in rows { @is_right(earlier) }
   claim covers(rows, @span.reference.start, row.span.reference.end)
-  claim every kept in rows { @is_sound(kept) and @hides_nothing(kept) }
+  claim every kept in rows { @is_right(kept) }
 
-  if rows.last() is some(last) and last.outcome is :unknown(a) and row.outcome is :unknown(b) {
+  if row.outcome is :unknown(dropped)
+      and rows.last() is some(last)
+      and last.outcome == :unknown(dropped) {
     span = @span.part(Span { start: last.span.reference.start, end: row.span.reference.end })
-    dropped = Dropped { reference: a.reference or b.reference, batch: a.batch or b.batch }
     rows[rows.size - 1] = Row { span, outcome: :unknown(dropped) }
   } else {
     rows.push(row)

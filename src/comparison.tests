@@ -39,30 +39,49 @@ test "a change at first crack shows on neither the wrong side of it, nor late" {
   expect after.count(row => row.outcome is :measured(rates) and rates.batch.rate == 0.0) == 2
 }
 
-test "a flickering probe is one unknown row, and the rest is measured" {
+test "a flickering probe is blamed for just its dropouts, and the rest is measured if it can be" {
   batch = probe_of(130, 200, time => {
     if time == 50.0 or time == 54.0 { none } else { 90.0 + time / 5.0 }
   })
 
   rows = rows_before_crack(steady(), batch)
-  expect rows.map(row => row.span.reference)
-    == [seconds(0, 49), seconds(49, 55), seconds(55, 90), seconds(90, 130)]
-  expect rows[1].outcome == :unknown(Dropped { batch: true })
+  expect rows.map(row => row.span.reference) == [
+    seconds(0, 49),
+    seconds(49, 51),
+    seconds(51, 53),
+    seconds(53, 55),
+    seconds(55, 90),
+    seconds(90, 130),
+  ]
+  expect rows[1].outcome == :unknown(Dropped { batch: true }) and rows[3].outcome == rows[1].outcome
+  expect rows[2].outcome == :unknown(Dropped {})
   expect rows.count(row => row.outcome is :measured(_)) == 3
   expect rows_before_crack(batch, steady())[1].outcome == :unknown(Dropped { reference: true })
+}
+
+test "both probes are blamed only where their dropouts overlap" {
+  reference = probe_of(130, 200, time => if 40.0 < time < 70.0 { none } else { 90.0 + time / 5.0 })
+  batch = probe_of(130, 200, time => if 60.0 < time < 80.0 { none } else { 90.0 + time / 5.0 })
+  unknown = rows_before_crack(reference, batch).filter(row => row.outcome is :unknown(_))
+  expect unknown.map(row => (row.span.reference, row.outcome)) == [
+    (seconds(40, 60), :unknown(Dropped { reference: true })),
+    (seconds(60, 70), :unknown(Dropped { reference: true, batch: true })),
+    (seconds(70, 80), :unknown(Dropped { batch: true })),
+  ]
 }
 
 test "the reference's dropout is named even where it takes up no time in the batch" {
   reference = probe_of(130, 200, time => if time == 50.0 { none } else { 90.0 + time / 5.0 })
   instant = Probe(roast_log.parse("time,bt,event\n0,90,charge\n0.01,91,fc"))
   expect rows_before_crack(reference, instant).map(row => row.outcome)
-    == [:unknown(Dropped { reference: true })]
+    == [:unknown(Dropped {}), :unknown(Dropped { reference: true }), :unknown(Dropped {})]
 }
 
 test "a mistyped time that makes a huge gap is a single row" {
   typo = probe_of(999_999_999_999, 40, time => 90.0 + time)
   expect rows_before_crack(typo, typo).size == 2
-  expect rows_before_crack(typo, steady()).size == 1
+  expect rows_before_crack(typo, steady()).map(row => row.outcome)
+    == [:unknown(Dropped {}), :unknown(Dropped { reference: true })]
   expect rows_before_crack(steady(), typo).size == 1
 }
 

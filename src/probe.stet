@@ -308,7 +308,16 @@ pub fn Probe.unknown_spans(self) -> List<Span> {
     }
   }
 
+  // Each dropout is listed apart from any other unknown time.
+  claim every span: Span {
+    if @log.events.charge <= span.start < span.end <= @log.events.end and @dropped_during(span) {
+      any unknown in result { unknown.overlaps(span) and @dropped_throughout(unknown) }
+    }
+  }
+
   var unknown = @dropouts()
+  spec lost = unknown
+  prove every each in lost { @dropped_throughout(each) }
   roast = @log.events.roast()
   if @log.readings.first() is some(first) and roast.start < first.time {
     unknown.push(Span { start: roast.start, end: first.time })
@@ -319,6 +328,8 @@ pub fn Probe.unknown_spans(self) -> List<Span> {
   }
 
   for i in 1..@log.readings.size {
+    invariant unknown.size >= lost.size and every j in 0..lost.size { unknown[j] == lost[j] }
+
     gap = gap_before(@log.readings, i)
     if @may_hide_turn(gap) { unknown.push(gap) }
   }

@@ -19,3 +19,33 @@ proof fn covers_both_clocks(phase: Phase, rows: [Row]) {
   require every row in rows { phase.is_lined_up(row.span) }
   claim phase.span.is_covered_by(rows.map(row => row.span))
 }
+
+proof fn dropout_lines_up(phase: Phase, dropout: Span) {
+  require phase.span.batch.contains(dropout), dropout.start < dropout.end
+  claim if phase.batch.dropped_throughout(dropout) {
+    phase.batch_dropped_throughout(phase.span.reference_span(dropout))
+  }
+
+  if not phase.batch.dropped_throughout(dropout) { return }
+  span = phase.span.reference_span(dropout)
+  prove every time: Time {
+    if span.start <= time < span.end {
+      end = min(phase.span.batch_time(time + 1) + 1, phase.span.batch.end)
+      phase.batch.dropped_during(Span { start: phase.span.batch_time(time), end })
+    }
+  } by {
+    if span.start <= time < span.end {
+      end = min(phase.span.batch_time(time + 1) + 1, phase.span.batch.end)
+      alignment.time_never_runs_backward(phase.span, time, time + 1)
+      overlaps_dropout(phase.batch, dropout, Span { start: phase.span.batch_time(time), end })
+    }
+  }
+}
+
+proof fn overlaps_dropout(probe: Probe, dropout: Span, span: Span) {
+  require probe.dropped_throughout(dropout), span.intersection(dropout) is not none
+  claim probe.dropped_during(span)
+
+  shared = max(span.start, dropout.start)
+  prove probe.dropped_during(Span { start: shared, end: shared + 1 })
+}
