@@ -44,6 +44,29 @@ pub fn noisy_probe(seed: u64, noise: F64, gap: Int, end: Int) -> Probe {
   Probe(RoastLog { events, readings, missing: [], marks: [] })
 }
 
+// How a logger makes one value's noise last for several readings.
+pub type Filter = repeats | averages
+
+// A ten-minute roast with a steep dip, which ends at first crack. It has a reading every `gap`
+// milliseconds, and each value's noise lasts for `count` of them.
+pub fn filtered_probe(seed: Int, noise: F64, gap: Int, filter: Filter, count: Int) -> Probe {
+  var rng = random.new(u64(seed)), raw = List<F64>(), readings = List<Reading>()
+  for tick in -count..=600_000 / gap {
+    time = F64(max(tick, 0) * gap) / 1000.0
+    raw.push(88.0 + time / 5.0 + 112.0 * (-time / 20.0).exp() + noise * rng.normal())
+    if tick < 0 { continue }
+    degrees = match filter {
+      :repeats => raw[raw.size - 1 - (tick + seed / 2) % count]
+      :averages => raw.last_items(count).sum() / F64(count)
+    }
+
+    readings.push(Reading { time: tick * gap, degrees })
+  }
+
+  events = Events { charge: 0, first_crack: 600_000, end: 600_000 }
+  Probe(RoastLog { events, readings, missing: [], marks: [] })
+}
+
 // What a logger does next: take a run of readings, write a missing one, or write nothing for a
 // while.
 pub type Burst = readings(count: Few, gain: i8) | missing | silence(Few)

@@ -1,6 +1,6 @@
 import random
 import ./comparison { Rates }
-import ./helpers { Burst, flaky_probe, probe_of, seconds }
+import ./helpers { Burst, Filter, filtered_probe, flaky_probe, probe_of, seconds }
 import ./smoothing { Measurement }
 
 fn whole_report(reference: Probe, batch: Probe, shows_rows: Bool = true) -> Text {
@@ -78,8 +78,8 @@ test "a noisy row shows its wider margin, and no verdict for a difference within
 }
 
 // Gains 12 degrees a minute until its first crack at 10:00, with normal noise.
-fn noisy_log(seed: u64, noise: F64, has_reading: fn(Int) -> Bool) -> Probe {
-  var rng = random.new(seed), text = "time,bt,event\n0,,charge\n600,,fc\n"
+fn noisy_log(seed: Int, noise: F64, has_reading: fn(Int) -> Bool) -> Probe {
+  var rng = random.new(u64(seed)), text = "time,bt,event\n0,,charge\n600,,fc\n"
   for time in 0..=600 {
     if has_reading(time) {
       text.add("{time},{90.0 + F64(time) / 5.0 + noise * rng.normal()}\n")
@@ -91,12 +91,11 @@ fn noisy_log(seed: u64, noise: F64, has_reading: fn(Int) -> Bool) -> Probe {
 
 // The share of measured rows that are called faster or slower, when only noise tells two logs
 // apart. At three standard errors, it should be about 0.3%.
-fn share_of_false_findings(noise: F64, has_reading: fn(Int) -> Bool) -> F64 {
+fn share_of_false_findings(log_for: fn(Int) -> Probe) -> F64 {
   resolution = Resolution { step: 30 * second, window: 60 * second }
   var measured = 0, mistaken = 0
   for seed in 0..100 {
-    reference = noisy_log(u64(2 * seed), noise, has_reading)
-    batch = noisy_log(u64(2 * seed + 1), noise, has_reading)
+    (reference, batch) = (log_for(2 * seed), log_for(2 * seed + 1))
     span = alignment.before_crack(reference.log.events, batch.log.events)
     rows = Phase { reference, batch, span, resolution }.rows()
     measured += rows.count(row => row.outcome is :measured(_))
@@ -107,11 +106,34 @@ fn share_of_false_findings(noise: F64, has_reading: fn(Int) -> Bool) -> F64 {
 }
 
 test "noise isn't called a difference where a logger took fewer readings" {
-  expect share_of_false_findings(1.5, time => time % (if time < 400 { 5 } else { 2 }) == 0) < 0.01
+  share = share_of_false_findings(seed => {
+    noisy_log(seed, 1.5, time => time % (if time < 400 { 5 } else { 2 }) == 0)
+  })
+
+  expect share < 0.01
 }
 
 test "noise isn't called a difference where the probe keeps dropping out" {
-  expect share_of_false_findings(0.5, time => time % 20 is 0 | 4 | 8) < 0.01
+  expect share_of_false_findings(seed => noisy_log(seed, 0.5, time => time % 20 is 0 | 4 | 8))
+    < 0.01
+}
+
+test "noise that lasts up to five seconds is called a difference in at most 1 row in 50" {
+  // Each case has the milliseconds between readings, and the readings that noise lasts for.
+  (gap, count) = each((1000, 2), (1000, 3), (1000, 4), (1000, 5), (2000, 2), (2500, 2), (250, 20))
+  filter = each(Filter.all)
+  expect share_of_false_findings(seed => filtered_probe(seed, 1.0, gap, filter, count)) <= 0.02
+}
+
+test "noise that lasts isn't called a difference where the probe keeps dropping out" {
+  filter = each(Filter.all)
+  share = share_of_false_findings(seed => {
+    log = filtered_probe(seed, 1.0, 1000, filter, 5).log
+    readings = log.readings.filter(reading => reading.time % 20_000 < 17_000)
+    Probe(RoastLog { ..log, readings })
+  })
+
+  expect share <= 0.02
 }
 
 fn warns(reference_degrees: F64?, batch_degrees: F64?) -> Bool {

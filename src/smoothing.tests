@@ -1,4 +1,4 @@
-import ./helpers { noisy_probe, probe_of, seconds }
+import ./helpers { filtered_probe, noisy_probe, probe_of, seconds }
 import ./roast_log { Events, RoastLog }
 
 test "a window shrinks on both sides near a boundary" {
@@ -43,6 +43,19 @@ test "a rate's standard error is within a twentieth of how far noise really move
   }
 
   expect ((actual / predicted).sqrt() - 1.0).abs() < 0.05
+}
+
+test "allowing for noise that lasts adds at most a third where each reading's is its own" {
+  (gap, noise) = (each(250, 1000, 2000, 4000, 5000, 10_000), each(0.05, 1.0))
+  window = seconds(200, 260)
+  var growth = 0.0
+  for seed in 0..100 {
+    probe = filtered_probe(seed, noise, gap, :repeats, count: 1)
+    measured = measure(probe, window) else panic("no reading is lost")
+    growth += measured.noise / standard_error(probe.log.readings, window, probe.scatter) / 100.0
+  }
+
+  expect growth <= 4.0 / 3.0
 }
 
 test "nothing leaks across a dropout" {
