@@ -6,9 +6,6 @@
 - The spec names no unit. Temperatures aren't converted, so all the logs of one run have to use the
   same one. The warning about mixed units needs a reading within a minute of first crack in both
   logs. Should a unit in the header, such as `BT (°F)`, be trusted as well?
-- Does the logger filter or repeat its readings? The margin assumes that each reading has its own
-  noise. With each one written three times, noise was called a difference in a tenth of the rows.
-  The margin could be estimated over longer spans, which would hide more real differences.
 - If an event falls between two readings, the time between them is unknown, which can be a minute
   of a log that's kept by hand. Is a rate that blurs the event better than none?
 
@@ -53,6 +50,9 @@
 - A probe's noise is estimated from each run of four readings in the roast. Runs with a dropout are
   left out, unless they're the majority and there are under 20 others. A roast with under four
   readings is taken to have no noise.
+- Noise that lasts is estimated from runs of five blocks, each the mean of up to 5 seconds of two or
+  more readings. Runs with a dropout are left out, unless they're the majority and there are under
+  100 others. It widens the margin of every row of that log, and never narrows one.
 - A row beside an event or a dropout takes in the leftover time, so it may be longer than a step.
 - The report warns of mixed units if, near first crack, one log is over 300 degrees and the other
   under 250.

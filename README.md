@@ -79,7 +79,8 @@ A log is a CSV file with these three columns, in any order. Other columns and ev
 - **The dip.** The time between two readings is also unknown if it's over 12 seconds, and starts
   earlier than 2:00 after charge. That alone isn't a dropout.
 - **Noise.** A difference counts only if it exceeds the row's *margin*: the tolerance, or three
-  standard errors of the probes' estimated noise if that's more.
+  standard errors of the probes' estimated noise if that's more. It allows for noise that lasts up
+  to five seconds, as it does if a logger repeats or averages its readings.
 
 The margin only allows for noise that's new in each reading. So a difference may be false next to a
 wild reading, or if a logger filters or repeats its readings.
@@ -119,7 +120,8 @@ written as text. They cover every call that returns.
 
 - Reading times, temperatures, marks, missing readings and spikes from the CSV, partly against a model.
 - The fit, against a plain regression and on curves whose rates are known, and a window's width.
-- The noise estimate and the standard errors, on simulated normal noise.
+- The noise estimate and the standard errors, on simulated normal noise. That includes noise that's
+  repeated or averaged for up to five seconds, which is called a difference in under 1 row in 50.
 - The command line, the words of a refusal, and the report. That includes giving each phase its two
   logs, counting times from each log's charge, and the words for each verdict and each probe.
 

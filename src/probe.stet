@@ -1,6 +1,7 @@
 // Decides where a log's probe dropped out, and where else its curve is unknown.
 part proofs/probe
 
+import ./lasting_noise
 import ./roast_log { Events, Reading, RoastLog }
 import ./timeline { Millis, Span, Time, minute, second }
 
@@ -17,12 +18,17 @@ const longest_gap_in_dip: Millis = 12 * second
 // With fewer samples than this, an estimate of the noise is often far too low.
 const enough_noise_samples = 20
 
+// Wobbles overlap, so it takes five to be worth one sample.
+const enough_wobbles = 5 * enough_noise_samples
+
 // `usual_gap` is the median time between readings during the roast, or 0 if there are too few.
-// `scatter` is the standard deviation of a reading's noise, in degrees.
+// `scatter` is the standard deviation of a reading's own noise, in degrees. `effective_scatter`
+// adds an allowance for noise that lasts.
 pub type Probe {
   pub readonly log: RoastLog,
   pub readonly usual_gap: Millis,
   pub readonly scatter: F64,
+  pub readonly effective_scatter: F64,
 }
   claim is_median(@usual_gap, gap_lengths(@log.readings, @log.events))
 
@@ -71,8 +77,9 @@ pub fn Probe.new(take log: RoastLog) -> Probe {
   lengths = gaps(log.readings).filter(gap => gap.overlaps(roast)).map(gap => gap.length())
   proof lengths_agree(log.readings, log.events, gaps(log.readings))
   usual_gap = median(lengths)
-  var probe = Probe { log, usual_gap, scatter: 0.0 }
+  var probe = Probe { log, usual_gap, scatter: 0.0, effective_scatter: 0.0 }
   probe.scatter = probe.estimate_scatter()
+  probe.effective_scatter = lasting_noise.effective_scatter(probe.scatter, probe.estimate_wobble())
   probe
 }
 
@@ -96,14 +103,41 @@ fn Probe.estimate_scatter(self) -> F64 {
     if @has_dropout_in(span) { across_dropouts.push(change) } else { changes.push(change) }
   }
 
-  // A probe that keeps dropping out mustn't look free of noise. Whatever the curve did during a
-  // dropout then counts as noise too, which errs toward a wide margin.
-  if changes.size < min(across_dropouts.size, enough_noise_samples) {
-    changes.append(across_dropouts)
+  percentile(usable_samples(changes, across_dropouts, enough_noise_samples), 75) / 2.57
+}
+
+// Repeated readings only wobble fully where the blocks line up with them, so a run starts about
+// once a second, and the percentile is a high one. For normal noise, it's 1.44 standard deviations.
+fn Probe.estimate_wobble(self) -> F64 {
+  (readings, dropouts) = (@log.readings, @dropouts())
+  var wobbles = List<F64>(), across_dropouts = List<F64>(), due: Millis = @log.events.charge
+  for i, reading in readings {
+    if reading.time < due { continue }
+    due = reading.time + second
+    wobble = lasting_noise.first_wobble(readings[i..]) else continue
+    if wobble.span.end > @log.events.end { break }
+    next = dropouts.partition_point(dropout => dropout.end <= wobble.span.start)
+    if dropouts.get(next) is some(dropout) and dropout.overlaps(wobble.span) {
+      across_dropouts.push(wobble.degrees)
+    } else {
+      wobbles.push(wobble.degrees)
+    }
   }
 
-  changes.sort_by(change => change)
-  if changes.is_empty() { 0.0 } else { changes[(changes.size - 1) * 3 / 4] / 2.57 }
+  percentile(usable_samples(wobbles, across_dropouts, enough_wobbles), 85) / 1.44
+}
+
+// A probe that keeps dropping out mustn't look free of noise, so the samples across its dropouts
+// count if there aren't enough others. Whatever the curve did during a dropout then counts as noise
+// too, which errs toward a wide margin.
+fn usable_samples(take clean: List<F64>, across_dropouts: [F64], enough: Int) -> List<F64> {
+  if clean.size < min(across_dropouts.size, enough) { clean.extend(across_dropouts) }
+  clean
+}
+
+fn percentile(take samples: List<F64>, percent: Int) -> F64 {
+  samples.sort_by(sample => sample)
+  if samples.is_empty() { 0.0 } else { samples[(samples.size - 1) * percent / 100] }
 }
 
 fn has_time_inside(times: [Time], span: Span) -> Bool {

@@ -1,5 +1,7 @@
 import random
-import ./helpers { Burst, Few, every_few, flaky_probe, noisy_probe, probe_of, seconds }
+import ./helpers {
+  Burst, Few, every_few, filtered_probe, flaky_probe, noisy_probe, probe_of, seconds,
+}
 
 // The rows are separated by spaces.
 fn probe_from(rows: Str) -> Probe {
@@ -142,6 +144,29 @@ test "a jump across a dropout isn't noise" {
   })
 
   expect probe.scatter == 0.0
+}
+
+test "a jump across a dropout isn't noise that lasts" {
+  probe = probe_of(400, 400, time => {
+    if time % 50.0 == 49.0 { none } else if time % 100.0 < 50.0 { 90.0 } else { 150.0 }
+  })
+
+  expect probe.effective_scatter < 1e-9
+}
+
+test "noise that lasts isn't counted before charge or after drop" {
+  log = filtered_probe(1, 1.0, 1000, :repeats, 5).log
+  events = Events { charge: 200_000, first_crack: 250_000, end: 300_000 }
+  readings = log.readings.map(reading => {
+    if 200_000 <= reading.time <= 300_000 { Reading { ..reading, degrees: 90.0 } } else { reading }
+  })
+
+  expect Probe(RoastLog { ..log, events, readings }).effective_scatter < 1e-9
+}
+
+test "readings that are five seconds apart share no noise" {
+  probe = filtered_probe(each(1..=10), 1.0, 5000, :repeats, 1)
+  expect probe.effective_scatter == probe.scatter
 }
 
 test "a jump across a short log's only dropout isn't noise" {

@@ -6,7 +6,7 @@ import ./timeline { Millis, Span, Time, minute }
 // Degrees per minute of the log's own time.
 pub type Rate = Decimal(1)
 
-// `noise` is the rate's standard error, from the probe's scatter.
+// `noise` is the rate's standard error, from the probe's effective scatter.
 pub data Measurement { rate: Rate, noise: F64, window: Span }
 
 // Widens `focus` toward `width`, by the same amount on both sides. If `bounds` stops one side, it
@@ -75,7 +75,7 @@ pub spec fn Measurement.is_from(self, probe: Probe) -> Bool {
         and not probe.log.events.dip_is_missed_between(readings[i - 1].time, readings[i].time)
     })
     and @rate == per_minute(fitted_slope(readings, @window))
-    and identical(@noise, standard_error(readings, @window, probe.scatter))
+    and identical(@noise, standard_error(readings, @window, probe.effective_scatter))
 }
 
 // Returns none if the curve is unknown anywhere in the window.
@@ -86,5 +86,5 @@ pub fn measure(probe: Probe, window: Span) -> Measurement? {
 
   readings = try probe.curve_over(window)
   rate = per_minute(fitted_slope(readings, window))
-  Measurement { rate, noise: standard_error(readings, window, probe.scatter), window }
+  Measurement { rate, noise: standard_error(readings, window, probe.effective_scatter), window }
 }

@@ -91,7 +91,7 @@ test "a standard error is how far the noise of each reading moves the fit" (step
   var variance = 0.0
   for i in 0..readings.size {
     var nudged = copy readings
-    nudged[i].degrees += probe.scatter
+    nudged[i].degrees += probe.effective_scatter
     variance += (fitted_slope(nudged, window) - fitted_slope(readings, window)).powi(2)
   }
 
