@@ -1,13 +1,9 @@
 # Notes
 
 ## Open questions
-- The spec names no file format. Logs are read as CSV with a time, a temperature and an event
-  column. Does the owner need a logger's own format too?
-- The spec names no unit. Temperatures aren't converted, so all the logs of one run have to use the
-  same one. The warning about mixed units needs a reading within a minute of first crack in both
-  logs. Should a unit in the header, such as `BT (°F)`, be trusted as well?
-- If an event falls between two readings, the time between them is unknown, which can be a minute
-  of a log that's kept by hand. Is a rate that blurs the event better than none?
+- Does rule 9 hold for the table's lines too, and not just for the list of dropouts? I took it to.
+  So a flickering probe gets a line for each dropout and each moment between them. One line would
+  be shorter, but would blame it for time in which it worked.
 
 ## Rules that must always hold
 1. My batch's charge and first crack line up exactly with the reference's.
@@ -32,7 +28,7 @@
 - `NaN`, `NA`, `N/A`, `null`, `?`, `-`, `--`, and any temperature of 0 or less or over 900, are
   missing readings. Any other text in place of a temperature gets the log refused.
 - An event beside an empty temperature may be anywhere in the file. It counts as a missing reading
-  only if the readings around it are over 1.5 median gaps apart, and that gap isn't steady.
+  only if it's between two readings that are over 1.5 median gaps apart, and that gap isn't steady.
 - The five gaps that make one steady may be before charge or after the roast's end, and may hold
   missing readings.
 - The median gap is taken over the gaps that are at least partly between charge and the roast's end.
@@ -54,5 +50,5 @@
   more readings. Runs with a dropout are left out, unless they're the majority and there are under
   100 others. It widens the margin of every row of that log, and never narrows one.
 - A row beside an event or a dropout takes in the leftover time, so it may be longer than a step.
-- The report warns of mixed units if, near first crack, one log is over 300 degrees and the other
-  under 250.
+- The report warns of mixed units if, within a minute of first crack, one log is over 300 degrees
+  and the other under 250. A unit in the header is ignored.

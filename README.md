@@ -82,8 +82,14 @@ A log is a CSV file with these three columns, in any order. Other columns and ev
   standard errors of the probes' estimated noise if that's more. It allows for noise that lasts up
   to five seconds, as it does if a logger repeats or averages its readings.
 
-The margin only allows for noise that's new in each reading. So a difference may be false next to a
-wild reading, or if a logger filters or repeats its readings.
+These rules are simple, and a difference may be false where they fall short:
+
+- **Smaller or repeated spikes.** A spike is believed if it's within 10 degrees of a neighbor, or
+  over 12 seconds from one, or is the first or last reading. So are two like spikes in a row.
+- **A frozen probe.** One that keeps giving the same temperature isn't a dropout, so the batch looks
+  stalled, and then seems to leap. In the steepest part of the dip, even a value that's repeated for
+  a few seconds can be stale enough to show in the first row, if the probe is otherwise quiet.
+- **Noise that lasts longer** than five seconds, such as a slow drift, is taken for the roast's own.
 
 ## What's proved
 
@@ -98,16 +104,17 @@ written as text. They cover every call that returns.
   never runs time backward, and leaves the time after first crack unstretched. The two phases meet
   at first crack, and run from charge until either roast ends.
 - **Dropouts.** The usual gap is the median of the roast's gaps. A log's list of dropouts is in
-  order, and has all the time that the rule above calls unknown, and no other.
+  order, and has all the time that the rules above call a dropout, and no other. Finding the missing
+  readings and the spikes is only tested.
 - **Rates.** Each rate is the fit to its own log's readings, on that log's clock. Its window is
-  exactly centered on its row, lasts at least 5 seconds, and crosses no event and no dropout. It
-  uses no reading from the far side of an event. That the fit gives the right slope, and doesn't
-  lag, is only tested.
-- **Unknown time.** An unknown row blames just the probes that dropped out during it. Any time in
-  which both probes worked for 5 seconds of each log, and a millisecond more of the batch's, is
-  measured, unless it's in a gap that holds an event. That last proof needs a step to last 5 seconds
-  in the batch too, as the default one does unless the batch reaches first crack over six times as
-  quickly.
+  exactly centered on its row, and lasts at least 5 seconds. It crosses no event and no dropout, and
+  stays between the first reading and the last. It uses no reading from the far side of an event or
+  of a long gap in the dip. That the fit gives the right slope, and doesn't lag, is only tested.
+- **Unknown time.** An unknown row blames each probe that dropped out during it, and only if that
+  probe was out for the whole row, give or take a millisecond of each clock. Any time in which both
+  curves are known for 5 seconds of each log, and a millisecond more of the batch's, is measured.
+  That last proof needs a step to last 5 seconds in the batch too, as the default one does unless
+  the batch reaches first crack over six times as quickly.
 - **Verdicts.** A measured row is called faster or slower exactly when its rates differ that way by
   more than both the tolerance and three standard errors. A row is called unknown exactly when it
   wasn't measured. The size of a standard error is only tested.
