@@ -49,6 +49,6 @@
 - Noise that lasts is estimated from runs of five blocks, each the mean of up to 5 seconds of two or
   more readings. Runs with a dropout are left out, unless they're the majority and there are under
   100 others. It widens the margin of every row of that log, and never narrows one.
-- A row beside an event or a dropout takes in the leftover time, so it may be longer than a step.
+- A row beside an event or unknown time takes in the leftover time, so it may be longer than a step.
 - The report warns of mixed units if, within a minute of first crack, one log is over 300 degrees
   and the other under 250. A unit in the header is ignored.

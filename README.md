@@ -66,7 +66,7 @@ A log is a CSV file with these three columns, in any order. Other columns and ev
 - **Lining up.** The batch is stretched evenly from charge to first crack. After first crack, the
   roasts are compared second for second until either ends.
 - **Smoothing.** A row's rate is the slope of the straight line that best fits the curve over a
-  window centered on that row, on the log's own clock. Near an event or a dropout, the window
+  window centered on that row, on the log's own clock. Near an event or unknown time, the window
   shrinks equally on both sides.
 - **Spikes.** A reading counts as missing if it's over 10 degrees above both of its neighbors, or
   over 10 below both, and each is within 12 seconds of it.
