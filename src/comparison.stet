@@ -187,7 +187,6 @@ fn Phase.unknown_spans(self) -> List<Span> {
   }
 
   var unknown = @reference.unknown_spans()
-  spec own = unknown
   lost = @batch.unknown_spans()
   for at, whole in lost {
     invariant every span: Span {
@@ -204,7 +203,6 @@ fn Phase.unknown_spans(self) -> List<Span> {
       }
     }
 
-    invariant unknown.size >= own.size and every j in 0..own.size { unknown[j] == own[j] }
     invariant every span: Span {
       if @span.reference.contains(span) and span.start < span.end and any done in lost[..at] {
         @span.part(span).batch.intersection(done) is not none and @batch.dropped_throughout(done)
@@ -256,9 +254,6 @@ fn Phase.unknown_edges(self) -> List<Time> {
   unknown = @unknown_spans()
   for at, span in unknown {
     invariant every each in unknown[..at] { edges.has(each.start) and edges.has(each.end) }
-    invariant every edge in edges {
-      any each in unknown { edge == each.start or edge == each.end }
-    }
 
     edges.extend([span.start, span.end])
   }

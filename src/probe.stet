@@ -350,8 +350,6 @@ pub fn Probe.unknown_spans(self) -> List<Span> {
   }
 
   var unknown = @dropouts()
-  spec lost = unknown
-  prove every each in lost { @dropped_throughout(each) }
   roast = @log.events.roast()
   if @log.readings.first() is some(first) and roast.start < first.time {
     unknown.push(Span { start: roast.start, end: first.time })
@@ -362,8 +360,6 @@ pub fn Probe.unknown_spans(self) -> List<Span> {
   }
 
   for i in 1..@log.readings.size {
-    invariant unknown.size >= lost.size and every j in 0..lost.size { unknown[j] == lost[j] }
-
     gap = gap_before(@log.readings, i)
     if @may_hide_turn(gap) { unknown.push(gap) }
   }

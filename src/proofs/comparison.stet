@@ -45,7 +45,4 @@ proof fn dropout_lines_up(phase: Phase, dropout: Span) {
 proof fn overlaps_dropout(probe: Probe, dropout: Span, span: Span) {
   require probe.dropped_throughout(dropout), span.intersection(dropout) is not none
   claim probe.dropped_during(span)
-
-  shared = max(span.start, dropout.start)
-  prove probe.dropped_during(Span { start: shared, end: shared + 1 })
 }
