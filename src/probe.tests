@@ -84,7 +84,7 @@ test "before the first reading and after the last, a reading that's missing make
   expect dropouts_in("{each(0, 2)},NaN {rows} {each(26, 28)},") == [seconds(0, 4), seconds(24, 28)]
 
   unblamed = probe_from("-1,NaN {rows} 26,,gas 29,NaN")
-  expect unblamed.dropouts().is_empty()
+  expect unblamed.dropouts().is_empty() and unblamed.readings_over(seconds(0, 14)) is none
   expect unblamed.unknown_spans() == [seconds(0, 4), seconds(24, 28)]
 }
 
@@ -177,7 +177,7 @@ test "a jump across a short log's only dropout isn't noise" {
   expect probe.scatter == 0.0
 }
 
-test "readings are given for just the spans that no listed dropout overlaps" (
+test "readings are given for just the spans that they reach and no listed dropout overlaps" (
   bursts: List<Burst>,
   crack: u16,
 ) {
@@ -186,7 +186,11 @@ test "readings are given for just the spans that no listed dropout overlaps" (
   for start in 0..probe.log.events.end - 1500 by 500 {
     span = Span { start, end: start + 1500 }
     found = probe.readings_over(span)
-    expect (found is none) == dropouts.any(dropout => dropout.overlaps(span))
+    is_lost = dropouts.any(dropout => dropout.overlaps(span))
+    is_reached = probe.log.readings.any(reading => reading.time <= span.start)
+      and probe.log.readings.any(reading => span.end <= reading.time)
+    expect probe.has_dropout_in(span) == is_lost
+    expect (found is none) == (is_lost or not is_reached)
     if found is some(readings) {
       expect readings[0].time <= span.start < readings[1].time
       expect readings[readings.size - 2].time < span.end <= readings[readings.size - 1].time
