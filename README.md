@@ -125,7 +125,8 @@ written as text. They cover every call that returns.
 
 ## What's only tested
 
-- Reading times, temperatures, marks, missing readings and spikes from the CSV, partly against a model.
+- Reading times, temperatures, marks and missing readings from the CSV, and finding spikes, partly
+  against a model.
 - The fit, against a plain regression and on curves whose rates are known, and a window's width.
 - The noise estimate and the standard errors, on simulated normal noise. That includes noise that's
   repeated or averaged for up to five seconds, which is called a difference in under 1 row in 50.
