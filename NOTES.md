@@ -1,9 +1,7 @@
 # Notes
 
 ## Open questions
-- Does rule 9 hold for the table's lines too, and not just for the list of dropouts? I took it to.
-  So a flickering probe gets a line for each dropout and each moment between them. One line would
-  be shorter, but would blame it for time in which it worked.
+None.
 
 ## Rules that must always hold
 1. My batch's charge and first crack line up exactly with the reference's.
@@ -17,7 +15,13 @@
 7. No part of the time that's compared is left out of the report, or reported twice.
 8. A spike gives the same report as `NaN` in its place would, so long as no other reading becomes or
    stops being a spike.
-9. A probe is blamed for just the time of its dropouts.
+9. A probe is blamed for just the time of its dropouts, in the table's lines as in the list.
+10. No temperature or unmarked milestone is ever worked out across unknown time, and a marked
+    milestone keeps its marked time.
+11. A log's milestones never depend on the log it's compared with.
+12. Before rounding, a log's three stages, when known, are never negative and add up exactly to its
+    time from charge to drop.
+13. The rest of the report is the same with `--milestones` or `--dry-end` as without.
 
 ## Other rules
 - Names of columns and events ignore case, spaces, punctuation and symbols, but no letter of any
@@ -34,8 +38,8 @@
 - The median gap is taken over the gaps that are at least partly between charge and the roast's end.
   Of two in the middle, it's the longer.
 - Readings with the same time are averaged, and a missing one at that time is ignored.
-- A log is also refused if its readings go back in time, if an event is marked at two times, if
-  first crack isn't after charge, or if drop is before first crack.
+- A log is also refused if its readings go back in time, if charge, first crack or drop is marked at
+  two times, if first crack isn't after charge, or if drop is before first crack.
 - A spike's neighbors are found after that averaging, and before any spike is taken out. The first
   and last readings are never spikes. An event on a spike's row keeps its time.
 - The curve joins neighboring readings with straight lines, except where its time is unknown.
@@ -52,3 +56,10 @@
 - A row beside an event or unknown time takes in the leftover time, so it may be longer than a step.
 - The report warns of mixed units if, within a minute of first crack, one log is over 300 degrees
   and the other under 250. A unit in the header is ignored.
+- A dry-end mark never gets a log refused, however often or wherever it's marked. Its row is still
+  read like any other, so a temperature beside it is a reading, and has to be in order.
+- A marked dry end wins over `--dry-end`. An unmarked one shows the dry-end temperature.
+- For milestones, temperatures are compared to a billionth of a degree, so that the average of 100.1
+  and 100.3 is as low as 100.2. An unmarked dry end is placed to a microsecond.
+- In the tables of milestones and stages, a half is rounded away from zero. For degrees and
+  percentages, that's whatever comes to a half at six decimal places.
