@@ -311,7 +311,7 @@ fn Probe.may_hide_turn(self, gap: Span) -> Bool {
     == (@log.events.any_between(gap.start, gap.end)
       or @log.events.dip_is_missed_between(gap.start, gap.end))
 
-  Events { charge, first_crack, end } = @log.events
+  Events { charge, first_crack, end, dry_end: _, has_drop: _ } = @log.events
   misses_dip = gap.length() > longest_gap_in_dip and gap.start < charge + dip_length
   misses_dip or [charge, first_crack, end].any(time => gap.start < time < gap.end)
 }

@@ -5,8 +5,13 @@ import ./timeline { Millis, Span, Time, second }
 
 pub data Reading { time: Time, degrees: F64 }
 
-// `end` is the drop, or the last row's time in a log that doesn't mark one.
-pub data Events { charge: Time, first_crack: Time, end: Time } where charge < first_crack <= end
+pub data Events {
+  charge: Time,
+  dry_end: Time? = none,  // only if it's marked
+  first_crack: Time,
+  end: Time,  // the drop, or the last row's time in a log that doesn't mark one
+  has_drop: Bool = false,
+} where charge < first_crack <= end, if dry_end is some(time) { charge < time < first_crack }
 
 pub fn Events.roast(self) -> Span { Span { start: @charge, end: @end } }
 
@@ -15,6 +20,7 @@ pub fn Events.time_to_crack(self) -> Millis { @first_crack - @charge }
 // How long the roast went on after first crack.
 pub fn Events.development(self) -> Millis { @end - @first_crack }
 
+// Dry end doesn't count, since marking it mustn't change any rate.
 pub spec fn Events.any_between(self, earlier: Millis, later: Millis) -> Bool {
   earlier < @charge < later or earlier < @first_crack < later or earlier < @end < later
 }
@@ -36,6 +42,7 @@ pub data RoastLog {
 // In both tables, `spellings` has the accepted names as `name_key` gives them.
 pub table Event | title: Str    | spellings: Str {
   charge        | "charge"      | "charge"
+  dry_end       | "dry end"     | "dryend drye yellow"
   first_crack   | "first crack" | "firstcrack firstcrackstart 1stcrack fc fcs fcstart"
   drop          | "drop"        | "drop"
 }
@@ -192,6 +199,11 @@ fn time_of(event: Event, entries: [Entry]) -> Time? {
   first.time
 }
 
+fn earliest_dry_end(entries: [Entry], charge: Time, first_crack: Time) -> Time? {
+  marked = entries.filter(entry => charge < entry.time < first_crack and entry.marks(:dry_end))
+  marked.min_by(entry => entry.time)?.time
+}
+
 fn find_events(entries: [Entry]) -> Events {
   // A log that lacks either event is refused.
   claim if not entries.any(entry => entry.marks(:charge)) { fails }
@@ -244,9 +256,12 @@ fn find_events(entries: [Entry]) -> Events {
   if first_crack <= charge { fail Refusal.crack_not_after_charge }
 
   latest = entries.max_by(entry => entry.time) else panic("the events came from entries")
-  end = time_of(:drop, entries) else latest.time
+  drop = time_of(:drop, entries)
+  end = drop else latest.time
   if end < first_crack { fail Refusal.drop_before_crack }
-  Events { charge, first_crack, end }
+
+  dry_end = earliest_dry_end(entries, charge, first_crack)
+  Events { charge, dry_end, first_crack, end, has_drop: drop is not none }
 }
 
 // Averages readings that share a time, as they do if a logger samples faster than its clock ticks.

@@ -4,12 +4,35 @@ fn parse_rows(rows: Str) -> RoastLog { parse("time,temperature,event\n{rows}") }
 
 test "a log has its readings and its events" {
   log = parse_rows("-5,200\n0,199.5,charge\n4:00,150,dry end\n8:00,196,first crack\n9:00,204\n")
-  expect log.events == Events { charge: 0, first_crack: 480_000, end: 540_000 }
+  expect log.events == Events { charge: 0, dry_end: 240_000, first_crack: 480_000, end: 540_000 }
   expect log.readings.map(reading => reading.degrees) == [200.0, 199.5, 150.0, 196.0, 204.0]
 }
 
 test "a drop ends the roast" {
   expect parse_rows("0,90,charge\n5,95,fc\n7,97,drop\n9,40").events.end == 7000
+}
+
+test "the last row isn't a drop unless it's marked" {
+  expect parse_rows("0,90,charge\n5,95,fc\n7,97,drop").events.has_drop
+  expect not parse_rows("0,90,charge\n5,95,fc\n7,97").events.has_drop
+}
+
+test "dry end has several usual names" {
+  name = each("dry end", "Dry_End", "DRYe", "Yellow!")
+  expect parse_rows("0,90,charge\n2,92,yellowing\n3,93,{name}\n5,95,fc").events.dry_end == 3000
+}
+
+test "dry end is the earliest mark that's strictly between charge and first crack" {
+  ignored = "0,90,charge\n5,95,fc\n-1,,yellow\n0,,yellow\n5,,yellow\n6,,yellow"
+  expect parse_rows(ignored).events.dry_end is none
+  expect parse_rows("{ignored}\n4,,dry end\n0.001,,DRYe\n2,,yellow").events.dry_end == 1
+}
+
+test "a dry-end mark changes no more of a log than any other note does" (marks: List<i8>) {
+  rows = "0,90,charge\n20,94,note\n50,99,fc\n" + marks.map(time => "{time},,note\n").join("")
+  var log = parse_rows(rows.replace("note", "dry end"))
+  log.events.dry_end = none
+  expect log == parse_rows(rows)
 }
 
 test "a spreadsheet's export is read" {
