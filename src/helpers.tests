@@ -31,6 +31,11 @@ pub fn probe_of(first_crack: Int, end: Int, degrees_at: fn(F64) -> F64?) -> Prob
   Probe(roast_log.parse(log_text(first_crack, end, degrees_at)))
 }
 
+// The rows are separated by spaces.
+pub fn probe_from(rows: Str) -> Probe {
+  Probe(roast_log.parse("time,bt,event\n" + rows.replace(" ", "\n")))
+}
+
 // Gains 12 degrees a minute, with normal noise whose standard deviation is `noise`. It has a
 // reading every `gap` seconds, and ends at first crack.
 pub fn noisy_probe(seed: u64, noise: F64, gap: Int, end: Int) -> Probe {

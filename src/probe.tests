@@ -1,11 +1,6 @@
 import random
 import ./helpers {
-  Burst, Few, every_few, filtered_probe, flaky_probe, noisy_probe, probe_of, seconds,
-}
-
-// The rows are separated by spaces.
-fn probe_from(rows: Str) -> Probe {
-  Probe(roast_log.parse("time,bt,event\n" + rows.replace(" ", "\n")))
+  Burst, Few, every_few, filtered_probe, flaky_probe, noisy_probe, probe_from, probe_of, seconds,
 }
 
 fn dropouts_in(rows: Str) -> List<Span> { probe_from(rows).dropouts() }

@@ -6,6 +6,11 @@ pub type Millis = Int
 pub const second: Millis = 1000
 pub const minute: Millis = 60 * second
 
+// For a time that's worked out, which whole milliseconds would round before it's shown.
+pub type Micros = Int
+
+pub const micros_per_milli = 1000
+
 // Leaves room for Unix times, and keeps every millisecond exact in an F64.
 const max_time: Millis = 1_000_000_000_000 * second
 
