@@ -25,12 +25,13 @@ pub data Milestones {
   drop: Milestone?,
 }
 
-pub fn find(probe: Probe) -> Milestones {
+// `chosen` is the dry-end temperature, if the user gave one.
+pub fn find(probe: Probe, chosen: F64?) -> Milestones {
   events = probe.log.events
   Milestones {
     charge: milestone_at(probe, events.charge),
     turning_point: turning_point(probe).map(time => milestone_at(probe, time)),
-    dry_end: events.dry_end.map(time => milestone_at(probe, time)),
+    dry_end: dry_end(probe, chosen),
     first_crack: milestone_at(probe, events.first_crack),
     drop: if events.has_drop { milestone_at(probe, events.end) } else { none },
   }
@@ -58,10 +59,13 @@ fn degrees_at(probe: Probe, time: Time) -> Degrees? {
   to_degrees(earlier.degrees + share * (later.degrees - earlier.degrees))
 }
 
+fn is_up_to_crack(log: RoastLog, reading: Reading) -> Bool {
+  log.events.charge <= reading.time <= log.events.first_crack
+}
+
 // Of the readings from charge to first crack, lists those that tie for lowest.
 fn lowest_readings(log: RoastLog) -> List<Reading> {
-  events = log.events
-  readings = log.readings.filter(reading => events.charge <= reading.time <= events.first_crack)
+  readings = log.readings.filter(reading => is_up_to_crack(log, reading))
   lowest = readings.min_by(reading => to_degrees(reading.degrees)) else return []
   readings.filter(reading => to_degrees(reading.degrees) == to_degrees(lowest.degrees))
 }
@@ -76,4 +80,41 @@ fn turning_point(probe: Probe) -> Time? {
 
   if probe.curve_over(around) is none { return none }
   lowest[(lowest.size - 1) / 2].time
+}
+
+fn dry_end(probe: Probe, chosen: F64?) -> Milestone? {
+  if probe.log.events.dry_end is some(time) { return milestone_at(probe, time) }
+  degrees = if chosen is some(value) { to_degrees(value) } else { usual_dry_end(probe.log) }
+  Milestone { since_charge: try time_to_reach(probe, degrees), degrees }
+}
+
+// A log that's over 300 degrees by first crack is in Fahrenheit.
+fn usual_dry_end(log: RoastLog) -> Degrees {
+  last = log.readings.last_where(reading => is_up_to_crack(log, reading))
+  if last is some(reading) and to_degrees(reading.degrees) > 300 { 300 } else { 150 }
+}
+
+// How long after charge the curve first reaches `target`, on its way up from the lowest readings.
+fn time_to_reach(probe: Probe, target: Degrees) -> Micros? {
+  lowest = lowest_readings(probe.log)
+  start = try lowest.last()
+  if to_degrees(start.degrees) >= target { return none }
+
+  readings = probe.log.readings
+  index = try readings.find_where(reading => {
+    start.time < reading.time <= probe.log.events.first_crack
+      and to_degrees(reading.degrees) >= target
+  })
+
+  (earlier, later) = (readings[index - 1], readings[index])
+  gap = Span { start: earlier.time, end: later.time }
+  if probe.curve_over(gap) is none { return none }
+
+  (low, high) = (to_degrees(earlier.degrees), to_degrees(later.degrees))
+  into_gap = (gap.length() * micros_per_milli).mul_div(
+    (target - low).units,
+    (high - low).units,
+    :half_up,
+  ) else panic("the target is above the earlier reading, and at most the later one")
+  since_charge(probe, gap.start) + into_gap
 }

@@ -1,6 +1,7 @@
+import random
 import ./helpers { probe_from }
 
-fn found_in(rows: Str) -> Milestones { find(probe_from(rows)) }
+fn found_in(rows: Str, chosen: F64? = none) -> Milestones { find(probe_from(rows), chosen) }
 
 fn at(seconds: Int, degrees: Degrees?) -> Milestone {
   Milestone { since_charge: seconds * 1_000_000, degrees }
@@ -71,4 +72,138 @@ test "unknown time hides the turning point after first crack too, but not outsid
   expect found_in("-2,93 -1, 0,91,charge 1,90 2,91,fc 3,92,drop 4, 5,94").turning_point
     == at(1, 90.0)
   expect found_in("0,91,charge 1,90 2,91,fc 3,92 4, 5,94,drop").turning_point is none
+}
+
+test "an unmarked dry end is where the curve first reaches 150 after the last lowest reading" {
+  rows = "0,152,charge 4,145 8,151 12,145 16,149 20,153 24,148 28,155,fc"
+  expect found_in(rows).dry_end == at(17, 150.0)
+  expect found_in("0,145,charge 4,150,fc").dry_end == at(4, 150.0)
+}
+
+test "an unmarked dry end isn't rounded to a millisecond" {
+  expect found_in("0,149,charge 1.499,152,fc").dry_end?.since_charge == 499_667
+}
+
+test "an unmarked dry end is unknown unless a known line rises to it by first crack" {
+  rows = each(
+    "0,,charge 2,,fc",
+    "0,148,charge 1,149,fc 2,151",
+    "0,152,charge 1,150 2,151,fc",
+    "0,148,charge 1, 2,150 3,151,fc",
+    "0,148,charge 13,151 26,155,fc",
+  )
+  expect found_in(rows).dry_end is none
+}
+
+test "dry end can be known though the turning point isn't" {
+  found = found_in("0,148,charge 1, 2,149 3,150 4,151,fc")
+  expect found.turning_point is none and found.dry_end == at(3, 150.0)
+}
+
+test "the dry-end temperature is 300 if the last reading up to first crack is over 300" {
+  expect found_in("0,100,charge 2,200 4,301 5,300,fc 6,305").dry_end == at(1, 150.0)
+  expect found_in("0,100,charge 2,200 4,300 5,300.1 6,,fc 7,299").dry_end == at(4, 300.0)
+}
+
+test "a chosen dry-end temperature replaces either usual one, but not a mark" {
+  expect found_in("0,100,charge 4,200 8,{each(250, 350)},fc", 175.0).dry_end == at(3, 175.0)
+  expect found_in("0,100,charge 1,,yellow 4,200,fc", 175.0).dry_end == at(1, 125.0)
+}
+
+// The model takes what's unknown from the probe's list, and does the rest in floats.
+fn is_unknown(probe: Probe, start: Int, end: Int) -> Bool {
+  roast = probe.log.events.roast()
+  probe.unknown_spans().any(span => {
+    max(max(start, span.start), roast.start) < min(min(end, span.end), roast.end)
+  })
+}
+
+// The time is in milliseconds, on the log's clock.
+data Point { time: F64, degrees: F64? }
+
+fn model_point(probe: Probe, time: Int) -> Point {
+  readings = probe.log.readings
+  var degrees = readings.first_where(reading => reading.time == time)?.degrees
+  for i in 1..readings.size {
+    (a, b) = (readings[i - 1], readings[i])
+    if a.time < time < b.time and not is_unknown(probe, time - 1, time + 1) {
+      weighted = a.degrees * F64(b.time - time) + b.degrees * F64(time - a.time)
+      degrees = weighted / F64(b.time - a.time)
+    }
+  }
+
+  Point { time: F64(time), degrees }
+}
+
+// Returns the turning point, and the dry end that the log would have with no mark.
+fn model_turn_and_dry_end(probe: Probe) -> (Point?, Point?) {
+  events = probe.log.events
+  early = probe.log.readings.filter(reading => events.charge <= reading.time <= events.first_crack)
+  lowest = early.filter(reading => early.all(other => reading.degrees <= other.degrees))
+  (some(first), some(last)) = (lowest.first(), lowest.last()) else return (none, none)
+
+  middle = lowest[if lowest.size % 2 == 0 { lowest.size / 2 - 1 } else { lowest.size / 2 }]
+  var turn: Point? = Point { time: F64(middle.time), degrees: middle.degrees }
+  if is_unknown(probe, first.time - 15_000, last.time + 15_000) { turn = none }
+
+  target = if early[early.size - 1].degrees > 300.0 { 300.0 } else { 150.0 }
+  for i in 1..early.size {
+    (a, b) = (early[i - 1], early[i])
+    if b.time <= last.time or b.degrees < target { continue }
+    if last.degrees >= target or is_unknown(probe, a.time, b.time) { break }
+    overshoot = (b.degrees - target) / (b.degrees - a.degrees) * F64(b.time - a.time)
+    return (turn, Point { time: F64(b.time) - overshoot, degrees: target })
+  }
+
+  (turn, none)
+}
+
+fn expect_at(probe: Probe, found: Milestone?, modeled: Point?) {
+  expect (found is none) == (modeled is none)
+  (some(milestone), some(point)) = (found, modeled) else return
+  elapsed = point.time - F64(probe.log.events.charge)
+  expect (F64(milestone.since_charge) - elapsed * 1000.0).abs() < 0.501
+  expect (milestone.degrees is none) == (point.degrees is none)
+  (some(degrees), some(wanted)) = (milestone.degrees, point.degrees) else return
+  expect (F64(degrees.units) - wanted * 1e9).abs() < 0.501
+}
+
+// A short log that climbs unevenly through 150 or 300 degrees. It has ties, shared times, missing
+// readings, spikes and long gaps, and its events may fall anywhere.
+fn rough_probe(seed: Int) -> Probe {
+  var rng = random.new(u64(seed)), time = 0
+  charge = rng.below(8)
+  crack = charge + 1 + rng.below(120)
+  var rows = "{charge},,charge {crack},,fc"
+  if rng.below(4) > 0 { rows.add(" {crack + rng.below(30)},,drop") }
+  if rng.below(3) == 0 { rows.add(" {rng.below(120)},,yellow") }
+
+  base = [143, 293][rng.below(2)]
+  for _ in 0..60 {
+    cell = match rng.below(80) {
+      0 => "NaN"
+      1 => "20"
+      else => "{base + time / 10 + rng.below(4)}"
+    }
+
+    rows.add(" {time},{cell}")
+    time += if rng.below(60) == 0 { 13 } else { rng.below(5) }
+  }
+
+  probe_from(rows)
+}
+
+test "milestones agree with a plain model" {
+  for seed in 0..2000 {
+    probe = rough_probe(seed)
+    (found, events) = (find(probe, none), probe.log.events)
+    (turn, reached) = model_turn_and_dry_end(probe)
+    marked = events.dry_end.map(time => model_point(probe, time))
+    drop = if events.has_drop { some(model_point(probe, events.end)) } else { none }
+    expect_at(probe, found.charge, model_point(probe, events.charge))
+    expect_at(probe, found.turning_point, turn)
+    expect_at(probe, found.dry_end, marked else reached)
+    expect_at(probe, found.first_crack, model_point(probe, events.first_crack))
+    expect_at(probe, found.drop, drop)
+  }
 }
