@@ -24,6 +24,7 @@ data Options {
   step: Seconds = 30,          // compare the roasts in rows this long
   window: Seconds = 60,        // smooth over this long, and at least over a row
   rows: Bool,                  // also list both rates of rise for each row
+  milestones: Bool,            // also compare the milestones and stages of each roast
 }
 
 type Batches = List<cli.File> where it.size > 0
@@ -72,7 +73,13 @@ fn shown_name(file: cli.File) -> Text { printf.replace_control_chars(file.text()
 fn main() -> u8 {
   options = cli.read<Options>("roastcmp") catch e { return cli.report(e) }
   resolution = Resolution { step: options.step * second, window: options.window * second }
-  settings = report.Settings { resolution, tolerance: options.tolerance, shows_rows: options.rows }
+  settings = report.Settings {
+    resolution,
+    tolerance: options.tolerance,
+    shows_rows: options.rows,
+    shows_milestones: options.milestones,
+  }
+
   reference = load(options.reference) else return exit_refused
   Console.print(report.on_reference(shown_name(options.reference), reference).trim_end())
 

@@ -478,3 +478,183 @@ test "noise that a logger repeats isn't a difference" with scenarios {
     ]
   })
 }
+
+// Falls to 100 degrees at 1:20, and then gains 12 degrees a minute.
+fn turning(time: F64) -> F64 { max(120.0 - time / 4.0, 84.0 + time / 5.0) }
+
+// Has a reading every 10 seconds, first crack at 8:00 and drop at 10:00.
+fn full_log(degrees_at: fn(F64) -> F64) -> Text { log_at(every_few(10, 0, 600), 480, degrees_at) }
+
+test "--milestones puts its tables after each batch's opening lines" with scenarios {
+  expected = """
+    Reference: ref.csv
+      First crack: 8:00 after charge
+      Development: 2:00 after first crack
+      Probe dropouts: none
+
+    Batch: hot.csv
+      First crack: 8:00, the same as the reference
+      Development: 2:00, the same as the reference
+      Probe dropouts: none
+
+      Milestones:
+        milestone      reference  batch  difference  ref °  batch °  difference
+        charge              0:00   0:00        0:00  120.0    130.0       +10.0
+        turning point       1:20   1:20        0:00  100.0    110.0       +10.0
+        dry end             5:30   4:40       -0:50  150.0    150.0         0.0
+        first crack         8:00   8:00        0:00  180.0    190.0       +10.0
+        drop               10:00  10:00        0:00  204.0    214.0       +10.0
+
+      Charge to first crack, stretched to line up:
+        reference  batch      the batch's rate of rise
+        0:00-8:00  0:00-8:00  no clear difference (0.0°/min)
+
+      After first crack, until either roast ends:
+        reference   batch       the batch's rate of rise
+        8:00-10:00  8:00-10:00  no clear difference (0.0°/min)
+
+    Batch: slow.csv
+      First crack: 9:00, 1:00 later than the reference
+      Development: 1:30, 0:30 shorter than the reference
+      Probe dropouts: none
+
+      Milestones:
+        milestone      reference  batch  difference  ref °  batch °  difference
+        charge              0:00   0:00        0:00  120.0    117.5        -2.5
+        turning point       1:20   1:30       +0:10  100.0     95.0        -5.0
+        dry end             5:30   6:05       +0:35  150.0    150.0         0.0
+        first crack         8:00   9:00       +1:00  180.0    185.0        +5.0
+        drop               10:00  10:30       +0:30  204.0    203.0        -1.0
+
+      Charge to first crack, stretched to line up:
+        reference  batch      the batch's rate of rise
+        0:00-8:00  0:00-9:00  no clear difference (0.0°/min)
+
+      After first crack, until either roast ends:
+        reference  batch       the batch's rate of rise
+        8:00-9:30  9:00-10:30  no clear difference (0.0°/min)
+
+    """
+  slow = log_at(every_few(10, 30, 660), 570, time => turning(time - 40.0) - 5.0)
+    .replace("event\n", "event\n0,90,\n10,100,\n20,110,\n")
+  with_logs(() => {
+    write_file("ref.csv", full_log(turning))
+    write_file("hot.csv", full_log(time => turning(time) + 10.0))
+    write_file("slow.csv", "{slow}670,205.0,\n680,207.0,\n690,209.0,\n")
+    expect run_command("ref.csv hot.csv slow.csv --milestones")
+      == CommandResult { stdout: expected }
+  })
+}
+
+// Compares two logs, and returns the lines of the tables that --milestones adds.
+fn milestone_lines(reference: Str, batch: Str, options: Str = "--milestones") -> List<Text> {
+  write_file("a", reference)
+  write_file("b", batch)
+  run = run_command("a b {options}")
+  expect run.exit_code == 0 and run.stderr.is_empty()
+  run.stdout.cut_text("Charge to first crack").0
+    .lines()
+    .filter(line => line.starts_with("    ") and not line.contains("reference"))
+    .map(line => line.words().list().join(" "))
+}
+
+test "a flat dip turns at its middle reading" with scenarios {
+  with_logs(() => {
+    batch = full_log(time => {
+      if 70.0 <= time <= 100.0 { 100.0 } else if time == 110.0 { 104.0 } else { turning(time) }
+    })
+
+    expect milestone_lines(full_log(turning), batch) == [
+      "charge 0:00 0:00 0:00 120.0 120.0 0.0",
+      "turning point 1:20 1:20 0:00 100.0 100.0 0.0",
+      "dry end 5:30 5:30 0:00 150.0 150.0 0.0",
+      "first crack 8:00 8:00 0:00 180.0 180.0 0.0",
+      "drop 10:00 10:00 0:00 204.0 204.0 0.0",
+    ]
+  })
+}
+
+test "a cold start turns at charge" with scenarios {
+  with_logs(() => {
+    batch = full_log(time => 25.0 + time * 0.3)
+    expect milestone_lines(full_log(turning), batch) == [
+      "charge 0:00 0:00 0:00 120.0 25.0 -95.0",
+      "turning point 1:20 0:00 -1:20 100.0 25.0 -75.0",
+      "dry end 5:30 6:57 +1:27 150.0 150.0 0.0",
+      "first crack 8:00 8:00 0:00 180.0 169.0 -11.0",
+      "drop 10:00 10:00 0:00 204.0 205.0 +1.0",
+    ]
+  })
+}
+
+test "a dropout hides the turning point that's near it, or the dry end that's in it"
+    with scenarios {
+  with_logs(() => {
+    times = every_few(10, 0, 90) + [94] + every_few(10, 130, 310) + every_few(10, 350, 600)
+    batch = log_at(times, 480, turning)
+    expect milestone_lines(full_log(turning), batch) == [
+      "charge 0:00 0:00 0:00 120.0 120.0 0.0",
+      "turning point 1:20 ? ? 100.0 ? ?",
+      "dry end 5:30 ? ? 150.0 ? ?",
+      "first crack 8:00 8:00 0:00 180.0 180.0 0.0",
+      "drop 10:00 10:00 0:00 204.0 204.0 0.0",
+    ]
+  })
+}
+
+test "a dropout hides no milestone that it only touches" with scenarios {
+  with_logs(() => {
+    times = every_few(10, 0, 90) + [95] + every_few(10, 130, 330) + every_few(10, 370, 600)
+    batch = log_at(times, 480, turning)
+    expect milestone_lines(full_log(turning), batch) == [
+      "charge 0:00 0:00 0:00 120.0 120.0 0.0",
+      "turning point 1:20 1:20 0:00 100.0 100.0 0.0",
+      "dry end 5:30 5:30 0:00 150.0 150.0 0.0",
+      "first crack 8:00 8:00 0:00 180.0 180.0 0.0",
+      "drop 10:00 10:00 0:00 204.0 204.0 0.0",
+    ]
+  })
+}
+
+test "a spike is never a milestone, or the temperature at one" with scenarios {
+  with_logs(() => {
+    batch = full_log(turning)
+      .replace("\n200,124.0", "\n200,20")
+      .replace("\n260,136.0", "\n260,400")
+      .replace("\n480,180.0", "\n480,850")
+    expect milestone_lines(full_log(turning), batch) == [
+      "charge 0:00 0:00 0:00 120.0 120.0 0.0",
+      "turning point 1:20 1:20 0:00 100.0 100.0 0.0",
+      "dry end 5:30 5:30 0:00 150.0 150.0 0.0",
+      "first crack 8:00 8:00 0:00 180.0 ? ?",
+      "drop 10:00 10:00 0:00 204.0 204.0 0.0",
+    ]
+  })
+}
+
+test "a log that's kept by hand, with no drop, shows only what can be told" with scenarios {
+  with_logs(() => {
+    batch = log_at(every_few(30, 0, 600), 495, turning).replace("drop", "\n495,,first crack")
+    expect milestone_lines(full_log(turning), batch) == [
+      "charge 0:00 0:00 0:00 120.0 120.0 0.0",
+      "turning point 1:20 ? ? 100.0 ? ?",
+      "dry end 5:30 5:30 0:00 150.0 150.0 0.0",
+      "first crack 8:00 8:15 +0:15 180.0 ? ?",
+      "drop 10:00 ? ? 204.0 ? ?",
+    ]
+  })
+}
+
+test "temperatures in mixed units have no difference" with scenarios {
+  with_logs(() => {
+    batch = full_log(time => turning(time) * 1.8 + 32.0)
+    expect milestone_lines(full_log(turning), batch) == [
+      "charge 0:00 0:00 0:00 120.0 248.0 ?",
+      "turning point 1:20 1:20 0:00 100.0 212.0 ?",
+      "dry end 5:30 5:24 -0:06 150.0 300.0 ?",
+      "first crack 8:00 8:00 0:00 180.0 356.0 ?",
+      "drop 10:00 10:00 0:00 204.0 399.2 ?",
+    ]
+    expect run_command("a b --milestones").stdout.contains("is converted.\n\n  Milestones:")
+  })
+}

@@ -2,13 +2,19 @@
 import unicode
 import ./alignment { Aligned }
 import ./comparison { Phase, Resolution, Row }
+import ./milestones { Degrees, Milestone, Milestones }
 import ./probe { Probe }
 import ./roast_log { Events, RoastLog }
 import ./smoothing { Rate }
-import ./timeline { Millis, clock, minute, second }
+import ./timeline { Micros, Millis, clock, micros_per_milli, minute, second }
 import ./verdict { Stretch, Tolerance, Verdict }
 
-pub data Settings { resolution: Resolution, tolerance: Tolerance, shows_rows: Bool }
+pub data Settings {
+  resolution: Resolution,
+  tolerance: Tolerance,
+  shows_rows: Bool,
+  shows_milestones: Bool = false,
+}
 
 pub fn on_reference(name: Str, reference: Probe) -> Text {
   events = reference.log.events
@@ -31,8 +37,14 @@ pub fn on_batch(name: Str, reference: Probe, batch: Probe, settings: Settings) -
 
     """
 
-  if seem_in_different_units(reference.log, batch.log) {
+  has_mixed_units = seem_in_different_units(reference.log, batch.log)
+  if has_mixed_units {
     text.add("  Warning: one log seems to be in °C and the other in °F. Nothing is converted.\n")
+  }
+
+  if settings.shows_milestones {
+    (wanted, found) = (milestones.find(reference, none), milestones.find(batch, none))
+    text.add("\n  Milestones:\n{milestone_table(wanted, found, has_mixed_units)}")
   }
 
   tables = Tables { reference: expected, batch: actual, tolerance: settings.tolerance }
@@ -145,4 +157,57 @@ fn Tables.rate_cells(self, row: Row) -> List<Text> {
     "{verdict.margin(rates, @tolerance)}",
     if judged is :similar { "" } else { verdict_text(judged) },
   ]
+}
+
+// Dropping part of a millisecond never changes the nearest second, as rounding it could.
+fn nearest_second(elapsed: Micros) -> Text { clock(elapsed / micros_per_milli) }
+
+type Tenths = Decimal(1)
+
+fn nearest_tenth<D: Decimal>(value: D) -> Text {
+  tenths = Tenths.from_decimal(value, :half_up) else panic("fewer places always fit")
+  "{tenths}"
+}
+
+// The cells for the reference's value, the batch's and their difference. `show` rounds a size.
+fn compared_cells(reference: Int?, batch: Int?, show: fn(Int) -> Text) -> List<Text> {
+  cells = [reference, batch].map(value => value.map(known => show(known)) else "?")
+  (some(expected), some(actual)) = (reference, batch) else return cells + ["?"]
+  size = show((actual - expected).abs())
+  sign = if size == show(0) { "" } else if actual > expected { "+" } else { "-" }
+  cells + ["{sign}{size}"]
+}
+
+const name_and_numbers: List<unicode.Align> = [
+  :left,
+  :right,
+  :right,
+  :right,
+  :right,
+  :right,
+  :right,
+]
+
+fn milestone_table(reference: Milestones, batch: Milestones, has_mixed_units: Bool) -> Text {
+  rows: List<(Text, Milestone?, Milestone?)> = [
+    ("charge", reference.charge, batch.charge),
+    ("turning point", reference.turning_point, batch.turning_point),
+    ("dry end", reference.dry_end, batch.dry_end),
+    ("first crack", reference.first_crack, batch.first_crack),
+    ("drop", reference.drop, batch.drop),
+  ]
+  var lines: List<List<Text>> = [
+    ["milestone", "reference", "batch", "difference", "ref °", "batch °", "difference"],
+  ]
+  for (name, expected, actual) in rows {
+    times = compared_cells(expected?.since_charge, actual?.since_charge, nearest_second)
+    var degrees = compared_cells(expected?.degrees?.units, actual?.degrees?.units, units => {
+      nearest_tenth(Degrees.units(units))
+    })
+
+    if has_mixed_units { degrees[2] = "?" }
+    lines.push([name] + times + degrees)
+  }
+
+  indented_table(lines, name_and_numbers)
 }

@@ -167,3 +167,22 @@ test "a batch that stalls at first crack isn't slower before it" {
   expect not before.contains("slower")
   expect after is some(rest) and rest.contains("slower by 12.0°/min")
 }
+
+test "a difference of times is taken before rounding, and has no sign if it shows as zero" {
+  expect compared_cells(499_999, 500_000, nearest_second) == ["0:00", "0:01", "0:00"]
+  expect compared_cells(999_999, 500_000, nearest_second) == ["0:01", "0:01", "0:00"]
+  expect compared_cells(500_000, 1_000_000, nearest_second) == ["0:01", "0:01", "+0:01"]
+  expect compared_cells(1_000_000, 500_000, nearest_second) == ["0:01", "0:01", "-0:01"]
+}
+
+fn charge_degrees(reference: F64, batch: F64) -> Text {
+  found = [reference, batch].map(degrees => milestones.find(probe_of(1, 1, _ => degrees), none))
+  line = milestone_table(found[0], found[1], false).lines()[1]
+  line.words().list().last_items(3).join(" ")
+}
+
+test "half of a tenth is rounded away from zero, whichever side floats put it on" {
+  expect charge_degrees(100.0, 100.05) == "100.0 100.1 +0.1"
+  expect charge_degrees(100.25, 100.0) == "100.3 100.0 -0.3"
+  expect charge_degrees(100.06, 100.04) == "100.1 100.0 0.0"
+}
