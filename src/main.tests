@@ -505,6 +505,12 @@ test "--milestones puts its tables after each batch's opening lines" with scenar
         first crack         8:00   8:00        0:00  180.0    190.0       +10.0
         drop               10:00  10:00        0:00  204.0    214.0       +10.0
 
+      Stages:
+        stage        reference  batch  difference  ref %  batch %  difference
+        drying            5:30   4:40       -0:50   55.0     46.7        -8.3
+        browning          2:30   3:20       +0:50   25.0     33.3        +8.3
+        development       2:00   2:00        0:00   20.0     20.0         0.0
+
       Charge to first crack, stretched to line up:
         reference  batch      the batch's rate of rise
         0:00-8:00  0:00-8:00  no clear difference (0.0°/min)
@@ -525,6 +531,12 @@ test "--milestones puts its tables after each batch's opening lines" with scenar
         dry end             5:30   6:05       +0:35  150.0    150.0         0.0
         first crack         8:00   9:00       +1:00  180.0    185.0        +5.0
         drop               10:00  10:30       +0:30  204.0    203.0        -1.0
+
+      Stages:
+        stage        reference  batch  difference  ref %  batch %  difference
+        drying            5:30   6:05       +0:35   55.0     57.9        +2.9
+        browning          2:30   2:55       +0:25   25.0     27.8        +2.8
+        development       2:00   1:30       -0:30   20.0     14.3        -5.7
 
       Charge to first crack, stretched to line up:
         reference  batch      the batch's rate of rise
@@ -570,6 +582,9 @@ test "a flat dip turns at its middle reading" with scenarios {
       "dry end 5:30 5:30 0:00 150.0 150.0 0.0",
       "first crack 8:00 8:00 0:00 180.0 180.0 0.0",
       "drop 10:00 10:00 0:00 204.0 204.0 0.0",
+      "drying 5:30 5:30 0:00 55.0 55.0 0.0",
+      "browning 2:30 2:30 0:00 25.0 25.0 0.0",
+      "development 2:00 2:00 0:00 20.0 20.0 0.0",
     ]
   })
 }
@@ -583,6 +598,9 @@ test "a cold start turns at charge" with scenarios {
       "dry end 5:30 6:57 +1:27 150.0 150.0 0.0",
       "first crack 8:00 8:00 0:00 180.0 169.0 -11.0",
       "drop 10:00 10:00 0:00 204.0 205.0 +1.0",
+      "drying 5:30 6:57 +1:27 55.0 69.4 +14.4",
+      "browning 2:30 1:03 -1:27 25.0 10.6 -14.4",
+      "development 2:00 2:00 0:00 20.0 20.0 0.0",
     ]
   })
 }
@@ -598,6 +616,9 @@ test "a dropout hides the turning point that's near it, or the dry end that's in
       "dry end 5:30 ? ? 150.0 ? ?",
       "first crack 8:00 8:00 0:00 180.0 180.0 0.0",
       "drop 10:00 10:00 0:00 204.0 204.0 0.0",
+      "drying 5:30 ? ? 55.0 ? ?",
+      "browning 2:30 ? ? 25.0 ? ?",
+      "development 2:00 2:00 0:00 20.0 20.0 0.0",
     ]
   })
 }
@@ -612,6 +633,9 @@ test "a dropout hides no milestone that it only touches" with scenarios {
       "dry end 5:30 5:30 0:00 150.0 150.0 0.0",
       "first crack 8:00 8:00 0:00 180.0 180.0 0.0",
       "drop 10:00 10:00 0:00 204.0 204.0 0.0",
+      "drying 5:30 5:30 0:00 55.0 55.0 0.0",
+      "browning 2:30 2:30 0:00 25.0 25.0 0.0",
+      "development 2:00 2:00 0:00 20.0 20.0 0.0",
     ]
   })
 }
@@ -628,6 +652,9 @@ test "a spike is never a milestone, or the temperature at one" with scenarios {
       "dry end 5:30 5:30 0:00 150.0 150.0 0.0",
       "first crack 8:00 8:00 0:00 180.0 ? ?",
       "drop 10:00 10:00 0:00 204.0 204.0 0.0",
+      "drying 5:30 5:30 0:00 55.0 55.0 0.0",
+      "browning 2:30 2:30 0:00 25.0 25.0 0.0",
+      "development 2:00 2:00 0:00 20.0 20.0 0.0",
     ]
   })
 }
@@ -641,6 +668,9 @@ test "a log that's kept by hand, with no drop, shows only what can be told" with
       "dry end 5:30 5:30 0:00 150.0 150.0 0.0",
       "first crack 8:00 8:15 +0:15 180.0 ? ?",
       "drop 10:00 ? ? 204.0 ? ?",
+      "drying 5:30 5:30 0:00 55.0 ? ?",
+      "browning 2:30 2:45 +0:15 25.0 ? ?",
+      "development 2:00 ? ? 20.0 ? ?",
     ]
   })
 }
@@ -654,6 +684,9 @@ test "temperatures in mixed units have no difference" with scenarios {
       "dry end 5:30 5:24 -0:06 150.0 300.0 ?",
       "first crack 8:00 8:00 0:00 180.0 356.0 ?",
       "drop 10:00 10:00 0:00 204.0 399.2 ?",
+      "drying 5:30 5:24 -0:06 55.0 54.1 -0.9",
+      "browning 2:30 2:36 +0:06 25.0 25.9 +0.9",
+      "development 2:00 2:00 0:00 20.0 20.0 0.0",
     ]
     expect run_command("a b --milestones").stdout.contains("is converted.\n\n  Milestones:")
   })

@@ -118,3 +118,30 @@ fn time_to_reach(probe: Probe, target: Degrees) -> Micros? {
   ) else panic("the target is above the earlier reading, and at most the later one")
   since_charge(probe, gap.start) + into_gap
 }
+
+// Each length is none if a milestone at either end is. `total` is from charge to drop.
+pub data Stages { drying: Micros?, browning: Micros?, development: Micros?, total: Micros? }
+
+fn time_between(earlier: Milestone?, later: Milestone?) -> Micros? {
+  (some(start), some(end)) = (earlier, later) else return none
+  end.since_charge - start.since_charge
+}
+
+pub fn Milestones.stages(self) -> Stages {
+  Stages {
+    drying: time_between(@charge, @dry_end),
+    browning: time_between(@dry_end, @first_crack),
+    development: time_between(@first_crack, @drop),
+    total: time_between(@charge, @drop),
+  }
+}
+
+// With more places, placing a dry end to the microsecond could break a tie in rounding.
+pub type Percent = Decimal(6)
+
+pub fn Stages.share_of(self, length: Micros?) -> Percent? {
+  (some(stage), some(total)) = (length, @total) else return none
+  whole: Percent = 100
+  whole.mul_div(stage, total, :half_up)
+    else panic("a stage is part of a roast that takes some time")
+}

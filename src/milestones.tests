@@ -207,3 +207,14 @@ test "milestones agree with a plain model" {
     expect_at(probe, found.drop, drop)
   }
 }
+
+test "a stage may take no time" {
+  expect found_in("0,145,charge 4,150,fc 4,,drop").stages()
+    == Stages { drying: 4_000_000, browning: 0, development: 0, total: 4_000_000 }
+}
+
+test "the longest roast that a log can hold has stages" {
+  stages =
+    found_in("-1000000000000,90,charge 0,,yellow 500000000000,95,fc 1000000000000,99,drop").stages()
+  expect stages.share_of(stages.drying) == 50 and stages.share_of(stages.browning) == 25
+}

@@ -2,7 +2,7 @@
 import unicode
 import ./alignment { Aligned }
 import ./comparison { Phase, Resolution, Row }
-import ./milestones { Degrees, Milestone, Milestones }
+import ./milestones { Degrees, Milestone, Milestones, Percent, Stages }
 import ./probe { Probe }
 import ./roast_log { Events, RoastLog }
 import ./smoothing { Rate }
@@ -45,6 +45,7 @@ pub fn on_batch(name: Str, reference: Probe, batch: Probe, settings: Settings) -
   if settings.shows_milestones {
     (wanted, found) = (milestones.find(reference, none), milestones.find(batch, none))
     text.add("\n  Milestones:\n{milestone_table(wanted, found, has_mixed_units)}")
+    text.add("\n  Stages:\n{stage_table(wanted.stages(), found.stages())}")
   }
 
   tables = Tables { reference: expected, batch: actual, tolerance: settings.tolerance }
@@ -207,6 +208,25 @@ fn milestone_table(reference: Milestones, batch: Milestones, has_mixed_units: Bo
 
     if has_mixed_units { degrees[2] = "?" }
     lines.push([name] + times + degrees)
+  }
+
+  indented_table(lines, name_and_numbers)
+}
+
+fn stage_table(reference: Stages, batch: Stages) -> Text {
+  rows: List<(Text, Micros?, Micros?)> = [
+    ("drying", reference.drying, batch.drying),
+    ("browning", reference.browning, batch.browning),
+    ("development", reference.development, batch.development),
+  ]
+  var lines: List<List<Text>> = [
+    ["stage", "reference", "batch", "difference", "ref %", "batch %", "difference"],
+  ]
+  for (name, expected, actual) in rows {
+    times = compared_cells(expected, actual, nearest_second)
+    shares = (reference.share_of(expected)?.units, batch.share_of(actual)?.units)
+    percentages = compared_cells(shares.0, shares.1, units => nearest_tenth(Percent.units(units)))
+    lines.push([name] + times + percentages)
   }
 
   indented_table(lines, name_and_numbers)

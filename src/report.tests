@@ -1,6 +1,6 @@
 import random
 import ./comparison { Rates }
-import ./helpers { Burst, Filter, filtered_probe, flaky_probe, probe_of, seconds }
+import ./helpers { Burst, Filter, filtered_probe, flaky_probe, probe_from, probe_of, seconds }
 import ./smoothing { Measurement }
 
 fn whole_report(reference: Probe, batch: Probe, shows_rows: Bool = true) -> Text {
@@ -185,4 +185,12 @@ test "half of a tenth is rounded away from zero, whichever side floats put it on
   expect charge_degrees(100.0, 100.05) == "100.0 100.1 +0.1"
   expect charge_degrees(100.25, 100.0) == "100.3 100.0 -0.3"
   expect charge_degrees(100.06, 100.04) == "100.1 100.0 0.0"
+}
+
+test "percentages that differ by half of a tenth are rounded apart, though neither is exact" {
+  // Drying takes 200 1/3 of 600 seconds, and then 401 4/15 of 1200.
+  logs = ["200,149 201,152,fc 600,,drop", "401,149.6 402,151.1,fc 1200,,drop"]
+  stages = logs.map(rows => milestones.find(probe_from("0,,charge {rows}"), none).stages())
+  expect stage_table(stages[0], stages[1]).lines()[1].ends_with("+0.1")
+  expect stage_table(stages[1], stages[0]).lines()[1].ends_with("-0.1")
 }
