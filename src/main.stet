@@ -14,6 +14,8 @@ const exit_refused: u8 = 1
 // This leaves a row long enough to measure in a batch that's twice as quick as the reference.
 type Seconds = Int where 10 <= it <= 3600
 
+type DryEnd = F64 where roast_log.is_plausible(it), "must be over 0 and at most 900"
+
 // Lines up roast logs at charge and first crack, and reports where each BATCH heated faster or
 // slower than REFERENCE. A log is a CSV file with the columns time, temperature and event, in which
 // the events "charge" and "first crack" are marked.
@@ -25,6 +27,7 @@ data Options {
   window: Seconds = 60,        // smooth over this long, and at least over a row
   rows: Bool,                  // also list both rates of rise for each row
   milestones: Bool,            // also compare the milestones and stages of each roast
+  dry_end: DryEnd?,            // put an unmarked dry end at this temperature; implies --milestones
 }
 
 type Batches = List<cli.File> where it.size > 0
@@ -34,7 +37,8 @@ Options is cli.Cli {
   batches as "BATCH",
   tolerance as "--tolerance RATE",
   step as "--step SECONDS",
-  window as "--window SECONDS"
+  window as "--window SECONDS",
+  dry_end as "--dry-end DEGREES"
 }
 
 fn complain(message: Str) {
@@ -77,7 +81,8 @@ fn main() -> u8 {
     resolution,
     tolerance: options.tolerance,
     shows_rows: options.rows,
-    shows_milestones: options.milestones,
+    shows_milestones: options.milestones or options.dry_end is not none,
+    dry_end: options.dry_end,
   }
 
   reference = load(options.reference) else return exit_refused

@@ -691,3 +691,48 @@ test "temperatures in mixed units have no difference" with scenarios {
     expect run_command("a b --milestones").stdout.contains("is converted.\n\n  Milestones:")
   })
 }
+
+test "--dry-end turns on the tables, and places only a dry end that isn't marked" with scenarios {
+  with_logs(() => {
+    marked = full_log(turning).replace("\n320,148.0,", "\n320,148.0,dry end") + "305,,Dry End\n"
+    late = full_log(turning).replace("\n500,184.0,", "\n500,184.0,yellow")
+    expect milestone_lines(marked, late, "--dry-end 160.4") == [
+      "charge 0:00 0:00 0:00 120.0 120.0 0.0",
+      "turning point 1:20 1:20 0:00 100.0 100.0 0.0",
+      "dry end 5:05 6:22 +1:17 145.0 160.4 +15.4",
+      "first crack 8:00 8:00 0:00 180.0 180.0 0.0",
+      "drop 10:00 10:00 0:00 204.0 204.0 0.0",
+      "drying 5:05 6:22 +1:17 50.8 63.7 +12.8",
+      "browning 2:55 1:38 -1:17 29.2 16.3 -12.8",
+      "development 2:00 2:00 0:00 20.0 20.0 0.0",
+    ]
+
+    hidden = log_at(every_few(10, 0, 270) + every_few(10, 310, 600), 480, turning) + "290,,DRYe\n"
+    expect milestone_lines(marked, hidden, "--dry-end 160.4") == [
+      "charge 0:00 0:00 0:00 120.0 120.0 0.0",
+      "turning point 1:20 1:20 0:00 100.0 100.0 0.0",
+      "dry end 5:05 4:50 -0:15 145.0 ? ?",
+      "first crack 8:00 8:00 0:00 180.0 180.0 0.0",
+      "drop 10:00 10:00 0:00 204.0 204.0 0.0",
+      "drying 5:05 4:50 -0:15 50.8 48.3 -2.5",
+      "browning 2:55 3:10 +0:15 29.2 31.7 +2.5",
+      "development 2:00 2:00 0:00 20.0 20.0 0.0",
+    ]
+
+    expect milestone_lines(late, marked, "--dry-end 160.4")[2]
+      == "dry end 6:22 5:05 -1:17 160.4 145.0 -15.4"
+  })
+}
+
+test "--dry-end takes only a number that's over 0 and at most 900" with scenarios {
+  with_logs(() => {
+    for degrees in ["0.001", "900"] {
+      expect run_command("good batch --dry-end {degrees}").exit_code == 0
+    }
+
+    for degrees in [" 0", " -1", " 900.01", " hot", " nan", " inf", " 1e999", "=", ""] {
+      run = run_command("good batch --dry-end{degrees}")
+      expect run.exit_code == 2 and run.stdout.is_empty() and run.stderr.contains("dry-end")
+    }
+  })
+}

@@ -14,6 +14,7 @@ pub data Settings {
   tolerance: Tolerance,
   shows_rows: Bool,
   shows_milestones: Bool = false,
+  dry_end: F64? = none,  // the dry-end temperature for every log, if the user gave one
 }
 
 pub fn on_reference(name: Str, reference: Probe) -> Text {
@@ -43,7 +44,8 @@ pub fn on_batch(name: Str, reference: Probe, batch: Probe, settings: Settings) -
   }
 
   if settings.shows_milestones {
-    (wanted, found) = (milestones.find(reference, none), milestones.find(batch, none))
+    wanted = milestones.find(reference, settings.dry_end)
+    found = milestones.find(batch, settings.dry_end)
     text.add("\n  Milestones:\n{milestone_table(wanted, found, has_mixed_units)}")
     text.add("\n  Stages:\n{stage_table(wanted.stages(), found.stages())}")
   }

@@ -118,7 +118,7 @@ type Temperature = measured(F64) | empty | probe_fault
 
 // Loggers write a number such as -1, 0 or 9999 for an unplugged probe. Beans in a roaster are never
 // outside this range, in Celsius or in Fahrenheit.
-fn is_plausible(degrees: F64) -> Bool { 0.0 < degrees <= 900.0 }
+pub fn is_plausible(degrees: F64) -> Bool { 0.0 < degrees <= 900.0 }
 
 fn parse_temperature(cell: Str) -> Temperature? {
   if cell.is_empty() { return :empty }
