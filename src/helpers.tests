@@ -97,3 +97,28 @@ pub fn flaky_probe(bursts: [Burst], crack_millis: u16, charge: Int = 0) -> Probe
 
   Probe(roast_log.parse(text))
 }
+
+// A short log that climbs unevenly through 150 or 300 degrees. It has ties, shared times, missing
+// readings, spikes and long gaps, and its events may fall anywhere.
+pub fn rough_probe(seed: Int) -> Probe {
+  var rng = random.new(u64(seed)), time = 0
+  charge = rng.below(8)
+  crack = charge + 1 + rng.below(120)
+  var rows = "{charge},,charge {crack},,fc"
+  if rng.below(4) > 0 { rows.add(" {crack + rng.below(30)},,drop") }
+  if rng.below(3) == 0 { rows.add(" {rng.below(120)},,yellow") }
+
+  base = [143, 293][rng.below(2)]
+  for _ in 0..60 {
+    cell = match rng.below(80) {
+      0 => "NaN"
+      1 => "20"
+      else => "{base + time / 10 + rng.below(4)}"
+    }
+
+    rows.add(" {time},{cell}")
+    time += if rng.below(60) == 0 { 13 } else { rng.below(5) }
+  }
+
+  probe_from(rows)
+}

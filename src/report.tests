@@ -1,6 +1,8 @@
 import random
 import ./comparison { Rates }
-import ./helpers { Burst, Filter, filtered_probe, flaky_probe, probe_from, probe_of, seconds }
+import ./helpers {
+  Burst, Filter, filtered_probe, flaky_probe, probe_from, probe_of, rough_probe, seconds,
+}
 import ./smoothing { Measurement }
 
 fn whole_report(reference: Probe, batch: Probe, shows_rows: Bool = true) -> Text {
@@ -193,4 +195,43 @@ test "percentages that differ by half of a tenth are rounded apart, though neith
   stages = logs.map(rows => milestones.find(probe_from("0,,charge {rows}"), none).stages())
   expect stage_table(stages[0], stages[1]).lines()[1].ends_with("+0.1")
   expect stage_table(stages[1], stages[0]).lines()[1].ends_with("-0.1")
+}
+
+fn batch_report(reference: Probe, batch: Probe, shows_milestones: Bool, dry_end: F64?) -> Text {
+  resolution = Resolution { step: 10 * second, window: 20 * second }
+  settings = Settings { resolution, tolerance: 1.0, shows_rows: true, shows_milestones, dry_end }
+  on_batch("b", reference, batch, settings)
+}
+
+test "the rest of the report is the same with milestones as without" (seeds: (u16, u16)) {
+  (reference, batch) = (rough_probe(seeds.0), rough_probe(seeds.1))
+  var parts = batch_report(reference, batch, true, each(none, some(152.5)))
+    .split_text("\n\n")
+    .map(part => "{part}")
+  expect parts[1].starts_with("  Milestones:") and parts[2].starts_with("  Stages:")
+  parts.remove_range(1, 3)
+  expect parts.join("\n\n") == batch_report(reference, batch, false, none)
+}
+
+// Reads one log's cells back from both tables. `column` is 0 for the reference, and 1 for the
+// batch.
+fn own_cells(reference: Probe, batch: Probe, dry_end: F64?, column: Int) -> List<Text> {
+  text = batch_report(reference, batch, true, dry_end)
+  var cells = List<Text>()
+  for part in text.split_text("\n\n").list()[1..3] {
+    for line in part.lines()[2..] {
+      numbers = line.words().list().last_items(6)
+      cells.push("{numbers[column]} {numbers[column + 3]}")
+    }
+  }
+
+  cells
+}
+
+test "a log's milestones and stages are the same whatever it's compared with, on either side" (
+  seeds: (u16, u16, u16),
+) {
+  (log, dry_end) = (rough_probe(seeds.0), each(none, some(152.5)))
+  as_reference = own_cells(log, rough_probe(seeds.1), dry_end, 0)
+  expect as_reference.size == 8 and as_reference == own_cells(rough_probe(seeds.2), log, dry_end, 1)
 }
