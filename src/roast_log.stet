@@ -161,7 +161,10 @@ fn read_entries(text: Str) -> List<Entry> {
   entries
 }
 
-fn Entry.marks(self, event: Event) -> Bool { event.spellings.words().has(@label) }
+// Nearly every row has no label, and testing for that first saves splitting the spellings.
+fn Entry.marks(self, event: Event) -> Bool {
+  not @label.is_empty() and event.spellings.words().has(@label)
+}
 
 spec fn is_marked(event: Event, entries: [Entry]) -> Bool {
   any entry in entries { entry.marks(event) }

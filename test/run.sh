@@ -18,6 +18,12 @@ test "$(grep -c 'unknown: both probes dropped out' out)" = 5000
 test "$(grep -c 'faster by 60.0' out)" = 5001
 test "$(grep -c 'slower' out)" = 0
 
+# The last of the lowest readings is at 400,001 seconds, and the batch is 20 degrees up in half the
+# time.
+"$PROGRAM" reference.csv batch.csv --dry-end 110 | tr -s ' ' > out
+grep -qx ' turning point ? ? ? ? ? ?' out
+grep -qx ' dry end 6667:00 6666:50 -0:10 110.0 110.0 0.0' out
+
 grep -v charge batch.csv > uncharged.csv
 code=0
 "$PROGRAM" reference.csv uncharged.csv > out 2> err || code=$?
