@@ -1,5 +1,5 @@
 // Finds a roast's milestones, from its own log alone.
-import ./probe { Probe }
+import ./probe { Probe, times_increase }
 import ./roast_log { Reading, RoastLog }
 import ./timeline { Micros, Millis, Span, Time, micros_per_milli, second }
 
@@ -17,16 +17,39 @@ fn to_degrees(value: F64) -> Degrees {
 pub data Milestone { since_charge: Micros, degrees: Degrees? }
 
 // A milestone is none if it can't be told.
-pub data Milestones {
-  charge: Milestone,
-  turning_point: Milestone?,
-  dry_end: Milestone?,
-  first_crack: Milestone,
-  drop: Milestone?,
+pub type Milestones {
+  pub readonly charge: Milestone,
+  pub readonly turning_point: Milestone?,
+  pub readonly dry_end: Milestone?,
+  pub readonly first_crack: Milestone,
+  pub readonly drop: Milestone?,
+}
+  claim @charge.since_charge == 0 and @first_crack.since_charge > 0
+  claim if @dry_end is some(dry) { 0 <= dry.since_charge <= @first_crack.since_charge }
+  claim if @drop is some(drop) { @first_crack.since_charge <= drop.since_charge }
+
+spec fn Milestone.is_at(self, probe: Probe, time: Time) -> Bool {
+  @since_charge == (time - probe.log.events.charge) * 1000 and @degrees == degrees_at(probe, time)
 }
 
 // `chosen` is the dry-end temperature, if the user gave one.
 pub fn find(probe: Probe, chosen: F64?) -> Milestones {
+  // A marked milestone keeps its marked time.
+  spec marked = probe.log.events
+  claim result.charge.is_at(probe, marked.charge)
+  claim result.first_crack.is_at(probe, marked.first_crack)
+  claim if marked.dry_end is some(time) { result.dry_end is some(dry) and dry.is_at(probe, time) }
+  claim (result.drop is not none) == marked.has_drop
+  claim if result.drop is some(drop) { drop.is_at(probe, marked.end) }
+
+  // Any other milestone is where its rule puts it.
+  claim match turning_point(probe) {
+    some(time) => result.turning_point is some(turn) and turn.is_at(probe, time)
+    none => result.turning_point is none
+  }
+
+  claim result.dry_end == dry_end(probe, chosen)
+
   events = probe.log.events
   Milestones {
     charge: milestone_at(probe, events.charge),
@@ -45,9 +68,26 @@ fn since_charge(probe: Probe, time: Time) -> Micros {
   (time - probe.log.events.charge) * micros_per_milli
 }
 
+spec fn knows_gap_before(probe: Probe, index: Int) -> Bool {
+  readings = probe.log.readings
+  probe.knows(Span { start: readings[index - 1].time, end: readings[index].time })
+}
+
 // The reading at that time, or else a point on the line between its neighbors.
 fn degrees_at(probe: Probe, time: Time) -> Degrees? {
+  spec all = probe.log.readings
+  claim every reading in all {
+    if reading.time == time { result == to_degrees(reading.degrees) }
+  }
+
+  // No temperature is worked out across unknown time, and no other is withheld.
+  claim (result is not none)
+    == ((any reading in all { reading.time == time }) or any i in 1..all.size {
+      all[i - 1].time < time < all[i].time and knows_gap_before(probe, i)
+    })
+
   readings = probe.log.readings
+  proof times_increase(readings)
   next = readings.partition_point(reading => reading.time < time)
   later = try readings.get(next)
   if later.time == time { return to_degrees(later.degrees) }
@@ -63,14 +103,52 @@ fn is_up_to_crack(log: RoastLog, reading: Reading) -> Bool {
   log.events.charge <= reading.time <= log.events.first_crack
 }
 
+spec fn is_lowest(log: RoastLog, reading: Reading) -> Bool {
+  (charge, crack) = (log.events.charge, log.events.first_crack)
+  charge <= reading.time <= crack and every other in log.readings {
+    if charge <= other.time <= crack { to_degrees(reading.degrees) <= to_degrees(other.degrees) }
+  }
+}
+
 // Of the readings from charge to first crack, lists those that tie for lowest.
 fn lowest_readings(log: RoastLog) -> List<Reading> {
+  claim every low in result {
+    is_lowest(log, low) and any reading in log.readings { identical(reading, low) }
+  }
+
+  claim every reading in log.readings {
+    if is_lowest(log, reading) {
+      any low in result { low.time == reading.time }
+    }
+  }
+
+  claim every j in 0..result.size {
+    every i in 0..j { result[i].time < result[j].time }
+  }
+
+  proof times_increase(log.readings)
   readings = log.readings.filter(reading => is_up_to_crack(log, reading))
+  prove every j in 0..readings.size {
+    every i in 0..j { readings[i].time < readings[j].time }
+  }
+
   lowest = readings.min_by(reading => to_degrees(reading.degrees)) else return []
   readings.filter(reading => to_degrees(reading.degrees) == to_degrees(lowest.degrees))
 }
 
 fn turning_point(probe: Probe) -> Time? {
+  spec tied = lowest_readings(probe.log)
+  claim (result is not none)
+    == (tied.size > 0 and probe.knows(Span {
+      start: max(tied[0].time - 15_000, probe.log.events.charge),
+      end: min(tied[tied.size - 1].time + 15_000, probe.log.events.end),
+    }))
+
+  // As many of the lowest readings come after it as before it, or one more.
+  claim if result is some(time) {
+    any i in 0..tied.size { tied[i].time == time and i <= tied.size - 1 - i <= i + 1 }
+  }
+
   lowest = lowest_readings(probe.log)
   (first, last) = (try lowest.first(), try lowest.last())
   around = Span {
@@ -83,6 +161,16 @@ fn turning_point(probe: Probe) -> Time? {
 }
 
 fn dry_end(probe: Probe, chosen: F64?) -> Milestone? {
+  claim if result is some(dry) {
+    0 <= dry.since_charge <= probe.log.events.time_to_crack() * 1000
+  }
+
+  spec target = if chosen is some(value) { to_degrees(value) } else { usual_dry_end(probe.log) }
+  claim if probe.log.events.dry_end is none {
+    result?.since_charge == time_to_reach(probe, target)
+      and (result is none or result?.degrees == target)
+  }
+
   if probe.log.events.dry_end is some(time) { return milestone_at(probe, time) }
   degrees = if chosen is some(value) { to_degrees(value) } else { usual_dry_end(probe.log) }
   Milestone { since_charge: try time_to_reach(probe, degrees), degrees }
@@ -94,13 +182,54 @@ fn usual_dry_end(log: RoastLog) -> Degrees {
   if last is some(reading) and to_degrees(reading.degrees) > 300 { 300 } else { 150 }
 }
 
+// The reading at `index` is the first after `start` that's that hot, and isn't after first crack.
+spec fn is_first_to_reach(log: RoastLog, index: Int, start: Time, target: Degrees) -> Bool {
+  readings = log.readings
+  start < readings[index].time <= log.events.first_crack
+    and to_degrees(readings[index].degrees) >= target
+    and every i in 0..index {
+      if start < readings[i].time { to_degrees(readings[i].degrees) < target }
+    }
+}
+
+// To the nearest microsecond, that's when the line to the reading at `index` meets `target`.
+spec fn meets_at(log: RoastLog, index: Int, target: Degrees, elapsed: Int) -> Bool {
+  (a, b) = (log.readings[index - 1], log.readings[index])
+  (along, gap) = (elapsed - (a.time - log.events.charge) * 1000, (b.time - a.time) * 1000)
+  (low, high) = (to_degrees(a.degrees).units, to_degrees(b.degrees).units)
+  0 <= along <= gap and 2 * (along * (high - low) - gap * (target.units - low)).abs() <= high - low
+}
+
 // How long after charge the curve first reaches `target`, on its way up from the lowest readings.
 fn time_to_reach(probe: Probe, target: Degrees) -> Micros? {
+  spec log = probe.log
+  spec last_lowest = lowest_readings(log).last()
+  claim if result is some(elapsed) { 0 <= elapsed <= log.events.time_to_crack() * 1000 }
+
+  // It's never worked out across unknown time.
+  claim if result is some(elapsed) {
+    last_lowest is some(last)
+      and to_degrees(last.degrees) < target
+      and any i in 1..log.readings.size {
+        is_first_to_reach(log, i, last.time, target)
+          and knows_gap_before(probe, i)
+          and meets_at(log, i, target, elapsed)
+      }
+  }
+
+  // It's found whenever it can be.
+  claim if result is none and last_lowest is some(last) and to_degrees(last.degrees) < target {
+    every i in 1..log.readings.size {
+      if is_first_to_reach(log, i, last.time, target) { not knows_gap_before(probe, i) }
+    }
+  }
+
   lowest = lowest_readings(probe.log)
   start = try lowest.last()
   if to_degrees(start.degrees) >= target { return none }
 
   readings = probe.log.readings
+  proof times_increase(readings)
   index = try readings.find_where(reading => {
     start.time < reading.time <= probe.log.events.first_crack
       and to_degrees(reading.degrees) >= target
@@ -128,6 +257,23 @@ fn time_between(earlier: Milestone?, later: Milestone?) -> Micros? {
 }
 
 pub fn Milestones.stages(self) -> Stages {
+  claim result.drying == @dry_end?.since_charge and result.total == @drop?.since_charge
+  claim (result.browning is none) == (@dry_end is none)
+  claim (result.development is none) == (@drop is none)
+
+  // No stage is negative, and no time is lost or counted twice.
+  claim every stage in [result.drying, result.browning, result.development] {
+    if stage is some(length) { length >= 0 }
+  }
+
+  claim if result.drying is some(drying) and result.browning is some(browning) {
+    drying + browning == @first_crack.since_charge
+  }
+
+  claim if result.development is some(development) {
+    result.total is some(total) and @first_crack.since_charge + development == total
+  }
+
   Stages {
     drying: time_between(@charge, @dry_end),
     browning: time_between(@dry_end, @first_crack),

@@ -237,7 +237,21 @@ fn find_events(entries: [Entry]) -> Events {
     }
   }
 
+  // Dry end is the earliest of its marks that's strictly between charge and first crack.
+  claim if succeeds and result.dry_end is some(time) {
+    any entry in entries { entry.marks(:dry_end) and entry.time == time }
+  }
+
+  claim if succeeds {
+    every entry in entries {
+      if entry.marks(:dry_end) and result.charge < entry.time < result.first_crack {
+        result.dry_end is some(time) and time <= entry.time
+      }
+    }
+  }
+
   // The roast ends at its drop, or else at the latest row.
+  claim if succeeds { result.has_drop == is_marked(:drop, entries) }
   claim if succeeds {
     if is_marked(:drop, entries) {
       every entry in entries {

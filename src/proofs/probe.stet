@@ -15,7 +15,7 @@ proof fn lengths_agree(readings: [Reading], events: Events, spans: [Span]) {
   }
 }
 
-proof fn times_increase(readings: [Reading]) {
+pub proof fn times_increase(readings: [Reading]) {
   require every i in 1..readings.size { readings[i - 1].time < readings[i].time }
   claim every j in 0..readings.size {
     every i in 0..j { readings[i].time < readings[j].time }
