@@ -325,11 +325,20 @@ pub fn Probe.curve_over(self, span: Span) -> [Reading]? {
   }
 
   readings = try @readings_over(span)
+
+  // Their gaps are just those of the log that overlap the span.
+  proof times_increase(@log.readings)
+  spec first = @log.readings.partition_point(reading => reading.time <= span.start) - 1
+  prove 0 <= first <= @log.readings.size - readings.size
+  prove every i, reading in readings { reading.time == @log.readings[first + i].time }
+  prove every i in first..first + readings.size {
+    @log.readings[i].time == readings[i - first].time
+  }
+
   for i in 1..readings.size {
     if @may_hide_turn(gap_before(readings, i)) { return none }
   }
 
-  proof times_increase(@log.readings)
   readings
 }
 
