@@ -40,6 +40,8 @@ charge, it's the batch whose temperature falls less steeply. You can name any nu
 | `--tolerance RATE` | Ignores differences of up to this many degrees per minute | 1.0 |
 | `--step SECONDS` | Sets the length of a row | 30 |
 | `--window SECONDS` | Sets how much time a rate is smoothed over | 60 |
+| `--milestones` | Also compares the milestones and stages | off |
+| `--dry-end DEGREES` | Sets the dry-end temperature, and turns on `--milestones` | 150 or 300 |
 
 It exits with 1 if a log is refused or can't be read, and with 2 for a wrong command line. A refused
 batch doesn't stop the others from being compared.
@@ -58,8 +60,9 @@ A log is a CSV file with these three columns, in any order. Other columns and ev
 - A **time** is seconds, `m:ss` or `h:mm:ss`, and may have a fraction. Charge needn't be at zero.
 - A **temperature** is left empty if the reading is missing. Use the same unit in every log.
 - The **events** `charge` and `first crack` are required, and may have rows of their own. The roast
-  ends at `drop`, or else at the last row. Write a temperature beside each event if you can. If an
-  event falls between two readings, the time between them is unknown.
+  ends at `drop`, or else at the last row. Write a temperature beside each event if you can. If
+  one of these three falls between two readings, the time between them is unknown.
+- `dry end` may be marked too. Only `--milestones` tells it from any other note.
 
 ## Method
 
@@ -91,15 +94,66 @@ These rules are simple, and a difference may be false where they fall short:
   a few seconds can be stale enough to show in the first row, if the probe is otherwise quiet.
 - **Noise that lasts longer** than five seconds, such as a slow drift, is taken for the roast's own.
 
+## Milestones and stages
+
+A batch that's hotter throughout has the same rate of rise. To show that too, `--milestones` adds
+two tables to each batch's report:
+
+    Milestones:
+      milestone      reference  batch  difference  ref °  batch °  difference
+      charge              0:00   0:00        0:00  200.2    200.3        +0.1
+      turning point       1:05   1:05        0:00   97.5     97.6        +0.1
+      dry end             4:26   4:49       +0:23  150.0    150.0         0.0
+      first crack         8:25   9:10       +0:45  196.3    196.6        +0.3
+      drop               10:25  10:50       +0:25  212.0    212.0         0.0
+
+    Stages:
+      stage        reference  batch  difference  ref %  batch %  difference
+      drying            4:26   4:49       +0:23   42.6     44.4        +1.8
+      browning          3:59   4:21       +0:23   38.2     40.2        +2.0
+      development       2:00   1:40       -0:20   19.2     15.4        -3.8
+
+Whatever can't be told is `?`, and so is anything that's worked out from it.
+
+- The **temperature** at a moment is the reading at that time, after readings with the same time are
+  averaged and spikes are taken out. With no reading then, it's on the straight line between the
+  neighboring readings, or `?` if that time is unknown for any reason. Nothing is smoothed.
+- The **turning point** is the lowest reading from charge to first crack, both included. Of several
+  equally low, it's the middle one, or the earlier of two middle ones. It's `?` if any of the roast
+  is unknown between 15 seconds before the first of them and 15 seconds after the last. Unknown time
+  that only touches that span doesn't count.
+- **Dry end** is the earliest event named `dry end`, `DRYe` or `yellow` that's strictly between
+  charge and first crack. Case, spaces and punctuation don't matter. Other such marks are ignored,
+  and none gets a log refused.
+- **With no such mark,** take the first reading that's at least as hot as the dry-end temperature,
+  after the last of the lowest readings and no later than first crack. Dry end is where the line to
+  it from the previous reading meets that temperature. It's `?` if there's no such reading, if the
+  lowest is already that hot, or if the time between those two readings is unknown. It can be known
+  though the turning point is `?`.
+- The **dry-end temperature** is 150, or 300 in a log whose last reading from charge to first crack
+  is over 300. `--dry-end` sets it for every log, to a number that's over 0 and at most 900.
+- A **drop** that isn't marked is `?`, since the last row may be of cooling beans.
+- The **stages** are drying (charge to dry end), browning (dry end to first crack) and development
+  (first crack to drop). Each one's percentage is of the time from charge to drop.
+
+These times are never stretched. They're shown to the nearest second, and degrees and percentages to
+the nearest tenth. A difference is batch minus reference, taken before rounding, so it may not match
+the two numbers beside it. It has a sign unless it shows as zero. Under the warning of mixed units,
+every difference of temperatures is `?`.
+
+Since nothing is smoothed, **noise can shift a turning point or an unmarked dry end by some
+seconds.**
+
 ## What's proved
 
-The proofs start from a log's rows, once they're read, and stop at the stretches, before they're
-written as text. They cover every call that returns.
+The proofs start from a log's rows, once they're read, and stop at the stretches, milestones and
+stages, before they're written as text. They cover every call that returns.
 
 - **Events.** A log that lacks charge or first crack is refused. If its other marks make sense, the
   refusal is for the event that it lacks. A log's events are accepted if both are marked and its
   marks are in order and agree. They then keep their marked times, and the roast ends at its drop
-  or its latest row.
+  or its latest row. A marked dry end is the earliest that's strictly between the two, and its marks
+  play no part in accepting them. Below, an event is charge, first crack or the roast's end.
 - **Lining up.** Stretching puts both events exactly on the reference's, is even to the millisecond,
   never runs time backward, and leaves the time after first crack unstretched. The two phases meet
   at first crack, and run from charge until either roast ends.
@@ -122,6 +176,14 @@ written as text. They cover every call that returns.
   clocks with no hole and no overlap. A stretch has the verdict of every row in it, and its
   neighbors have other verdicts. Its amount is its rows' mean difference, weighted by time, to the
   nearest tenth. If it's faster or slower, that amount is over the tolerance, in that direction.
+- **Milestones.** A marked milestone keeps its time, and drop is known only if it's marked. It has
+  the temperature of any reading at that time. Otherwise it has one exactly when it's between two
+  readings with known time between them. The turning point and an unmarked dry end are known exactly
+  when the rules above say, and are where they say, to a microsecond. The value of a temperature
+  between two readings, and the choice of 150 or 300, are only tested. So is rounding readings to a
+  billionth of a degree, which is how they're compared.
+- **Stages.** A stage is known exactly when the milestones at its ends are, and is never negative.
+  When all three are known, they add up exactly to the time from charge to drop.
 
 ## What's only tested
 
@@ -132,6 +194,9 @@ written as text. They cover every call that returns.
   repeated or averaged for up to five seconds, which is called a difference in under 1 row in 50.
 - The command line, the words of a refusal, and the report. That includes giving each phase its two
   logs, counting times from each log's charge, and the words for each verdict and each probe.
+- The tables of milestones and stages, with their percentages, differences and rounding. On
+  generated logs, a log's cells are the same whatever it's compared with, and the rest of the report
+  is the same with the tables as without.
 
 It's checked at run time that a parsed log's readings are in order and that a phase lies within both
 roasts, as are indexes and overflow.
