@@ -1,7 +1,10 @@
 # Notes
 
 ## Open questions
-None.
+- Should an average rate of rise be given across a dropout, if the milestones at both ends are
+  known? The ticket's formula needs only those two, but SPEC.md never computes a rate across a
+  dropout, and the ticket doesn't lift rule 4. So the average is `?` if any time between them is
+  unknown, even for one missing reading or spike.
 
 ## Rules that must always hold
 1. My batch's charge and first crack line up exactly with the reference's.
@@ -18,10 +21,11 @@ None.
 9. A probe is blamed for just the time of its dropouts, in the table's lines as in the list.
 10. No temperature or unmarked milestone is ever worked out across unknown time, and a marked
     milestone keeps its marked time.
-11. A log's milestones never depend on the log it's compared with.
+11. A log's milestones and averages never depend on the log it's compared with.
 12. Before rounding, a log's three stages, when known, are never negative and add up exactly to its
     time from charge to drop.
 13. The rest of the report is the same with `--milestones` or `--dry-end` as without.
+14. Apart from its own table, the report with `--averages` is the same as with `--milestones`.
 
 ## Other rules
 - Names of columns and events ignore case, spaces, punctuation and symbols, but no letter of any
@@ -61,5 +65,5 @@ None.
 - A marked dry end wins over `--dry-end`. An unmarked one shows the dry-end temperature.
 - For milestones, temperatures are compared to a billionth of a degree, so that the average of 100.1
   and 100.3 is as low as 100.2. An unmarked dry end is placed to a microsecond.
-- In the tables of milestones and stages, a half is rounded away from zero. For degrees and
-  percentages, that's whatever comes to a half at six decimal places.
+- In the tables of milestones, stages and averages, a half is rounded away from zero. For degrees,
+  percentages and averages, that's whatever comes to a half at six decimal places.
