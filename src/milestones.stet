@@ -1,10 +1,12 @@
 // Finds a roast's milestones, from its own log alone.
 import ./probe { Probe, times_increase }
 import ./roast_log { Reading, RoastLog }
-import ./timeline { Micros, Millis, Span, Time, micros_per_milli, second }
+import ./timeline { Micros, Millis, Span, Time, micros_per_milli, minute, second }
 
 // Unknown time this close to the lowest readings may hide a lower one.
 const turn_clearance: Millis = 15 * second
+
+const shortest_average: Millis = 5 * second
 
 // Floats would break ties, since to them the average of 100.1 and 100.3 is under 100.2.
 pub type Degrees = Decimal(9)
@@ -290,4 +292,38 @@ pub fn Stages.share_of(self, length: Micros?) -> Percent? {
   whole: Percent = 100
   whole.mul_div(stage, total, :half_up)
     else panic("a stage is part of a roast that takes some time")
+}
+
+// In degrees per minute. With more places, the rounding in a milestone could break a tie.
+pub type Average = Decimal(6)
+
+// Each is from the milestone before the one that it names, and is none if it can't be told.
+pub data Averages { to_dry_end: Average?, to_first_crack: Average?, to_drop: Average? }
+
+// `probe` is the one that the milestones were found in.
+pub fn Milestones.averages(self, probe: Probe) -> Averages {
+  Averages {
+    to_dry_end: average_between(probe, @turning_point, @dry_end),
+    to_first_crack: average_between(probe, @dry_end, @first_crack),
+    to_drop: average_between(probe, @first_crack, @drop),
+  }
+}
+
+fn average_between(probe: Probe, earlier: Milestone?, later: Milestone?) -> Average? {
+  (start, end) = (try earlier, try later)
+  gained = (try end.degrees) - (try start.degrees)
+  elapsed = end.since_charge - start.since_charge
+  if elapsed < shortest_average * micros_per_milli { return none }
+
+  // Like any rate, it's never taken across unknown time, though both of its ends are known.
+  charge = probe.log.events.charge
+  between = Span {
+    start: charge + start.since_charge.floor_div(micros_per_milli),
+    end: charge + end.since_charge.ceil_div(micros_per_milli),
+  }
+
+  if probe.curve_over(between) is none { return none }
+  per_minute =
+    gained.mul_div(minute * micros_per_milli, elapsed, :down) else panic("temperatures are bounded")
+  Average.from_decimal(per_minute, :half_up) else panic("fewer places always fit")
 }
