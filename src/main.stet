@@ -28,6 +28,7 @@ data Options {
   rows: Bool,                  // also list both rates of rise for each row
   milestones: Bool,            // also compare the milestones and stages of each roast
   dry_end: DryEnd?,            // put an unmarked dry end at this temperature; implies --milestones
+  averages: Bool,              // also compare average rates of rise; implies --milestones
 }
 
 type Batches = List<cli.File> where it.size > 0
@@ -81,7 +82,8 @@ fn main() -> u8 {
     resolution,
     tolerance: options.tolerance,
     shows_rows: options.rows,
-    shows_milestones: options.milestones or options.dry_end is not none,
+    shows_milestones: options.milestones or options.averages or options.dry_end is not none,
+    shows_averages: options.averages,
     dry_end: options.dry_end,
   }
 

@@ -222,10 +222,10 @@ test "a damaged log is refused or compared, and never crashes the program" (
 }
 
 // A log with a reading at each of the times. The first is charge, and the last is drop.
-fn log_at(times: [Int], first_crack: Int, degrees_at: fn(F64) -> F64) -> Text {
+fn log_at(times: [Int], first_crack: Int, degrees_at: fn(F64) -> F64, places: Int = 1) -> Text {
   var text = "time,temperature,event\n"
   for i, time in times {
-    text.add("{time},{degrees_at(F64(time)).to_fixed(1)},")
+    text.add("{time},{degrees_at(F64(time)).to_fixed(places)},")
     if i == 0 { text.add("charge") }
     if time == first_crack { text.add("first crack") }
     if i == times.size - 1 { text.add("drop") }
@@ -734,5 +734,131 @@ test "--dry-end takes only a number that's over 0 and at most 900" with scenario
       run = run_command("good batch --dry-end{degrees}")
       expect run.exit_code == 2 and run.stdout.is_empty() and run.stderr.contains("dry-end")
     }
+  })
+}
+
+// Falls to 100 degrees at 1:20, gains 15 a minute to 150, and then 12 to first crack at 8:00.
+fn planned(time: F64, last_rate: F64) -> F64 {
+  if time > 480.0 { return 190.0 + last_rate * (time - 480.0) / 60.0 }
+  max(120.0 - time / 4.0, min(80.0 + time / 4.0, 94.0 + time / 5.0))
+}
+
+fn planned_log(drop: Int = 600, drop_degrees: F64 = 206.0) -> Text {
+  last_rate = (drop_degrees - 190.0) * 60.0 / F64(drop - 480)
+  log_at(every_few(10, 0, drop - 1) + [drop], 480, time => planned(time, last_rate), places: 2)
+}
+
+test "--averages turns on the milestones, and puts its table after the stages" with scenarios {
+  expected = """
+    Reference: ref.csv
+      First crack: 8:00 after charge
+      Development: 2:00 after first crack
+      Probe dropouts: none
+
+    Batch: slow.csv
+      First crack: 9:30, 1:30 later than the reference
+      Development: 1:30, 0:30 shorter than the reference
+      Probe dropouts: none
+
+      Milestones:
+        milestone      reference  batch  difference  ref °  batch °  difference
+        charge              0:00   0:00        0:00  120.0    120.0         0.0
+        turning point       1:20   1:20        0:00  100.0    100.0         0.0
+        dry end             4:40   5:30       +0:50  150.0    150.0         0.0
+        first crack         8:00   9:30       +1:30  190.0    190.0         0.0
+        drop               10:00  11:00       +1:00  206.0    205.0        -1.0
+
+      Stages:
+        stage        reference  batch  difference  ref %  batch %  difference
+        drying            4:40   5:30       +0:50   46.7     50.0        +3.3
+        browning          3:20   4:00       +0:40   33.3     36.4        +3.0
+        development       2:00   1:30       -0:30   20.0     13.6        -6.4
+
+      Average rate of rise:
+        span                      ref °/min  batch °/min  difference
+        turning point to dry end       15.0         12.0        -3.0
+        dry end to first crack         12.0         10.0        -2.0
+        first crack to drop             8.0         10.0        +2.0
+
+      Charge to first crack, stretched to line up:
+        reference  batch      the batch's rate of rise
+        0:00-0:30  0:00-0:36  no clear difference (0.0°/min)
+        0:30-1:30  0:36-1:47  faster by 4.2°/min
+        1:30-8:00  1:47-9:30  slower by 2.4°/min
+
+      After first crack, until either roast ends:
+        reference  batch       the batch's rate of rise
+        8:00-9:30  9:30-11:00  faster by 2.0°/min
+
+    """
+  slow = log_at(every_few(10, 30, 690), 600, time => {
+    max(127.5 - time / 4.0, min(78.0 + time / 5.0, 90.0 + time / 6.0))
+  }, places: 2)
+
+  with_logs(() => {
+    write_file("ref.csv", planned_log())
+    write_file("slow.csv", slow)
+    expect run_command("ref.csv slow.csv --averages") == CommandResult { stdout: expected }
+    expect run_command("--help").stdout.contains("--averages")
+  })
+}
+
+// Compares two logs, and returns the numbers in each line of the table of averages.
+fn average_cells(reference: Str, batch: Str, options: Str = "--averages") -> List<Text> {
+  milestone_lines(reference, batch, options)
+    .filter(line => line.contains(" to "))
+    .map(line => line.words().list().last_items(3).join(" "))
+}
+
+test "averages follow a marked dry end, and --dry-end" with scenarios {
+  with_logs(() => {
+    marked = planned_log() + "245,,yellow\n"
+    expect average_cells(planned_log(), marked, "--averages --dry-end 170")
+      == ["14.0 15.0 +1.0", "12.0 12.4 +0.4", "8.0 8.0 0.0"]
+  })
+}
+
+test "an average that falls has a minus sign, unless it shows as zero" with scenarios {
+  with_logs(() => {
+    expect average_cells(planned_log(), planned_log(600, 187.5), "--milestones --averages")
+      == ["15.0 15.0 0.0", "12.0 12.0 0.0", "8.0 -1.3 -9.3"]
+    expect average_cells(planned_log(), planned_log(660, 189.9), "--milestones --averages")
+      == ["15.0 15.0 0.0", "12.0 12.0 0.0", "8.0 0.0 -8.0"]
+  })
+}
+
+test "an average needs both of its milestones, in order and 5 seconds apart" with scenarios {
+  with_logs(() => {
+    plan = planned_log()
+    expect average_cells(plan, plan.replace("drop", ""))
+      == ["15.0 15.0 0.0", "12.0 12.0 0.0", "8.0 ? ?"]
+    expect average_cells(plan, plan.replace("\n60,105.00,", "\n60,105.00,dry end"))
+      == ["15.0 ? ?", "12.0 12.1 +0.1", "8.0 8.0 0.0"]
+    expect average_cells(plan, planned_log(485, 190.7))
+      == ["15.0 15.0 0.0", "12.0 12.0 0.0", "8.0 8.4 +0.4"]
+    expect average_cells(plan, planned_log(484, 190.6))
+      == ["15.0 15.0 0.0", "12.0 12.0 0.0", "8.0 ? ?"]
+  })
+}
+
+test "a dropout hides just the average that would cross it" with scenarios {
+  with_logs(() => {
+    plan = planned_log()
+    expect average_cells(plan.replace("\n200,130.00", "\n200,"), plan.replace("174.00", "NaN"))
+      == ["? 15.0 ?", "12.0 ? ?", "8.0 8.0 0.0"]
+  })
+}
+
+test "averages in mixed units have no difference" with scenarios {
+  with_logs(() => {
+    batch = log_at(every_few(10, 0, 600), 480, time => planned(time, 8.0) * 1.8 + 32.0)
+    expect average_cells(planned_log(), batch) == ["15.0 27.0 ?", "12.0 21.7 ?", "8.0 14.4 ?"]
+  })
+}
+
+test "a difference of averages is taken before rounding" with scenarios {
+  with_logs(() => {
+    expect average_cells(planned_log(580, 203.4), planned_log(590, 204.8))
+      == ["15.0 15.0 0.0", "12.0 12.0 0.0", "8.0 8.1 0.0"]
   })
 }

@@ -2,7 +2,7 @@
 import unicode
 import ./alignment { Aligned }
 import ./comparison { Phase, Resolution, Row }
-import ./milestones { Degrees, Milestone, Milestones, Percent, Stages }
+import ./milestones { Average, Averages, Degrees, Milestone, Milestones, Percent, Stages }
 import ./probe { Probe }
 import ./roast_log { Events, RoastLog }
 import ./smoothing { Rate }
@@ -14,7 +14,8 @@ pub data Settings {
   tolerance: Tolerance,
   shows_rows: Bool,
   shows_milestones: Bool = false,
-  dry_end: F64? = none,  // the dry-end temperature for every log, if the user gave one
+  shows_averages: Bool = false,  // only along with the milestones
+  dry_end: F64? = none,          // the dry-end temperature for every log, if the user gave one
 }
 
 pub fn on_reference(name: Str, reference: Probe) -> Text {
@@ -48,6 +49,10 @@ pub fn on_batch(name: Str, reference: Probe, batch: Probe, settings: Settings) -
     found = milestones.find(batch, settings.dry_end)
     text.add("\n  Milestones:\n{milestone_table(wanted, found, has_mixed_units)}")
     text.add("\n  Stages:\n{stage_table(wanted.stages(), found.stages())}")
+    if settings.shows_averages {
+      averages = average_table(wanted.averages(reference), found.averages(batch), has_mixed_units)
+      text.add("\n  Average rate of rise:\n{averages}")
+    }
   }
 
   tables = Tables { reference: expected, batch: actual, tolerance: settings.tolerance }
@@ -172,7 +177,7 @@ fn nearest_tenth<D: Decimal>(value: D) -> Text {
   "{tenths}"
 }
 
-// The cells for the reference's value, the batch's and their difference. `show` rounds a size.
+// The cells for the reference's value, the batch's and their difference. `show` rounds each.
 fn compared_cells(reference: Int?, batch: Int?, show: fn(Int) -> Text) -> List<Text> {
   cells = [reference, batch].map(value => value.map(known => show(known)) else "?")
   (some(expected), some(actual)) = (reference, batch) else return cells + ["?"]
@@ -229,6 +234,25 @@ fn stage_table(reference: Stages, batch: Stages) -> Text {
     shares = (reference.share_of(expected)?.units, batch.share_of(actual)?.units)
     percentages = compared_cells(shares.0, shares.1, units => nearest_tenth(Percent.units(units)))
     lines.push([name] + times + percentages)
+  }
+
+  indented_table(lines, name_and_numbers)
+}
+
+fn average_table(reference: Averages, batch: Averages, has_mixed_units: Bool) -> Text {
+  rows: List<(Text, Average?, Average?)> = [
+    ("turning point to dry end", reference.to_dry_end, batch.to_dry_end),
+    ("dry end to first crack", reference.to_first_crack, batch.to_first_crack),
+    ("first crack to drop", reference.to_drop, batch.to_drop),
+  ]
+  var lines: List<List<Text>> = [["span", "ref °/min", "batch °/min", "difference"]]
+  for (name, expected, actual) in rows {
+    var rates = compared_cells(expected?.units, actual?.units, units => {
+      nearest_tenth(Average.units(units))
+    })
+
+    if has_mixed_units { rates[2] = "?" }
+    lines.push([name] + rates)
   }
 
   indented_table(lines, name_and_numbers)

@@ -235,3 +235,41 @@ test "a log's milestones and stages are the same whatever it's compared with, on
   as_reference = own_cells(log, rough_probe(seeds.1), dry_end, 0)
   expect as_reference.size == 8 and as_reference == own_cells(rough_probe(seeds.2), log, dry_end, 1)
 }
+
+// Splits a batch's report into its table of averages and the rest.
+fn averages_and_rest(reference: Probe, batch: Probe, dry_end: F64?) -> (Text, Text) {
+  settings = Settings {
+    resolution: Resolution { step: 10 * second, window: 20 * second },
+    tolerance: 1.0,
+    shows_rows: true,
+    shows_milestones: true,
+    shows_averages: true,
+    dry_end,
+  }
+
+  var parts = on_batch("b", reference, batch, settings).split_text("\n\n").map(part => "{part}")
+  averages = parts.remove(3)
+  expect averages.starts_with("  Average rate of rise:") and averages.lines().size == 5
+  (averages, parts.join("\n\n"))
+}
+
+test "the rest of the report is the same with averages as with milestones" (seeds: (u16, u16)) {
+  (reference, batch) = (rough_probe(seeds.0), rough_probe(seeds.1))
+  dry_end = each(none, some(152.5))
+  expect averages_and_rest(reference, batch, dry_end).1
+    == batch_report(reference, batch, true, dry_end)
+}
+
+// `column` is 0 for the reference, and 1 for the batch.
+fn own_averages(reference: Probe, batch: Probe, dry_end: F64?, column: Int) -> List<Text> {
+  (averages, _) = averages_and_rest(reference, batch, dry_end)
+  averages.lines()[2..].map(line => "{line.words().list().last_items(3)[column]}")
+}
+
+test "a log's averages are the same whatever it's compared with, on either side" (
+  seeds: (u16, u16, u16),
+) {
+  (log, dry_end) = (rough_probe(seeds.0), each(none, some(152.5)))
+  expect own_averages(log, rough_probe(seeds.1), dry_end, 0)
+    == own_averages(rough_probe(seeds.2), log, dry_end, 1)
+}
