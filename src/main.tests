@@ -862,3 +862,16 @@ test "a difference of averages is taken before rounding" with scenarios {
       == ["15.0 15.0 0.0", "12.0 12.0 0.0", "8.0 8.1 0.0"]
   })
 }
+
+test "an average's half is rounded away from zero, wherever an unmarked dry end falls"
+    with scenarios {
+  with_logs(() => {
+    // The reference gains 12 degrees a minute, and the batch 12.75.
+    reference = "time,bt,event\n0,148.8,charge\n12,151.2,fc\n"
+    for hundredths in 107..=148 {
+      start = 150.0 - F64(hundredths) / 100.0
+      batch = "time,bt,event\n0,{start.to_fixed(2)},charge\n12,{(start + 2.55).to_fixed(2)},fc\n"
+      expect average_cells(reference, batch) == ["12.0 12.8 +0.8", "12.0 12.8 +0.8", "? ? ?"]
+    }
+  })
+}

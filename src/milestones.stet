@@ -15,8 +15,16 @@ fn to_degrees(value: F64) -> Degrees {
   Degrees.units((value * 1e9).round().to_int() else panic("temperatures are bounded"))
 }
 
-// `degrees` is none if the temperature then is unknown.
-pub data Milestone { since_charge: Micros, degrees: Degrees? }
+const picos_per_micro = 1_000_000
+const picos_per_milli = picos_per_micro * micros_per_milli
+
+// `degrees` is none if the temperature then is unknown. `leftover_picos` is what was lost in
+// rounding its time, which is enough to tip a short average that comes to a half.
+pub data Milestone { since_charge: Micros, degrees: Degrees?, leftover_picos: Int = 0 }
+
+fn Milestone.picos_since_charge(self) -> i128 {
+  i128(@since_charge) * picos_per_micro + @leftover_picos
+}
 
 // A milestone is none if it can't be told.
 pub type Milestones {
@@ -31,7 +39,9 @@ pub type Milestones {
   claim if @drop is some(drop) { @first_crack.since_charge <= drop.since_charge }
 
 spec fn Milestone.is_at(self, probe: Probe, time: Time) -> Bool {
-  @since_charge == (time - probe.log.events.charge) * 1000 and @degrees == degrees_at(probe, time)
+  @since_charge == (time - probe.log.events.charge) * 1000
+    and @leftover_picos == 0
+    and @degrees == degrees_at(probe, time)
 }
 
 // `chosen` is the dry-end temperature, if the user gave one.
@@ -169,13 +179,12 @@ fn dry_end(probe: Probe, chosen: F64?) -> Milestone? {
 
   spec target = if chosen is some(value) { to_degrees(value) } else { usual_dry_end(probe.log) }
   claim if probe.log.events.dry_end is none {
-    result?.since_charge == time_to_reach(probe, target)
-      and (result is none or result?.degrees == target)
+    result == first_reaching(probe, target) and (result is none or result?.degrees == target)
   }
 
   if probe.log.events.dry_end is some(time) { return milestone_at(probe, time) }
   degrees = if chosen is some(value) { to_degrees(value) } else { usual_dry_end(probe.log) }
-  Milestone { since_charge: try time_to_reach(probe, degrees), degrees }
+  first_reaching(probe, degrees)
 }
 
 // A log that's over 300 degrees by first crack is in Fahrenheit.
@@ -202,20 +211,22 @@ spec fn meets_at(log: RoastLog, index: Int, target: Degrees, elapsed: Int) -> Bo
   0 <= along <= gap and 2 * (along * (high - low) - gap * (target.units - low)).abs() <= high - low
 }
 
-// How long after charge the curve first reaches `target`, on its way up from the lowest readings.
-fn time_to_reach(probe: Probe, target: Degrees) -> Micros? {
+// Where the curve first reaches `target`, on its way up from the lowest readings.
+fn first_reaching(probe: Probe, target: Degrees) -> Milestone? {
   spec log = probe.log
   spec last_lowest = lowest_readings(log).last()
-  claim if result is some(elapsed) { 0 <= elapsed <= log.events.time_to_crack() * 1000 }
+  claim if result is some(reached) {
+    0 <= reached.since_charge <= log.events.time_to_crack() * 1000
+  }
 
   // It's never worked out across unknown time.
-  claim if result is some(elapsed) {
+  claim if result is some(reached) {
     last_lowest is some(last)
       and to_degrees(last.degrees) < target
       and any i in 1..log.readings.size {
         is_first_to_reach(log, i, last.time, target)
           and knows_gap_before(probe, i)
-          and meets_at(log, i, target, elapsed)
+          and meets_at(log, i, target, reached.since_charge)
       }
   }
 
@@ -242,12 +253,19 @@ fn time_to_reach(probe: Probe, target: Degrees) -> Micros? {
   if probe.curve_over(gap) is none { return none }
 
   (low, high) = (to_degrees(earlier.degrees), to_degrees(later.degrees))
-  into_gap = (gap.length() * micros_per_milli).mul_div(
-    (target - low).units,
-    (high - low).units,
-    :half_up,
-  ) else panic("the target is above the earlier reading, and at most the later one")
-  since_charge(probe, gap.start) + into_gap
+  micros = time_to_gain(target - low, high - low, gap.length() * micros_per_milli)
+  picos = time_to_gain(target - low, high - low, gap.length() * picos_per_milli)
+  Milestone {
+    since_charge: since_charge(probe, gap.start) + micros,
+    degrees: target,
+    leftover_picos: picos - micros * picos_per_micro,
+  }
+}
+
+// How long a line takes to gain `part`, if it gains `whole` in `length`.
+fn time_to_gain(part: Degrees, whole: Degrees, length: Int) -> Int {
+  length.mul_div(part.units, whole.units, :half_up)
+    else panic("the part is over 0, and at most the whole")
 }
 
 // Each length is none if a milestone at either end is. `total` is from charge to drop.
@@ -312,8 +330,8 @@ pub fn Milestones.averages(self, probe: Probe) -> Averages {
 fn average_between(probe: Probe, earlier: Milestone?, later: Milestone?) -> Average? {
   (start, end) = (try earlier, try later)
   gained = (try end.degrees) - (try start.degrees)
-  elapsed = end.since_charge - start.since_charge
-  if elapsed < shortest_average * micros_per_milli { return none }
+  elapsed = end.picos_since_charge() - start.picos_since_charge()
+  if elapsed < shortest_average * picos_per_milli { return none }
 
   // Like any rate, it's never taken across unknown time, though both of its ends are known.
   charge = probe.log.events.charge
@@ -323,7 +341,6 @@ fn average_between(probe: Probe, earlier: Milestone?, later: Milestone?) -> Aver
   }
 
   if probe.curve_over(between) is none { return none }
-  per_minute =
-    gained.mul_div(minute * micros_per_milli, elapsed, :down) else panic("temperatures are bounded")
+  per_minute = Degrees.units(Int(i128(gained.units) * minute * picos_per_milli / elapsed))
   Average.from_decimal(per_minute, :half_up) else panic("fewer places always fit")
 }

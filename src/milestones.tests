@@ -240,9 +240,7 @@ fn model_average(probe: Probe, earlier: Point?, later: Point?) -> F64? {
 fn expect_average(found: Average?, modeled: F64?) {
   expect (found is none) == (modeled is none)
   (some(average), some(wanted)) = (found, modeled) else return
-
-  // That allows for placing dry end to a microsecond, in a span of 5 seconds.
-  expect (F64(average.units) - wanted * 1e6).abs() < 0.51 + wanted.abs() / 10.0
+  expect (F64(average.units) - wanted * 1e6).abs() < 0.51
 }
 
 test "averages agree with a plain model" {
