@@ -320,6 +320,10 @@ pub data Averages { to_dry_end: Average?, to_first_crack: Average?, to_drop: Ave
 
 // `probe` is the one that the milestones were found in.
 pub fn Milestones.averages(self, probe: Probe) -> Averages {
+  claim result.to_dry_end == average_between(probe, @turning_point, @dry_end)
+  claim result.to_first_crack == average_between(probe, @dry_end, @first_crack)
+  claim result.to_drop == average_between(probe, @first_crack, @drop)
+
   Averages {
     to_dry_end: average_between(probe, @turning_point, @dry_end),
     to_first_crack: average_between(probe, @dry_end, @first_crack),
@@ -327,7 +331,51 @@ pub fn Milestones.averages(self, probe: Probe) -> Averages {
   }
 }
 
+spec fn picos_between(start: Milestone, end: Milestone) -> Int {
+  (end.since_charge - start.since_charge) * 1_000_000 + end.leftover_picos - start.leftover_picos
+}
+
+// The span is the shortest that holds both milestones.
+spec fn just_holds(span: Span, charge: Time, start: Milestone, end: Milestone) -> Bool {
+  0 <= start.since_charge - (span.start - charge) * 1000 < 1000
+    and 0 <= (span.end - charge) * 1000 - end.since_charge < 1000
+}
+
+// To the nearest millionth, that's the degrees gained per minute, which is 6e13 picoseconds.
+spec fn is_rate_between(average: Average, start: Milestone, end: Milestone) -> Bool {
+  (some(first), some(last)) = (start.degrees, end.degrees) else return false
+  (gained, elapsed) = (last.units - first.units, picos_between(start, end))
+  (average.units * 1000 * elapsed - gained * 60_000_000_000_000).abs() <= 500 * elapsed
+}
+
 fn average_between(probe: Probe, earlier: Milestone?, later: Milestone?) -> Average? {
+  claim if result is some(average) {
+    earlier is some(a)
+      and later is some(b)
+      and picos_between(a, b) >= 5_000_000_000_000
+      and is_rate_between(average, a, b)
+  }
+
+  // No millisecond that an average reaches into is unknown.
+  spec origin = probe.log.events.charge
+  claim if result is not none and earlier is some(a) and later is some(b) {
+    every milli: Span {
+      if milli.end == milli.start + 1
+          and a.since_charge < (milli.end - origin) * 1000
+          and (milli.start - origin) * 1000 < b.since_charge {
+        probe.knows(milli)
+      }
+    }
+  }
+
+  // It's given whenever it can be.
+  claim if result is none and earlier is some(a) and later is some(b) {
+    a.degrees is none
+      or b.degrees is none
+      or picos_between(a, b) < 5_000_000_000_000
+      or any span: Span { just_holds(span, origin, a, b) and not probe.knows(span) }
+  }
+
   (start, end) = (try earlier, try later)
   gained = (try end.degrees) - (try start.degrees)
   elapsed = end.picos_since_charge() - start.picos_since_charge()
@@ -341,6 +389,8 @@ fn average_between(probe: Probe, earlier: Milestone?, later: Milestone?) -> Aver
   }
 
   if probe.curve_over(between) is none { return none }
-  per_minute = Degrees.units(Int(i128(gained.units) * minute * picos_per_milli / elapsed))
-  Average.from_decimal(per_minute, :half_up) else panic("fewer places always fit")
+  billionths = i128(gained.units)
+  millionths = (billionths * minute * picos_per_milli).div_round(1000 * elapsed, :half_up)
+    else panic("some time has elapsed")
+  Average.units(Int(millionths))
 }
