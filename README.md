@@ -42,6 +42,7 @@ charge, it's the batch whose temperature falls less steeply. You can name any nu
 | `--window SECONDS` | Sets how much time a rate is smoothed over | 60 |
 | `--milestones` | Also compares the milestones and stages | off |
 | `--dry-end DEGREES` | Sets the dry-end temperature, and turns on `--milestones` | 150 or 300 |
+| `--averages` | Also compares average rates of rise, and turns on `--milestones` | off |
 
 It exits with 1 if a log is refused or can't be read, and with 2 for a wrong command line. A refused
 batch doesn't stop the others from being compared.
@@ -144,10 +145,34 @@ every difference of temperatures is `?`.
 Since nothing is smoothed, **noise can shift a turning point or an unmarked dry end by some
 seconds.**
 
+## Average rate of rise
+
+To show whether a batch kept to a plan, `--averages` adds one more table, after the stages:
+
+    Average rate of rise:
+      span                      ref °/min  batch °/min  difference
+      turning point to dry end       15.7         14.1        -1.6
+      dry end to first crack         11.6            ?           ?
+      first crack to drop             7.9          9.2        +1.4
+
+An average is the degrees gained from one milestone to the other, per minute of that log's own time.
+It uses their times and temperatures before rounding, so it follows a marked dry end and `--dry-end`
+as they do. It's `?` if:
+
+- either milestone, or its temperature, is `?`
+- the second milestone isn't at least 5 seconds after the first
+- **any time between them is unknown,** since no rate is ever taken across that. One missing
+  reading, spike or long gap in the dip is enough. Unknown time that only touches the span doesn't
+  count, and nor does the other log's. The `?` above is for the batch's dropout at 6:35.
+
+Averages are shown to the nearest tenth, with a half rounded away from zero. One that falls has `-`,
+unless it shows as zero. Differences are as in the tables above, and under the warning of mixed
+units, they're all `?`.
+
 ## What's proved
 
-The proofs start from a log's rows, once they're read, and stop at the stretches, milestones and
-stages, before they're written as text. They cover every call that returns.
+The proofs start from a log's rows, once they're read, and stop at the stretches, milestones, stages
+and averages, before they're written as text. They cover every call that returns.
 
 - **Events.** A log that lacks charge or first crack is refused. If its other marks make sense, the
   refusal is for the event that it lacks. A log's events are accepted if both are marked and its
@@ -184,6 +209,10 @@ stages, before they're written as text. They cover every call that returns.
   billionth of a degree, which is how they're compared.
 - **Stages.** A stage is known exactly when the milestones at its ends are, and is never negative.
   When all three are known, they add up exactly to the time from charge to drop.
+- **Averages.** An average is known exactly when both of its milestones have temperatures, the
+  second is at least 5 seconds after the first, and no time between them is unknown. It's the
+  degrees gained per minute, to the nearest millionth. The last fraction of a microsecond in an
+  unmarked dry end's time, which it also uses, is only tested.
 
 ## What's only tested
 
@@ -194,9 +223,9 @@ stages, before they're written as text. They cover every call that returns.
   repeated or averaged for up to five seconds, which is called a difference in under 1 row in 50.
 - The command line, the words of a refusal, and the report. That includes giving each phase its two
   logs, counting times from each log's charge, and the words for each verdict and each probe.
-- The tables of milestones and stages, with their percentages, differences and rounding. On
-  generated logs, a log's cells are the same whatever it's compared with, and the rest of the report
-  is the same with the tables as without.
+- The tables of milestones, stages and averages, with their percentages, differences and rounding.
+  On generated logs, a log's cells are the same whatever it's compared with, and the rest of the
+  report is the same with the tables as without.
 
 It's checked at run time that a parsed log's readings are in order and that a phase lies within both
 roasts, as are indexes and overflow.

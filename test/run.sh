@@ -24,6 +24,21 @@ test "$(grep -c 'slower' out)" = 0
 grep -qx ' turning point ? ? ? ? ? ?' out
 grep -qx ' dry end 6667:00 6666:50 -0:10 110.0 110.0 0.0' out
 
+# Writes 500,000 readings that gain $1 degrees each second, with none missing.
+unbroken_log() {
+  awk -v gain="$1" 'BEGIN {
+    print "time,temperature,event\n0,,charge\n400000,,first crack\n499999,,drop"
+    for (t = 0; t < 500000; t++) printf "%d,%.4f\n", t, 90 + gain * t
+  }'
+}
+
+unbroken_log 0.001 > unbroken.csv
+unbroken_log 0.0015 | sed 's/^300000,.*/300000,/' > broken.csv
+"$PROGRAM" unbroken.csv broken.csv --averages | tr -s ' ' > out
+grep -qx ' turning point to dry end 0.1 0.1 0.0' out
+grep -qx ' dry end to first crack 0.1 ? ?' out
+grep -qx ' first crack to drop 0.1 0.1 0.0' out
+
 grep -v charge batch.csv > uncharged.csv
 code=0
 "$PROGRAM" reference.csv uncharged.csv > out 2> err || code=$?
