@@ -34,7 +34,8 @@ every other one of its own readings:
 - Got: `0:00-0:30  slower by 2.0°/min`.
 - A noise-free curve in °F, read each second in the reference, is slower by 2.8 for the first minute
   if the batch reads it every 10 seconds, and by 4.1 at 12. Even at 5, its first row is slower by
-  1.1. In seconds and °C, the curve was 65 + 135 exp(-t/25) + 0.36 t - 0.0002 t².
+  1.1. In seconds and °C, the curve was 65 + 135 exp(-t/25) + 0.36 t - 0.0002 t². Each reading was
+  rounded to a tenth of a degree. With more places, the figures are 2.7, 4.0 and no difference.
 - It isn't only the dip. Let that curve, in °C, go on at 3°/min from 8:30, with first crack at 8:00.
   Read each minute, it's `slower by 3.3°/min` over 8:00-8:30 than when it's read each second.
 
@@ -88,6 +89,8 @@ Each follows the written rules, but can mislead. I saw them all, and none gives 
 - CRLF, a byte-order mark, each separator, decimal commas, short rows, stray quotes, notes that look
   like events, a log twice over, two roasts in a file, a file cut at each of its last 21 bytes, a
   folder, a missing file and `/dev/stdin`. Apart from the above, each was read or refused.
+- Dry end marked before the turning point, at it, and 5 seconds or a millisecond less from either
+  neighbor. `--dry-end` at, and just over, the lowest reading and the one at first crack.
 - The limits of the options, times of ±10¹² seconds, and a first crack a millisecond after charge.
 - Two logs of 3 million rows take 5 seconds, or 17 with `--step 10 --window 3600`. Two with 250,000
   missing readings each take under a second.
