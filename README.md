@@ -171,48 +171,50 @@ units, they're all `?`.
 
 ## What's proved
 
-The proofs start from a log's rows, once they're read, and stop at the stretches, milestones, stages
-and averages, before they're written as text. They cover every call that returns.
+The proofs cover the steps between reading a log and writing the report, whenever those steps
+finish. They take the readings as given: averaging those with the same time, and finding the spikes
+and missing readings, are only tested. Here, an *event* is charge, first crack or the roast's end.
 
 - **Events.** A log that lacks charge or first crack is refused. If its other marks make sense, the
-  refusal is for the event that it lacks. A log's events are accepted if both are marked and its
-  marks are in order and agree. They then keep their marked times, and the roast ends at its drop
-  or its latest row. A marked dry end is the earliest that's strictly between the two, and its marks
-  play no part in accepting them. Below, an event is charge, first crack or the roast's end.
-- **Lining up.** Stretching puts both events exactly on the reference's, is even to the millisecond,
-  never runs time backward, and leaves the time after first crack unstretched. The two phases meet
-  at first crack, and run from charge until either roast ends.
-- **Dropouts.** The usual gap is the median of the roast's gaps. A log's list of dropouts is in
-  order, and has all the time that the rules above call a dropout, and no other. Finding the missing
-  readings and the spikes is only tested.
-- **Rates.** Each rate is the fit to its own log's readings, on that log's clock. Its window is
-  exactly centered on its row, and lasts at least 5 seconds. It crosses no event and no dropout, and
-  stays between the first reading and the last. It uses no reading from the far side of an event or
-  of a long gap in the dip. That the fit gives the right slope, and doesn't lag, is only tested.
-- **Unknown time.** An unknown row blames each probe that dropped out during it, and only if that
-  probe was out for the whole row, give or take a millisecond of each clock. Any time in which both
-  curves are known for 5 seconds of each log, and a millisecond more of the batch's, is measured.
-  That last proof needs a step to last 5 seconds in the batch too, as the default one does unless
-  the batch reaches first crack over six times as quickly.
-- **Verdicts.** A measured row is called faster or slower exactly when its rates differ that way by
-  more than both the tolerance and three standard errors. A row is called unknown exactly when it
-  wasn't measured. The size of a standard error is only tested.
-- **Stretches.** The rows, and the stretches that are made from them, cover each phase on both
-  clocks with no hole and no overlap. A stretch has the verdict of every row in it, and its
-  neighbors have other verdicts. Its amount is its rows' mean difference, weighted by time, to the
-  nearest tenth. If it's faster or slower, that amount is over the tolerance, in that direction.
-- **Milestones.** A marked milestone keeps its time, and drop is known only if it's marked. It has
-  the temperature of any reading at that time. Otherwise it has one exactly when it's between two
-  readings with known time between them. The turning point and an unmarked dry end are known exactly
-  when the rules above say, and are where they say, to a microsecond. The value of a temperature
-  between two readings, and the choice of 150 or 300, are only tested. So is rounding readings to a
-  billionth of a degree, which is how they're compared.
+  refusal is for the event that it lacks. A log's events are accepted if both are marked, they and
+  any drop are in order, and none is marked at two times. They keep their marked times, and the
+  roast ends at its drop or else its latest row.
+- **Lining up.** The batch's charge and first crack land exactly on the reference's. The time
+  between them is stretched evenly, to the millisecond, and never runs backward. The time after
+  first crack isn't stretched, and is compared until either roast ends.
+- **Dropouts.** A log's list of dropouts is in order. It has all the time that the rules above call
+  a dropout, and no other. The median gap that those rules use is proved too.
+- **Rates.** A rate comes from its own log's readings, on that log's clock. Its window is exactly
+  centered on its row, lasts at least 5 seconds, and crosses no event and no unknown time. That the
+  fit gives the right degrees per minute, and doesn't lag, is only tested.
+- **Unknown time.** An unknown row blames just the probes that dropped out during it. Each of those
+  was out for the whole row, give or take a millisecond of each clock.
+- **Known time.** Wherever both curves are known for over 5 seconds of each log, on one side of
+  first crack, they're compared. This is proved if a step lasts at least 5 seconds in the batch too.
+  The default step does, unless the batch reaches first crack over six times as quickly.
+- **Verdicts.** A row is called faster or slower exactly when its smoothed rates differ that way by
+  more than its margin. It's called unknown exactly when it wasn't measured. **That the margin suits
+  the probes' noise is only tested,** so it isn't proved that a verdict is true of the beans.
+  REVIEWS.md has cases where a real difference is missed, or a false one is found.
+- **Stretches.** A stretch is a line of the report, made of neighboring rows with the same verdict.
+  The stretches cover the compared time once, on both clocks, and no two neighbors share a verdict.
+  A stretch's amount is its rows' mean difference, weighted by time, to the nearest tenth. If it's
+  faster or slower, that amount is over the tolerance, in that direction.
+- **Marked milestones.** Each keeps its marked time, and drop is known only if it's marked. Dry end
+  is the earliest of its marks that's strictly between charge and first crack, and those marks never
+  get a log's events refused.
+- **Unmarked milestones.** The turning point and an unmarked dry end are known exactly when the
+  rules above say, and are where they say, to a microsecond. Choosing 150 or 300 is only tested.
+- **Temperatures.** A milestone has the temperature of any reading at its time. Between two
+  readings, it has one exactly when the time between them is known. A marked milestone's value there
+  is only tested. So is rounding readings to a billionth of a degree, which is how they're compared.
 - **Stages.** A stage is known exactly when the milestones at its ends are, and is never negative.
   When all three are known, they add up exactly to the time from charge to drop.
 - **Averages.** An average is known exactly when both of its milestones have temperatures, the
   second is at least 5 seconds after the first, and no time between them is unknown. It's the
-  degrees gained per minute, to the nearest millionth. The last fraction of a microsecond in an
-  unmarked dry end's time, which it also uses, is only tested.
+  degrees gained per minute, to the nearest millionth. **If dry end isn't marked, the length of the
+  two spans beside it is only tested,** and so are those two averages' values and their 5-second
+  rule. It's still proved that they cross no unknown time.
 
 ## What's only tested
 
@@ -221,11 +223,12 @@ and averages, before they're written as text. They cover every call that returns
 - The fit, against a plain regression and on curves whose rates are known, and a window's width.
 - The noise estimate and the standard errors, on simulated normal noise. That includes noise that's
   repeated or averaged for up to five seconds, which is called a difference in under 1 row in 50.
-- The command line, the words of a refusal, and the report. That includes giving each phase its two
-  logs, counting times from each log's charge, and the words for each verdict and each probe.
+- The command line, the words of a refusal, and the report. That includes handing the proved steps
+  the right logs and options, counting times from each log's charge, and the words for each verdict
+  and each probe.
 - The tables of milestones, stages and averages, with their percentages, differences and rounding.
   On generated logs, a log's cells are the same whatever it's compared with, and the rest of the
   report is the same with the tables as without.
 
-It's checked at run time that a parsed log's readings are in order and that a phase lies within both
-roasts, as are indexes and overflow.
+Every run checks that a log's readings are in order and that the compared time lies within both
+roasts. It checks indexes and overflow too.
