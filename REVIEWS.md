@@ -100,3 +100,90 @@ Each follows the written rules, but can mislead. I saw them all, and none gives 
 No claim ties down `leftover_picos`, the correction to an unmarked dry end's time. In a scratch copy
 I made it seconds long. src/milestones.stet still proved, and the sample's first average went from
 15.7 to 15.6. The tests caught it. README.md now says that those averages rest on tests.
+
+## 2027-01-07, a second look at the same program
+
+Three more bugs, of which the last is slight. The program hasn't changed, so those above are still
+open. "The sample" is as above.
+
+### Bugs, worst first
+
+**1. Five times that are a millisecond early hide a plain difference for the whole roast.** These
+logs have no noise, a reading every 5 seconds, and a dip that starts gently, as a slow probe's does:
+
+    log() { awk -v gain=$1 -v early=$2 'BEGIN { print "time,temperature,event"
+      for (t = 0; t <= 600; t += 5) printf "%.3f,%.1f,%s\n", t - (t < 50 && t % 10) * early,
+        65 + .36*t - .0002*t*t + 178*exp(-t/25) - 43*exp(-t/6) + (t > 180) * gain * (t-180) / 60,
+        t == 0 ? "charge" : t == 480 ? "first crack" : t == 600 ? "drop" : "" }'; }
+    log 0 0 > reference.csv
+    log 5 0.001 > batch.csv
+
+- Right: faster by about 5°/min from 3:00 on. The batch ends 35 degrees hotter, and README.md widens
+  the margin only for a probe's noise. With `log 5 0`, the program says so, with margins of 1.0.
+  That log differs only in having 5, 15, 25, 35 and 45 for the times 4.999 to 44.999.
+- Got: `no clear difference (+3.1°/min)` up to first crack, and `no clear difference (+5.0°/min)`
+  after it. `--rows` shows margins of 6.4 to 16.8. No row is called faster.
+- A logger's ordinary jitter does it now and then. With each time off by up to 20 ms at random, the
+  margin at least doubled in 7 of 1,000 batches, and in 8 with half a degree of noise. It didn't in
+  1,000 such copies of the sample.
+- So does reading the dip more closely. With a gain of 2, exact times, and readings every 2 seconds
+  until 0:30, no row is faster. With readings every 5 seconds throughout, it's faster from 3:00.
+
+**2. Mixed units get no warning if the °F log passes 300 in the minute before first crack.** Compare
+the sample with itself in °F, from a probe that reads low:
+
+    awk -F, -v OFS=, 'NR > 1 { $2 = $2 * 1.8 - 43 } 1' samples/reference.csv > low.csv
+
+- Right: the warning. NOTES.md gives it if, within a minute of first crack, one log is over 300 and
+  the other under 250. At first crack they're 310.3 and 196.3, and low.csv is over 300 from 7:50 on.
+  The program takes it for °F itself, since it puts its dry end at 300.
+- Got: no warning, and `1:00-8:25  faster by 10.5°/min`. With `--milestones`, first crack differs by
+  `+114.0` degrees, where it should be `?`.
+
+**3. A log with bars and decimal commas is refused if an early row is short.**
+
+    tr ',.' '|,' < samples/reference.csv | sed 's/^0:10|.*/0:10/' > bars.csv
+
+- Right: a dropout at 0:05-0:15, as with semicolons, tabs or decimal points, or if the short row is
+  at 0:55. NOTES.md allows both bars and decimal commas.
+- Got: refused, as "its first row names no time column", though that's `time|temperature|event`. A
+  line of one space after charge does the same, and so does an extra bar after every reading.
+
+### Gaps for the owner to decide
+
+Each follows the written rules, but can mislead. I saw them all.
+
+- **Following README.md's advice makes false dropouts.** It wants close readings in the dip, and a
+  temperature beside each event. Keep the sample's readings every 10 seconds until 2:00, then each
+  minute, and its events. Nothing is lost, yet 8:25-10:00 is a dropout. Add the true reading
+  `4:25,149.7,dry end`, and so are 2:00-4:00 and 4:25-8:00. At 5 and then 30 seconds, 8:30-10:25 is
+  one. Should an extra reading be able to stop a pace from being steady?
+- **A later first crack makes the same dip "faster".** Move the sample's mark to 8:45, and change no
+  reading. It's `faster by 3.1°/min` over 0:00-1:30, since the dip is stretched too. README.md's own
+  example leads with "faster by 5.5°/min", for two dips that turn at 1:05 and 0.1 degrees apart.
+  Should the report or README.md warn of that?
+- **Ditto marks lose rows.** In a hand-typed log with a `gas` column, a `"` there on two rows makes
+  one quoted cell, as CSV says, and the second row vanishes. On the sample's last two rows, it loses
+  the drop, and development is "0:05 shorter", with no warning.
+- **Decimal commas between commas.** If events have rows of their own, `0:05,176,4` is read as 176
+  with the note `4`. The sample loses every tenth, and its dry end moves to 4:30, with no warning.
+- **Times in minutes.** With `8.417` for 8:25 in both samples, they're taken for roasts of 10
+  seconds, and the batch is "slower by 52.2°/min". Should so short a roast be refused?
+- **Refusals that don't help.** A log in UTF-16 is told that it "names no time column". A row with
+  no time is refused even if it only fills a column that's ignored.
+
+### What I tried, and found right
+
+- The list of dropouts, and each measured row's times and rates, against a separate model. That was
+  3,000 random pairs and 28,000 rows, with jitter, changes of pace, spikes, gaps, notes, and several
+  steps and windows. All matched, and each report was the same with its logs' clocks shifted,
+  columns reordered, times as `h:mm:ss`, and semicolons.
+- Noise on identical roasts, in 208 setups that include jitter, missing readings, `--tolerance 0`,
+  and steps and windows from 10 to 300 seconds. At most 1.6% of rows were called different.
+- Commas in headings, blank lines, CR alone, odd numbers as temperatures and options, a refusal's
+  line number after a quoted line break, a name in Latin-1, and a full disk for the report.
+- A reading each millisecond, 86,000 spikes, 500,000 marks or columns, a 15 MB note, and 5,000
+  batches. Each took under 2 seconds.
+
+One panic, which I don't count since no real log could cause it. With charge and two readings at
+-10¹² seconds, and then 6,000 readings a millisecond apart near +10¹², it stops with "Overflow".
