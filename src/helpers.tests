@@ -12,6 +12,9 @@ pub fn every_few(gap: Int, start: Int, end: Int) -> List<Int> {
   times
 }
 
+// A roast without its dip. It gains over 21 degrees a minute at first, and about 7 by 10:00.
+pub fn climb(time: F64) -> F64 { 65.0 + 0.36 * time - 0.0002 * time * time }
+
 // A log with a row for each second from charge to `end`. All times but `charge` count from it.
 pub fn log_text_from(charge: Int, first_crack: Int, end: Int, degrees_at: fn(F64) -> F64?) -> Text {
   var text = "time,temperature,event\n{charge},,charge\n{charge + first_crack},,first crack\n"

@@ -1,7 +1,7 @@
 // These tests run the real main on a simulated machine.
 import random
 import server/scenarios { CommandResult, run_command, write_file }
-import ./helpers { every_few, log_text, log_text_from }
+import ./helpers { climb, every_few, log_text, log_text_from }
 
 // The reference gains 12 degrees a minute throughout. The batch gains 9 until its first crack, and
 // then 15, and misses one reading.
@@ -296,6 +296,38 @@ test "a roast doesn't differ from itself, however often it's read" with scenario
       sparse = log_at(every_few(gap, 0, 479) + every_few(gap, 480, 660), 480, dipping)
       expect not findings(logger, sparse).any(line => line.contains("er by"))
     }
+  })
+}
+
+// Falls steeply from 200 degrees, and turns at about 1:10.
+fn smooth_roast(time: F64) -> F64 { climb(time) + 135.0 * (-time / 25.0).exp() }
+
+test "a steep dip isn't slower for being read less often" with scenarios {
+  with_logs(() => {
+    logs = [1, 5, 10, 12].map(gap => {
+      log_at(every_few(gap, 0, 600), 480, time => smooth_roast(time) * 1.8 + 32.0)
+    })
+
+    for (batch, amount) in [(1, "-0.1"), (2, "-0.4"), (3, "-0.6")] {
+      expect findings(logs[0], logs[batch]) == [
+        "Probe dropouts: none",
+        "Probe dropouts: none",
+        "0:00-8:00 0:00-8:00 no clear difference ({amount}°/min)",
+        "8:00-10:00 8:00-10:00 no clear difference (0.0°/min)",
+      ]
+    }
+  })
+}
+
+test "a plain difference shows in a steep dip" with scenarios {
+  with_logs(() => {
+    hot = log_at(every_few(10, 0, 600), 480, time => smooth_roast(time) + time / 5.0)
+    expect findings(log_at(every_few(5, 0, 600), 480, smooth_roast), hot) == [
+      "Probe dropouts: none",
+      "Probe dropouts: none",
+      "0:00-8:00 0:00-8:00 faster by 11.8°/min",
+      "8:00-10:00 8:00-10:00 faster by 12.0°/min",
+    ]
   })
 }
 
