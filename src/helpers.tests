@@ -15,6 +15,27 @@ pub fn every_few(gap: Int, start: Int, end: Int) -> List<Int> {
 // A roast without its dip. It gains over 21 degrees a minute at first, and about 7 by 10:00.
 pub fn climb(time: F64) -> F64 { 65.0 + 0.36 * time - 0.0002 * time * time }
 
+// The fall after charge, which fades with the first time constant. A slow probe lags by the second,
+// so that its dip starts gently. Both are in seconds.
+pub data Dip { depth: Depth, fade: Fade, lag: Lag }
+pub type Depth = Int where 0 <= it <= 250
+pub type Fade = Int where 15 <= it <= 45
+pub type Lag = Int where 0 <= it <= 10
+
+// How far the dip is above the climb.
+pub fn Dip.degrees_at(self, time: F64) -> F64 {
+  (fade, lag) = (F64(@fade), F64(@lag))
+  held_back = if @lag == 0 { 0.0 } else { lag * (-time / lag).exp() }
+  F64(@depth) * (fade * (-time / fade).exp() - held_back) / (fade - lag)
+}
+
+// Has a reading at each of the times, which are in milliseconds from charge. The last is the drop.
+pub fn probe_at(times: [Int], first_crack: Int, degrees_at: fn(F64) -> F64) -> Probe {
+  readings = times.map(time => Reading { time, degrees: degrees_at(F64(time) / 1000.0) })
+  events = Events { charge: 0, first_crack, end: times[times.size - 1], has_drop: true }
+  Probe(RoastLog { events, readings, missing: [], marks: [] })
+}
+
 // A log with a row for each second from charge to `end`. All times but `charge` count from it.
 pub fn log_text_from(charge: Int, first_crack: Int, end: Int, degrees_at: fn(F64) -> F64?) -> Text {
   var text = "time,temperature,event\n{charge},,charge\n{charge + first_crack},,first crack\n"

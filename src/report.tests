@@ -1,7 +1,8 @@
 import random
 import ./comparison { Rates }
 import ./helpers {
-  Burst, Filter, filtered_probe, flaky_probe, probe_from, probe_of, rough_probe, seconds,
+  Burst, Dip, Filter, climb, every_few, filtered_probe, flaky_probe, probe_at, probe_from, probe_of,
+  rough_probe, seconds,
 }
 import ./smoothing { Measurement }
 
@@ -136,6 +137,41 @@ test "noise that lasts isn't called a difference where the probe keeps dropping 
   })
 
   expect share <= 0.02
+}
+
+// The verdicts up to first crack, in the default rows unless a step is given.
+fn verdicts(reference: Probe, batch: Probe, step: Int = 30) -> List<Verdict> {
+  resolution = Resolution { step: step * second, window: 60 * second }
+  span = alignment.before_crack(reference.log.events, batch.log.events)
+  Phase { reference, batch, span, resolution }.rows().map(row => verdict.judge(row, 1.0))
+}
+
+// The milliseconds between readings that are close enough to give a rate in the dip.
+type DipGap = Int where 500 <= it <= 12_000
+
+// A roast with no noise, which is read to a tenth of a degree. It gains `extra` degrees a minute.
+fn dipping_probe(dip: Dip, gap: DipGap, extra: F64 = 0.0) -> Probe {
+  times = every_few(gap, 0, 480_000 - gap / 2) + [480_000]
+  probe_at(times, 480_000, time => {
+    ((climb(time) + dip.degrees_at(time) + extra * time / 60.0) * 10.0).round() / 10.0
+  })
+}
+
+test "a roast is never faster or slower than itself, whatever its dip and its two paces" (
+  dip: Dip,
+  gaps: (DipGap, DipGap),
+) {
+  (reference, batch) = (dipping_probe(dip, gaps.0), dipping_probe(dip, gaps.1))
+  expect verdicts(reference, batch, each(10, 30, 60)).all(judged => judged is :similar)
+}
+
+test "12 degrees a minute shows in every row of a usual dip, at any two paces" (
+  gaps: (DipGap, DipGap),
+) {
+  dip = Dip { depth: 120, fade: each(25, 45), lag: 0 }
+  (cool, hot) = (dipping_probe(dip, gaps.0), dipping_probe(dip, gaps.1, extra: 12.0))
+  expect verdicts(cool, hot).all(judged => judged is :faster)
+  expect verdicts(hot, cool).all(judged => judged is :slower)
 }
 
 fn warns(reference_degrees: F64?, batch_degrees: F64?) -> Bool {
