@@ -57,6 +57,9 @@
 - Noise that lasts is estimated from runs of five blocks, each the mean of up to 5 seconds of two or
   more readings. Runs with a dropout are left out, unless they're the majority and there are under
   100 others. It widens the margin of every row of that log, and never narrows one.
+- The allowance for the dip's bend covers each gap in a row's window that starts earlier than 2:00
+  after charge. The bend is judged from the roast's readings on either side, even across a dropout.
+  Only the greater of the two logs' allowances counts, and it's never added to the tolerance.
 - A row beside an event or unknown time takes in the leftover time, so it may be longer than a step.
 - The report warns of mixed units if, within a minute of first crack, one log is over 300 degrees
   and the other under 250. A unit in the header is ignored.

@@ -85,6 +85,11 @@ A log is a CSV file with these three columns, in any order. Other columns and ev
 - **Noise.** A difference counts only if it exceeds the row's *margin*: the tolerance, or three
   standard errors of the probes' estimated noise if that's more. It allows for noise that lasts up
   to five seconds, as it does if a logger repeats or averages its readings.
+- **The dip's bend.** Straight lines between readings cut across the dip. So in the first two
+  minutes, an allowance for the bend that they miss is added to those three standard errors. For a
+  usual dip in °C, it's about 2°/min in the first row with readings every 5 seconds, and 7 with
+  readings every 10. It's more if the dip starts gently. Read the dip closely to see small
+  differences there.
 
 These rules are simple, and a difference may be false where they fall short:
 
@@ -94,6 +99,9 @@ These rules are simple, and a difference may be false where they fall short:
   stalled, and then seems to leap. In the steepest part of the dip, even a value that's repeated for
   a few seconds can be stale enough to show in the first row, if the probe is otherwise quiet.
 - **Noise that lasts longer** than five seconds, such as a slow drift, is taken for the roast's own.
+- **A bend between sparse readings** can't be told after the first two minutes, and the margin
+  doesn't allow for it. If the rate changes sharply between two readings that are a minute apart,
+  the roast may be called faster or slower there than a closer log of itself.
 
 ## Milestones and stages
 

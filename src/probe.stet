@@ -12,7 +12,7 @@ const longest_trusted_gap: Millis = 90 * second
 const steady_run = 5
 
 // The temperature dips and turns after charge, too sharply for sparse readings to follow.
-const dip_length: Millis = 2 * minute
+pub const dip_length: Millis = 2 * minute
 const longest_gap_in_dip: Millis = 12 * second
 
 // With fewer samples than this, an estimate of the noise is often far too low.

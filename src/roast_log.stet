@@ -39,6 +39,12 @@ pub data RoastLog {
     missing.is_sorted(),
     marks.is_sorted()
 
+// Both ends of the span are included.
+pub fn RoastLog.readings_in(self, span: Span) -> [Reading] {
+  rest = @readings[@readings.partition_point(reading => reading.time < span.start)..]
+  rest[..rest.partition_point(reading => reading.time <= span.end)]
+}
+
 // In both tables, `spellings` has the accepted names as `name_key` gives them.
 pub table Event | title: Str    | spellings: Str {
   charge        | "charge"      | "charge"

@@ -1,4 +1,5 @@
 // Measures a smoothed rate of rise, as the slope of the straight line that best fits a window.
+import ./missed_bend
 import ./probe { Probe }
 import ./roast_log { Reading }
 import ./timeline { Millis, Span, Time, minute }
@@ -6,8 +7,9 @@ import ./timeline { Millis, Span, Time, minute }
 // Degrees per minute of the log's own time.
 pub type Rate = Decimal(1)
 
-// `noise` is the rate's standard error, from the probe's effective scatter.
-pub data Measurement { rate: Rate, noise: F64, window: Span }
+// `noise` is the rate's standard error, from the probe's effective scatter. `missed_bend` is how
+// far the rate may be off because the dip bends between readings.
+pub data Measurement { rate: Rate, noise: F64, missed_bend: F64 = 0.0, window: Span }
 
 // Widens `focus` toward `width`, by the same amount on both sides. If `bounds` stops one side, it
 // stops the other too, since a lopsided window would lag or lead.
@@ -76,6 +78,7 @@ pub spec fn Measurement.is_from(self, probe: Probe) -> Bool {
     })
     and @rate == per_minute(fitted_slope(readings, @window))
     and identical(@noise, standard_error(readings, @window, probe.effective_scatter))
+    and identical(@missed_bend, missed_bend.allowance(probe.log, @window))
 }
 
 // Returns none if the curve is unknown anywhere in the window.
@@ -85,6 +88,10 @@ pub fn measure(probe: Probe, window: Span) -> Measurement? {
   claim if result is some(measured) { measured.window == window and measured.is_from(probe) }
 
   readings = try probe.curve_over(window)
-  rate = per_minute(fitted_slope(readings, window))
-  Measurement { rate, noise: standard_error(readings, window, probe.effective_scatter), window }
+  Measurement {
+    rate: per_minute(fitted_slope(readings, window)),
+    noise: standard_error(readings, window, probe.effective_scatter),
+    missed_bend: missed_bend.allowance(probe.log, window),
+    window,
+  }
 }

@@ -12,18 +12,23 @@ pub type Verdict = faster | slower | similar | unknown(Dropped)
 pub fn difference(rates: Rates) -> Rate { rates.batch.rate - rates.reference.rate }
 
 // The largest difference that isn't reported. Noise alone seldom makes one of three standard
-// errors.
+// errors. Both logs' lines cut across a bend on the same side, so only the greater miss counts.
 pub fn margin(rates: Rates, tolerance: Tolerance) -> Rate {
-  noise = Rate.from_float(3.0 * rates.reference.noise.hypot(rates.batch.noise), :half_even)
-    else panic("noise is bounded, as temperatures are")
-  max(noise, tolerance)
+  noise = 3.0 * rates.reference.noise.hypot(rates.batch.noise)
+  bend = max(rates.reference.missed_bend, rates.batch.missed_bend)
+  doubt = Rate.from_float(noise + bend, :half_even)
+    else panic("noise and bends are bounded, as temperatures are")
+  max(doubt, tolerance)
 }
 
-// A difference is clear if it's over both the tolerance and three standard errors.
+// A difference is clear if it's over the tolerance, and over three standard errors plus the
+// greater missed bend.
 spec fn is_clear(rates: Rates, tolerance: Tolerance) -> Bool {
   apart = (rates.batch.rate.units - rates.reference.rate.units).abs()
-  noise = Rate.from_float(3.0 * rates.reference.noise.hypot(rates.batch.noise), :half_even)
-  apart > tolerance.units and noise is some(limit) and apart > limit.units
+  noise = 3.0 * rates.reference.noise.hypot(rates.batch.noise)
+  bend = max(rates.reference.missed_bend, rates.batch.missed_bend)
+  doubt = Rate.from_float(noise + bend, :half_even)
+  apart > tolerance.units and doubt is some(limit) and apart > limit.units
 }
 
 // Each row has just one verdict that fits it.

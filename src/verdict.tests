@@ -43,6 +43,17 @@ test "the margin counts the noise of both probes" {
   expect margin(rates, 1.0) == 15.0 and margin(rates, 20.0) == 20.0
 }
 
+test "the margin adds the greater missed bend to the noise, but not to the tolerance" {
+  (a, b) = each((2.0, 0.5), (0.5, 2.0))
+  measured = Measurement { rate: 10.0, noise: 0.0, window: seconds(0, 30) }
+  rates = Rates {
+    reference: Measurement { ..measured, noise: 1.0, missed_bend: a },
+    batch: Measurement { ..measured, missed_bend: b },
+  }
+
+  expect margin(rates, 1.0) == 5.0 and margin(rates, 6.0) == 6.0
+}
+
 test "while the temperature falls after charge, the batch that falls less is heating faster" {
   expect judge(measured_row(seconds(0, 30), -90.0, -80.0), 1.0) == :faster
 }
