@@ -331,6 +331,66 @@ test "a plain difference shows in a steep dip" with scenarios {
   })
 }
 
+// Has a reading each minute. The last is the drop.
+fn hand_log(degrees: [F64], first_crack: Int) -> Text {
+  log_at(every_few(60, 0, 60 * (degrees.size - 1)), first_crack, time => {
+    degrees[(time / 60.0).to_int() else panic("a log has a row for each minute")]
+  }, places: 0)
+}
+
+test "the dip doesn't hide a plain difference in a log that's kept by hand" with scenarios {
+  with_logs(() => {
+    reference = hand_log([200, 98, 109, 127, 144, 158, 171, 182, 193, 201, 209], 480)
+    slow = hand_log([200, 98, 109, 127, 140, 150, 159, 166, 173, 177, 181], 480)
+    expect findings(reference, slow.replace("420,166", "420,")) == [
+      "Probe dropouts: none",
+      "Probe dropouts: 6:00-8:00",
+      "0:00-2:00 0:00-2:00 unknown: too few readings to measure",
+      "2:00-3:00 2:00-3:00 no clear difference (-0.3°/min)",
+      "3:00-6:00 3:00-6:00 slower by 3.9°/min",
+      "6:00-8:00 6:00-8:00 unknown: batch probe dropped out",
+      "8:00-10:00 8:00-10:00 slower by 4.0°/min",
+    ]
+
+    short = hand_log([200, 98, 109, 127, 145, 163, 181, 199], 360)
+    fast = hand_log([200, 98, 109, 127, 150, 173, 196, 219], 360)
+    expect findings(short, fast).last_items(2)
+      == ["3:00-6:00 3:00-6:00 faster by 4.9°/min", "6:00-7:00 6:00-7:00 faster by 5.0°/min"]
+  })
+}
+
+// Its dip starts gently, and it gains `extra` degrees a minute from 3:00.
+fn slow_probe_log(times: [Int], extra: F64) -> Text {
+  log_at(times, 480, time => {
+    dip = 178.0 * (-time / 25.0).exp() - 43.0 * (-time / 6.0).exp()
+    climb(time) + dip + extra * max(time - 180.0, 0.0) / 60.0
+  })
+}
+
+test "a dip that's read unevenly, or more closely, doesn't hide a plain difference" with scenarios {
+  with_logs(() => {
+    reference = slow_probe_log(every_few(5, 0, 600), 0.0)
+    var early = slow_probe_log(every_few(5, 0, 600), 5.0)
+    for time in 5..50 by 10 { early = early.replace("\n{time},", "\n{time - 1}.999,") }
+    expect findings(reference, early) == [
+      "Probe dropouts: none",
+      "Probe dropouts: none",
+      "0:00-3:00 0:00-3:00 no clear difference (+0.1°/min)",
+      "3:00-8:00 3:00-8:00 faster by 4.9°/min",
+      "8:00-10:00 8:00-10:00 faster by 5.0°/min",
+    ]
+
+    close = slow_probe_log(every_few(2, 0, 28) + every_few(5, 30, 600), 2.0)
+    expect findings(reference, close) == [
+      "Probe dropouts: none",
+      "Probe dropouts: none",
+      "0:00-3:00 0:00-3:00 no clear difference (-0.3°/min)",
+      "3:00-8:00 3:00-8:00 faster by 2.0°/min",
+      "8:00-10:00 8:00-10:00 faster by 2.0°/min",
+    ]
+  })
+}
+
 // Has a reading every 5 seconds, first crack at 4:00 and drop at 5:00.
 fn plain_log() -> Text { log_at(every_few(5, 0, 300), 240, climbing) }
 
