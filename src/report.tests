@@ -94,10 +94,10 @@ fn noisy_log(seed: Int, noise: F64, has_reading: fn(Int) -> Bool) -> Probe {
 
 // The share of measured rows that are called faster or slower, when only noise tells two logs
 // apart. At three standard errors, it should be about 0.3%.
-fn share_of_false_findings(log_for: fn(Int) -> Probe) -> F64 {
+fn share_of_false_findings(log_for: fn(Int) -> Probe, pairs: Int = 100) -> F64 {
   resolution = Resolution { step: 30 * second, window: 60 * second }
   var measured = 0, mistaken = 0
-  for seed in 0..100 {
+  for seed in 0..pairs {
     (reference, batch) = (log_for(2 * seed), log_for(2 * seed + 1))
     span = alignment.before_crack(reference.log.events, batch.log.events)
     rows = Phase { reference, batch, span, resolution }.rows()
@@ -172,6 +172,50 @@ test "12 degrees a minute shows in every row of a usual dip, at any two paces" (
   (cool, hot) = (dipping_probe(dip, gaps.0), dipping_probe(dip, gaps.1, extra: 12.0))
   expect verdicts(cool, hot).all(judged => judged is :faster)
   expect verdicts(hot, cool).all(judged => judged is :slower)
+}
+
+type Pace = Int where 1 <= it <= 60
+
+// Is read at each of the gaps in turn until 2:00, and then at a steady pace, in seconds. It gains
+// `extra` degrees a minute from 3:00.
+fn unevenly_read(dip: Dip, gaps: [DipGap], pace: Pace, extra: F64) -> Probe {
+  var times: List<Int> = [0]
+  for gap in gaps { times.push(times[times.size - 1] + gap) }
+  later = every_few(pace * second, 2 * minute, 10 * minute)
+  probe_at(times.filter(time => time < 2 * minute) + later, later[later.size - 1], time => {
+    climb(time) + dip.degrees_at(time) + extra * max(time - 180.0, 0.0) / 60.0
+  })
+}
+
+test "4 degrees a minute shows later in a smooth roast, whatever its dip and however it's read" (
+  dip: Dip,
+  gaps: (List<DipGap>, List<DipGap>),
+  pace: Pace,
+) {
+  reference = unevenly_read(dip, gaps.0, pace, extra: 0.0)
+  batch = unevenly_read(dip, gaps.1, pace, extra: 4.0)
+  expect verdicts(reference, batch).last_items(9).all(judged => judged is :faster)
+}
+
+// Its noise is new every five seconds. The two gaps are in the dip and after it, in seconds.
+fn sparse_probe(seed: Int, noise: F64, gaps: (Int, Int), end: Int) -> Probe {
+  var rng = random.new(u64(seed))
+  errors = List.filled_by(end / 5 + 1, _ => noise * rng.normal())
+  times = (every_few(gaps.0, 0, 119) + every_few(gaps.1, 120, end)).map(time => time * second)
+  probe_at(times, end * second, time => {
+    error = errors[(time / 5.0).to_int() else panic("a roast lasts minutes")]
+    climb(time) + 135.0 * (-time / 25.0).exp() + error
+  })
+}
+
+test "noise is a difference in at most 1 row in 50, however few readings follow the dip" {
+  gaps = each((60, 60), (30, 30), (15, 15), (1, 10), (1, 60))
+  (end, other_noise) = (each(180, 300, 360, 600), each(0.0, 1.5))
+  share = share_of_false_findings(seed => {
+    sparse_probe(seed, if seed % 2 == 0 { 1.5 } else { other_noise }, gaps, end)
+  }, pairs: 500)
+
+  expect share <= 0.02
 }
 
 fn warns(reference_degrees: F64?, batch_degrees: F64?) -> Bool {

@@ -1,4 +1,5 @@
-import ./helpers { filtered_probe, noisy_probe, probe_of, seconds }
+import random
+import ./helpers { climb, every_few, filtered_probe, noisy_probe, probe_at, probe_of, seconds }
 import ./roast_log { Events, RoastLog }
 
 test "a window shrinks on both sides near a boundary" {
@@ -56,6 +57,33 @@ test "allowing for noise that lasts adds at most a third where each reading's is
   }
 
   expect growth <= 4.0 / 3.0
+}
+
+// The milliseconds between readings after the dip.
+type Pace = Int where 1000 <= it <= 60_000
+
+// A noisy roast of at least eight minutes. Until 2:00, it has just the readings that are given,
+// each as an eighth of a second and a temperature.
+fn probe_with_dip(dip: [(u16, u8)], pace: Pace, seed: u8) -> Probe {
+  var rng = random.new(seed)
+  later = every_few(pace, 120_000, 480_000 + pace)
+  early = Map.of(dip, ((eighth, degrees)) => (Int(eighth) % 960 * 125, F64(degrees) + 1.0))
+  probe_at(early.keys().sorted() + later, later[later.size - 1], time => {
+    millis = (time * 1000.0).round().to_int() else panic("a roast lasts minutes")
+    early.get(millis) else (climb(time) + 0.3 * rng.normal())
+  })
+}
+
+test "nothing in the dip changes a later rate, or how far it may be off" (
+  dips: (List<(u16, u8)>, List<(u16, u8)>),
+  pace: Pace,
+  seed: u8,
+) {
+  (one, other) = (probe_with_dip(dips.0, pace, seed), probe_with_dip(dips.1, pace, seed))
+  for start in 120..=420 by 60 {
+    window = seconds(start, start + 60)
+    expect measure(one, window) is some(measured) and measure(other, window) == measured
+  }
 }
 
 test "nothing leaks across a dropout" {
