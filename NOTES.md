@@ -5,6 +5,9 @@
   known? The ticket's formula needs only those two, but SPEC.md never computes a rate across a
   dropout, and the ticket doesn't lift rule 4. So the average is `?` if any time between them is
   unknown, even for one missing reading or spike.
+- What should give in a very short log, such as one that's read each minute for five minutes? The dip
+  mustn't hide a later difference, but the readings after it are too few to keep rule 15. So if there
+  are under five of them, or under two minutes of them, the dip still counts toward the noise.
 
 ## Rules that must always hold
 1. My batch's charge and first crack line up exactly with the reference's.
@@ -26,6 +29,7 @@
     time from charge to drop.
 13. The rest of the report is the same with `--milestones` or `--dry-end` as without.
 14. Apart from its own table, the report with `--averages` is the same as with `--milestones`.
+15. Even noise, lasting up to five seconds, is called a difference in at most 1 row in 50.
 
 ## Other rules
 - Names of columns and events ignore case, spaces, punctuation and symbols, but no letter of any
@@ -51,9 +55,11 @@
   seconds. Unknown stretches that meet are shown as one only if they blame the same probes, and
   never across first crack. One that blames neither says "too few readings to measure", as the
   moments between a flickering probe's dropouts do.
-- A probe's noise is estimated from each run of four readings in the roast. Runs with a dropout are
-  left out, unless they're the majority and there are under 20 others. A roast with under four
-  readings is taken to have no noise.
+- A probe's noise is estimated from each run of four readings from 2:00 to the roast's end, or in
+  the whole of a very short log. Runs with a dropout are left out, unless they're the majority and
+  there are under 20 others. A roast with under four readings is taken to have no noise.
+- Where the dip is read more closely than the rest of the roast, its extra readings don't narrow the
+  margin beyond that of the later pace, or of a reading every 5 seconds if that's closer.
 - Noise that lasts is estimated from runs of five blocks, each the mean of up to 5 seconds of two or
   more readings. Runs with a dropout are left out, unless they're the majority and there are under
   100 others. It widens the margin of every row of that log, and never narrows one.

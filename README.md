@@ -84,7 +84,9 @@ A log is a CSV file with these three columns, in any order. Other columns and ev
   earlier than 2:00 after charge. That alone isn't a dropout.
 - **Noise.** A difference counts only if it exceeds the row's *margin*: the tolerance, or three
   standard errors of the probes' estimated noise if that's more. It allows for noise that lasts up
-  to five seconds, as it does if a logger repeats or averages its readings.
+  to five seconds, as it does if a logger repeats or averages its readings. The dip isn't noise,
+  so a log's noise is estimated from its readings from 2:00 on. The fewer they are, the wider the
+  margin.
 - **The dip's bend.** Straight lines between readings cut across the dip. So in the first two
   minutes, an allowance for the bend that they miss is added to those three standard errors. For a
   usual dip in °C, it's about 2°/min in the first row with readings every 5 seconds, and 7 with
@@ -102,6 +104,13 @@ These rules are simple, and a difference may be false where they fall short:
 - **A bend between sparse readings** can't be told after the first two minutes, and the margin
   doesn't allow for it. If the rate changes sharply between two readings that are a minute apart,
   the roast may be called faster or slower there than a closer log of itself.
+
+And a real difference may be missed where there's little to estimate the noise from:
+
+- **A very short log.** If the roast has under five readings from 2:00 on, or under two minutes of
+  them without its dropouts, the dip is used too, and its bend may widen the margin.
+- **A short log that's kept by hand.** With a reading each minute for under nine minutes, a change
+  of heat or the tail of a slow dip can't be told from noise, and may hide 4°/min or more.
 
 ## Milestones and stages
 

@@ -3,7 +3,7 @@
 import ./roast_log { Reading }
 import ./timeline { Millis, Span, second }
 
-const longest_noise: Millis = 5 * second
+pub const longest_noise: Millis = 5 * second
 
 // Five blocks are the fewest that can stray from a cubic, which follows even the dip for that long.
 const blocks_in_run = 5

@@ -56,15 +56,15 @@ fn per_minute(degrees_per_milli: F64) -> Rate {
 
 // How far the readings' noise moves the fitted slope, in degrees per minute. A reading that's too
 // high raises the slope before it and lowers the one after it, so only the difference counts.
-fn standard_error(readings: [Reading], window: Span, scatter: F64) -> F64 {
-  var squares = 0.0, pull_before = 0.0
-  for i in 1..readings.size {
-    pull = pull_of_gap(readings[i - 1], readings[i], window)
-    squares += (pull_before - pull).powi(2)
+fn standard_error(readings: [Reading], window: Span, probe: Probe) -> F64 {
+  var variance = 0.0, pull_before = 0.0
+  for i, reading in readings {
+    pull = readings.get(i + 1).map(next => pull_of_gap(reading, next, window)) else 0.0
+    variance += (pull_before - pull).powi(2) * probe.variance_at(readings, i)
     pull_before = pull
   }
 
-  scatter * F64(minute) * (squares + pull_before.powi(2)).sqrt()
+  F64(minute) * variance.sqrt()
 }
 
 // The rate and its noise come from this probe's readings in the window, on its own clock. No event
@@ -77,7 +77,7 @@ pub spec fn Measurement.is_from(self, probe: Probe) -> Bool {
         and not probe.log.events.dip_is_missed_between(readings[i - 1].time, readings[i].time)
     })
     and @rate == per_minute(fitted_slope(readings, @window))
-    and identical(@noise, standard_error(readings, @window, probe.effective_scatter))
+    and identical(@noise, standard_error(readings, @window, probe))
     and identical(@missed_bend, missed_bend.allowance(probe.log, @window))
 }
 
@@ -90,7 +90,7 @@ pub fn measure(probe: Probe, window: Span) -> Measurement? {
   readings = try probe.curve_over(window)
   Measurement {
     rate: per_minute(fitted_slope(readings, window)),
-    noise: standard_error(readings, window, probe.effective_scatter),
+    noise: standard_error(readings, window, probe),
     missed_bend: missed_bend.allowance(probe.log, window),
     window,
   }

@@ -48,12 +48,10 @@ test "a rate's standard error is within a twentieth of how far noise really move
 
 test "allowing for noise that lasts adds at most a third where each reading's is its own" {
   (gap, noise) = (each(250, 1000, 2000, 4000, 5000, 10_000), each(0.05, 1.0))
-  window = seconds(200, 260)
   var growth = 0.0
   for seed in 0..100 {
     probe = filtered_probe(seed, noise, gap, :repeats, count: 1)
-    measured = measure(probe, window) else panic("no reading is lost")
-    growth += measured.noise / standard_error(probe.log.readings, window, probe.scatter) / 100.0
+    growth += probe.effective_scatter / probe.scatter / 100.0
   }
 
   expect growth <= 4.0 / 3.0
