@@ -144,6 +144,55 @@ test "mixing Celsius and Fahrenheit gets a warning" with scenarios {
   })
 }
 
+const no_drop =
+  "  Warning: no drop is marked, so the last row ends the roast. It may include cooling.\n"
+
+test "a log whose drop is only a note, or is left out, is warned of" with scenarios {
+  expected = """
+    Reference: ref
+      First crack: 8:00 after charge
+      Development: 2:00 after first crack
+      Probe dropouts: none
+    {no_drop}
+    Batch: marked
+      First crack: 8:00, the same as the reference
+      Development: 2:00, the same as the reference
+      Probe dropouts: none
+
+      Charge to first crack, stretched to line up:
+        reference  batch      the batch's rate of rise
+        0:00-8:00  0:00-8:00  no clear difference (0.0°/min)
+
+      After first crack, until either roast ends:
+        reference   batch       the batch's rate of rise
+        8:00-10:00  8:00-10:00  no clear difference (0.0°/min)
+
+    Batch: cooling
+      First crack: 8:00, the same as the reference
+      Development: 2:00, the same as the reference
+      Probe dropouts: none
+    {no_drop}
+      Charge to first crack, stretched to line up:
+        reference  batch      the batch's rate of rise
+        0:00-8:00  0:00-8:00  no clear difference (0.0°/min)
+
+      After first crack, until either roast ends:
+        reference   batch       the batch's rate of rise
+        8:00-9:00   8:00-9:00   no clear difference (0.0°/min)
+        9:00-10:00  9:00-10:00  slower by 41.6°/min
+
+    """
+  cooling = full_log(time => min(climbing(time), 784.0 - time))
+    .replace("drop", "")
+    .replace("570,214.0,", "570,214.0,{each("drop (214)", "drop 下豆", "drop gas", "")}")
+  with_logs(() => {
+    write_file("ref", full_log(climbing).replace("drop", ""))
+    write_file("marked", full_log(climbing))
+    write_file("cooling", cooling)
+    expect run_command("ref marked cooling") == CommandResult { stdout: expected }
+  })
+}
+
 const no_crack = "roastcmp: uncracked is refused: first crack isn't marked, so it can't be lined "
   + "up. Write 'first crack' in the event column, at the time it happened\n"
 
