@@ -230,6 +230,20 @@ test "units seem mixed if, near first crack, one log is over 300 and the other u
   expect not warns(300.0, 249.0) and not warns(301.0, 250.0) and not warns(none, 400.0)
 }
 
+test "a log is warned of, right after its dropouts, exactly when it marks no drop" (
+  seeds: (u16, u16),
+) {
+  warning = "  Warning: no drop is marked, so the last row ends the roast. It may include cooling."
+  (reference, batch) = (rough_probe(seeds.0), rough_probe(seeds.1))
+  parts = whole_report(reference, batch).split_text("Batch: ").list()
+  for i, probe in [reference, batch] {
+    lines = parts[i].lines()
+    is_due = not probe.log.events.has_drop
+    expect lines[3].starts_with("  Probe dropouts:") and (lines.get(4) == warning) == is_due
+    expect parts[i].count("no drop") == if is_due { 1 } else { 0 }
+  }
+}
+
 // Has a reading each minute. First crack and drop have rows of their own, between readings.
 fn kept_by_hand(degrees_at: fn(Int) -> Int) -> Probe {
   var text = "time,bt,event\n0,,charge\n505,,fc\n745,,drop\n"
