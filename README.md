@@ -63,6 +63,9 @@ A log is a CSV file with these three columns, in any order. Other columns and ev
 - The **events** `charge` and `first crack` are required, and may have rows of their own. The roast
   ends at `drop`, or else at the last row. Write a temperature beside each event if you can. If
   one of these three falls between two readings, the time between them is unknown.
+- **Write `drop` by itself.** With other words or numbers beside it, as in `drop (214)`,
+  `drop 下豆` or `drop gas`, it's only a note. Every log with no drop gets a warning, since its last
+  rows may be of cooling beans.
 - `dry end` may be marked too. Only `--milestones` tells it from any other note.
 
 ## Method

@@ -22,12 +22,12 @@ test "the report says where a batch was slower, faster and unknown" with scenari
       First crack: 8:00 after charge
       Development: 2:00 after first crack
       Probe dropouts: none
-
+    {no_drop}
     Batch: batch
       First crack: 10:00, 2:00 later than the reference
       Development: 1:30, 0:30 shorter than the reference
       Probe dropouts: 4:59-5:01
-
+    {no_drop}
       Charge to first crack, stretched to line up:
         reference  batch       the batch's rate of rise
         0:00-3:59  0:00-4:59   slower by 3.0°/min
@@ -50,12 +50,12 @@ test "times count from each log's own charge, and each dropout names its probe" 
       First crack: 4:00 after charge
       Development: 2:00 after first crack
       Probe dropouts: 0:59-1:01, 4:59-5:01
-
+    {no_drop}
     Batch: b
       First crack: 8:00, 4:00 later than the reference
       Development: 2:30, 0:30 longer than the reference
       Probe dropouts: 5:58-6:02, 8:59-9:01
-
+    {no_drop}
       Charge to first crack, stretched to line up:
         reference  batch      the batch's rate of rise
         0:00-0:59  0:00-1:58  slower by 6.0°/min
@@ -139,8 +139,8 @@ test "a noisy probe doesn't make up a difference, or hide a real one" with scena
 test "mixing Celsius and Fahrenheit gets a warning" with scenarios {
   with_logs(() => {
     write_file("fahrenheit", log_text(480, 600, time => 194.0 + time * 0.36))
-    expect run_command(each("good fahrenheit", "fahrenheit good")).stdout.contains("Warning")
-    expect not run_command("fahrenheit fahrenheit").stdout.contains("Warning")
+    expect run_command(each("good fahrenheit", "fahrenheit good")).stdout.contains("°F")
+    expect not run_command("fahrenheit fahrenheit").stdout.contains("°F")
   })
 }
 

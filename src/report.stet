@@ -25,7 +25,7 @@ pub fn on_reference(name: Str, reference: Probe) -> Text {
       First crack: {clock(events.time_to_crack())} after charge
       Development: {clock(events.development())} after first crack
       Probe dropouts: {dropout_list(reference)}
-
+    {drop_warning(events)}
     """
 }
 
@@ -36,7 +36,7 @@ pub fn on_batch(name: Str, reference: Probe, batch: Probe, settings: Settings) -
       First crack: {timing(actual.time_to_crack(), expected.time_to_crack(), "earlier", "later")}
       Development: {timing(actual.development(), expected.development(), "shorter", "longer")}
       Probe dropouts: {dropout_list(batch)}
-
+    {drop_warning(actual)}
     """
 
   has_mixed_units = seem_in_different_units(reference.log, batch.log)
@@ -73,6 +73,12 @@ pub fn on_batch(name: Str, reference: Probe, batch: Probe, settings: Settings) -
   }
 
   text
+}
+
+// The drop is never guessed from a note, since "drop gas" is an ordinary one.
+fn drop_warning(events: Events) -> Str {
+  if events.has_drop { return "" }
+  "  Warning: no drop is marked, so the last row ends the roast. It may include cooling.\n"
 }
 
 // Beans crack at about 200 °C, which is nearly twice that in °F.

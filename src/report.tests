@@ -222,7 +222,7 @@ fn warns(reference_degrees: F64?, batch_degrees: F64?) -> Bool {
   // Both logs are cool until just over a minute before first crack.
   reference = probe_of(100, 100, time => if time < 40.0 { some(90.0) } else { reference_degrees })
   batch = probe_of(100, 100, time => if time < 40.0 { some(90.0) } else { batch_degrees })
-  whole_report(reference, batch).contains("Warning")
+  whole_report(reference, batch).contains("°F")
 }
 
 test "units seem mixed if, near first crack, one log is over 300 and the other under 250" {
