@@ -144,6 +144,44 @@ test "mixing Celsius and Fahrenheit gets a warning" with scenarios {
   })
 }
 
+const mixed_units =
+  "  Warning: one log seems to be in °C and the other in °F. Nothing is converted.\n"
+
+// The probe is out from just after `last` until `back`, or else for good.
+fn log_with_outage(last: Int, back: Int?, degrees_at: fn(F64) -> F64) -> Text {
+  times = every_few(10, 0, last) + (back.map(time => every_few(10, time, 600)) else [])
+  log_at(times, 480, degrees_at).replace("drop", "") + "480,,first crack\n"
+}
+
+fn fahrenheit(time: F64) -> F64 { climbing(time) * 1.8 + 32.0 }
+
+test "a log that has only just passed 300 at first crack seems °F" with scenarios {
+  with_logs(() => {
+    low = full_log(time => fahrenheit(time) - 75.0)
+    expect milestone_lines(full_log(climbing), low)[3] == "first crack 8:00 8:00 0:00 196.0 309.8 ?"
+    expect run_command("a b").stdout.contains("Probe dropouts: none\n{mixed_units}\n")
+  })
+}
+
+test "a log whose probe was out around first crack still seems °F" with scenarios {
+  with_logs(() => {
+    out = log_with_outage(400, 560, fahrenheit)
+    expect milestone_lines(full_log(climbing), out)[0] == "charge 0:00 0:00 0:00 100.0 212.0 ?"
+    expect run_command("a b").stdout.contains("Probe dropouts: 6:40-9:20\n{no_drop}{mixed_units}\n")
+  })
+}
+
+test "a cool log seems °C unless its probe died over a minute before first crack" with scenarios {
+  (last, back, is_warned) =
+    each<(Int, Int?, Bool)>((400, 560, true), (420, none, true), (410, none, false))
+  with_logs(() => {
+    write_file("a", full_log(fahrenheit))
+    write_file("b", log_with_outage(last, back, climbing) + "600,,drop\n")
+    run = run_command("a b")
+    expect run.exit_code == 0 and run.stdout.contains(mixed_units) == is_warned
+  })
+}
+
 const no_drop =
   "  Warning: no drop is marked, so the last row ends the roast. It may include cooling.\n"
 
