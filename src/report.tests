@@ -4,6 +4,7 @@ import ./helpers {
   Burst, Dip, Filter, climb, every_few, filtered_probe, flaky_probe, probe_at, probe_from, probe_of,
   rough_probe, seconds,
 }
+import ./roast_log { Reading }
 import ./smoothing { Measurement }
 
 fn whole_report(reference: Probe, batch: Probe, shows_rows: Bool = true) -> Text {
@@ -228,6 +229,51 @@ fn warns(reference_degrees: F64?, batch_degrees: F64?) -> Bool {
 test "units seem mixed if, near first crack, one log is over 300 and the other under 250" {
   expect warns(301.0, 249.0) and warns(249.0, 301.0)
   expect not warns(300.0, 249.0) and not warns(301.0, 250.0) and not warns(none, 400.0)
+}
+
+// These are on either side of each limit. Charge is at 100 seconds, first crack at 400 and drop at
+// 500.
+const unit_times: List<Millis> = [
+  99_999, 100_000, 339_999, 340_000, 399_999, 400_000, 400_001, 470_000, 500_000, 500_001,
+]
+
+const unit_degrees: List<F64> = [100.0, 249.9, 250.0, 300.0, 300.1, 400.0]
+
+// Each pair picks a time and a temperature.
+fn unit_probe(picks: [(u8, u8)]) -> Probe {
+  chosen = Map.of(picks, ((time, degrees)) => {
+    (unit_times[Int(time) % unit_times.size], unit_degrees[Int(degrees) % unit_degrees.size])
+  })
+
+  readings = chosen.map((time, degrees) => Reading { time, degrees }).sorted_by(each => each.time)
+  events = Events { charge: 100_000, first_crack: 400_000, end: 500_000, has_drop: true }
+  Probe(RoastLog { events, readings, missing: [], marks: [] })
+}
+
+// README.md's rule, which gives "F", "C" or nothing.
+fn plain_unit(probe: Probe) -> Text {
+  roast = probe.log.readings.filter(reading => 100_000 <= reading.time <= 500_000)
+  var taken = roast.filter(reading => reading.time == 400_000)
+  if taken.is_empty() {
+    taken.extend(roast.filter(reading => reading.time < 400_000).last_items(1))
+    taken.extend(roast.filter(reading => reading.time > 400_000).first_items(1))
+  }
+
+  if taken.any(reading => reading.degrees > 300.0) { return "F" }
+  is_cool = taken.all(reading => reading.degrees < 250.0)
+  if is_cool and taken.any(reading => reading.time >= 340_000) { "C" } else { "" }
+}
+
+test "units are warned of exactly when one log, by itself, seems °F and the other °C" (
+  picks: (List<(u8, u8)>, List<(u8, u8)>),
+) {
+  count = each(1, 2, 3, 6)
+  (reference, batch) = (unit_probe(picks.0.first_items(count)), unit_probe(picks.1))
+  for other in [batch, unit_probe([(5, 0)]), unit_probe([(5, 5)])] {
+    is_due = plain_unit(reference) + plain_unit(other) is "FC" | "CF"
+    expect whole_report(reference, other).contains("°F") == is_due
+    expect whole_report(other, reference).contains("°F") == is_due
+  }
 }
 
 test "a log is warned of, right after its dropouts, exactly when it marks no drop" (
