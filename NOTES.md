@@ -30,6 +30,7 @@
 13. The rest of the report is the same with `--milestones` or `--dry-end` as without.
 14. Apart from its own table, the report with `--averages` is the same as with `--milestones`.
 15. Even noise, lasting up to five seconds, is called a difference in at most 1 row in 50.
+16. Whether a log seems °C or °F never depends on the log it's compared with.
 
 ## Other rules
 - Names of columns and events ignore case, spaces, punctuation and symbols, but no letter of any
@@ -67,12 +68,11 @@
   after charge. The bend is judged from the roast's readings on either side, even across a dropout.
   Only the greater of the two logs' allowances counts, and it's never added to the tolerance.
 - A row beside an event or unknown time takes in the leftover time, so it may be longer than a step.
-- The report warns of mixed units if, within a minute of first crack, one log is over 300 degrees
-  and the other under 250. A unit in the header is ignored.
+- A unit in the header is ignored.
 - A dry-end mark never gets a log refused, however often or wherever it's marked. Its row is still
   read like any other, so a temperature beside it is a reading, and has to be in order.
 - A marked dry end wins over `--dry-end`. An unmarked one shows the dry-end temperature.
-- For milestones, temperatures are compared to a billionth of a degree, so that the average of 100.1
-  and 100.3 is as low as 100.2. An unmarked dry end is placed to a microsecond.
+- For milestones and units, temperatures are compared to a billionth of a degree, so that the average
+  of 100.1 and 100.3 is as low as 100.2. An unmarked dry end is placed to a microsecond.
 - In the tables of milestones, stages and averages, a half is rounded away from zero. For degrees,
   percentages and averages, that's whatever comes to a half at six decimal places.

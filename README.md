@@ -68,6 +68,16 @@ A log is a CSV file with these three columns, in any order. Other columns and ev
   rows may be of cooling beans.
 - `dry end` may be marked too. Only `--milestones` tells it from any other note.
 
+Nothing is converted, but the report warns of **mixed units** if one log seems °F and the other °C.
+Each is judged by its reading at first crack, or else by the nearest on each side, however far away.
+Only readings from charge to the roast's end count, and no spike does.
+
+- It seems °F if any of those readings is over 300.
+- It seems °C if all are under 250, and one is no earlier than a minute before first crack.
+- **Otherwise it seems neither, and there's no warning,** even if the units are mixed. That's so if
+  it's from 250 to 300 at first crack, or if its probe died for good over a minute before, at 300 or
+  less.
+
 ## Method
 
 - **Lining up.** The batch is stretched evenly from charge to first crack. After first crack, the
@@ -235,6 +245,8 @@ and missing readings, are only tested. Here, an *event* is charge, first crack o
   degrees gained per minute, to the nearest millionth. **If dry end isn't marked, the length of the
   two spans beside it is only tested,** and so are those two averages' values and their 5-second
   rule. It's still proved that they cross no unknown time.
+- **Units.** A log seems °F, °C or neither exactly as the rules above say, from its own readings.
+  Printing the warning for the right pair of logs is only tested.
 
 ## What's only tested
 

@@ -11,7 +11,7 @@ const shortest_average: Millis = 5 * second
 // Floats would break ties, since to them the average of 100.1 and 100.3 is under 100.2.
 pub type Degrees = Decimal(9)
 
-fn to_degrees(value: F64) -> Degrees {
+pub fn to_degrees(value: F64) -> Degrees {
   Degrees.units((value * 1e9).round().to_int() else panic("temperatures are bounded"))
 }
 

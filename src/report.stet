@@ -6,7 +6,8 @@ import ./milestones { Average, Averages, Degrees, Milestone, Milestones, Percent
 import ./probe { Probe }
 import ./roast_log { Events, RoastLog }
 import ./smoothing { Rate }
-import ./timeline { Micros, Millis, clock, micros_per_milli, minute, second }
+import ./timeline { Micros, Millis, clock, micros_per_milli, second }
+import ./units
 import ./verdict { Stretch, Tolerance, Verdict }
 
 pub data Settings {
@@ -39,7 +40,7 @@ pub fn on_batch(name: Str, reference: Probe, batch: Probe, settings: Settings) -
     {drop_warning(actual)}
     """
 
-  has_mixed_units = seem_in_different_units(reference.log, batch.log)
+  has_mixed_units = units.seem_mixed(reference.log, batch.log)
   if has_mixed_units {
     text.add("  Warning: one log seems to be in °C and the other in °F. Nothing is converted.\n")
   }
@@ -79,17 +80,6 @@ pub fn on_batch(name: Str, reference: Probe, batch: Probe, settings: Settings) -
 fn drop_warning(events: Events) -> Str {
   if events.has_drop { return "" }
   "  Warning: no drop is marked, so the last row ends the roast. It may include cooling.\n"
-}
-
-// Beans crack at about 200 °C, which is nearly twice that in °F.
-fn seem_in_different_units(reference: RoastLog, batch: RoastLog) -> Bool {
-  (some(a), some(b)) = (degrees_near_crack(reference), degrees_near_crack(batch)) else return false
-  max(a, b) > 300.0 and min(a, b) < 250.0
-}
-
-fn degrees_near_crack(log: RoastLog) -> F64? {
-  crack = log.events.first_crack
-  log.readings.first_where(reading => (reading.time - crack).abs() <= minute)?.degrees
 }
 
 fn timing(actual: Millis, expected: Millis, less: Str, more: Str) -> Text {

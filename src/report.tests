@@ -6,6 +6,7 @@ import ./helpers {
 }
 import ./roast_log { Reading }
 import ./smoothing { Measurement }
+import ./timeline { minute }
 
 fn whole_report(reference: Probe, batch: Probe, shows_rows: Bool = true) -> Text {
   resolution = Resolution { step: 10 * second, window: 20 * second }
