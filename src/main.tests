@@ -1054,3 +1054,13 @@ test "an average's half is rounded away from zero, wherever an unmarked dry end 
     }
   })
 }
+
+test "a note with no letters isn't a lost reading, even at the end of the file" with scenarios {
+  with_logs(() => {
+    plain = full_log(climbing)
+    noted =
+      each(plain.replace("\n310,", "\n302,,+\n310,"), plain + "302,,+\n345,,↑\n425,,?\n545,,🔥\n")
+    expect average_cells(plain, noted) == ["12.0 12.0 0.0", "12.0 12.0 0.0", "12.0 12.0 0.0"]
+    expect findings(plain, noted) == findings(plain, plain)
+  })
+}
