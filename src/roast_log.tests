@@ -83,6 +83,35 @@ test "a name with one more letter or digit, of any script, is another name" (cod
   expect parse_rows("0,90,charge\n1,,{name}\n5,95,fc").marks == [1000]
 }
 
+// A log with notes beside readings and on rows of their own, and one row that has only a time.
+fn log_with_note(note: Str, separator: Str) -> RoastLog {
+  needs_quotes = note.contains(separator) or note.chars.any(c => c is '"' | '\r' | '\n')
+  cell = if needs_quotes { "\"{note.replace("\"", "\"\"")}\"" } else { "{note}" }
+  rows = "time/bt/event 0/90/charge 1 2/92/N 2.5//N 3/93/N 4/94/N 5/95/N 6/96/fc 3.5//N"
+  parse(rows.replace(" ", "\n").replace("/", separator).replace("N", cell))
+}
+
+test "any note that names no event is read just as gas is" (codes: List<u8>, other: Char) {
+  symbols = "+?-.,;|\t\" \nº↑🔥a1".char_list() + [other]
+  var note = ""
+  for code in codes.first_items(each(1, 3, 10)) {
+    note.push_char(symbols[Int(code) % symbols.size])
+  }
+
+  if note.is_blank() or Event.all.any(event => event.spellings.words().has(name_key(note))) {
+    return
+  }
+
+  separator = each(",", ";", "\t", "|")
+  expect log_with_note(note, separator) == log_with_note("gas", separator)
+}
+
+test "a row with a blank temperature and event is a missing reading, whatever else it holds" {
+  (event, gas) = (each("", " ", "\u{a0}", "\u{3000}"), each("", "40", "+"))
+  log = parse("time,bt,event,gas\n0,90,charge\n1,,{event},{gas}\n2,92,fc")
+  expect log.missing == [1000] and log.marks.is_empty()
+}
+
 test "spaces, punctuation and degree signs of any script leave a name as it is" {
   heading = each("BT (ºC)", "BT ˚F", "BT（℃）", "bean\u{a0}temp", "«BT»")
   expect parse("time,{heading},event\n0,90,“charge”\n5,95,first–crack ✓")
