@@ -31,13 +31,16 @@
 14. Apart from its own table, the report with `--averages` is the same as with `--milestones`.
 15. Even noise, lasting up to five seconds, is called a difference in at most 1 row in 50.
 16. Whether a log seems °C or °F never depends on the log it's compared with.
+17. A note's wording never changes a report, unless it names an event.
 
 ## Other rules
 - Names of columns and events ignore case, spaces, punctuation and symbols, but no letter of any
   script, so `ΔBT` isn't `BT`. Common short forms such as `BT` and `FCs` are accepted. The tables in
   src/roast_log.stet list them.
-- Cells may be separated by commas, semicolons, tabs or bars, and a number may have a decimal comma.
-  A line that isn't UTF-8 is read as Latin-1.
+- Cells may be separated by commas, semicolons, tabs or bars, as the header shows, and a number may
+  have a decimal comma. A line that isn't UTF-8 is read as Latin-1.
+- An event cell is blank if it has only spaces, of any script. As in any CSV, a note that holds the
+  separator or a `"` has to be quoted.
 - `NaN`, `NA`, `N/A`, `null`, `?`, `-`, `--`, and any temperature of 0 or less or over 900, are
   missing readings. Any other text in place of a temperature gets the log refused.
 - An event beside an empty temperature may be anywhere in the file. It counts as a missing reading

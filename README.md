@@ -66,6 +66,9 @@ A log is a CSV file with these three columns, in any order. Other columns and ev
 - **Write `drop` by itself.** With other words or numbers beside it, as in `drop (214)`,
   `drop 下豆` or `drop gas`, it's only a note. Every log with no drop gets a warning, since its last
   rows may be of cooling beans.
+- A **note** is any other event cell that isn't blank, such as `gas`, `+` or `🔥`, and may have a row
+  of its own too. A row whose temperature and event are both blank is a missing reading, whatever
+  its other columns hold.
 - `dry end` may be marked too. Only `--milestones` tells it from any other note.
 
 Nothing is converted, but the report warns of **mixed units** if one log seems °F and the other °C.

@@ -133,18 +133,33 @@ fn parse_temperature(cell: Str) -> Temperature? {
   if is_plausible(degrees) { :measured(degrees) } else { :probe_fault }
 }
 
-type Entry { line: Int, time: Time, temperature: Temperature, label: Text }
+// `label` is the event cell as `name_key` gives it, or none if that cell is blank.
+type Entry { line: Int, time: Time, temperature: Temperature, label: Text? }
 
 // A mark only says when something happened, so it may be anywhere in the file.
-fn Entry.is_mark(self) -> Bool { @temperature is :empty and not @label.is_empty() }
+fn Entry.is_mark(self) -> Bool { @temperature is :empty and @label is not none }
 
 // A row may leave off its last cells.
 fn cell_at(row: [Text], index: Int) -> Str {
   if index < row.size { row[index].trim() } else { "" }
 }
 
+fn has_every_column(text: Str, separator: csv.Separator) -> Bool {
+  var reader = csv.reader(text, separator)
+  has_header = reader.next() catch _ { false }
+  has_header and Column.all.all(column => reader.row.any(heading => column.is_named(heading)))
+}
+
+// The header decides, since the punctuation in notes could sway a guess from the rows. If no
+// separator suits it, the guess only chooses why the log is refused.
+fn find_separator(text: Str) -> csv.Separator {
+  separators: [csv.Separator; 4] = [',', ';', '\t', '|']
+  separators.first_where(separator => has_every_column(text, separator))
+    else csv.guess_separator(text)
+}
+
 fn read_entries(text: Str) -> List<Entry> {
-  var reader = csv.reader(text, csv.guess_separator(text))
+  var reader = csv.reader(text, find_separator(text))
   if not reader.next() { fail Refusal.no_column(:time) }
   column_count = reader.row.size
   time_at = Column.time.find_in(reader.row)
@@ -161,15 +176,16 @@ fn read_entries(text: Str) -> List<Entry> {
       else fail Refusal.bad_time(line, cell_at(row, time_at))
     temperature = parse_temperature(cell_at(row, temperature_at))
       else fail Refusal.bad_temperature(line, cell_at(row, temperature_at))
-    entries.push(Entry { line, time, temperature, label: name_key(cell_at(row, event_at)) })
+    event = cell_at(row, event_at)
+    label: Text? = if event.is_blank() { none } else { name_key(event) }
+    entries.push(Entry { line, time, temperature, label })
   }
 
   entries
 }
 
-// Nearly every row has no label, and testing for that first saves splitting the spellings.
 fn Entry.marks(self, event: Event) -> Bool {
-  not @label.is_empty() and event.spellings.words().has(@label)
+  @label is some(key) and event.spellings.words().has(key)
 }
 
 spec fn is_marked(event: Event, entries: [Entry]) -> Bool {

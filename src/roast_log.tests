@@ -123,6 +123,11 @@ test "cells may be separated by commas, semicolons, tabs or bars" {
   expect parse(text.replace(",", each(";", "\t", "|"))) == parse(text)
 }
 
+test "commas in notes or numbers don't outvote the header's separator" {
+  rows = "time|bt|event\n0|90,5|charge\n1\n2|92,5|+,+\n3|93,5|+,+\n4|94,5|fc"
+  expect parse(rows) == parse(rows.replace("|", ";")) and parse(rows).readings.size == 4
+}
+
 test "a temperature may be just over 0, or as high as 900" {
   expect parse_rows("0,0.1,charge\n1,900,fc").readings.map(reading => reading.degrees)
     == [0.1, 900.0]
