@@ -1,10 +1,6 @@
 # Notes
 
 ## Open questions
-- Should an average rate of rise be given across a dropout, if the milestones at both ends are
-  known? The ticket's formula needs only those two, but SPEC.md never computes a rate across a
-  dropout, and the ticket doesn't lift rule 4. So the average is `?` if any time between them is
-  unknown, even for one missing reading or spike.
 - What should give in a very short log, such as one that's read each minute for five minutes? The dip
   mustn't hide a later difference, but the readings after it are too few to keep rule 15. So if there
   are under five of them, or under two minutes of them, the dip still counts toward the noise.
@@ -32,6 +28,7 @@
 15. Even noise, lasting up to five seconds, is called a difference in at most 1 row in 50.
 16. Whether a log seems °C or °F never depends on the log it's compared with.
 17. A note's wording never changes a report, unless it names an event.
+18. An average rate of rise is `?` if any time between its milestones is unknown.
 
 ## Other rules
 - Names of columns and events ignore case, spaces, punctuation and symbols, but no letter of any
