@@ -1,9 +1,9 @@
 # Notes
 
 ## Open questions
-- What should give in a very short log, such as one that's read each minute for five minutes? The dip
-  mustn't hide a later difference, but the readings after it are too few to keep rule 15. So if there
-  are under five of them, or under two minutes of them, the dip still counts toward the noise.
+- What should give in a very short log, such as one that's read each minute for five minutes? The
+  dip mustn't hide a later difference, but the readings after it are too few to keep rule 15. So if
+  there are under five of them, or under two minutes of them, the dip still counts toward the noise.
 
 ## Rules that must always hold
 1. My batch's charge and first crack line up exactly with the reference's.
@@ -72,7 +72,7 @@
 - A dry-end mark never gets a log refused, however often or wherever it's marked. Its row is still
   read like any other, so a temperature beside it is a reading, and has to be in order.
 - A marked dry end wins over `--dry-end`. An unmarked one shows the dry-end temperature.
-- For milestones and units, temperatures are compared to a billionth of a degree, so that the average
-  of 100.1 and 100.3 is as low as 100.2. An unmarked dry end is placed to a microsecond.
+- For milestones and units, temperatures are compared to a billionth of a degree, so that the
+  average of 100.1 and 100.3 is as low as 100.2. An unmarked dry end is placed to a microsecond.
 - In the tables of milestones, stages and averages, a half is rounded away from zero. For degrees,
   percentages and averages, that's whatever comes to a half at six decimal places.

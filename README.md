@@ -120,6 +120,8 @@ These rules are simple, and a difference may be false where they fall short:
 - **A bend between sparse readings** can't be told after the first two minutes, and the margin
   doesn't allow for it. If the rate changes sharply between two readings that are a minute apart,
   the roast may be called faster or slower there than a closer log of itself.
+- **The allowance in the dip is an estimate.** It can fall short in a very steep dip whose first
+  readings are both sparse and uneven, or beside a dropout.
 
 And a real difference may be missed where there's little to estimate the noise from:
 
@@ -227,8 +229,8 @@ and missing readings, are only tested. Here, an *event* is charge, first crack o
   The default step does, unless the batch reaches first crack over six times as quickly.
 - **Verdicts.** A row is called faster or slower exactly when its smoothed rates differ that way by
   more than its margin. It's called unknown exactly when it wasn't measured. **That the margin suits
-  the probes' noise is only tested,** so it isn't proved that a verdict is true of the beans.
-  REVIEWS.md has cases where a real difference is missed, or a false one is found.
+  the probes' noise and the dip's bend is only tested,** so it isn't proved that a verdict is true
+  of the beans. Method, above, says where a real difference may be missed, or a false one found.
 - **Stretches.** A stretch is a line of the report, made of neighboring rows with the same verdict.
   The stretches cover the compared time once, on both clocks, and no two neighbors share a verdict.
   A stretch's amount is its rows' mean difference, weighted by time, to the nearest tenth. If it's
@@ -254,13 +256,16 @@ and missing readings, are only tested. Here, an *event* is charge, first crack o
 ## What's only tested
 
 - Reading times, temperatures, marks and missing readings from the CSV, and finding spikes, partly
-  against a model.
+  against a model. On generated notes, any that names no event is read just as `gas` is.
 - The fit, against a plain regression and on curves whose rates are known, and a window's width.
 - The noise estimate and the standard errors, on simulated normal noise. That includes noise that's
   repeated or averaged for up to five seconds, which is called a difference in under 1 row in 50.
+  On generated logs, nothing in the dip changes the margin of a row whose window is after it.
+- The allowance for the dip's bend. On generated dips at any two steady paces, a roast never differs
+  from itself, and 12°/min shows in a usual dip.
 - The command line, the words of a refusal, and the report. That includes handing the proved steps
-  the right logs and options, counting times from each log's charge, and the words for each verdict
-  and each probe.
+  the right logs and options, counting times from each log's charge, the warnings, and the words for
+  each verdict and each probe.
 - The tables of milestones, stages and averages, with their percentages, differences and rounding.
   On generated logs, a log's cells are the same whatever it's compared with, and the rest of the
   report is the same with the tables as without.
