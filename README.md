@@ -260,7 +260,8 @@ and missing readings, are only tested. Here, an *event* is charge, first crack o
 - The fit, against a plain regression and on curves whose rates are known, and a window's width.
 - The noise estimate and the standard errors, on simulated normal noise. That includes noise that's
   repeated or averaged for up to five seconds, which is called a difference in under 1 row in 50.
-  On generated logs, nothing in the dip changes the margin of a row whose window is after it.
+  On generated logs of eight minutes, nothing in the dip changes the margin of a row whose window
+  is after it.
 - The allowance for the dip's bend. On generated dips at any two steady paces, a roast never differs
   from itself, and 12°/min shows in a usual dip.
 - The command line, the words of a refusal, and the report. That includes handing the proved steps

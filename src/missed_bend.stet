@@ -15,11 +15,9 @@ const slow_start_factor = 5.0
 pub fn allowance(log: RoastLog, window: Span) -> F64 {
   readings = log.readings_in(log.events.roast())
   end = min(window.end, log.events.charge + dip_length)
+  after_start = readings.partition_point(reading => reading.time <= window.start)
   var total = 0.0
-  for i in max(
-    readings.partition_point(reading => reading.time <= window.start),
-    1,
-  )..readings.size {
+  for i in max(after_start, 1)..readings.size {
     gap = Span { start: readings[i - 1].time, end: readings[i].time }
     if gap.start >= end { break }
     total += sharpest_bend(readings, i) * pull_of_bend(gap, window)
