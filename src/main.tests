@@ -658,6 +658,46 @@ test "noise that a logger repeats isn't a difference" with scenarios {
   })
 }
 
+// Two logs of one roast. Each has a value for every 5 seconds of the dip, and then for every 10.
+const first_close_dip = """
+  100.9 99.6 101.3 103.4 103.0 104.9 106.2 106.2 106.7 109.2 111.0 110.4 111.7 114.6 113.4 114.5
+  118.4 115.5 118.8 117.0 119.4 122.5 123.2 122.1 123.5 124.7 130.2 128.0 131.9 133.8 135.8 138.7
+  141.2 142.5 143.1 146.5 148.2 150.4 152.8 151.7 157.0 157.7 160.5 163.3 163.1 165.2 167.3 170.2
+  170.9 173.6 176.1 179.7 181.8 181.0 183.8 186.7 189.1 191.3 190.6 196.2 196.1 197.1 198.7 202.1
+  204.5 206.2 208.2 210.9 213.3 215.0 215.9 217.1 219.1
+  """
+const second_close_dip = """
+  101.3 102.4 102.1 102.2 102.9 105.0 105.0 105.6 108.2 109.1 110.5 110.1 112.0 112.9 112.5 115.5
+  116.3 119.4 118.2 118.9 121.2 121.2 122.9 122.6 124.2 126.7 126.9 130.1 132.2 133.9 136.7 137.6
+  142.0 142.7 143.7 147.0 148.7 149.6 153.4 152.7 156.7 158.3 160.6 161.6 163.2 164.3 167.0 169.8
+  173.5 175.3 175.5 175.2 180.2 182.5 181.5 185.0 187.8 190.1 192.4 195.2 196.4 197.0 201.9 201.4
+  202.8 205.4 206.6 209.2 212.7 214.6 217.1 218.5 219.9
+  """
+
+// The dip is read each second, but its noise is only new with each value.
+fn closely_read_dip(values: Str, charge: Int) -> Text {
+  degrees = values.words().filter_map(value => value.to_float())
+  times = every_few(1, 0, 119) + every_few(10, 120, 600)
+  log_at(times.map(time => charge + time), charge + 480, time => {
+    tick = (time.to_int() else panic("a roast lasts minutes")) - charge
+    if tick < 120 { degrees[tick / 5] + F64(tick % 5) / 5.0 } else { degrees[12 + tick / 10] }
+  })
+}
+
+test "noise in a closely read dip isn't a difference, whenever the clocks were started"
+    with scenarios {
+  charges = each((300, 600), (0, 0))
+  with_logs(() => {
+    reference = closely_read_dip(first_close_dip, charges.0)
+    expect findings(reference, closely_read_dip(second_close_dip, charges.1)) == [
+      "Probe dropouts: none",
+      "Probe dropouts: none",
+      "0:00-8:00 0:00-8:00 no clear difference (-0.3°/min)",
+      "8:00-10:00 8:00-10:00 no clear difference (+0.9°/min)",
+    ]
+  })
+}
+
 // Falls to 100 degrees at 1:20, and then gains 12 degrees a minute.
 fn turning(time: F64) -> F64 { max(120.0 - time / 4.0, 84.0 + time / 5.0) }
 

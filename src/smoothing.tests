@@ -84,6 +84,24 @@ test "nothing in the dip changes a later rate, or how far it may be off" (
   }
 }
 
+test "a rate and how far it may be off are the same whenever the log's clock was started" (
+  dip: List<(u16, u8)>,
+  pace: Pace,
+  seed: u8,
+  charge: i32,
+) {
+  from_zero = probe_with_dip(dip + List.filled_by(120, i => (u16(8 * i), u8(100))), pace, seed)
+  (log, end) = (from_zero.log, from_zero.log.events.end + charge)
+  readings = log.readings.map(reading => Reading { ..reading, time: reading.time + charge })
+  shifted = Probe(RoastLog { ..log, events: Events { charge, first_crack: end, end }, readings })
+  for start in 0..=420 by 60 {
+    window = seconds(start, start + 60)
+    moved = Span { start: window.start + charge, end: window.end + charge }
+    expect measure(shifted, moved)
+      == measure(from_zero, window).map(measured => Measurement { ..measured, window: moved })
+  }
+}
+
 test "nothing leaks across a dropout" {
   probe = probe_of(200, 300, time => {
     if time == 100.0 { return none }
