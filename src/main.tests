@@ -16,6 +16,16 @@ fn with_logs(scene: fn()) {
   scenarios.run(main, autostart: false, files: files, scene)
 }
 
+// How a report starts if the reference is ref.csv, and has no dropouts.
+const steady_reference = """
+  Reference: ref.csv
+    First crack: 8:00 after charge
+    Development: 2:00 after first crack
+    Probe dropouts: none
+
+
+  """
+
 test "the report says where a batch was slower, faster and unknown" with scenarios {
   expected = """
     Reference: good
@@ -107,6 +117,88 @@ test "--window sets how far to either side a change is blurred" with scenarios {
     )
     expect run_command("good jump").stdout.contains("3:30-5:00  faster")
     expect run_command("good jump --window 30").stdout.contains("4:00-4:30  faster by 60.0")
+  })
+}
+
+test "--rows, --step and --window work together" with scenarios {
+  expected = """
+    Batch: eased.csv
+      First crack: 8:00, the same as the reference
+      Development: 2:00, the same as the reference
+      Probe dropouts: none
+
+      Charge to first crack, stretched to line up:
+        reference  batch      the batch's rate of rise
+        0:00-4:00  0:00-4:00  no clear difference (-0.2°/min)
+        4:00-8:00  4:00-8:00  slower by 5.8°/min
+
+        reference  batch      ref °/min  batch °/min  difference  margin
+        0:00-1:00  0:00-1:00       12.0         12.0         0.0     1.0
+        1:00-2:00  1:00-2:00       12.0         12.0         0.0     1.0
+        2:00-3:00  2:00-3:00       12.0         12.0         0.0     1.0
+        3:00-4:00  3:00-4:00       12.0         11.1        -0.9     1.0
+        4:00-5:00  4:00-5:00       12.0          6.9        -5.1     1.0  slower
+        5:00-6:00  5:00-6:00       12.0          6.0        -6.0     1.0  slower
+        6:00-7:00  6:00-7:00       12.0          6.0        -6.0     1.0  slower
+        7:00-8:00  7:00-8:00       12.0          6.0        -6.0     1.0  slower
+
+      After first crack, until either roast ends:
+        reference   batch       the batch's rate of rise
+        8:00-10:00  8:00-10:00  slower by 6.0°/min
+
+        reference   batch       ref °/min  batch °/min  difference  margin
+        8:00-9:00   8:00-9:00        12.0          6.0        -6.0     1.0  slower
+        9:00-10:00  9:00-10:00       12.0          6.0        -6.0     1.0  slower
+
+    """
+  with_logs(() => {
+    write_file("ref.csv", full_log(climbing))
+    write_file("eased.csv", full_log(time => min(climbing(time), 124.0 + time / 10.0)))
+    expect run_command("ref.csv eased.csv --rows --step 60 --window 120")
+      == CommandResult { stdout: steady_reference + expected }
+  })
+}
+
+test "--rows shows the tolerance as the margin, and a row for each probe's dropout" with scenarios {
+  expected = """
+    Reference: ref.csv
+      First crack: 8:00 after charge
+      Development: 2:00 after first crack
+      Probe dropouts: 3:00-4:00
+
+    Batch: batch.csv
+      First crack: 8:00, the same as the reference
+      Development: 2:00, the same as the reference
+      Probe dropouts: 3:30-4:30
+
+      Charge to first crack, stretched to line up:
+        reference  batch      the batch's rate of rise
+        0:00-3:00  0:00-3:00  no clear difference (0.0°/min)
+        3:00-3:30  3:00-3:30  unknown: reference probe dropped out
+        3:30-4:00  3:30-4:00  unknown: both probes dropped out
+        4:00-4:30  4:00-4:30  unknown: batch probe dropped out
+        4:30-8:00  4:30-8:00  no clear difference (0.0°/min)
+
+        reference  batch      ref °/min  batch °/min  difference  margin
+        0:00-3:00  0:00-3:00       12.0         12.0         0.0     2.5
+        3:00-3:30  3:00-3:30          ?            ?           ?          unknown
+        3:30-4:00  3:30-4:00          ?            ?           ?          unknown
+        4:00-4:30  4:00-4:30          ?            ?           ?          unknown
+        4:30-8:00  4:30-8:00       12.0         12.0         0.0     2.5
+
+      After first crack, until either roast ends:
+        reference   batch       the batch's rate of rise
+        8:00-10:00  8:00-10:00  no clear difference (0.0°/min)
+
+        reference   batch       ref °/min  batch °/min  difference  margin
+        8:00-10:00  8:00-10:00       12.0         12.0         0.0     2.5
+
+    """
+  with_logs(() => {
+    write_file("ref.csv", log_at(every_few(10, 0, 180) + every_few(10, 240, 600), 480, climbing))
+    write_file("batch.csv", log_at(every_few(10, 0, 210) + every_few(10, 270, 600), 480, climbing))
+    expect run_command("ref.csv batch.csv --rows --step 120 --tolerance 2.5")
+      == CommandResult { stdout: expected }
   })
 }
 
@@ -240,12 +332,46 @@ test "a refused reference ends the run" with scenarios {
   })
 }
 
+test "a reference that lacks charge is refused" with scenarios {
+  with_logs(() => {
+    write_file("uncharged", full_log(climbing).replace("charge", ""))
+    run = run_command("uncharged good")
+    expect run.exit_code == 1 and run.stdout.is_empty()
+    expect run.stderr.contains("uncharged is refused: charge isn't marked")
+  })
+}
+
 test "a refused or unreadable batch doesn't hold up the others" with scenarios {
   with_logs(() => {
     stdout = run_command("good batch").stdout
     stderr = "{no_crack}roastcmp: absent: no such file or folder\n"
     expect run_command("good uncracked absent batch")
       == CommandResult { exit_code: 1, stdout, stderr }
+  })
+}
+
+test "a quicker batch is compared after one that lacks first crack" with scenarios {
+  expected = """
+    Batch: quick.csv
+      First crack: 6:40, 1:20 earlier than the reference
+      Development: 1:40, 0:20 shorter than the reference
+      Probe dropouts: none
+
+      Charge to first crack, stretched to line up:
+        reference  batch      the batch's rate of rise
+        0:00-8:00  0:00-6:40  faster by 3.0°/min
+
+      After first crack, until either roast ends:
+        reference  batch      the batch's rate of rise
+        8:00-9:40  6:40-8:20  faster by 3.0°/min
+
+    """
+  with_logs(() => {
+    write_file("ref.csv", full_log(climbing))
+    write_file("uncracked", full_log(climbing).replace("first crack", ""))
+    write_file("quick.csv", log_at(every_few(10, 0, 500), 400, time => 100.0 + time / 4.0))
+    expect run_command("ref.csv uncracked quick.csv")
+      == CommandResult { exit_code: 1, stdout: steady_reference + expected, stderr: no_crack }
   })
 }
 
@@ -279,10 +405,76 @@ test "a Latin-1 note doesn't garble a UTF-8 header" with scenarios {
   })
 }
 
+// A spreadsheet's export, with decimal commas. It gains `rate` degrees a minute.
+fn exported(rate: F64, separator: Str) -> Text {
+  var text = "Event;ET;BT (°C);Time (mm:ss)\r\n"
+  for time in 0..=600 by 10 {
+    event = match time {
+      0 => "CHARGE"
+      480 => "FCs"
+      600 => "Drop"
+      else => ""
+    }
+
+    degrees = (100.0 + rate * F64(time) / 60.0).to_fixed(1).replace(".", ",")
+    text.add("{event};230;{degrees};{timeline.clock(time * second)}\r\n")
+  }
+
+  text.replace(";", separator)
+}
+
+test "exports with semicolons or bars are compared like any log" with scenarios {
+  expected = """
+    Batch: semicolons.csv
+      First crack: 8:00, the same as the reference
+      Development: 2:00, the same as the reference
+      Probe dropouts: none
+
+      Charge to first crack, stretched to line up:
+        reference  batch      the batch's rate of rise
+        0:00-8:00  0:00-8:00  faster by 3.0°/min
+
+      After first crack, until either roast ends:
+        reference   batch       the batch's rate of rise
+        8:00-10:00  8:00-10:00  faster by 3.0°/min
+
+    Batch: bars.csv
+      First crack: 8:00, the same as the reference
+      Development: 2:00, the same as the reference
+      Probe dropouts: 3:10-3:30
+
+      Charge to first crack, stretched to line up:
+        reference  batch      the batch's rate of rise
+        0:00-3:10  0:00-3:10  slower by 3.0°/min
+        3:10-3:30  3:10-3:30  unknown: batch probe dropped out
+        3:30-8:00  3:30-8:00  slower by 3.0°/min
+
+      After first crack, until either roast ends:
+        reference   batch       the batch's rate of rise
+        8:00-10:00  8:00-10:00  slower by 3.0°/min
+
+    """
+  with_logs(() => {
+    write_file("ref.csv", full_log(climbing))
+    write_file("semicolons.csv", exported(15.0, ";"))
+    write_file("bars.csv", exported(9.0, "|").replace("130,0|3:20", "n/a|3:20"))
+    expect run_command("ref.csv semicolons.csv bars.csv")
+      == CommandResult { stdout: steady_reference + expected }
+  })
+}
+
 test "a wrong command line exits with 2" with scenarios {
   with_logs(() => {
     arguments = each("", "good", "good batch --step 0", "good batch --tolerance -1")
     expect run_command(arguments).exit_code == 2
+  })
+}
+
+test "a step is at least 10 seconds" with scenarios {
+  with_logs(() => {
+    expect run_command("good batch --step 10").exit_code == 0
+    run = run_command("good batch --step 9")
+    expect run.exit_code == 2 and run.stdout.is_empty() and run.stderr.contains("step")
   })
 }
 
@@ -1057,6 +1249,50 @@ test "an average needs both of its milestones, in order and 5 seconds apart" wit
       == ["15.0 15.0 0.0", "12.0 12.0 0.0", "8.0 8.4 +0.4"]
     expect average_cells(plan, planned_log(484, 190.6))
       == ["15.0 15.0 0.0", "12.0 12.0 0.0", "8.0 ? ?"]
+  })
+}
+
+test "a batch that's dropped at first crack has no last average, or time after it" with scenarios {
+  expected = """
+    Batch: pulled.csv
+      First crack: 8:00, the same as the reference
+      Development: 0:00, 2:00 shorter than the reference
+      Probe dropouts: none
+
+      Milestones:
+        milestone      reference  batch  difference  ref °  batch °  difference
+        charge              0:00   0:00        0:00  100.0    100.0         0.0
+        turning point       0:00   0:00        0:00  100.0    100.0         0.0
+        dry end             4:10   4:10        0:00  150.0    150.0         0.0
+        first crack         8:00   8:00        0:00  196.0    196.0         0.0
+        drop               10:00   8:00       -2:00  220.0    196.0       -24.0
+
+      Stages:
+        stage        reference  batch  difference  ref %  batch %  difference
+        drying            4:10   4:10        0:00   41.7     52.1       +10.4
+        browning          3:50   3:50        0:00   38.3     47.9        +9.6
+        development       2:00   0:00       -2:00   20.0      0.0       -20.0
+
+      Average rate of rise:
+        span                      ref °/min  batch °/min  difference
+        turning point to dry end       12.0         12.0         0.0
+        dry end to first crack         12.0         12.0         0.0
+        first crack to drop            12.0            ?           ?
+
+      Charge to first crack, stretched to line up:
+        reference  batch      the batch's rate of rise
+        0:00-8:00  0:00-8:00  no clear difference (0.0°/min)
+
+      After first crack, until either roast ends:
+        nothing to compare
+
+    """
+  pulled = log_at(every_few(10, 0, 480), 480, climbing).replace("first crackdrop", "drop")
+  with_logs(() => {
+    write_file("ref.csv", full_log(climbing))
+    write_file("pulled.csv", "{pulled}480,,first crack\n")
+    expect run_command("ref.csv pulled.csv --averages")
+      == CommandResult { stdout: steady_reference + expected }
   })
 }
 

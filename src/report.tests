@@ -330,6 +330,10 @@ test "half of a tenth is rounded away from zero, whichever side floats put it on
   expect charge_degrees(100.06, 100.04) == "100.1 100.0 0.0"
 }
 
+test "a temperature that's a hair under a half is rounded down" {
+  expect charge_degrees(200.0, 200.0499996) == "200.0 200.0 0.0"
+}
+
 test "percentages that differ by half of a tenth are rounded apart, though neither is exact" {
   // Drying takes 200 1/3 of 600 seconds, and then 401 4/15 of 1200.
   logs = ["200,149 201,152,fc 600,,drop", "401,149.6 402,151.1,fc 1200,,drop"]
