@@ -1,6 +1,7 @@
 // Decides where a log's probe dropped out, and where else its curve is unknown.
 part proofs/probe
 
+import ./dip
 import ./lasting_noise
 import ./roast_log { Events, Reading, RoastLog }
 import ./timeline { Millis, Span, Time, minute, second }
@@ -10,10 +11,6 @@ const longest_trusted_gap: Millis = 90 * second
 
 // This many like gaps in a row are a pace that the logger chose.
 const steady_run = 5
-
-// The temperature dips and turns after charge, too sharply for sparse readings to follow.
-pub const dip_length: Millis = 2 * minute
-const longest_gap_in_dip: Millis = 12 * second
 
 // With fewer samples than this, an estimate of the noise is often far too low.
 const enough_noise_samples = 20
@@ -97,7 +94,7 @@ pub fn Probe.new(take log: RoastLog) -> Probe {
 // the roast. Returns none if there's too little of that to go by.
 fn Probe.readings_after_dip(self) -> [Reading]? {
   roast = @log.readings_in(@log.events.roast())
-  later = roast[roast.partition_point(reading => reading.time < @log.events.charge + dip_length)..]
+  later = roast[roast.partition_point(reading => reading.time < dip.end(@log.events))..]
   if later.size < fewest_readings_for_noise { return none }
 
   var worked: Millis = 0
@@ -114,7 +111,7 @@ fn Probe.readings_after_dip(self) -> [Reading]? {
 // nothing has shown that its extra readings have noise of their own, so they're taken to share it.
 pub fn Probe.variance_at(self, readings: [Reading], index: Int) -> F64 {
   variance = @effective_scatter.powi(2)
-  if readings[index].time >= @log.events.charge + dip_length { return variance }
+  if readings[index].time >= dip.end(@log.events) { return variance }
   (first, last) = (max(index - 1, 0), min(index + 1, readings.size - 1))
   gap = F64(readings[last].time - readings[first].time) / F64(last - first)
   variance * max(F64(min(@noise_gap, lasting_noise.longest_noise)) / gap, 1.0)
@@ -374,8 +371,8 @@ fn Probe.may_hide_turn(self, gap: Span) -> Bool {
       or @log.events.dip_is_missed_between(gap.start, gap.end))
 
   Events { charge, first_crack, end, dry_end: _, has_drop: _ } = @log.events
-  misses_dip = gap.length() > longest_gap_in_dip and gap.start < charge + dip_length
-  misses_dip or [charge, first_crack, end].any(time => gap.start < time < gap.end)
+  dip.is_missed_by(gap, @log.events)
+    or [charge, first_crack, end].any(time => gap.start < time < gap.end)
 }
 
 // Returns the readings that give the curve over the span, or none if any of it is unknown.

@@ -1,5 +1,5 @@
 // Measures a smoothed rate of rise, as the slope of the straight line that best fits a window.
-import ./missed_bend
+import ./dip
 import ./probe { Probe }
 import ./roast_log { Reading }
 import ./timeline { Millis, Span, Time, minute }
@@ -78,7 +78,7 @@ pub spec fn Measurement.is_from(self, probe: Probe) -> Bool {
     })
     and @rate == per_minute(fitted_slope(readings, @window))
     and identical(@noise, standard_error(readings, @window, probe))
-    and identical(@missed_bend, missed_bend.allowance(probe.log, @window))
+    and identical(@missed_bend, dip.bend_allowance(probe.log, @window))
 }
 
 // Returns none if the curve is unknown anywhere in the window.
@@ -91,7 +91,7 @@ pub fn measure(probe: Probe, window: Span) -> Measurement? {
   Measurement {
     rate: per_minute(fitted_slope(readings, window)),
     noise: standard_error(readings, window, probe),
-    missed_bend: missed_bend.allowance(probe.log, window),
+    missed_bend: dip.bend_allowance(probe.log, window),
     window,
   }
 }

@@ -1,8 +1,10 @@
-// Estimates how far a rate may be off in the dip, where the straight lines between readings cut
-// across the curve's bend. A bend is a second derivative, in degrees and milliseconds.
-import ./probe { dip_length }
-import ./roast_log { Reading, RoastLog }
-import ./timeline { Millis, Span, minute }
+// The dip after charge, where the temperature falls and turns too sharply for sparse readings to
+// follow. A bend is a second derivative, in degrees and milliseconds.
+import ./roast_log { Events, Reading, RoastLog }
+import ./timeline { Millis, Span, minute, second }
+
+const dip_length: Millis = 2 * minute
+const longest_gap: Millis = 12 * second
 
 // The bend may be a little sharper within a gap than it looks from either end.
 const headroom = 1.1
@@ -11,15 +13,24 @@ const headroom = 1.1
 // sign is less bend there than the next gaps lead up to. This many times the shortfall is allowed.
 const slow_start_factor = 5.0
 
-// Returns the allowance for the rate over this window, in degrees per minute.
-pub fn allowance(log: RoastLog, window: Span) -> F64 {
+// The time on the log's own clock at which the dip is taken to be over.
+pub fn end(events: Events) -> Millis { events.charge + dip_length }
+
+// The gap is between two readings that are too far apart to follow the dip.
+pub fn is_missed_by(gap: Span, events: Events) -> Bool {
+  gap.length() > longest_gap and gap.start < end(events)
+}
+
+// The straight lines between readings cut across the dip's bend. Returns how far that may put the
+// rate over this window off, in degrees per minute.
+pub fn bend_allowance(log: RoastLog, window: Span) -> F64 {
   readings = log.readings_in(log.events.roast())
-  end = min(window.end, log.events.charge + dip_length)
+  limit = min(window.end, end(log.events))
   after_start = readings.partition_point(reading => reading.time <= window.start)
   var total = 0.0
   for i in max(after_start, 1)..readings.size {
     gap = Span { start: readings[i - 1].time, end: readings[i].time }
-    if gap.start >= end { break }
+    if gap.start >= limit { break }
     total += sharpest_bend(readings, i) * pull_of_bend(gap, window)
   }
 
@@ -39,11 +50,11 @@ fn sharpest_bend(readings: [Reading], index: Int) -> F64 {
   }
 
   // The roast's first gap has only later readings to go by.
-  second = next_spaced(readings, last, spacing) else return 0.0
-  at_end = bend(first, last, second)
-  third = next_spaced(readings, second, spacing) else return at_end.abs()
-  later = bend(last, second, third)
-  latest = next_spaced(readings, third, spacing).map(next => bend(second, third, next)) else later
+  third = next_spaced(readings, last, spacing) else return 0.0
+  at_end = bend(first, last, third)
+  fourth = next_spaced(readings, third, spacing) else return at_end.abs()
+  later = bend(last, third, fourth)
+  latest = next_spaced(readings, fourth, spacing).map(next => bend(third, fourth, next)) else later
   expected = later + max(later - latest, 0.0)
   max(at_end.abs(), later.abs()) + slow_start_factor * max(expected - at_end, 0.0)
 }
