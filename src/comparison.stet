@@ -2,6 +2,7 @@
 part proofs/comparison
 
 import ./alignment { Aligned }
+import ./curve { Curve }
 import ./probe { Probe, any_overlaps }
 import ./smoothing { Measurement }
 import ./timeline { Millis, Span, Time, second }
@@ -21,22 +22,22 @@ pub type Outcome = measured(Rates) | unknown(Dropped)
 pub data Row { span: Aligned, outcome: Outcome }
 
 // The time before or after first crack. No window leaves its phase, so none blurs an event.
-pub data Phase { reference: read Probe, batch: read Probe, span: Aligned, resolution: Resolution }
-  where reference.log.events.roast().contains(span.reference),
-    batch.log.events.roast().contains(span.batch),
+pub data Phase { reference: read Curve, batch: read Curve, span: Aligned, resolution: Resolution }
+  where reference.probe.log.events.roast().contains(span.reference),
+    batch.probe.log.events.roast().contains(span.batch),
     span.reference.length() > 0 or span.batch.length() == 0
 
-// The rate is the probe's own, over a window that's centered on the row and takes all of it in, and
+// The rate is the curve's own, over a window that's centered on the row and takes all of it in, and
 // that crosses no event and no dropout.
-spec fn is_sound_rate(measured: Measurement, focus: Span, phase: Span, probe: Probe) -> Bool {
+spec fn is_sound_rate(measured: Measurement, focus: Span, phase: Span, curve: Curve) -> Bool {
   window = measured.window
-  measured.is_from(probe)
+  measured.is_from(curve)
     and window.start + window.end == focus.start + focus.end
     and window.contains(focus)
     and window.length() >= 5000
     and phase.start <= window.start
     and window.end <= phase.end
-    and probe.worked_throughout(window)
+    and curve.probe.worked_throughout(window)
 }
 
 // The span isn't empty, and is the same part of the phase in both logs.
@@ -50,8 +51,8 @@ spec fn Phase.is_lined_up(self, span: Aligned) -> Bool {
 // An unknown row blames just the probes that dropped out during it.
 spec fn Phase.is_sound(self, row: Row) -> Bool {
   @is_lined_up(row.span) and match row.outcome {
-    :unknown(dropped) => dropped.reference == @reference.dropped_during(row.span.reference)
-      and dropped.batch == @batch.dropped_during(row.span.batch)
+    :unknown(dropped) => dropped.reference == @reference.probe.dropped_during(row.span.reference)
+      and dropped.batch == @batch.probe.dropped_during(row.span.batch)
     :measured(rates) => is_sound_rate(
       rates.reference, row.span.reference, @span.reference, @reference,
     ) and is_sound_rate(rates.batch, row.span.batch, @span.batch, @batch)
@@ -64,7 +65,7 @@ spec fn Phase.batch_dropped_throughout(self, span: Span) -> Bool {
   @span.reference.contains(span) and every time: Time {
     if span.start <= time < span.end {
       end = min(@span.batch_time(time + 1) + 1, @span.batch.end)
-      @batch.dropped_during(Span { start: @span.batch_time(time), end })
+      @batch.probe.dropped_during(Span { start: @span.batch_time(time), end })
     }
   }
 }
@@ -72,18 +73,18 @@ spec fn Phase.batch_dropped_throughout(self, span: Span) -> Bool {
 // A probe that's blamed for a row was out for all of it.
 spec fn Phase.blames_fairly(self, row: Row) -> Bool {
   :unknown(dropped) = row.outcome else return true
-  (not dropped.reference or @reference.dropped_throughout(row.span.reference))
+  (not dropped.reference or @reference.probe.dropped_throughout(row.span.reference))
     and (not dropped.batch or @batch_dropped_throughout(row.span.reference))
 }
 
 // Each probe was out for all of the span, or for none of it.
 spec fn Phase.is_blamed_evenly(self, span: Span) -> Bool {
-  (not @reference.dropped_during(span) or @reference.dropped_throughout(span))
-    and (not @batch.dropped_during(@span.part(span).batch) or @batch_dropped_throughout(span))
+  (not @reference.probe.dropped_during(span) or @reference.probe.dropped_throughout(span))
+    and (not @batch.probe.dropped_during(@span.part(span).batch) or @batch_dropped_throughout(span))
 }
 
 spec fn Phase.both_know(self, span: Span) -> Bool {
-  @reference.knows(span) and @batch.knows(@span.part(span).batch)
+  @reference.probe.knows(span) and @batch.probe.knows(@span.part(span).batch)
 }
 
 // Both curves are known throughout the span, which lasts 5 seconds or more in both logs.
@@ -98,7 +99,7 @@ spec fn Phase.can_measure(self, span: Span) -> Bool {
 spec fn Phase.is_clear(self, span: Span) -> Bool {
   if not @can_measure(span) { return false }
   batch = @span.part(span).batch
-  @batch.knows(Span { start: batch.start, end: min(batch.end + 1, @span.batch.end) })
+  @batch.probe.knows(Span { start: batch.start, end: min(batch.end + 1, @span.batch.end) })
 }
 
 spec fn Phase.has_no_clear_time(self, span: Span) -> Bool {
@@ -165,29 +166,31 @@ fn Phase.unknown_spans(self) -> List<Span> {
 
   claim every span: Span {
     if @span.reference.contains(span) and span.start < span.end and not any_overlaps(result, span) {
-      @reference.knows(span)
-        and (@span.part(span).batch.length() == 0 or @batch.knows(@span.part(span).batch))
+      @reference.probe.knows(span)
+        and (@span.part(span).batch.length() == 0 or @batch.probe.knows(@span.part(span).batch))
     }
   }
 
   claim every span: Span {
     if @span.reference.contains(span)
         and span.start < span.end
-        and @reference.dropped_during(span) {
-      any each in result { each.overlaps(span) and @reference.dropped_throughout(each) }
+        and @reference.probe.dropped_during(span) {
+      any each in result {
+        each.overlaps(span) and @reference.probe.dropped_throughout(each)
+      }
     }
   }
 
   claim every span: Span {
     if @span.reference.contains(span)
         and span.start < span.end
-        and @batch.dropped_during(@span.part(span).batch) {
+        and @batch.probe.dropped_during(@span.part(span).batch) {
       any each in result { each.overlaps(span) and @batch_dropped_throughout(each) }
     }
   }
 
-  var unknown = @reference.unknown_spans()
-  lost = @batch.unknown_spans()
+  var unknown = @reference.probe.unknown_spans()
+  lost = @batch.probe.unknown_spans()
   for at, whole in lost {
     invariant every span: Span {
       if @is_clear(span) { not any_overlaps(unknown, span) }
@@ -197,7 +200,7 @@ fn Phase.unknown_spans(self) -> List<Span> {
       if @span.reference.contains(span)
           and span.start < span.end
           and not any_overlaps(unknown, span) {
-        @reference.knows(span)
+        @reference.probe.knows(span)
           and (@span.part(span).batch.length() == 0
             or not any_overlaps(lost[..at], @span.part(span).batch))
       }
@@ -205,7 +208,8 @@ fn Phase.unknown_spans(self) -> List<Span> {
 
     invariant every span: Span {
       if @span.reference.contains(span) and span.start < span.end and any done in lost[..at] {
-        @span.part(span).batch.intersection(done) is not none and @batch.dropped_throughout(done)
+        @span.part(span).batch.intersection(done) is not none
+          and @batch.probe.dropped_throughout(done)
       } {
         any each in unknown { each.overlaps(span) and @batch_dropped_throughout(each) }
       }
@@ -321,8 +325,8 @@ fn Phase.measure_row(self, focus: Span, section: Span) -> Row {
   }
 
   dropped = Dropped {
-    reference: @reference.has_dropout_in(span.reference),
-    batch: @batch.has_dropout_in(span.batch),
+    reference: @reference.probe.has_dropout_in(span.reference),
+    batch: @batch.probe.has_dropout_in(span.batch),
   }
 
   Row { span, outcome: :unknown(dropped) }

@@ -1,20 +1,20 @@
-import ./helpers { Burst, flaky_probe, probe_of, seconds }
+import ./helpers { Burst, flaky_curve, curve_of, seconds }
 import ./roast_log
 
-fn rows_in(span: Aligned, reference: Probe, batch: Probe, step: Int = 30) -> List<Row> {
+fn rows_in(span: Aligned, reference: Curve, batch: Curve, step: Int = 30) -> List<Row> {
   resolution = Resolution { step: step * second, window: 60 * second }
   Phase { reference, batch, span, resolution }.rows()
 }
 
-fn rows_before_crack(reference: Probe, batch: Probe) -> List<Row> {
-  rows_in(alignment.before_crack(reference.log.events, batch.log.events), reference, batch)
+fn rows_before_crack(reference: Curve, batch: Curve) -> List<Row> {
+  rows_in(alignment.before_crack(reference.events(), batch.events()), reference, batch)
 }
 
-fn steady() -> Probe { probe_of(130, 200, time => 90.0 + time / 5.0) }
+fn steady() -> Curve { curve_of(130, 200, time => 90.0 + time / 5.0) }
 
 test "a stretched batch's rate is per minute of its own time" {
   // Once it's lined up, this batch has the reference's temperatures, but it took twice as long.
-  rows = rows_before_crack(steady(), probe_of(260, 400, time => 90.0 + time / 10.0))
+  rows = rows_before_crack(steady(), curve_of(260, 400, time => 90.0 + time / 10.0))
   expect rows.map(row => row.span.batch)
     == [seconds(0, 60), seconds(60, 120), seconds(120, 180), seconds(180, 260)]
   for row in rows {
@@ -25,22 +25,22 @@ test "a stretched batch's rate is per minute of its own time" {
 }
 
 test "the batch's window is stretched like its row" {
-  rows = rows_before_crack(steady(), probe_of(260, 400, time => 90.0 + time / 10.0))
+  rows = rows_before_crack(steady(), curve_of(260, 400, time => 90.0 + time / 10.0))
   expect rows[1].outcome is :measured(rates)
     and rates.reference.window == seconds(15, 75)
     and rates.batch.window == seconds(30, 150)
 }
 
 test "a change at first crack shows on neither the wrong side of it, nor late" {
-  batch = probe_of(130, 200, time => 90.0 + min(time, 130.0) / 5.0)
+  batch = curve_of(130, 200, time => 90.0 + min(time, 130.0) / 5.0)
   before = rows_before_crack(steady(), batch)
-  after = rows_in(alignment.after_crack(steady().log.events, batch.log.events), steady(), batch)
+  after = rows_in(alignment.after_crack(steady().events(), batch.events()), steady(), batch)
   expect before.count(row => row.outcome is :measured(rates) and rates.batch.rate == 12.0) == 4
   expect after.count(row => row.outcome is :measured(rates) and rates.batch.rate == 0.0) == 2
 }
 
 test "a flickering probe is blamed for just its dropouts, and the rest is measured if it can be" {
-  batch = probe_of(130, 200, time => {
+  batch = curve_of(130, 200, time => {
     if time == 50.0 or time == 54.0 { none } else { 90.0 + time / 5.0 }
   })
 
@@ -60,8 +60,8 @@ test "a flickering probe is blamed for just its dropouts, and the rest is measur
 }
 
 test "both probes are blamed only where their dropouts overlap" {
-  reference = probe_of(130, 200, time => if 40.0 < time < 70.0 { none } else { 90.0 + time / 5.0 })
-  batch = probe_of(130, 200, time => if 60.0 < time < 80.0 { none } else { 90.0 + time / 5.0 })
+  reference = curve_of(130, 200, time => if 40.0 < time < 70.0 { none } else { 90.0 + time / 5.0 })
+  batch = curve_of(130, 200, time => if 60.0 < time < 80.0 { none } else { 90.0 + time / 5.0 })
   unknown = rows_before_crack(reference, batch).filter(row => row.outcome is :unknown(_))
   expect unknown.map(row => (row.span.reference, row.outcome)) == [
     (seconds(40, 60), :unknown(Dropped { reference: true })),
@@ -71,14 +71,14 @@ test "both probes are blamed only where their dropouts overlap" {
 }
 
 test "the reference's dropout is named even where it takes up no time in the batch" {
-  reference = probe_of(130, 200, time => if time == 50.0 { none } else { 90.0 + time / 5.0 })
-  instant = Probe(roast_log.parse("time,bt,event\n0,90,charge\n0.01,91,fc"))
+  reference = curve_of(130, 200, time => if time == 50.0 { none } else { 90.0 + time / 5.0 })
+  instant = Curve(roast_log.parse("time,bt,event\n0,90,charge\n0.01,91,fc"))
   expect rows_before_crack(reference, instant).map(row => row.outcome)
     == [:unknown(Dropped {}), :unknown(Dropped { reference: true }), :unknown(Dropped {})]
 }
 
 test "a mistyped time that makes a huge gap is a single row" {
-  typo = probe_of(999_999_999_999, 40, time => 90.0 + time)
+  typo = curve_of(999_999_999_999, 40, time => 90.0 + time)
   expect rows_before_crack(typo, typo).size == 2
   expect rows_before_crack(typo, steady()).map(row => row.outcome)
     == [:unknown(Dropped {}), :unknown(Dropped { reference: true })]
@@ -89,22 +89,22 @@ test "with flaky probes, a dropout is unknown, and time far from any hole in a c
   reference_log: (List<Burst>, u16),
   batch_log: (List<Burst>, u16),
 ) {
-  reference = flaky_probe(reference_log.0, reference_log.1)
-  batch = flaky_probe(batch_log.0, batch_log.1)
-  (a, b) = (reference.log.events, batch.log.events)
+  reference = flaky_curve(reference_log.0, reference_log.1)
+  batch = flaky_curve(batch_log.0, batch_log.1)
+  (a, b) = (reference.events(), batch.events())
   for phase in [alignment.before_crack(a, b), alignment.after_crack(a, b)] {
     var batch_reached = phase.batch.start
     for row in rows_in(phase, reference, batch, step: 15) {
       expect row.span.batch.start == batch_reached
       batch_reached = row.span.batch.end
       if row.outcome is :measured(_) {
-        expect not reference.dropouts().any(dropout => dropout.overlaps(row.span.reference))
-        expect not batch.dropouts().any(dropout => dropout.overlaps(row.span.batch))
+        expect not reference.probe.dropouts().any(dropout => dropout.overlaps(row.span.reference))
+        expect not batch.probe.dropouts().any(dropout => dropout.overlaps(row.span.batch))
       } else if 2 * phase.batch.length() >= phase.reference.length() {
         for start in row.span.reference.start..row.span.reference.end - 12_000 by 3000 {
           part = phase.part(Span { start, end: start + 12_000 })
-          expect reference.curve_over(part.reference) is none
-            or batch.curve_over(part.batch) is none
+          expect reference.probe.curve_over(part.reference) is none
+            or batch.probe.curve_over(part.batch) is none
         }
       }
     }
@@ -116,12 +116,13 @@ test "with flaky probes, a dropout is unknown, and time far from any hole in a c
 test "between readings on either side of an event, the rate is unknown and no probe is blamed" {
   var text = "time,bt,event\n0,,charge\n130,,fc\n200,,drop\n"
   for time in 0..=205 by 5 { text.add("{time - 2},{90 + time / 5}\n") }
-  offbeat = Probe(roast_log.parse(text))
+  offbeat = Curve(roast_log.parse(text))
   (reference, batch) = each((offbeat, steady()), (steady(), offbeat))
   rows = rows_before_crack(reference, batch)
-    + rows_in(alignment.after_crack(reference.log.events, batch.log.events), reference, batch)
+    + rows_in(alignment.after_crack(reference.events(), batch.events()), reference, batch)
   unknown = rows.filter(row => row.outcome is :unknown(_))
   expect unknown.map(row => row.span.reference)
     == [seconds(0, 3), seconds(128, 130), seconds(130, 133), seconds(198, 200)]
-  expect unknown.all(row => row.outcome == :unknown(Dropped {})) and offbeat.dropouts().is_empty()
+  expect unknown.all(row => row.outcome == :unknown(Dropped {}))
+    and offbeat.probe.dropouts().is_empty()
 }

@@ -1,7 +1,7 @@
-import ./helpers { climb, every_few, probe_at, seconds }
+import ./helpers { climb, every_few, curve_at, seconds }
 
 fn allowance_for(times: [Int], window: Span, degrees_at: fn(F64) -> F64) -> F64 {
-  bend_allowance(probe_at(times, times[times.size - 1], degrees_at).log, window)
+  bend_allowance(curve_at(times, times[times.size - 1], degrees_at).probe.log, window)
 }
 
 fn dipping(time: F64) -> F64 { climb(time) + 135.0 * (-time / 25.0).exp() }

@@ -1,5 +1,6 @@
 // Builds logs for the other tests, with times in seconds.
 import random
+import ./curve { Curve }
 import ./probe { Probe }
 import ./roast_log { Events, Reading, RoastLog }
 import ./timeline { Span }
@@ -30,10 +31,10 @@ pub fn Dip.degrees_at(self, time: F64) -> F64 {
 }
 
 // Has a reading at each of the times, which are in milliseconds from charge. The last is the drop.
-pub fn probe_at(times: [Int], first_crack: Int, degrees_at: fn(F64) -> F64) -> Probe {
+pub fn curve_at(times: [Int], first_crack: Int, degrees_at: fn(F64) -> F64) -> Curve {
   readings = times.map(time => Reading { time, degrees: degrees_at(F64(time) / 1000.0) })
   events = Events { charge: 0, first_crack, end: times[times.size - 1], has_drop: true }
-  Probe(RoastLog { events, readings, missing: [], marks: [] })
+  Curve(RoastLog { events, readings, missing: [], marks: [] })
 }
 
 // A log with a row for each second from charge to `end`. All times but `charge` count from it.
@@ -51,8 +52,8 @@ pub fn log_text(first_crack: Int, end: Int, degrees_at: fn(F64) -> F64?) -> Text
   log_text_from(0, first_crack, end, degrees_at)
 }
 
-pub fn probe_of(first_crack: Int, end: Int, degrees_at: fn(F64) -> F64?) -> Probe {
-  Probe(roast_log.parse(log_text(first_crack, end, degrees_at)))
+pub fn curve_of(first_crack: Int, end: Int, degrees_at: fn(F64) -> F64?) -> Curve {
+  Curve(roast_log.parse(log_text(first_crack, end, degrees_at)))
 }
 
 // The rows are separated by spaces.
@@ -62,7 +63,7 @@ pub fn probe_from(rows: Str) -> Probe {
 
 // Gains 12 degrees a minute, with normal noise whose standard deviation is `noise`. It has a
 // reading every `gap` seconds, and ends at first crack.
-pub fn noisy_probe(seed: u64, noise: F64, gap: Int, end: Int) -> Probe {
+pub fn noisy_curve(seed: u64, noise: F64, gap: Int, end: Int) -> Curve {
   var rng = random.new(seed), readings = List<Reading>()
   for time in 0..=end by gap {
     degrees = 90.0 + F64(time) / 5.0 + noise * rng.normal()
@@ -70,7 +71,7 @@ pub fn noisy_probe(seed: u64, noise: F64, gap: Int, end: Int) -> Probe {
   }
 
   events = Events { charge: 0, first_crack: end * 1000, end: end * 1000 }
-  Probe(RoastLog { events, readings, missing: [], marks: [] })
+  Curve(RoastLog { events, readings, missing: [], marks: [] })
 }
 
 // How a logger makes one value's noise last for several readings.
@@ -78,7 +79,7 @@ pub type Filter = repeats | averages
 
 // A ten-minute roast with a steep dip, which ends at first crack. It has a reading every `gap`
 // milliseconds, and each value's noise lasts for `count` of them.
-pub fn filtered_probe(seed: Int, noise: F64, gap: Int, filter: Filter, count: Int) -> Probe {
+pub fn filtered_curve(seed: Int, noise: F64, gap: Int, filter: Filter, count: Int) -> Curve {
   var rng = random.new(u64(seed)), raw = List<F64>(), readings = List<Reading>()
   for tick in -count..=600_000 / gap {
     time = F64(max(tick, 0) * gap) / 1000.0
@@ -93,7 +94,7 @@ pub fn filtered_probe(seed: Int, noise: F64, gap: Int, filter: Filter, count: In
   }
 
   events = Events { charge: 0, first_crack: 600_000, end: 600_000 }
-  Probe(RoastLog { events, readings, missing: [], marks: [] })
+  Curve(RoastLog { events, readings, missing: [], marks: [] })
 }
 
 // What a logger does next: take a run of readings, write a missing one, or write nothing for a
@@ -102,7 +103,7 @@ pub type Burst = readings(count: Few, gain: i8) | missing | silence(Few)
 pub type Few = Int where 1 <= it <= 40
 
 // First crack may fall between readings, in a dropout or after the last row.
-pub fn flaky_probe(bursts: [Burst], crack_millis: u16, charge: Int = 0) -> Probe {
+pub fn flaky_curve(bursts: [Burst], crack_millis: u16, charge: Int = 0) -> Curve {
   crack = F64(charge * 1000 + Int(crack_millis) + 1) / 1000.0
   var text = "time,bt,event\n{charge},,charge\n{crack},,fc\n", time = charge
   for burst in bursts {
@@ -119,12 +120,12 @@ pub fn flaky_probe(bursts: [Burst], crack_millis: u16, charge: Int = 0) -> Probe
     }
   }
 
-  Probe(roast_log.parse(text))
+  Curve(roast_log.parse(text))
 }
 
 // A short log that climbs unevenly through 150 or 300 degrees. It has ties, shared times, missing
 // readings, spikes and long gaps, and its events may fall anywhere.
-pub fn rough_probe(seed: Int) -> Probe {
+pub fn rough_curve(seed: Int) -> Curve {
   var rng = random.new(u64(seed)), time = 0
   charge = rng.below(8)
   crack = charge + 1 + rng.below(120)
@@ -144,5 +145,5 @@ pub fn rough_probe(seed: Int) -> Probe {
     time += if rng.below(60) == 0 { 13 } else { rng.below(5) }
   }
 
-  probe_from(rows)
+  Curve(probe_from(rows).log)
 }

@@ -3,7 +3,7 @@ import cli
 import io
 import printf
 import ./comparison { Resolution }
-import ./probe { Probe }
+import ./curve { Curve }
 import ./report
 import ./roast_log
 import ./timeline { second }
@@ -59,7 +59,7 @@ fn decode(bytes: [u8]) -> Text {
 }
 
 // Explains on standard error why a file can't be used, and then returns none.
-fn load(file: cli.File) -> Probe? {
+fn load(file: cli.File) -> Curve? {
   bytes = io.read(file.path()) catch e {
     complain("{e.unquoted()}")
     return none
@@ -70,7 +70,7 @@ fn load(file: cli.File) -> Probe? {
     return none
   }
 
-  Probe(log)
+  Curve(log)
 }
 
 fn shown_name(file: cli.File) -> Text { printf.replace_control_chars(file.text()) }

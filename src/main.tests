@@ -493,7 +493,7 @@ test "a damaged log is refused or compared, and never crashes the program" (
     return
   }
 
-  (damaged, good) = (Probe(log), Probe(roast_log.parse(intact)))
+  (damaged, good) = (Curve(log), Curve(roast_log.parse(intact)))
   resolution = Resolution { step: 10 * second, window: 20 * second }
   settings = report.Settings { resolution, tolerance: 1.0, shows_rows: true }
   expect report.on_batch("a", good, damaged, settings).contains("After first crack")

@@ -1,4 +1,4 @@
-import ./helpers { probe_from, rough_probe }
+import ./helpers { probe_from, rough_curve }
 
 fn found_in(rows: Str, chosen: F64? = none) -> Milestones { find(probe_from(rows), chosen) }
 
@@ -169,7 +169,7 @@ fn expect_at(probe: Probe, found: Milestone?, modeled: Point?) {
 
 test "milestones agree with a plain model" {
   for seed in 0..2000 {
-    probe = rough_probe(seed)
+    probe = rough_curve(seed).probe
     (found, events) = (find(probe, none), probe.log.events)
     (turn, reached) = model_turn_and_dry_end(probe)
     marked = events.dry_end.map(time => model_point(probe, time))
@@ -245,7 +245,7 @@ fn expect_average(found: Average?, modeled: F64?) {
 
 test "averages agree with a plain model" {
   for seed in 0..2000 {
-    probe = rough_probe(seed)
+    probe = rough_curve(seed).probe
     (found, events) = (find(probe, none).averages(probe), probe.log.events)
     (turn, reached) = model_turn_and_dry_end(probe)
     dry = events.dry_end.map(time => model_point(probe, time)) else reached

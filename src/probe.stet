@@ -2,9 +2,8 @@
 part proofs/probe
 
 import ./dip
-import ./lasting_noise
 import ./roast_log { Events, Reading, RoastLog }
-import ./timeline { Millis, Span, Time, minute, second }
+import ./timeline { Millis, Span, Time, second }
 
 // A log with hardly any readings would otherwise make any gap look usual.
 const longest_trusted_gap: Millis = 90 * second
@@ -12,27 +11,8 @@ const longest_trusted_gap: Millis = 90 * second
 // This many like gaps in a row are a pace that the logger chose.
 const steady_run = 5
 
-// With fewer samples than this, an estimate of the noise is often far too low.
-const enough_noise_samples = 20
-
-// Wobbles overlap, so it takes five to be worth one sample.
-const enough_wobbles = 5 * enough_noise_samples
-
-// Less of a roast than this after its dip would often make a noisy probe look quiet.
-const fewest_readings_for_noise = 5
-const shortest_time_for_noise: Millis = 2 * minute
-
 // `usual_gap` is the median time between readings during the roast, or 0 if there are too few.
-// `scatter` is the standard deviation of a reading's own noise, in degrees. `effective_scatter`
-// adds an allowance for noise that lasts. `noise_gap` is the median time between readings after the
-// dip, if both were estimated from those alone, and otherwise 0.
-pub type Probe {
-  pub readonly log: RoastLog,
-  pub readonly usual_gap: Millis,
-  pub readonly scatter: F64,
-  pub readonly effective_scatter: F64,
-  pub readonly noise_gap: Millis,
-}
+pub type Probe { pub readonly log: RoastLog, pub readonly usual_gap: Millis }
   claim is_median(@usual_gap, gap_lengths(@log.readings, @log.events))
 
 // The lengths of the gaps between readings that are at least partly between charge and the end.
@@ -51,11 +31,11 @@ spec fn is_median(middle: Int, values: [Int]) -> Bool {
 }
 
 // The time from the reading before `index` to the one at it.
-fn gap_before(readings: [Reading], index: Int) -> Span {
+pub fn gap_before(readings: [Reading], index: Int) -> Span {
   Span { start: readings[index - 1].time, end: readings[index].time }
 }
 
-fn gaps(readings: [Reading]) -> List<Span> {
+pub fn gaps(readings: [Reading]) -> List<Span> {
   claim result.size == max(readings.size - 1, 0)
   claim every i, gap in result {
     gap.start == readings[i].time and gap.end == readings[i + 1].time
@@ -66,7 +46,7 @@ fn gaps(readings: [Reading]) -> List<Span> {
   spans
 }
 
-fn median(take values: List<Millis>) -> Millis {
+pub fn median(take values: List<Millis>) -> Millis {
   claim is_median(result, old values)
 
   values.sort()
@@ -80,123 +60,7 @@ pub fn Probe.new(take log: RoastLog) -> Probe {
   lengths = gaps(log.readings).filter(gap => gap.overlaps(roast)).map(gap => gap.length())
   proof lengths_agree(log.readings, log.events, gaps(log.readings))
   usual_gap = median(lengths)
-  var probe = Probe { log, usual_gap, scatter: 0.0, effective_scatter: 0.0, noise_gap: 0 }
-  after_dip = probe.readings_after_dip()
-  readings = after_dip else probe.log.readings_in(roast)
-  (scatter, wobble) = (probe.estimate_scatter(readings), probe.estimate_wobble(readings))
-  probe.noise_gap = after_dip.map(later => median(gaps(later).map(gap => gap.length()))) else 0
-  probe.scatter = scatter
-  probe.effective_scatter = lasting_noise.effective_scatter(scatter, wobble)
-  probe
-}
-
-// The dip bends so sharply that it would pass for noise, so the noise is estimated from the rest of
-// the roast. Returns none if there's too little of that to go by.
-fn Probe.readings_after_dip(self) -> [Reading]? {
-  roast = @log.readings_in(@log.events.roast())
-  later = roast[roast.partition_point(reading => reading.time < dip.end(@log.events))..]
-  if later.size < fewest_readings_for_noise { return none }
-
-  var worked: Millis = 0
-  for i in 1..later.size {
-    gap = gap_before(later, i)
-    if not @has_dropout_in(gap) { worked += gap.length() }
-    if worked >= shortest_time_for_noise { return later }
-  }
-
-  none
-}
-
-// The noise's variance at the reading at `index`. If the dip is read more closely than the rest,
-// nothing has shown that its extra readings have noise of their own, so they're taken to share it.
-pub fn Probe.variance_at(self, readings: [Reading], index: Int) -> F64 {
-  variance = @effective_scatter.powi(2)
-  if readings[index].time >= dip.end(@log.events) { return variance }
-  (first, last) = (max(index - 1, 0), min(index + 1, readings.size - 1))
-  gap = F64(readings[last].time - readings[first].time) / F64(last - first)
-  variance * max(F64(min(@noise_gap, lasting_noise.longest_noise)) / gap, 1.0)
-}
-
-// How far the reading at `index` is above the line between its neighbors.
-fn bulge(readings: [Reading], index: Int) -> F64 {
-  (before, middle, after) = (readings[index - 1], readings[index], readings[index + 1])
-  share = F64(middle.time - before.time) / F64(after.time - before.time)
-  middle.degrees - before.degrees - share * (after.degrees - before.degrees)
-}
-
-// A smooth curve bulges alike at neighboring readings, so a change in bulge is mostly noise. Taking
-// the upper quartile ignores a sudden change of heat.
-fn Probe.estimate_scatter(self, readings: [Reading]) -> F64 {
-  var changes = List<F64>(), across_dropouts = List<F64>()
-  for i in 3..readings.size {
-    span = Span { start: readings[i - 3].time, end: readings[i].time }
-    change = (bulge(readings, i - 1) - bulge(readings, i - 2)).abs()
-    if @has_dropout_in(span) { across_dropouts.push(change) } else { changes.push(change) }
-  }
-
-  samples = usable_samples(changes, across_dropouts, enough_noise_samples)
-  if not 2 <= samples.size < enough_noise_samples { return quartile_scatter(samples) }
-  scatter_of_few(samples, readings[readings.size - 1].time - readings[0].time)
-}
-
-// For normal noise, the upper quartile of the changes in bulge is 2.57 standard deviations.
-fn quartile_scatter(changes: [F64]) -> F64 { percentile(changes, 75) / 2.57 }
-
-// `length` is the time that the changes in bulge were taken over.
-fn scatter_of_few(take changes: List<F64>, length: Millis) -> F64 {
-  // The first may hold the tail of a slow dip, so it counts for little more than the others, if
-  // there are enough of them.
-  if changes.size >= 5 and changes[1..].max() is some(most) {
-    changes[0] = min(changes[0], 1.25 * most)
-  }
-
-  // Among so few, a change of heat can be the quartile, but moves their mean square less. For
-  // normal noise, that's 5 variances.
-  count = F64(changes.size)
-  from_squares = (changes.sum(change => change * change) / (count - 1.0) / 5.0).sqrt()
-
-  // A handful may all be small by chance, above all in a short roast. These factors were chosen by
-  // simulation, so that noise is still a difference in at most 1 row in 50.
-  caution = 1.0 + (F64(minute) / F64(max(length, shortest_time_for_noise))).powi(2)
-  caution * min(
-    quartile_scatter(changes) * (1.0 + 1.0 / count),
-    from_squares * (1.0 + 4.0 / count.powi(3)),
-  )
-}
-
-// Repeated readings only wobble fully where the blocks line up with them, so a run starts about
-// once a second, and the percentile is a high one. For normal noise, it's 1.44 standard deviations.
-fn Probe.estimate_wobble(self, readings: [Reading]) -> F64 {
-  dropouts = @dropouts()
-  var wobbles = List<F64>(), across_dropouts = List<F64>(), due: Millis = @log.events.charge
-  for i, reading in readings {
-    if reading.time < due { continue }
-    due = reading.time + second
-    wobble = lasting_noise.first_wobble(readings[i..]) else continue
-    next = dropouts.partition_point(dropout => dropout.end <= wobble.span.start)
-    if dropouts.get(next) is some(dropout) and dropout.overlaps(wobble.span) {
-      across_dropouts.push(wobble.degrees)
-    } else {
-      wobbles.push(wobble.degrees)
-    }
-  }
-
-  percentile(usable_samples(wobbles, across_dropouts, enough_wobbles), 85) / 1.44
-}
-
-// A probe that keeps dropping out mustn't look free of noise, so the samples across its dropouts
-// count if there aren't enough others. Whatever the curve did during a dropout then counts as noise
-// too, which errs toward a wide margin.
-fn usable_samples(take clean: List<F64>, across_dropouts: [F64], enough: Int) -> List<F64> {
-  if clean.size < min(across_dropouts.size, enough) { clean.extend(across_dropouts) }
-  clean
-}
-
-// A percentile of few samples is often too low, so this takes the next sample up.
-fn percentile(take samples: List<F64>, percent: Int) -> F64 {
-  if samples.is_empty() { return 0.0 }
-  samples.sort_by(sample => sample)
-  samples[min((samples.size - 1) * percent / 100 + 1, samples.size - 1)]
+  Probe { log, usual_gap }
 }
 
 fn has_time_inside(times: [Time], span: Span) -> Bool {

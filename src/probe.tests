@@ -1,7 +1,4 @@
-import random
-import ./helpers {
-  Burst, Few, every_few, filtered_probe, flaky_probe, noisy_probe, probe_from, probe_of, seconds,
-}
+import ./helpers { Burst, Few, every_few, flaky_curve, probe_from, seconds }
 
 fn dropouts_in(rows: Str) -> List<Span> { probe_from(rows).dropouts() }
 
@@ -102,81 +99,11 @@ test "a gap of over 12 seconds is wholly unknown if it starts before 2:00, but i
   expect early.dropouts().is_empty()
 }
 
-test "the scatter is the standard deviation of a reading's noise" {
-  noise = each(0.1, 2.0)
-  probe = noisy_probe(each(1, 2), noise, gap: each(1, 5), end: 50_000)
-  expect (probe.scatter / noise - 1.0).abs() < 0.04
-}
-
-test "the scatter is about the same whichever readings are missing" (pattern: [Bool; 12]) {
-  if not pattern.has(true) { return }
-
-  var rng = random.new(1)
-  probe = probe_of(3000, 3000, time => {
-    tick = time.to_int() else panic("a log has a row for each second")
-    if pattern[tick % pattern.size] { 90.0 + time / 5.0 + rng.normal() } else { none }
-  })
-
-  expect 0.75 < probe.scatter < 1.25
-}
-
-test "noise before charge and after drop isn't counted" {
-  rows = "-4,90 -3,99 -2,90 -1,99 0,90,charge 1,91 2,92,fc 3,93,drop 4,99 5,90 6,99 7,90"
-  expect probe_from(rows).scatter == 0.0
-}
-
-test "uneven sampling isn't noise" {
-  expect probe_from("0,90,charge 2,92 3,93 6,96 8,98 9,99 12,102,fc").scatter < 1e-12
-}
-
-test "a smooth bend isn't noise" {
-  expect probe_of(10, 20, time => 90.0 + time * time).scatter == 0.0
-}
-
-test "a jump across a dropout isn't noise" {
-  probe = probe_of(50, 99, time => {
-    if time % 5.0 == 4.0 { none } else if time % 10.0 < 5.0 { 90.0 } else { 150.0 }
-  })
-
-  expect probe.scatter == 0.0
-}
-
-test "a jump across a dropout isn't noise that lasts" {
-  probe = probe_of(400, 400, time => {
-    if time % 50.0 == 49.0 { none } else if time % 100.0 < 50.0 { 90.0 } else { 150.0 }
-  })
-
-  expect probe.effective_scatter < 1e-9
-}
-
-test "noise that lasts isn't counted before charge or after drop" {
-  log = filtered_probe(1, 1.0, 1000, :repeats, 5).log
-  events = Events { charge: 200_000, first_crack: 250_000, end: 300_000 }
-  readings = log.readings.map(reading => {
-    if 200_000 <= reading.time <= 300_000 { Reading { ..reading, degrees: 90.0 } } else { reading }
-  })
-
-  expect Probe(RoastLog { ..log, events, readings }).effective_scatter < 1e-9
-}
-
-test "readings that are five seconds apart share no noise" {
-  probe = filtered_probe(each(1..=10), 1.0, 5000, :repeats, 1)
-  expect probe.effective_scatter == probe.scatter
-}
-
-test "a jump across a short log's only dropout isn't noise" {
-  probe = probe_of(10, 10, time => {
-    if time == 5.0 { none } else if time < 5.0 { 90.0 } else { 150.0 }
-  })
-
-  expect probe.scatter == 0.0
-}
-
 test "readings are given for just the spans that they reach and no listed dropout overlaps" (
   bursts: List<Burst>,
   crack: u16,
 ) {
-  probe = flaky_probe(bursts, crack)
+  probe = flaky_curve(bursts, crack).probe
   dropouts = probe.dropouts()
   for start in 0..probe.log.events.end - 1500 by 500 {
     span = Span { start, end: start + 1500 }

@@ -2,6 +2,7 @@
 import unicode
 import ./alignment { Aligned }
 import ./comparison { Phase, Resolution, Row }
+import ./curve { Curve }
 import ./milestones { Average, Averages, Degrees, Milestone, Milestones, Percent, Stages }
 import ./probe { Probe }
 import ./roast_log { Events, RoastLog }
@@ -19,39 +20,43 @@ pub data Settings {
   dry_end: F64? = none,          // the dry-end temperature for every log, if the user gave one
 }
 
-pub fn on_reference(name: Str, reference: Probe) -> Text {
-  events = reference.log.events
+pub fn on_reference(name: Str, reference: Curve) -> Text {
+  events = reference.events()
   """
     Reference: {name}
       First crack: {clock(events.time_to_crack())} after charge
       Development: {clock(events.development())} after first crack
-      Probe dropouts: {dropout_list(reference)}
+      Probe dropouts: {dropout_list(reference.probe)}
     {drop_warning(events)}
     """
 }
 
-pub fn on_batch(name: Str, reference: Probe, batch: Probe, settings: Settings) -> Text {
-  (expected, actual) = (reference.log.events, batch.log.events)
+pub fn on_batch(name: Str, reference: Curve, batch: Curve, settings: Settings) -> Text {
+  (expected, actual) = (reference.events(), batch.events())
   var text = """
     Batch: {name}
       First crack: {timing(actual.time_to_crack(), expected.time_to_crack(), "earlier", "later")}
       Development: {timing(actual.development(), expected.development(), "shorter", "longer")}
-      Probe dropouts: {dropout_list(batch)}
+      Probe dropouts: {dropout_list(batch.probe)}
     {drop_warning(actual)}
     """
 
-  has_mixed_units = units.seem_mixed(reference.log, batch.log)
+  has_mixed_units = units.seem_mixed(reference.probe.log, batch.probe.log)
   if has_mixed_units {
     text.add("  Warning: one log seems to be in °C and the other in °F. Nothing is converted.\n")
   }
 
   if settings.shows_milestones {
-    wanted = milestones.find(reference, settings.dry_end)
-    found = milestones.find(batch, settings.dry_end)
+    wanted = milestones.find(reference.probe, settings.dry_end)
+    found = milestones.find(batch.probe, settings.dry_end)
     text.add("\n  Milestones:\n{milestone_table(wanted, found, has_mixed_units)}")
     text.add("\n  Stages:\n{stage_table(wanted.stages(), found.stages())}")
     if settings.shows_averages {
-      averages = average_table(wanted.averages(reference), found.averages(batch), has_mixed_units)
+      averages = average_table(
+        wanted.averages(reference.probe),
+        found.averages(batch.probe),
+        has_mixed_units,
+      )
       text.add("\n  Average rate of rise:\n{averages}")
     }
   }

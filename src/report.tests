@@ -1,14 +1,14 @@
 import random
 import ./comparison { Rates }
 import ./helpers {
-  Burst, Dip, Filter, climb, every_few, filtered_probe, flaky_probe, probe_at, probe_from, probe_of,
-  rough_probe, seconds,
+  Burst, Dip, Filter, climb, every_few, filtered_curve, flaky_curve, curve_at, probe_from, curve_of,
+  rough_curve, seconds,
 }
 import ./roast_log { Reading }
 import ./smoothing { Measurement }
 import ./timeline { minute }
 
-fn whole_report(reference: Probe, batch: Probe, shows_rows: Bool = true) -> Text {
+fn whole_report(reference: Curve, batch: Curve, shows_rows: Bool = true) -> Text {
   resolution = Resolution { step: 10 * second, window: 20 * second }
   settings = Settings { resolution, tolerance: 1.0, shows_rows }
   on_reference("a", reference) + on_batch("b", reference, batch, settings)
@@ -19,10 +19,10 @@ test "a report is the same whenever either log's clock was started" (
   batch: (List<Burst>, u16),
   charges: (i32, i32),
 ) {
-  from_zero = whole_report(flaky_probe(reference.0, reference.1), flaky_probe(batch.0, batch.1))
+  from_zero = whole_report(flaky_curve(reference.0, reference.1), flaky_curve(batch.0, batch.1))
   shifted = whole_report(
-    flaky_probe(reference.0, reference.1, charges.0),
-    flaky_probe(batch.0, batch.1, charges.1),
+    flaky_curve(reference.0, reference.1, charges.0),
+    flaky_curve(batch.0, batch.1, charges.1),
   )
   expect shifted == from_zero
 }
@@ -47,9 +47,9 @@ test "the printed stretches cover the compared time once, on both clocks" (
   reference_log: (List<Burst>, u16),
   batch_log: (List<Burst>, u16),
 ) {
-  reference = flaky_probe(reference_log.0, reference_log.1, charge: 7)
-  batch = flaky_probe(batch_log.0, batch_log.1, charge: 100)
-  (a, b) = (reference.log.events, batch.log.events)
+  reference = flaky_curve(reference_log.0, reference_log.1, charge: 7)
+  batch = flaky_curve(batch_log.0, batch_log.1, charge: 100)
+  (a, b) = (reference.events(), batch.events())
   development = min(a.end - a.first_crack, b.end - b.first_crack)
   text = whole_report(reference, batch, shows_rows: false)
   expect end_of_column(text, 0) == clock(a.first_crack - a.charge + development)
@@ -64,7 +64,7 @@ test "a batch's events are earlier, later or the same" {
 
 test "a difference within the margin is shown with its sign" {
   (steady, quicker) =
-    (probe_of(60, 60, time => 90.0 + time / 5.0), probe_of(60, 60, time => 90.0 + time * 0.21))
+    (curve_of(60, 60, time => 90.0 + time / 5.0), curve_of(60, 60, time => 90.0 + time * 0.21))
   expect whole_report(steady, quicker).contains("no clear difference (+0.6°/min)")
   expect whole_report(quicker, steady).contains("no clear difference (-0.6°/min)")
 }
@@ -83,7 +83,7 @@ test "a noisy row shows its wider margin, and no verdict for a difference within
 }
 
 // Gains 12 degrees a minute until its first crack at 10:00, with normal noise.
-fn noisy_log(seed: Int, noise: F64, has_reading: fn(Int) -> Bool) -> Probe {
+fn noisy_log(seed: Int, noise: F64, has_reading: fn(Int) -> Bool) -> Curve {
   var rng = random.new(u64(seed)), text = "time,bt,event\n0,,charge\n600,,fc\n"
   for time in 0..=600 {
     if has_reading(time) {
@@ -91,17 +91,17 @@ fn noisy_log(seed: Int, noise: F64, has_reading: fn(Int) -> Bool) -> Probe {
     }
   }
 
-  Probe(roast_log.parse(text))
+  Curve(roast_log.parse(text))
 }
 
 // The share of measured rows that are called faster or slower, when only noise tells two logs
 // apart. At three standard errors, it should be about 0.3%.
-fn share_of_false_findings(log_for: fn(Int) -> Probe, pairs: Int = 100) -> F64 {
+fn share_of_false_findings(log_for: fn(Int) -> Curve, pairs: Int = 100) -> F64 {
   resolution = Resolution { step: 30 * second, window: 60 * second }
   var measured = 0, mistaken = 0
   for seed in 0..pairs {
     (reference, batch) = (log_for(2 * seed), log_for(2 * seed + 1))
-    span = alignment.before_crack(reference.log.events, batch.log.events)
+    span = alignment.before_crack(reference.events(), batch.events())
     rows = Phase { reference, batch, span, resolution }.rows()
     measured += rows.count(row => row.outcome is :measured(_))
     mistaken += rows.count(row => verdict.judge(row, 1.0) is :faster | :slower)
@@ -127,24 +127,24 @@ test "noise that lasts up to five seconds is called a difference in at most 1 ro
   // Each case has the milliseconds between readings, and the readings that noise lasts for.
   (gap, count) = each((1000, 2), (1000, 3), (1000, 4), (1000, 5), (2000, 2), (2500, 2), (250, 20))
   filter = each(Filter.all)
-  expect share_of_false_findings(seed => filtered_probe(seed, 1.0, gap, filter, count)) <= 0.02
+  expect share_of_false_findings(seed => filtered_curve(seed, 1.0, gap, filter, count)) <= 0.02
 }
 
 test "noise that lasts isn't called a difference where the probe keeps dropping out" {
   filter = each(Filter.all)
   share = share_of_false_findings(seed => {
-    log = filtered_probe(seed, 1.0, 1000, filter, 5).log
+    log = filtered_curve(seed, 1.0, 1000, filter, 5).probe.log
     readings = log.readings.filter(reading => reading.time % 20_000 < 17_000)
-    Probe(RoastLog { ..log, readings })
+    Curve(RoastLog { ..log, readings })
   })
 
   expect share <= 0.02
 }
 
 // The verdicts up to first crack, in the default rows unless a step is given.
-fn verdicts(reference: Probe, batch: Probe, step: Int = 30) -> List<Verdict> {
+fn verdicts(reference: Curve, batch: Curve, step: Int = 30) -> List<Verdict> {
   resolution = Resolution { step: step * second, window: 60 * second }
-  span = alignment.before_crack(reference.log.events, batch.log.events)
+  span = alignment.before_crack(reference.events(), batch.events())
   Phase { reference, batch, span, resolution }.rows().map(row => verdict.judge(row, 1.0))
 }
 
@@ -152,9 +152,9 @@ fn verdicts(reference: Probe, batch: Probe, step: Int = 30) -> List<Verdict> {
 type DipGap = Int where 500 <= it <= 12_000
 
 // A roast with no noise, which is read to a tenth of a degree. It gains `extra` degrees a minute.
-fn dipping_probe(dip: Dip, gap: DipGap, extra: F64 = 0.0) -> Probe {
+fn dipping_curve(dip: Dip, gap: DipGap, extra: F64 = 0.0) -> Curve {
   times = every_few(gap, 0, 480_000 - gap / 2) + [480_000]
-  probe_at(times, 480_000, time => {
+  curve_at(times, 480_000, time => {
     ((climb(time) + dip.degrees_at(time) + extra * time / 60.0) * 10.0).round() / 10.0
   })
 }
@@ -163,7 +163,7 @@ test "a roast is never faster or slower than itself, whatever its dip and its tw
   dip: Dip,
   gaps: (DipGap, DipGap),
 ) {
-  (reference, batch) = (dipping_probe(dip, gaps.0), dipping_probe(dip, gaps.1))
+  (reference, batch) = (dipping_curve(dip, gaps.0), dipping_curve(dip, gaps.1))
   expect verdicts(reference, batch, each(10, 30, 60)).all(judged => judged is :similar)
 }
 
@@ -171,7 +171,7 @@ test "12 degrees a minute shows in every row of a usual dip, at any two paces" (
   gaps: (DipGap, DipGap),
 ) {
   dip = Dip { depth: 120, fade: each(25, 45), lag: 0 }
-  (cool, hot) = (dipping_probe(dip, gaps.0), dipping_probe(dip, gaps.1, extra: 12.0))
+  (cool, hot) = (dipping_curve(dip, gaps.0), dipping_curve(dip, gaps.1, extra: 12.0))
   expect verdicts(cool, hot).all(judged => judged is :faster)
   expect verdicts(hot, cool).all(judged => judged is :slower)
 }
@@ -180,11 +180,11 @@ type Pace = Int where 1 <= it <= 60
 
 // Is read at each of the gaps in turn until 2:00, and then at a steady pace, in seconds. It gains
 // `extra` degrees a minute from 3:00.
-fn unevenly_read(dip: Dip, gaps: [DipGap], pace: Pace, extra: F64) -> Probe {
+fn unevenly_read(dip: Dip, gaps: [DipGap], pace: Pace, extra: F64) -> Curve {
   var times: List<Int> = [0]
   for gap in gaps { times.push(times[times.size - 1] + gap) }
   later = every_few(pace * second, 2 * minute, 10 * minute)
-  probe_at(times.filter(time => time < 2 * minute) + later, later[later.size - 1], time => {
+  curve_at(times.filter(time => time < 2 * minute) + later, later[later.size - 1], time => {
     climb(time) + dip.degrees_at(time) + extra * max(time - 180.0, 0.0) / 60.0
   })
 }
@@ -200,11 +200,11 @@ test "4 degrees a minute shows later in a smooth roast, whatever its dip and how
 }
 
 // Its noise is new every five seconds. The two gaps are in the dip and after it, in seconds.
-fn sparse_probe(seed: Int, noise: F64, gaps: (Int, Int), end: Int) -> Probe {
+fn sparse_curve(seed: Int, noise: F64, gaps: (Int, Int), end: Int) -> Curve {
   var rng = random.new(u64(seed))
   errors = List.filled_by(end / 5 + 1, _ => noise * rng.normal())
   times = (every_few(gaps.0, 0, 119) + every_few(gaps.1, 120, end)).map(time => time * second)
-  probe_at(times, end * second, time => {
+  curve_at(times, end * second, time => {
     error = errors[(time / 5.0).to_int() else panic("a roast lasts minutes")]
     climb(time) + 135.0 * (-time / 25.0).exp() + error
   })
@@ -214,7 +214,7 @@ test "noise is a difference in at most 1 row in 50, however few readings follow 
   gaps = each((60, 60), (30, 30), (15, 15), (1, 10), (1, 60))
   (end, other_noise) = (each(180, 300, 360, 600), each(0.0, 1.5))
   share = share_of_false_findings(seed => {
-    sparse_probe(seed, if seed % 2 == 0 { 1.5 } else { other_noise }, gaps, end)
+    sparse_curve(seed, if seed % 2 == 0 { 1.5 } else { other_noise }, gaps, end)
   }, pairs: 500)
 
   expect share <= 0.02
@@ -222,8 +222,8 @@ test "noise is a difference in at most 1 row in 50, however few readings follow 
 
 fn warns(reference_degrees: F64?, batch_degrees: F64?) -> Bool {
   // Both logs are cool until just over a minute before first crack.
-  reference = probe_of(100, 100, time => if time < 40.0 { some(90.0) } else { reference_degrees })
-  batch = probe_of(100, 100, time => if time < 40.0 { some(90.0) } else { batch_degrees })
+  reference = curve_of(100, 100, time => if time < 40.0 { some(90.0) } else { reference_degrees })
+  batch = curve_of(100, 100, time => if time < 40.0 { some(90.0) } else { batch_degrees })
   whole_report(reference, batch).contains("°F")
 }
 
@@ -241,19 +241,19 @@ const unit_times: List<Millis> = [
 const unit_degrees: List<F64> = [100.0, 249.9, 250.0, 300.0, 300.1, 400.0]
 
 // Each pair picks a time and a temperature.
-fn unit_probe(picks: [(u8, u8)]) -> Probe {
+fn unit_curve(picks: [(u8, u8)]) -> Curve {
   chosen = Map.of(picks, ((time, degrees)) => {
     (unit_times[Int(time) % unit_times.size], unit_degrees[Int(degrees) % unit_degrees.size])
   })
 
   readings = chosen.map((time, degrees) => Reading { time, degrees }).sorted_by(each => each.time)
   events = Events { charge: 100_000, first_crack: 400_000, end: 500_000, has_drop: true }
-  Probe(RoastLog { events, readings, missing: [], marks: [] })
+  Curve(RoastLog { events, readings, missing: [], marks: [] })
 }
 
 // README.md's rule, which gives "F", "C" or nothing.
-fn plain_unit(probe: Probe) -> Text {
-  roast = probe.log.readings.filter(reading => 100_000 <= reading.time <= 500_000)
+fn plain_unit(curve: Curve) -> Text {
+  roast = curve.probe.log.readings.filter(reading => 100_000 <= reading.time <= 500_000)
   var taken = roast.filter(reading => reading.time == 400_000)
   if taken.is_empty() {
     taken.extend(roast.filter(reading => reading.time < 400_000).last_items(1))
@@ -269,8 +269,8 @@ test "units are warned of exactly when one log, by itself, seems °F and the oth
   picks: (List<(u8, u8)>, List<(u8, u8)>),
 ) {
   count = each(1, 2, 3, 6)
-  (reference, batch) = (unit_probe(picks.0.first_items(count)), unit_probe(picks.1))
-  for other in [batch, unit_probe([(5, 0)]), unit_probe([(5, 5)])] {
+  (reference, batch) = (unit_curve(picks.0.first_items(count)), unit_curve(picks.1))
+  for other in [batch, unit_curve([(5, 0)]), unit_curve([(5, 5)])] {
     is_due = plain_unit(reference) + plain_unit(other) is "FC" | "CF"
     expect whole_report(reference, other).contains("°F") == is_due
     expect whole_report(other, reference).contains("°F") == is_due
@@ -281,21 +281,21 @@ test "a log is warned of, right after its dropouts, exactly when it marks no dro
   seeds: (u16, u16),
 ) {
   warning = "  Warning: no drop is marked, so the last row ends the roast. It may include cooling."
-  (reference, batch) = (rough_probe(seeds.0), rough_probe(seeds.1))
+  (reference, batch) = (rough_curve(seeds.0), rough_curve(seeds.1))
   parts = whole_report(reference, batch).split_text("Batch: ").list()
-  for i, probe in [reference, batch] {
+  for i, curve in [reference, batch] {
     lines = parts[i].lines()
-    is_due = not probe.log.events.has_drop
+    is_due = not curve.events().has_drop
     expect lines[3].starts_with("  Probe dropouts:") and (lines.get(4) == warning) == is_due
     expect parts[i].count("no drop") == if is_due { 1 } else { 0 }
   }
 }
 
 // Has a reading each minute. First crack and drop have rows of their own, between readings.
-fn kept_by_hand(degrees_at: fn(Int) -> Int) -> Probe {
+fn kept_by_hand(degrees_at: fn(Int) -> Int) -> Curve {
   var text = "time,bt,event\n0,,charge\n505,,fc\n745,,drop\n"
   for time in 0..=840 by 60 { text.add("{time},{degrees_at(time)}\n") }
-  Probe(roast_log.parse(text))
+  Curve(roast_log.parse(text))
 }
 
 test "a probe that cools after the drop doesn't make the batch slower" {
@@ -319,7 +319,8 @@ test "a difference of times is taken before rounding, and has no sign if it show
 }
 
 fn charge_degrees(reference: F64, batch: F64) -> Text {
-  found = [reference, batch].map(degrees => milestones.find(probe_of(1, 1, _ => degrees), none))
+  found =
+    [reference, batch].map(degrees => milestones.find(curve_of(1, 1, _ => degrees).probe, none))
   line = milestone_table(found[0], found[1], false).lines()[1]
   line.words().list().last_items(3).join(" ")
 }
@@ -342,14 +343,14 @@ test "percentages that differ by half of a tenth are rounded apart, though neith
   expect stage_table(stages[1], stages[0]).lines()[1].ends_with("-0.1")
 }
 
-fn batch_report(reference: Probe, batch: Probe, shows_milestones: Bool, dry_end: F64?) -> Text {
+fn batch_report(reference: Curve, batch: Curve, shows_milestones: Bool, dry_end: F64?) -> Text {
   resolution = Resolution { step: 10 * second, window: 20 * second }
   settings = Settings { resolution, tolerance: 1.0, shows_rows: true, shows_milestones, dry_end }
   on_batch("b", reference, batch, settings)
 }
 
 test "the rest of the report is the same with milestones as without" (seeds: (u16, u16)) {
-  (reference, batch) = (rough_probe(seeds.0), rough_probe(seeds.1))
+  (reference, batch) = (rough_curve(seeds.0), rough_curve(seeds.1))
   var parts = batch_report(reference, batch, true, each(none, some(152.5)))
     .split_text("\n\n")
     .map(part => "{part}")
@@ -360,7 +361,7 @@ test "the rest of the report is the same with milestones as without" (seeds: (u1
 
 // Reads one log's cells back from both tables. `column` is 0 for the reference, and 1 for the
 // batch.
-fn own_cells(reference: Probe, batch: Probe, dry_end: F64?, column: Int) -> List<Text> {
+fn own_cells(reference: Curve, batch: Curve, dry_end: F64?, column: Int) -> List<Text> {
   text = batch_report(reference, batch, true, dry_end)
   var cells = List<Text>()
   for part in text.split_text("\n\n").list()[1..3] {
@@ -376,13 +377,13 @@ fn own_cells(reference: Probe, batch: Probe, dry_end: F64?, column: Int) -> List
 test "a log's milestones and stages are the same whatever it's compared with, on either side" (
   seeds: (u16, u16, u16),
 ) {
-  (log, dry_end) = (rough_probe(seeds.0), each(none, some(152.5)))
-  as_reference = own_cells(log, rough_probe(seeds.1), dry_end, 0)
-  expect as_reference.size == 8 and as_reference == own_cells(rough_probe(seeds.2), log, dry_end, 1)
+  (log, dry_end) = (rough_curve(seeds.0), each(none, some(152.5)))
+  as_reference = own_cells(log, rough_curve(seeds.1), dry_end, 0)
+  expect as_reference.size == 8 and as_reference == own_cells(rough_curve(seeds.2), log, dry_end, 1)
 }
 
 // Splits a batch's report into its table of averages and the rest.
-fn averages_and_rest(reference: Probe, batch: Probe, dry_end: F64?) -> (Text, Text) {
+fn averages_and_rest(reference: Curve, batch: Curve, dry_end: F64?) -> (Text, Text) {
   settings = Settings {
     resolution: Resolution { step: 10 * second, window: 20 * second },
     tolerance: 1.0,
@@ -399,14 +400,14 @@ fn averages_and_rest(reference: Probe, batch: Probe, dry_end: F64?) -> (Text, Te
 }
 
 test "the rest of the report is the same with averages as with milestones" (seeds: (u16, u16)) {
-  (reference, batch) = (rough_probe(seeds.0), rough_probe(seeds.1))
+  (reference, batch) = (rough_curve(seeds.0), rough_curve(seeds.1))
   dry_end = each(none, some(152.5))
   expect averages_and_rest(reference, batch, dry_end).1
     == batch_report(reference, batch, true, dry_end)
 }
 
 // `column` is 0 for the reference, and 1 for the batch.
-fn own_averages(reference: Probe, batch: Probe, dry_end: F64?, column: Int) -> List<Text> {
+fn own_averages(reference: Curve, batch: Curve, dry_end: F64?, column: Int) -> List<Text> {
   (averages, _) = averages_and_rest(reference, batch, dry_end)
   averages.lines()[2..].map(line => "{line.words().list().last_items(3)[column]}")
 }
@@ -414,7 +415,7 @@ fn own_averages(reference: Probe, batch: Probe, dry_end: F64?, column: Int) -> L
 test "a log's averages are the same whatever it's compared with, on either side" (
   seeds: (u16, u16, u16),
 ) {
-  (log, dry_end) = (rough_probe(seeds.0), each(none, some(152.5)))
-  expect own_averages(log, rough_probe(seeds.1), dry_end, 0)
-    == own_averages(rough_probe(seeds.2), log, dry_end, 1)
+  (log, dry_end) = (rough_curve(seeds.0), each(none, some(152.5)))
+  expect own_averages(log, rough_curve(seeds.1), dry_end, 0)
+    == own_averages(rough_curve(seeds.2), log, dry_end, 1)
 }

@@ -1,6 +1,7 @@
 // Measures a smoothed rate of rise, as the slope of the straight line that best fits a window.
+import ./curve { Curve }
 import ./dip
-import ./probe { Probe }
+import ./noise { Noise }
 import ./roast_log { Reading }
 import ./timeline { Millis, Span, Time, minute }
 
@@ -56,20 +57,21 @@ fn per_minute(degrees_per_milli: F64) -> Rate {
 
 // How far the readings' noise moves the fitted slope, in degrees per minute. A reading that's too
 // high raises the slope before it and lowers the one after it, so only the difference counts.
-fn standard_error(readings: [Reading], window: Span, probe: Probe) -> F64 {
+fn standard_error(readings: [Reading], window: Span, noise: Noise) -> F64 {
   var variance = 0.0, pull_before = 0.0
   for i, reading in readings {
     pull = readings.get(i + 1).map(next => pull_of_gap(reading, next, window)) else 0.0
-    variance += (pull_before - pull).powi(2) * probe.variance_at(readings, i)
+    variance += (pull_before - pull).powi(2) * noise.variance_at(readings, i)
     pull_before = pull
   }
 
   F64(minute) * variance.sqrt()
 }
 
-// The rate and its noise come from this probe's readings in the window, on its own clock. No event
+// The rate and its noise come from this curve's readings in the window, on its own clock. No event
 // falls between two of those readings, and none of them is too far from the next to follow the dip.
-pub spec fn Measurement.is_from(self, probe: Probe) -> Bool {
+pub spec fn Measurement.is_from(self, curve: Curve) -> Bool {
+  probe = curve.probe
   @window.start < @window.end
     and probe.readings_over(@window) is some(readings)
     and (every i in 1..readings.size {
@@ -77,21 +79,21 @@ pub spec fn Measurement.is_from(self, probe: Probe) -> Bool {
         and not probe.log.events.dip_is_missed_between(readings[i - 1].time, readings[i].time)
     })
     and @rate == per_minute(fitted_slope(readings, @window))
-    and identical(@noise, standard_error(readings, @window, probe))
+    and identical(@noise, standard_error(readings, @window, curve.noise))
     and identical(@missed_bend, dip.bend_allowance(probe.log, @window))
 }
 
 // Returns none if the curve is unknown anywhere in the window.
-pub fn measure(probe: Probe, window: Span) -> Measurement? {
+pub fn measure(curve: Curve, window: Span) -> Measurement? {
   require window.start < window.end
-  claim (result is not none) == probe.knows(window)
-  claim if result is some(measured) { measured.window == window and measured.is_from(probe) }
+  claim (result is not none) == curve.probe.knows(window)
+  claim if result is some(measured) { measured.window == window and measured.is_from(curve) }
 
-  readings = try probe.curve_over(window)
+  readings = try curve.probe.curve_over(window)
   Measurement {
     rate: per_minute(fitted_slope(readings, window)),
-    noise: standard_error(readings, window, probe),
-    missed_bend: dip.bend_allowance(probe.log, window),
+    noise: standard_error(readings, window, curve.noise),
+    missed_bend: dip.bend_allowance(curve.probe.log, window),
     window,
   }
 }

@@ -1,5 +1,5 @@
 import random
-import ./helpers { climb, every_few, filtered_probe, noisy_probe, probe_at, probe_of, seconds }
+import ./helpers { climb, every_few, noisy_curve, curve_at, curve_of, seconds }
 import ./roast_log { Events, RoastLog }
 
 test "a window shrinks on both sides near a boundary" {
@@ -12,10 +12,10 @@ test "a window shrinks on both sides near a boundary" {
 
 test "a falling rate of rise is measured with no lag" {
   // The true rate is 30 degrees a minute at first, and falls by 0.1 each second.
-  probe = probe_of(200, 300, time => 90.0 + time / 2.0 - time * time / 1200.0)
+  curve = curve_of(200, 300, time => 90.0 + time / 2.0 - time * time / 1200.0)
   reach = each(1, 15, 30)
   for center in 30..=270 {
-    expect measure(probe, seconds(center - reach, center + reach))?.rate == Rate.units(300 - center)
+    expect measure(curve, seconds(center - reach, center + reach))?.rate == Rate.units(300 - center)
   }
 }
 
@@ -27,18 +27,18 @@ test "a sharp turn stays where it is, even if readings are denser on one side" {
 }
 
 test "noise is smoothed away" {
-  probe = probe_of(200, 300, time => 90.0 + time / 5.0 + 0.5 * (2.0 * time).sin())
-  expect measure(probe, seconds(100, 160))?.rate == 12.0
+  curve = curve_of(200, 300, time => 90.0 + time / 5.0 + 0.5 * (2.0 * time).sin())
+  expect measure(curve, seconds(100, 160))?.rate == 12.0
 }
 
 test "a rate's standard error is within a twentieth of how far noise really moves it" {
   // Each case has the seconds between readings, and the seconds in a window.
   (gap, width) = each((1, 60), (1, 10), (5, 30), (10, 5))
   count = 2000
-  probe = noisy_probe(1, noise: 2.0, gap: gap, end: count * width)
+  curve = noisy_curve(1, noise: 2.0, gap: gap, end: count * width)
   var actual = 0.0, predicted = 0.0
   for i in 0..count {
-    measured = measure(probe, seconds(i * width, (i + 1) * width)) else panic("no reading is lost")
+    measured = measure(curve, seconds(i * width, (i + 1) * width)) else panic("no reading is lost")
     actual += (F64(measured.rate.units) / 10.0 - 12.0).powi(2)
     predicted += measured.noise.powi(2)
   }
@@ -46,27 +46,16 @@ test "a rate's standard error is within a twentieth of how far noise really move
   expect ((actual / predicted).sqrt() - 1.0).abs() < 0.05
 }
 
-test "allowing for noise that lasts adds at most a third where each reading's is its own" {
-  (gap, noise) = (each(250, 1000, 2000, 4000, 5000, 10_000), each(0.05, 1.0))
-  var growth = 0.0
-  for seed in 0..100 {
-    probe = filtered_probe(seed, noise, gap, :repeats, count: 1)
-    growth += probe.effective_scatter / probe.scatter / 100.0
-  }
-
-  expect growth <= 4.0 / 3.0
-}
-
 // The milliseconds between readings after the dip.
 type Pace = Int where 1000 <= it <= 60_000
 
 // A noisy roast of at least eight minutes. Until 2:00, it has just the readings that are given,
 // each as an eighth of a second and a temperature.
-fn probe_with_dip(dip: [(u16, u8)], pace: Pace, seed: u8) -> Probe {
+fn curve_with_dip(dip: [(u16, u8)], pace: Pace, seed: u8) -> Curve {
   var rng = random.new(seed)
   later = every_few(pace, 120_000, 480_000 + pace)
   early = Map.of(dip, ((eighth, degrees)) => (Int(eighth) % 960 * 125, F64(degrees) + 1.0))
-  probe_at(early.keys().sorted() + later, later[later.size - 1], time => {
+  curve_at(early.keys().sorted() + later, later[later.size - 1], time => {
     millis = (time * 1000.0).round().to_int() else panic("a roast lasts minutes")
     early.get(millis) else (climb(time) + 0.3 * rng.normal())
   })
@@ -77,7 +66,7 @@ test "nothing in the dip changes a later rate, or how far it may be off" (
   pace: Pace,
   seed: u8,
 ) {
-  (one, other) = (probe_with_dip(dips.0, pace, seed), probe_with_dip(dips.1, pace, seed))
+  (one, other) = (curve_with_dip(dips.0, pace, seed), curve_with_dip(dips.1, pace, seed))
   for start in 120..=420 by 60 {
     window = seconds(start, start + 60)
     expect measure(one, window) is some(measured) and measure(other, window) == measured
@@ -90,10 +79,10 @@ test "a rate and how far it may be off are the same whenever the log's clock was
   seed: u8,
   charge: i32,
 ) {
-  from_zero = probe_with_dip(dip + List.filled_by(120, i => (u16(8 * i), u8(100))), pace, seed)
-  (log, end) = (from_zero.log, from_zero.log.events.end + charge)
+  from_zero = curve_with_dip(dip + List.filled_by(120, i => (u16(8 * i), u8(100))), pace, seed)
+  (log, end) = (from_zero.probe.log, from_zero.events().end + charge)
   readings = log.readings.map(reading => Reading { ..reading, time: reading.time + charge })
-  shifted = Probe(RoastLog { ..log, events: Events { charge, first_crack: end, end }, readings })
+  shifted = Curve(RoastLog { ..log, events: Events { charge, first_crack: end, end }, readings })
   for start in 0..=420 by 60 {
     window = seconds(start, start + 60)
     moved = Span { start: window.start + charge, end: window.end + charge }
@@ -103,15 +92,15 @@ test "a rate and how far it may be off are the same whenever the log's clock was
 }
 
 test "nothing leaks across a dropout" {
-  probe = probe_of(200, 300, time => {
+  curve = curve_of(200, 300, time => {
     if time == 100.0 { return none }
     time / 5.0 + if time < 100.0 { 90.0 } else { 400.0 }
   })
 
-  expect measure(probe, seconds(40, 99))?.rate == 12.0
-  expect measure(probe, seconds(40, 100)) is none
-  expect measure(probe, seconds(70, 130)) is none
-  expect measure(probe, seconds(101, 160))?.rate == 12.0
+  expect measure(curve, seconds(40, 99))?.rate == 12.0
+  expect measure(curve, seconds(40, 100)) is none
+  expect measure(curve, seconds(70, 130)) is none
+  expect measure(curve, seconds(101, 160))?.rate == 12.0
 }
 
 // Unevenly spaced readings, from a pause in milliseconds and a temperature for each.
@@ -130,16 +119,16 @@ test "a standard error is how far the noise of each reading moves the fit" (step
   readings = uneven_readings(steps.map(((pause, degrees)) => (pause / 3 + 150, degrees)))
   end = readings[readings.size - 1].time
   events = Events { charge: 0, first_crack: end, end }
-  probe = Probe(RoastLog { events, readings, missing: [], marks: [] })
+  curve = Curve(RoastLog { events, readings, missing: [], marks: [] })
   window = Span { start: 30, end: end - 70 }
   var variance = 0.0
   for i in 0..readings.size {
     var nudged = copy readings
-    nudged[i].degrees += probe.effective_scatter
+    nudged[i].degrees += curve.noise.effective_scatter
     variance += (fitted_slope(nudged, window) - fitted_slope(readings, window)).powi(2)
   }
 
-  measured = measure(probe, window) else panic("no reading is lost")
+  measured = measure(curve, window) else panic("no reading is lost")
   expect (measured.noise - variance.sqrt() * F64(minute)).abs() < 1e-6
 }
 

@@ -22,22 +22,22 @@ proof fn covers_both_clocks(phase: Phase, rows: [Row]) {
 
 proof fn dropout_lines_up(phase: Phase, dropout: Span) {
   require phase.span.batch.contains(dropout), dropout.start < dropout.end
-  claim if phase.batch.dropped_throughout(dropout) {
+  claim if phase.batch.probe.dropped_throughout(dropout) {
     phase.batch_dropped_throughout(phase.span.reference_span(dropout))
   }
 
-  if not phase.batch.dropped_throughout(dropout) { return }
+  if not phase.batch.probe.dropped_throughout(dropout) { return }
   span = phase.span.reference_span(dropout)
   prove every time: Time {
     if span.start <= time < span.end {
       end = min(phase.span.batch_time(time + 1) + 1, phase.span.batch.end)
-      phase.batch.dropped_during(Span { start: phase.span.batch_time(time), end })
+      phase.batch.probe.dropped_during(Span { start: phase.span.batch_time(time), end })
     }
   } by {
     if span.start <= time < span.end {
       end = min(phase.span.batch_time(time + 1) + 1, phase.span.batch.end)
       alignment.time_never_runs_backward(phase.span, time, time + 1)
-      overlaps_dropout(phase.batch, dropout, Span { start: phase.span.batch_time(time), end })
+      overlaps_dropout(phase.batch.probe, dropout, Span { start: phase.span.batch_time(time), end })
     }
   }
 }
