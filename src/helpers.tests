@@ -34,7 +34,7 @@ pub fn Dip.degrees_at(self, time: F64) -> F64 {
 pub fn curve_at(times: [Int], first_crack: Int, degrees_at: fn(F64) -> F64) -> Curve {
   readings = times.map(time => Reading { time, degrees: degrees_at(F64(time) / 1000.0) })
   events = Events { charge: 0, first_crack, end: times[times.size - 1], has_drop: true }
-  Curve(RoastLog { events, readings, missing: [], marks: [] })
+  Curve(RoastLog { events, readings, missing: [], bare_labels: [] })
 }
 
 // A log with a row for each second from charge to `end`. All times but `charge` count from it.
@@ -71,7 +71,7 @@ pub fn noisy_curve(seed: u64, noise: F64, gap: Int, end: Int) -> Curve {
   }
 
   events = Events { charge: 0, first_crack: end * 1000, end: end * 1000 }
-  Curve(RoastLog { events, readings, missing: [], marks: [] })
+  Curve(RoastLog { events, readings, missing: [], bare_labels: [] })
 }
 
 // How a logger makes one value's noise last for several readings.
@@ -94,7 +94,7 @@ pub fn filtered_curve(seed: Int, noise: F64, gap: Int, filter: Filter, count: In
   }
 
   events = Events { charge: 0, first_crack: 600_000, end: 600_000 }
-  Curve(RoastLog { events, readings, missing: [], marks: [] })
+  Curve(RoastLog { events, readings, missing: [], bare_labels: [] })
 }
 
 // What a logger does next: take a run of readings, write a missing one, or write nothing for a

@@ -80,15 +80,15 @@ spec fn keeps_pace(readings: [Reading], first: Int) -> Bool {
   }
 }
 
-// The rule for a dropout in the gap before the reading at `index`. An event beside an empty
-// temperature counts as a missing reading only if the gap shows that one was due.
+// The rule for a dropout in the gap before the reading at `index`. An event or a note beside an
+// empty temperature counts as a missing reading only if the gap shows that one was due.
 spec fn Probe.lost_before(self, index: Int) -> Bool {
   (earlier, later) = (@log.readings[index - 1].time, @log.readings[index].time)
   if later - earlier > 90_000 or any time in @log.missing { earlier < time < later } { return true }
   if any first in index - 5..index { keeps_pace(@log.readings, first) } { return false }
   2 * (later - earlier) > 5 * @usual_gap
     or (2 * (later - earlier) > 3 * @usual_gap
-      and any time in @log.marks { earlier < time < later })
+      and any time in @log.bare_labels { earlier < time < later })
 }
 
 // The gap before the reading at `index` is one of five in a row that are about equally long.
@@ -117,7 +117,7 @@ fn Probe.is_dropout_before(self, index: Int) -> Bool {
   if gap.length() > longest_trusted_gap or has_time_inside(@log.missing, gap) { return true }
 
   is_long = 2 * gap.length() > 5 * @usual_gap
-  skips_a_reading = 2 * gap.length() > 3 * @usual_gap and has_time_inside(@log.marks, gap)
+  skips_a_reading = 2 * gap.length() > 3 * @usual_gap and has_time_inside(@log.bare_labels, gap)
   (is_long or skips_a_reading) and not is_steady(@log.readings, index)
 }
 

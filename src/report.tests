@@ -248,7 +248,7 @@ fn unit_curve(picks: [(u8, u8)]) -> Curve {
 
   readings = chosen.map((time, degrees) => Reading { time, degrees }).sorted_by(each => each.time)
   events = Events { charge: 100_000, first_crack: 400_000, end: 500_000, has_drop: true }
-  Curve(RoastLog { events, readings, missing: [], marks: [] })
+  Curve(RoastLog { events, readings, missing: [], bare_labels: [] })
 }
 
 // README.md's rule, which gives "F", "C" or nothing.

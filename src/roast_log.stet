@@ -32,12 +32,12 @@ pub spec fn Events.dip_is_missed_between(self, earlier: Millis, later: Millis) -
 pub data RoastLog {
   events: Events,
   readings: List<Reading>,
-  missing: List<Time>,  // when the probe was read and gave no temperature, or a spike
-  marks: List<Time>,    // when an event was marked beside an empty temperature
+  missing: List<Time>,      // when the probe was read and gave no temperature, or a spike
+  bare_labels: List<Time>,  // when an event or a note was written beside an empty temperature
 }
   where every i in 1..readings.size { readings[i - 1].time < readings[i].time },
     missing.is_sorted(),
-    marks.is_sorted()
+    bare_labels.is_sorted()
 
 // Both ends of the span are included.
 pub fn RoastLog.readings_in(self, span: Span) -> [Reading] {
@@ -136,8 +136,9 @@ fn parse_temperature(cell: Str) -> Temperature? {
 // `label` is the event cell as `name_key` gives it, or none if that cell is blank.
 type Entry { line: Int, time: Time, temperature: Temperature, label: Text? }
 
-// A mark only says when something happened, so it may be anywhere in the file.
-fn Entry.is_mark(self) -> Bool { @temperature is :empty and @label is not none }
+// An event or a note beside an empty temperature only says when something happened, so it may be
+// anywhere in the file.
+fn Entry.is_bare_label(self) -> Bool { @temperature is :empty and @label is not none }
 
 // A row may leave off its last cells.
 fn cell_at(row: [Text], index: Int) -> Str {
@@ -345,9 +346,9 @@ pub fn parse(text: Str) -> RoastLog fails Refusal {
 
   var entries = read_entries(text) catch csv.ParseError(error) { fail Refusal.not_csv(error) }
   events = find_events(entries)
-  marks = entries.filter(entry => entry.is_mark()).map(entry => entry.time).sorted()
+  bare_labels = entries.filter(entry => entry.is_bare_label()).map(entry => entry.time).sorted()
 
-  entries.retain(entry => not entry.is_mark())
+  entries.retain(entry => not entry.is_bare_label())
   for i in 1..entries.size {
     if entries[i].time < entries[i - 1].time { fail Refusal.time_goes_back(entries[i].line) }
   }
@@ -364,5 +365,5 @@ pub fn parse(text: Str) -> RoastLog fails Refusal {
   readings.retain(reading => not spikes.has(reading.time))
   missing.append(spikes.keys())
   missing.sort()
-  RoastLog { events, readings, missing, marks }
+  RoastLog { events, readings, missing, bare_labels }
 }

@@ -80,7 +80,7 @@ test "a name with one more letter or digit, of any script, is another name" (cod
   expect parse("time,bt,event,{name}{each("time", "bt", "event")}\n0,90,charge\n5,95,fc")
     == parse_rows("0,90,charge\n5,95,fc")
   expect parse_rows("0,90,charge\n5,95,{name}fc") fails :no_event(:first_crack)
-  expect parse_rows("0,90,charge\n1,,{name}\n5,95,fc").marks == [1000]
+  expect parse_rows("0,90,charge\n1,,{name}\n5,95,fc").bare_labels == [1000]
 }
 
 // A log with notes beside readings and on rows of their own, and one row that has only a time.
@@ -109,7 +109,7 @@ test "any note that names no event is read just as gas is" (codes: List<u8>, oth
 test "a row with a blank temperature and event is a missing reading, whatever else it holds" {
   (event, gas) = (each("", " ", "\u{a0}", "\u{3000}"), each("", "40", "+"))
   log = parse("time,bt,event,gas\n0,90,charge\n1,,{event},{gas}\n2,92,fc")
-  expect log.missing == [1000] and log.marks.is_empty()
+  expect log.missing == [1000] and log.bare_labels.is_empty()
 }
 
 test "spaces, punctuation and degree signs of any script leave a name as it is" {
@@ -142,7 +142,7 @@ test "what loggers write for a missing reading isn't a temperature" {
 test "an event may have a row of its own, anywhere in the file" {
   log = parse_rows("0,90\n1,91\n2,92\n1.5,,first crack\n0.25,,charge")
   expect log.events == Events { charge: 250, first_crack: 1500, end: 2000 }
-  expect log.marks == [250, 1500] and log.missing.is_empty()
+  expect log.bare_labels == [250, 1500] and log.missing.is_empty()
 }
 
 test "readings that share a time are averaged" {
@@ -154,7 +154,9 @@ type Cell = degrees(Degrees) | empty | fault
 type Degrees = Int where 1 <= it <= 900
 type Line { is_later: Bool, cell: Cell, has_label: Bool }
 
-test "readings, missing ones and marks agree with a plain reading of the rows" (lines: List<Line>) {
+test "readings, missing ones and bare labels agree with a plain reading of the rows" (
+  lines: List<Line>,
+) {
   var text = "0,90,charge\n", time = 1, timed = List<(Int, Line)>()
   for line in lines {
     if line.is_later { time += 1 }
@@ -170,7 +172,7 @@ test "readings, missing ones and marks agree with a plain reading of the rows" (
 
   log = parse_rows("{text}{time + 1},99,fc")
   var readings: List<Reading> = [Reading { time: 0, degrees: 90.0 }]
-  var missing = List<Time>(), marks = List<Time>()
+  var missing = List<Time>(), bare_labels = List<Time>()
   for now in 1..=time {
     var total = 0, count = 0, is_lost = false
     for (at, line) in timed {
@@ -180,7 +182,7 @@ test "readings, missing ones and marks agree with a plain reading of the rows" (
           total += degrees
           count += 1
         }
-        :empty if line.has_label => marks.push(now * 1000)
+        :empty if line.has_label => bare_labels.push(now * 1000)
         :empty | :fault => is_lost = true
       }
     }
@@ -195,7 +197,7 @@ test "readings, missing ones and marks agree with a plain reading of the rows" (
   readings.push(Reading { time: (time + 1) * 1000, degrees: 99.0 })
   spikes = spike_times(readings)
   expect log.readings == readings.filter(reading => not spikes.has(reading.time))
-  expect log.missing == (missing + spikes).sorted() and log.marks == marks
+  expect log.missing == (missing + spikes).sorted() and log.bare_labels == bare_labels
 }
 
 // The rule for a spike, worked out in whole millionths of a degree.

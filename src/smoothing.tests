@@ -119,7 +119,7 @@ test "a standard error is how far the noise of each reading moves the fit" (step
   readings = uneven_readings(steps.map(((pause, degrees)) => (pause / 3 + 150, degrees)))
   end = readings[readings.size - 1].time
   events = Events { charge: 0, first_crack: end, end }
-  curve = Curve(RoastLog { events, readings, missing: [], marks: [] })
+  curve = Curve(RoastLog { events, readings, missing: [], bare_labels: [] })
   window = Span { start: 30, end: end - 70 }
   var variance = 0.0
   for i in 0..readings.size {
