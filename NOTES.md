@@ -26,7 +26,7 @@
 ## Other rules
 - Names of columns and events ignore case, spaces, punctuation and symbols, but no letter of any
   script, so `ΔBT` isn't `BT`. Common short forms such as `BT` and `FCs` are accepted. The tables in
-  src/roast_log.stet list them. A °C or °F in the header is ignored.
+  src/input/names.stet list them. A °C or °F in the header is ignored.
 - Cells may be separated by commas, semicolons, tabs or bars, as the header shows, and a number may
   have a decimal comma. A line that isn't UTF-8 is read as Latin-1.
 - An event cell is blank if it has only spaces, of any script. As in any CSV, a note that holds the

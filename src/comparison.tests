@@ -1,5 +1,5 @@
 import ./helpers { Burst, flaky_curve, curve_of, seconds }
-import ./roast_log
+import ./input/log_file
 
 fn rows_in(span: Aligned, reference: Curve, batch: Curve, step: Int = 30) -> List<Row> {
   resolution = Resolution { step: step * second, window: 60 * second }
@@ -72,7 +72,7 @@ test "both probes are blamed only where their dropouts overlap" {
 
 test "the reference's dropout is named even where it takes up no time in the batch" {
   reference = curve_of(130, 200, time => if time == 50.0 { none } else { 90.0 + time / 5.0 })
-  instant = Curve(roast_log.parse("time,bt,event\n0,90,charge\n0.01,91,fc"))
+  instant = Curve(log_file.parse("time,bt,event\n0,90,charge\n0.01,91,fc"))
   expect rows_before_crack(reference, instant).map(row => row.outcome)
     == [:unknown(Dropped {}), :unknown(Dropped { reference: true }), :unknown(Dropped {})]
 }
@@ -116,7 +116,7 @@ test "with flaky probes, a dropout is unknown, and time far from any hole in a c
 test "between readings on either side of an event, the rate is unknown and no probe is blamed" {
   var text = "time,bt,event\n0,,charge\n130,,fc\n200,,drop\n"
   for time in 0..=205 by 5 { text.add("{time - 2},{90 + time / 5}\n") }
-  offbeat = Curve(roast_log.parse(text))
+  offbeat = Curve(log_file.parse(text))
   (reference, batch) = each((offbeat, steady()), (steady(), offbeat))
   rows = rows_before_crack(reference, batch)
     + rows_in(alignment.after_crack(reference.events(), batch.events()), reference, batch)

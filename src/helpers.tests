@@ -1,6 +1,7 @@
 // Builds logs for the other tests, with times in seconds.
 import random
 import ./curve { Curve }
+import ./input/log_file
 import ./probe { Probe }
 import ./roast_log { Events, Reading, RoastLog }
 import ./timeline { Span }
@@ -53,12 +54,15 @@ pub fn log_text(first_crack: Int, end: Int, degrees_at: fn(F64) -> F64?) -> Text
 }
 
 pub fn curve_of(first_crack: Int, end: Int, degrees_at: fn(F64) -> F64?) -> Curve {
-  Curve(roast_log.parse(log_text(first_crack, end, degrees_at)))
+  Curve(log_file.parse(log_text(first_crack, end, degrees_at)))
 }
+
+// The rows are separated by line breaks.
+pub fn parse_rows(rows: Str) -> RoastLog { log_file.parse("time,temperature,event\n{rows}") }
 
 // The rows are separated by spaces.
 pub fn probe_from(rows: Str) -> Probe {
-  Probe(roast_log.parse("time,bt,event\n" + rows.replace(" ", "\n")))
+  Probe(log_file.parse("time,bt,event\n" + rows.replace(" ", "\n")))
 }
 
 // Gains 12 degrees a minute, with normal noise whose standard deviation is `noise`. It has a
@@ -120,7 +124,7 @@ pub fn flaky_curve(bursts: [Burst], crack_millis: u16, charge: Int = 0) -> Curve
     }
   }
 
-  Curve(roast_log.parse(text))
+  Curve(log_file.parse(text))
 }
 
 // A short log that climbs unevenly through 150 or 300 degrees. It has ties, shared times, missing

@@ -4,6 +4,7 @@ import io
 import printf
 import ./comparison { Resolution }
 import ./curve { Curve }
+import ./input/log_file
 import ./report
 import ./roast_log
 import ./timeline { second }
@@ -65,7 +66,7 @@ fn load(file: cli.File) -> Curve? {
     return none
   }
 
-  log = roast_log.parse(decode(bytes)) catch refusal {
+  log = log_file.parse(decode(bytes)) catch refusal {
     complain("{file.text()} is refused: {refusal.explanation()}")
     return none
   }

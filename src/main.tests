@@ -488,12 +488,12 @@ test "a damaged log is refused or compared, and never crashes the program" (
     bytes[Int(position) % bytes.size] = symbols[Int(symbol) % symbols.size]
   }
 
-  log = roast_log.parse(bytes.utf8_lossy()) catch refusal {
+  log = log_file.parse(bytes.utf8_lossy()) catch refusal {
     expect not refusal.explanation().is_empty()
     return
   }
 
-  (damaged, good) = (Curve(log), Curve(roast_log.parse(intact)))
+  (damaged, good) = (Curve(log), Curve(log_file.parse(intact)))
   resolution = Resolution { step: 10 * second, window: 20 * second }
   settings = report.Settings { resolution, tolerance: 1.0, shows_rows: true }
   expect report.on_batch("a", good, damaged, settings).contains("After first crack")

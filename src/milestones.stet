@@ -1,6 +1,6 @@
 // Finds a roast's milestones, from its own log alone.
-import ./probe { Probe, times_increase }
-import ./roast_log { Reading, RoastLog }
+import ./probe { Probe }
+import ./roast_log { Reading, RoastLog, times_increase }
 import ./timeline { Micros, Millis, Span, Time, micros_per_milli, minute, second }
 
 // Unknown time this close to the lowest readings may hide a lower one.

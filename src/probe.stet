@@ -2,7 +2,7 @@
 part proofs/probe
 
 import ./dip
-import ./roast_log { Events, Reading, RoastLog }
+import ./roast_log { Events, Reading, RoastLog, times_increase }
 import ./timeline { Millis, Span, Time, second }
 
 // A log with hardly any readings would otherwise make any gap look usual.

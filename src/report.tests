@@ -4,6 +4,7 @@ import ./helpers {
   Burst, Dip, Filter, climb, every_few, filtered_curve, flaky_curve, curve_at, probe_from, curve_of,
   rough_curve, seconds,
 }
+import ./input/log_file
 import ./roast_log { Reading }
 import ./smoothing { Measurement }
 import ./timeline { minute }
@@ -91,7 +92,7 @@ fn noisy_log(seed: Int, noise: F64, has_reading: fn(Int) -> Bool) -> Curve {
     }
   }
 
-  Curve(roast_log.parse(text))
+  Curve(log_file.parse(text))
 }
 
 // The share of measured rows that are called faster or slower, when only noise tells two logs
@@ -295,7 +296,7 @@ test "a log is warned of, right after its dropouts, exactly when it marks no dro
 fn kept_by_hand(degrees_at: fn(Int) -> Int) -> Curve {
   var text = "time,bt,event\n0,,charge\n505,,fc\n745,,drop\n"
   for time in 0..=840 by 60 { text.add("{time},{degrees_at(time)}\n") }
-  Curve(roast_log.parse(text))
+  Curve(log_file.parse(text))
 }
 
 test "a probe that cools after the drop doesn't make the batch slower" {

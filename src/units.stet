@@ -1,7 +1,6 @@
 // Judges a log's unit, from that log alone.
 import ./milestones { to_degrees }
-import ./probe { times_increase }
-import ./roast_log { Reading, RoastLog }
+import ./roast_log { Reading, RoastLog, times_increase }
 import ./timeline { minute }
 
 pub type Unit = celsius | fahrenheit
