@@ -1,28 +1,20 @@
 // Finds a roast's milestones, from its own log alone.
+import ./degrees { Degrees, to_degrees }
 import ./probe { Probe }
 import ./roast_log { Reading, RoastLog, times_increase }
-import ./timeline { Micros, Millis, Span, Time, micros_per_milli, minute, second }
+import ./timeline { Micros, Millis, Span, Time, micros_per_milli, second }
 
 // Unknown time this close to the lowest readings may hide a lower one.
 const turn_clearance: Millis = 15 * second
 
-const shortest_average: Millis = 5 * second
-
-// Floats would break ties, since to them the average of 100.1 and 100.3 is under 100.2.
-pub type Degrees = Decimal(9)
-
-pub fn to_degrees(value: F64) -> Degrees {
-  Degrees.units((value * 1e9).round().to_int() else panic("temperatures are bounded"))
-}
-
 const picos_per_micro = 1_000_000
-const picos_per_milli = picos_per_micro * micros_per_milli
+pub const picos_per_milli = picos_per_micro * micros_per_milli
 
 // `degrees` is none if the temperature then is unknown. `leftover_picos` is what was lost in
 // rounding its time, which is enough to tip a short average that comes to a half.
 pub data Milestone { since_charge: Micros, degrees: Degrees?, leftover_picos: Int = 0 }
 
-fn Milestone.picos_since_charge(self) -> i128 {
+pub fn Milestone.picos_since_charge(self) -> i128 {
   i128(@since_charge) * picos_per_micro + @leftover_picos
 }
 
@@ -187,7 +179,9 @@ fn dry_end(probe: Probe, chosen: F64?) -> Milestone? {
   first_reaching(probe, degrees)
 }
 
-// A log that's over 300 degrees by first crack is in Fahrenheit.
+// A log that's over 300 degrees by first crack gets the temperature for °F, and any other gets the
+// one for °C. This isn't the rule in `units.seeming_unit`, which also looks at the reading after
+// first crack, and names no unit when it's in doubt. A dry end needs a temperature even then.
 fn usual_dry_end(log: RoastLog) -> Degrees {
   last = log.readings.last_where(reading => is_up_to_crack(log, reading))
   if last is some(reading) and to_degrees(reading.degrees) > 300 { 300 } else { 150 }
@@ -266,131 +260,4 @@ fn first_reaching(probe: Probe, target: Degrees) -> Milestone? {
 fn time_to_gain(part: Degrees, whole: Degrees, length: Int) -> Int {
   length.mul_div(part.units, whole.units, :half_up)
     else panic("the part is over 0, and at most the whole")
-}
-
-// Each length is none if a milestone at either end is. `total` is from charge to drop.
-pub data Stages { drying: Micros?, browning: Micros?, development: Micros?, total: Micros? }
-
-fn time_between(earlier: Milestone?, later: Milestone?) -> Micros? {
-  (some(start), some(end)) = (earlier, later) else return none
-  end.since_charge - start.since_charge
-}
-
-pub fn Milestones.stages(self) -> Stages {
-  claim result.drying == @dry_end?.since_charge and result.total == @drop?.since_charge
-  claim (result.browning is none) == (@dry_end is none)
-  claim (result.development is none) == (@drop is none)
-
-  // No stage is negative, and no time is lost or counted twice.
-  claim every stage in [result.drying, result.browning, result.development] {
-    if stage is some(length) { length >= 0 }
-  }
-
-  claim if result.drying is some(drying) and result.browning is some(browning) {
-    drying + browning == @first_crack.since_charge
-  }
-
-  claim if result.development is some(development) {
-    result.total is some(total) and @first_crack.since_charge + development == total
-  }
-
-  Stages {
-    drying: time_between(@charge, @dry_end),
-    browning: time_between(@dry_end, @first_crack),
-    development: time_between(@first_crack, @drop),
-    total: time_between(@charge, @drop),
-  }
-}
-
-// With more places, placing a dry end to the microsecond could break a tie in rounding.
-pub type Percent = Decimal(6)
-
-pub fn Stages.share_of(self, length: Micros?) -> Percent? {
-  (some(stage), some(total)) = (length, @total) else return none
-  whole: Percent = 100
-  whole.mul_div(stage, total, :half_up)
-    else panic("a stage is part of a roast that takes some time")
-}
-
-// In degrees per minute. With more places, the rounding in a milestone could break a tie.
-pub type Average = Decimal(6)
-
-// Each is from the milestone before the one that it names, and is none if it can't be told.
-pub data Averages { to_dry_end: Average?, to_first_crack: Average?, to_drop: Average? }
-
-// `probe` is the one that the milestones were found in.
-pub fn Milestones.averages(self, probe: Probe) -> Averages {
-  claim result.to_dry_end == average_between(probe, @turning_point, @dry_end)
-  claim result.to_first_crack == average_between(probe, @dry_end, @first_crack)
-  claim result.to_drop == average_between(probe, @first_crack, @drop)
-
-  Averages {
-    to_dry_end: average_between(probe, @turning_point, @dry_end),
-    to_first_crack: average_between(probe, @dry_end, @first_crack),
-    to_drop: average_between(probe, @first_crack, @drop),
-  }
-}
-
-spec fn picos_between(start: Milestone, end: Milestone) -> Int {
-  (end.since_charge - start.since_charge) * 1_000_000 + end.leftover_picos - start.leftover_picos
-}
-
-// The span is the shortest that holds both milestones.
-spec fn just_holds(span: Span, charge: Time, start: Milestone, end: Milestone) -> Bool {
-  0 <= start.since_charge - (span.start - charge) * 1000 < 1000
-    and 0 <= (span.end - charge) * 1000 - end.since_charge < 1000
-}
-
-// To the nearest millionth, that's the degrees gained per minute, which is 6e13 picoseconds.
-spec fn is_rate_between(average: Average, start: Milestone, end: Milestone) -> Bool {
-  (some(first), some(last)) = (start.degrees, end.degrees) else return false
-  (gained, elapsed) = (last.units - first.units, picos_between(start, end))
-  (average.units * 1000 * elapsed - gained * 60_000_000_000_000).abs() <= 500 * elapsed
-}
-
-fn average_between(probe: Probe, earlier: Milestone?, later: Milestone?) -> Average? {
-  claim if result is some(average) {
-    earlier is some(a)
-      and later is some(b)
-      and picos_between(a, b) >= 5_000_000_000_000
-      and is_rate_between(average, a, b)
-  }
-
-  // No millisecond that an average reaches into is unknown.
-  spec origin = probe.log.events.charge
-  claim if result is not none and earlier is some(a) and later is some(b) {
-    every milli: Span {
-      if milli.end == milli.start + 1
-          and a.since_charge < (milli.end - origin) * 1000
-          and (milli.start - origin) * 1000 < b.since_charge {
-        probe.knows(milli)
-      }
-    }
-  }
-
-  // It's given whenever it can be.
-  claim if result is none and earlier is some(a) and later is some(b) {
-    a.degrees is none
-      or b.degrees is none
-      or picos_between(a, b) < 5_000_000_000_000
-      or any span: Span { just_holds(span, origin, a, b) and not probe.knows(span) }
-  }
-
-  (start, end) = (try earlier, try later)
-  gained = (try end.degrees) - (try start.degrees)
-  elapsed = end.picos_since_charge() - start.picos_since_charge()
-  if elapsed < shortest_average * picos_per_milli { return none }
-
-  // Like any rate, it's never taken across unknown time, though both of its ends are known.
-  charge = probe.log.events.charge
-  between = Span {
-    start: charge + start.since_charge.floor_div(micros_per_milli),
-    end: charge + end.since_charge.ceil_div(micros_per_milli),
-  }
-
-  if probe.curve_over(between) is none { return none }
-  billionths = i128(gained.units)
-  millionths = (billionths * minute * picos_per_milli).div_round(1000 * elapsed, :half_up)
-    else panic("some time has elapsed")
-  Average.units(Int(millionths))
 }

@@ -1,10 +1,7 @@
 import ./helpers { probe_from, rough_curve }
+import ./milestone_model { Point, at, model_point, model_turn_and_dry_end }
 
 fn found_in(rows: Str, chosen: F64? = none) -> Milestones { find(probe_from(rows), chosen) }
-
-fn at(seconds: Int, degrees: Degrees?) -> Milestone {
-  Milestone { since_charge: seconds * 1_000_000, degrees }
-}
 
 test "a marked milestone has its time since charge, and the averaged reading then" {
   found = found_in("30,90,charge 32,91,yellow 32,93 34,94,fc 36,96,drop 38,90")
@@ -109,54 +106,6 @@ test "a chosen dry-end temperature replaces either usual one, but not a mark" {
   expect found_in("0,100,charge 1,,yellow 4,200,fc", 175.0).dry_end == at(1, 125.0)
 }
 
-// The model takes what's unknown from the probe's list, and does the rest in floats.
-fn is_unknown(probe: Probe, start: Int, end: Int) -> Bool {
-  roast = probe.log.events.roast()
-  probe.unknown_spans().any(span => {
-    max(max(start, span.start), roast.start) < min(min(end, span.end), roast.end)
-  })
-}
-
-// The time is in milliseconds, on the log's clock.
-data Point { time: F64, degrees: F64? }
-
-fn model_point(probe: Probe, time: Int) -> Point {
-  readings = probe.log.readings
-  var degrees = readings.first_where(reading => reading.time == time)?.degrees
-  for i in 1..readings.size {
-    (a, b) = (readings[i - 1], readings[i])
-    if a.time < time < b.time and not is_unknown(probe, time - 1, time + 1) {
-      weighted = a.degrees * F64(b.time - time) + b.degrees * F64(time - a.time)
-      degrees = weighted / F64(b.time - a.time)
-    }
-  }
-
-  Point { time: F64(time), degrees }
-}
-
-// Returns the turning point, and the dry end that the log would have with no mark.
-fn model_turn_and_dry_end(probe: Probe) -> (Point?, Point?) {
-  events = probe.log.events
-  early = probe.log.readings.filter(reading => events.charge <= reading.time <= events.first_crack)
-  lowest = early.filter(reading => early.all(other => reading.degrees <= other.degrees))
-  (some(first), some(last)) = (lowest.first(), lowest.last()) else return (none, none)
-
-  middle = lowest[if lowest.size % 2 == 0 { lowest.size / 2 - 1 } else { lowest.size / 2 }]
-  var turn: Point? = Point { time: F64(middle.time), degrees: middle.degrees }
-  if is_unknown(probe, first.time - 15_000, last.time + 15_000) { turn = none }
-
-  target = if early[early.size - 1].degrees > 300.0 { 300.0 } else { 150.0 }
-  for i in 1..early.size {
-    (a, b) = (early[i - 1], early[i])
-    if b.time <= last.time or b.degrees < target { continue }
-    if last.degrees >= target or is_unknown(probe, a.time, b.time) { break }
-    overshoot = (b.degrees - target) / (b.degrees - a.degrees) * F64(b.time - a.time)
-    return (turn, Point { time: F64(b.time) - overshoot, degrees: target })
-  }
-
-  (turn, none)
-}
-
 fn expect_at(probe: Probe, found: Milestone?, modeled: Point?) {
   expect (found is none) == (modeled is none)
   (some(milestone), some(point)) = (found, modeled) else return
@@ -179,80 +128,5 @@ test "milestones agree with a plain model" {
     expect_at(probe, found.dry_end, marked else reached)
     expect_at(probe, found.first_crack, model_point(probe, events.first_crack))
     expect_at(probe, found.drop, drop)
-  }
-}
-
-test "a stage may take no time" {
-  expect found_in("0,145,charge 4,150,fc 4,,drop").stages()
-    == Stages { drying: 4_000_000, browning: 0, development: 0, total: 4_000_000 }
-}
-
-test "the longest roast that a log can hold has stages" {
-  stages =
-    found_in("-1000000000000,90,charge 0,,yellow 500000000000,95,fc 1000000000000,99,drop").stages()
-  expect stages.share_of(stages.drying) == 50 and stages.share_of(stages.browning) == 25
-}
-
-fn averages_in(rows: Str) -> Averages { found_in(rows).averages(probe_from(rows)) }
-
-test "an average is the degrees gained from one milestone to the next, per minute" {
-  expect averages_in("30,149,charge 40,147 50,149 60,153 70,154,fc 80,153.5,drop")
-    == Averages { to_dry_end: 14.4, to_first_crack: 13.714286, to_drop: -3.0 }
-}
-
-test "an average needs its second milestone to be at least 5 seconds after its first" {
-  expect averages_in("0,90,charge 5,91,fc 10,92,drop").to_drop == 12.0
-  expect averages_in("0,90,charge 5,91,fc {each("5", "9.999")},92,drop").to_drop is none
-  expect averages_in("0,95,charge 5,94,yellow 15,90 20,92,fc").to_dry_end is none
-
-  // Dry end is half a millisecond too close to the milestone on either side.
-  averages = averages_in("0,149,charge 9.999,151,fc")
-  expect averages.to_dry_end is none and averages.to_first_crack is none
-}
-
-test "no average is taken across unknown time, though both of its milestones are known" {
-  between = each(
-    "14,94 16,NaN 18,95 22,96 26,97",  // a missing reading
-    "14,94 16,400 18,95 22,96 26,97",  // a spike
-    "11,93 12,94 13,95 24,96 25,97",   // a long gap
-    "23,96",                           // a gap that misses the dip
-  )
-  rows = "0,90,charge 10,92,fc {between} 30,98,drop"
-  expect found_in(rows).first_crack == at(10, 92.0) and found_in(rows).drop == at(30, 98.0)
-  expect averages_in(rows).to_drop is none
-}
-
-test "unknown time hides no average that it only touches" {
-  expect averages_in("0,90,charge 2, 4,91,yellow 10,92,fc 12, 16,93,drop")
-    == Averages { to_dry_end: none, to_first_crack: 10.0, to_drop: none }
-}
-
-fn model_average(probe: Probe, earlier: Point?, later: Point?) -> F64? {
-  (a, b) = (try earlier, try later)
-  if b.time - a.time < 5000.0 { return none }
-  if probe.unknown_spans().any(span => F64(span.start) < b.time and a.time < F64(span.end)) {
-    return none
-  }
-
-  ((try b.degrees) - (try a.degrees)) / ((b.time - a.time) / 60_000.0)
-}
-
-fn expect_average(found: Average?, modeled: F64?) {
-  expect (found is none) == (modeled is none)
-  (some(average), some(wanted)) = (found, modeled) else return
-  expect (F64(average.units) - wanted * 1e6).abs() < 0.51
-}
-
-test "averages agree with a plain model" {
-  for seed in 0..2000 {
-    probe = rough_curve(seed).probe
-    (found, events) = (find(probe, none).averages(probe), probe.log.events)
-    (turn, reached) = model_turn_and_dry_end(probe)
-    dry = events.dry_end.map(time => model_point(probe, time)) else reached
-    crack = model_point(probe, events.first_crack)
-    drop = if events.has_drop { some(model_point(probe, events.end)) } else { none }
-    expect_average(found.to_dry_end, model_average(probe, turn, dry))
-    expect_average(found.to_first_crack, model_average(probe, dry, crack))
-    expect_average(found.to_drop, model_average(probe, crack, drop))
   }
 }

@@ -1,12 +1,15 @@
 // Writes the report. Every time in it is counted from its own log's charge.
 import unicode
 import ./alignment { Aligned }
+import ./averages { Average, Averages }
 import ./comparison { Phase, Resolution, Row }
 import ./curve { Curve }
-import ./milestones { Average, Averages, Degrees, Milestone, Milestones, Percent, Stages }
+import ./degrees { Degrees }
+import ./milestones { Milestone, Milestones }
 import ./probe { Probe }
 import ./roast_log { Events, RoastLog }
 import ./smoothing { Rate }
+import ./stages { Percent, Stages }
 import ./timeline { Micros, Millis, clock, micros_per_milli, second }
 import ./units
 import ./verdict { Stretch, Tolerance, Verdict }
@@ -50,11 +53,11 @@ pub fn on_batch(name: Str, reference: Curve, batch: Curve, settings: Settings) -
     wanted = milestones.find(reference.probe, settings.dry_end)
     found = milestones.find(batch.probe, settings.dry_end)
     text.add("\n  Milestones:\n{milestone_table(wanted, found, has_mixed_units)}")
-    text.add("\n  Stages:\n{stage_table(wanted.stages(), found.stages())}")
+    text.add("\n  Stages:\n{stage_table(Stages(wanted), Stages(found))}")
     if settings.shows_averages {
       averages = average_table(
-        wanted.averages(reference.probe),
-        found.averages(batch.probe),
+        Averages(wanted, reference.probe),
+        Averages(found, batch.probe),
         has_mixed_units,
       )
       text.add("\n  Average rate of rise:\n{averages}")

@@ -339,7 +339,7 @@ test "a temperature that's a hair under a half is rounded down" {
 test "percentages that differ by half of a tenth are rounded apart, though neither is exact" {
   // Drying takes 200 1/3 of 600 seconds, and then 401 4/15 of 1200.
   logs = ["200,149 201,152,fc 600,,drop", "401,149.6 402,151.1,fc 1200,,drop"]
-  stages = logs.map(rows => milestones.find(probe_from("0,,charge {rows}"), none).stages())
+  stages = logs.map(rows => Stages(milestones.find(probe_from("0,,charge {rows}"), none)))
   expect stage_table(stages[0], stages[1]).lines()[1].ends_with("+0.1")
   expect stage_table(stages[1], stages[0]).lines()[1].ends_with("-0.1")
 }

@@ -1,5 +1,5 @@
 // Judges a log's unit, from that log alone.
-import ./milestones { to_degrees }
+import ./degrees { to_degrees }
 import ./roast_log { Reading, RoastLog, times_increase }
 import ./timeline { minute }
 
@@ -15,6 +15,7 @@ spec fn is_nearest(log: RoastLog, reading: Reading) -> Bool {
 }
 
 // Beans crack at about 200 °C, which is nearly twice that in °F. Returns none if it's unclear.
+// This only decides the warning of mixed units. `milestones.usual_dry_end` has a rule of its own.
 pub fn seeming_unit(log: RoastLog) -> Unit? {
   claim (result is some(:fahrenheit)) == any reading in log.readings {
     is_nearest(log, reading) and to_degrees(reading.degrees) > 300
