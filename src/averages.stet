@@ -1,9 +1,10 @@
 // Works out a roast's average rate of rise from each milestone to the next.
-import ./milestones { Milestone, Milestones, picos_per_milli }
+import ./milestones { Milestone, Milestones }
 import ./probe { Probe }
 import ./timeline { Millis, Span, Time, micros_per_milli, minute, second }
 
 const shortest_average: Millis = 5 * second
+const picos_per_milli = 1_000_000_000
 
 // In degrees per minute. With more places, the rounding in a milestone could break a tie.
 pub type Average = Decimal(6)
@@ -24,14 +25,12 @@ pub fn Averages.new(found: Milestones, probe: Probe) -> Averages {
   }
 }
 
-spec fn picos_between(start: Milestone, end: Milestone) -> Int {
-  (end.since_charge - start.since_charge) * 1_000_000 + end.leftover_picos - start.leftover_picos
-}
+spec fn picos_between(start: Milestone, end: Milestone) -> i128 { end.picos() - start.picos() }
 
 // The span is the shortest that holds both milestones.
 spec fn just_holds(span: Span, charge: Time, start: Milestone, end: Milestone) -> Bool {
-  0 <= start.since_charge - (span.start - charge) * 1000 < 1000
-    and 0 <= (span.end - charge) * 1000 - end.since_charge < 1000
+  0 <= start.micros() - (span.start - charge) * 1000 < 1000
+    and 0 <= (span.end - charge) * 1000 - end.micros() < 1000
 }
 
 // To the nearest millionth, that's the degrees gained per minute, which is 6e13 picoseconds.
@@ -54,8 +53,8 @@ fn average_between(probe: Probe, earlier: Milestone?, later: Milestone?) -> Aver
   claim if result is not none and earlier is some(a) and later is some(b) {
     every milli: Span {
       if milli.end == milli.start + 1
-          and a.since_charge < (milli.end - origin) * 1000
-          and (milli.start - origin) * 1000 < b.since_charge {
+          and a.micros() < (milli.end - origin) * 1000
+          and (milli.start - origin) * 1000 < b.micros() {
         probe.knows(milli)
       }
     }
@@ -71,14 +70,14 @@ fn average_between(probe: Probe, earlier: Milestone?, later: Milestone?) -> Aver
 
   (start, end) = (try earlier, try later)
   gained = (try end.degrees) - (try start.degrees)
-  elapsed = end.picos_since_charge() - start.picos_since_charge()
+  elapsed = end.picos() - start.picos()
   if elapsed < shortest_average * picos_per_milli { return none }
 
   // Like any rate, it's never taken across unknown time, though both of its ends are known.
   charge = probe.log.events.charge
   between = Span {
-    start: charge + start.since_charge.floor_div(micros_per_milli),
-    end: charge + end.since_charge.ceil_div(micros_per_milli),
+    start: charge + start.micros().floor_div(micros_per_milli),
+    end: charge + end.micros().ceil_div(micros_per_milli),
   }
 
   if probe.curve_over(between) is none { return none }

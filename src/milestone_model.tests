@@ -5,7 +5,7 @@ import ./probe { Probe }
 
 // The milestone that a test expects, so many seconds after charge.
 pub fn at(seconds: Int, degrees: Degrees?) -> Milestone {
-  Milestone { since_charge: seconds * 1_000_000, degrees }
+  Milestone { since_charge: i128(seconds) * 1_000_000_000_000_000, degrees }
 }
 
 // The model takes what's unknown from the probe's list, and does the rest in floats.

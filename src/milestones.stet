@@ -2,20 +2,34 @@
 import ./degrees { Degrees, to_degrees }
 import ./probe { Probe }
 import ./roast_log { Reading, RoastLog, times_increase }
-import ./timeline { Micros, Millis, Span, Time, micros_per_milli, second }
+import ./timeline { Micros, Millis, Span, Time, second }
 
 // Unknown time this close to the lowest readings may hide a lower one.
 const turn_clearance: Millis = 15 * second
 
-const picos_per_micro = 1_000_000
-pub const picos_per_milli = picos_per_micro * micros_per_milli
+// An unmarked dry end falls between readings, at a time that no unit holds exactly. So it's kept
+// more finely than it's ever used, and rounded down, which never changes the nearest coarser unit.
+pub type Femtos = i128
 
-// `degrees` is none if the temperature then is unknown. `leftover_picos` is what was lost in
-// rounding its time, which is enough to tip a short average that comes to a half.
-pub data Milestone { since_charge: Micros, degrees: Degrees?, leftover_picos: Int = 0 }
+const femtos_per_pico = 1000
+const femtos_per_micro = 1_000_000_000
+const femtos_per_milli = 1_000_000_000_000
 
-pub fn Milestone.picos_since_charge(self) -> i128 {
-  i128(@since_charge) * picos_per_micro + @leftover_picos
+// `degrees` is none if the temperature then is unknown.
+pub data Milestone { since_charge: Femtos, degrees: Degrees? }
+
+// The time since charge, as the tables of milestones and stages use it.
+pub fn Milestone.micros(self) -> Micros {
+  claim -500_000_000 < result * 1_000_000_000 - @since_charge <= 500_000_000
+
+  Int((@since_charge + femtos_per_micro / 2).floor_div(femtos_per_micro))
+}
+
+// The same for averages, since a microsecond is enough to tip a short one that comes to a half.
+pub fn Milestone.picos(self) -> i128 {
+  claim -500 < result * 1000 - @since_charge <= 500
+
+  (@since_charge + femtos_per_pico / 2).floor_div(femtos_per_pico)
 }
 
 // A milestone is none if it can't be told.
@@ -31,8 +45,7 @@ pub type Milestones {
   claim if @drop is some(drop) { @first_crack.since_charge <= drop.since_charge }
 
 spec fn Milestone.is_at(self, probe: Probe, time: Time) -> Bool {
-  @since_charge == (time - probe.log.events.charge) * 1000
-    and @leftover_picos == 0
+  @since_charge == (time - probe.log.events.charge) * 1_000_000_000_000
     and @degrees == degrees_at(probe, time)
 }
 
@@ -68,8 +81,8 @@ fn milestone_at(probe: Probe, time: Time) -> Milestone {
   Milestone { since_charge: since_charge(probe, time), degrees: degrees_at(probe, time) }
 }
 
-fn since_charge(probe: Probe, time: Time) -> Micros {
-  (time - probe.log.events.charge) * micros_per_milli
+fn since_charge(probe: Probe, time: Time) -> Femtos {
+  i128(time - probe.log.events.charge) * femtos_per_milli
 }
 
 spec fn knows_gap_before(probe: Probe, index: Int) -> Bool {
@@ -166,7 +179,7 @@ fn turning_point(probe: Probe) -> Time? {
 
 fn dry_end(probe: Probe, chosen: F64?) -> Milestone? {
   claim if result is some(dry) {
-    0 <= dry.since_charge <= probe.log.events.time_to_crack() * 1000
+    0 <= dry.since_charge <= probe.log.events.time_to_crack() * 1_000_000_000_000
   }
 
   spec target = if chosen is some(value) { to_degrees(value) } else { usual_dry_end(probe.log) }
@@ -197,12 +210,13 @@ spec fn is_first_to_reach(log: RoastLog, index: Int, start: Time, target: Degree
     }
 }
 
-// To the nearest microsecond, that's when the line to the reading at `index` meets `target`.
-spec fn meets_at(log: RoastLog, index: Int, target: Degrees, elapsed: Int) -> Bool {
+// Rounded down to a femtosecond, that's when the line to the reading at `index` meets `target`.
+spec fn meets_at(log: RoastLog, index: Int, target: Degrees, elapsed: Femtos) -> Bool {
   (a, b) = (log.readings[index - 1], log.readings[index])
-  (along, gap) = (elapsed - (a.time - log.events.charge) * 1000, (b.time - a.time) * 1000)
+  along = elapsed - (a.time - log.events.charge) * 1_000_000_000_000
+  gap = (b.time - a.time) * 1_000_000_000_000
   (low, high) = (to_degrees(a.degrees).units, to_degrees(b.degrees).units)
-  0 <= along <= gap and 2 * (along * (high - low) - gap * (target.units - low)).abs() <= high - low
+  0 <= along <= gap and 0 <= gap * (target.units - low) - along * (high - low) < high - low
 }
 
 // Where the curve first reaches `target`, on its way up from the lowest readings.
@@ -210,7 +224,7 @@ fn first_reaching(probe: Probe, target: Degrees) -> Milestone? {
   spec log = probe.log
   spec last_lowest = lowest_readings(log).last()
   claim if result is some(reached) {
-    0 <= reached.since_charge <= log.events.time_to_crack() * 1000
+    0 <= reached.since_charge <= log.events.time_to_crack() * 1_000_000_000_000
   }
 
   // It's never worked out across unknown time.
@@ -247,17 +261,12 @@ fn first_reaching(probe: Probe, target: Degrees) -> Milestone? {
   if probe.curve_over(gap) is none { return none }
 
   (low, high) = (to_degrees(earlier.degrees), to_degrees(later.degrees))
-  micros = time_to_gain(target - low, high - low, gap.length() * micros_per_milli)
-  picos = time_to_gain(target - low, high - low, gap.length() * picos_per_milli)
-  Milestone {
-    since_charge: since_charge(probe, gap.start) + micros,
-    degrees: target,
-    leftover_picos: picos - micros * picos_per_micro,
-  }
+  along = time_to_gain(target - low, high - low, gap.length() * femtos_per_milli)
+  Milestone { since_charge: since_charge(probe, gap.start) + along, degrees: target }
 }
 
 // How long a line takes to gain `part`, if it gains `whole` in `length`.
 fn time_to_gain(part: Degrees, whole: Degrees, length: Int) -> Int {
-  length.mul_div(part.units, whole.units, :half_up)
+  length.mul_div(part.units, whole.units, :floor)
     else panic("the part is over 0, and at most the whole")
 }

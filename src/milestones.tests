@@ -77,7 +77,13 @@ test "an unmarked dry end is where the curve first reaches 150 after the last lo
 }
 
 test "an unmarked dry end isn't rounded to a millisecond" {
-  expect found_in("0,149,charge 1.499,152,fc").dry_end?.since_charge == 499_667
+  expect found_in("0,149,charge 1.499,152,fc").dry_end?.micros() == 499_667
+}
+
+test "an unmarked dry end isn't rounded twice" {
+  // It's a hair under 499,999.5 microseconds after charge, and that's its nearest picosecond.
+  dry_end = found_in("0,148.999502,charge 1,151.000500001,fc").dry_end
+  expect dry_end?.picos() == 499_999_500_000 and dry_end?.micros() == 499_999
 }
 
 test "an unmarked dry end is unknown unless a known line rises to it by first crack" {
@@ -110,7 +116,7 @@ fn expect_at(probe: Probe, found: Milestone?, modeled: Point?) {
   expect (found is none) == (modeled is none)
   (some(milestone), some(point)) = (found, modeled) else return
   elapsed = point.time - F64(probe.log.events.charge)
-  expect (F64(milestone.since_charge) - elapsed * 1000.0).abs() < 0.501
+  expect (F64(milestone.micros()) - elapsed * 1000.0).abs() < 0.501
   expect (milestone.degrees is none) == (point.degrees is none)
   (some(degrees), some(wanted)) = (milestone.degrees, point.degrees) else return
   expect (F64(degrees.units) - wanted * 1e9).abs() < 0.501

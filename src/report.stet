@@ -212,7 +212,7 @@ fn milestone_table(reference: Milestones, batch: Milestones, has_mixed_units: Bo
     ["milestone", "reference", "batch", "difference", "ref °", "batch °", "difference"],
   ]
   for (name, expected, actual) in rows {
-    times = compared_cells(expected?.since_charge, actual?.since_charge, nearest_second)
+    times = compared_cells(expected?.micros(), actual?.micros(), nearest_second)
     var degrees = compared_cells(expected?.degrees?.units, actual?.degrees?.units, units => {
       nearest_tenth(Degrees.units(units))
     })

@@ -7,11 +7,11 @@ pub data Stages { drying: Micros?, browning: Micros?, development: Micros?, tota
 
 fn time_between(earlier: Milestone?, later: Milestone?) -> Micros? {
   (some(start), some(end)) = (earlier, later) else return none
-  end.since_charge - start.since_charge
+  end.micros() - start.micros()
 }
 
 pub fn Stages.new(found: Milestones) -> Stages {
-  claim result.drying == found.dry_end?.since_charge and result.total == found.drop?.since_charge
+  claim result.drying == found.dry_end?.micros() and result.total == found.drop?.micros()
   claim (result.browning is none) == (found.dry_end is none)
   claim (result.development is none) == (found.drop is none)
 
@@ -21,11 +21,11 @@ pub fn Stages.new(found: Milestones) -> Stages {
   }
 
   claim if result.drying is some(drying) and result.browning is some(browning) {
-    drying + browning == found.first_crack.since_charge
+    drying + browning == found.first_crack.micros()
   }
 
   claim if result.development is some(development) {
-    result.total is some(total) and found.first_crack.since_charge + development == total
+    result.total is some(total) and found.first_crack.micros() + development == total
   }
 
   Stages {
