@@ -5,6 +5,7 @@ import printf
 import ./comparison { Resolution }
 import ./curve { Curve }
 import ./input/log_file
+import ./milestone_tables { MilestoneSettings }
 import ./report
 import ./roast_log
 import ./timeline { second }
@@ -43,6 +44,17 @@ Options is cli.Cli {
   dry_end as "--dry-end DEGREES"
 }
 
+fn Options.settings(self) -> report.Settings {
+  shows_milestones = @milestones or @averages or @dry_end is not none
+  milestones = MilestoneSettings { dry_end: @dry_end, shows_averages: @averages }
+  report.Settings {
+    resolution: Resolution { step: @step * second, window: @window * second },
+    tolerance: @tolerance,
+    shows_rows: @rows,
+    milestones: if shows_milestones { milestones } else { none },
+  }
+}
+
 fn complain(message: Str) {
   io.print_error("roastcmp: {printf.replace_control_chars(message)}")
 }
@@ -78,16 +90,7 @@ fn shown_name(file: cli.File) -> Text { printf.replace_control_chars(file.text()
 
 fn main() -> u8 {
   options = cli.read<Options>("roastcmp") catch e { return cli.report(e) }
-  resolution = Resolution { step: options.step * second, window: options.window * second }
-  settings = report.Settings {
-    resolution,
-    tolerance: options.tolerance,
-    shows_rows: options.rows,
-    shows_milestones: options.milestones or options.averages or options.dry_end is not none,
-    shows_averages: options.averages,
-    dry_end: options.dry_end,
-  }
-
+  settings = options.settings()
   reference = load(options.reference) else return exit_refused
   Console.print(report.on_reference(shown_name(options.reference), reference).trim_end())
 

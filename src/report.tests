@@ -1,13 +1,12 @@
 import random
-import ./comparison { Rates }
 import ./helpers {
   Burst, Dip, Filter, climb, every_few, filtered_curve, flaky_curve, curve_at, probe_from, curve_of,
   rough_curve, seconds,
 }
 import ./input/log_file
-import ./roast_log { Reading }
-import ./smoothing { Measurement }
+import ./roast_log { Reading, RoastLog }
 import ./timeline { minute }
+import ./verdict { Verdict }
 
 fn whole_report(reference: Curve, batch: Curve, shows_rows: Bool = true) -> Text {
   resolution = Resolution { step: 10 * second, window: 20 * second }
@@ -68,19 +67,6 @@ test "a difference within the margin is shown with its sign" {
     (curve_of(60, 60, time => 90.0 + time / 5.0), curve_of(60, 60, time => 90.0 + time * 0.21))
   expect whole_report(steady, quicker).contains("no clear difference (+0.6°/min)")
   expect whole_report(quicker, steady).contains("no clear difference (-0.6°/min)")
-}
-
-test "a noisy row shows its wider margin, and no verdict for a difference within it" {
-  window = seconds(0, 30)
-  rates = Rates {
-    reference: Measurement { rate: 10.0, noise: 0.0, window },
-    batch: Measurement { rate: 12.5, noise: 1.0, window },
-  }
-
-  row = Row { span: Aligned { reference: window, batch: window }, outcome: :measured(rates) }
-  events = Events { charge: 0, first_crack: 30_000, end: 30_000 }
-  tables = Tables { reference: events, batch: events, tolerance: 1.0 }
-  expect tables.rate_cells(row) == ["10.0", "12.5", "+2.5", "3.0", ""]
 }
 
 // Gains 12 degrees a minute until its first crack at 10:00, with normal noise.
@@ -312,41 +298,10 @@ test "a batch that stalls at first crack isn't slower before it" {
   expect after is some(rest) and rest.contains("slower by 12.0°/min")
 }
 
-test "a difference of times is taken before rounding, and has no sign if it shows as zero" {
-  expect compared_cells(499_999, 500_000, nearest_second) == ["0:00", "0:01", "0:00"]
-  expect compared_cells(999_999, 500_000, nearest_second) == ["0:01", "0:01", "0:00"]
-  expect compared_cells(500_000, 1_000_000, nearest_second) == ["0:01", "0:01", "+0:01"]
-  expect compared_cells(1_000_000, 500_000, nearest_second) == ["0:01", "0:01", "-0:01"]
-}
-
-fn charge_degrees(reference: F64, batch: F64) -> Text {
-  found =
-    [reference, batch].map(degrees => milestones.find(curve_of(1, 1, _ => degrees).probe, none))
-  line = milestone_table(found[0], found[1], false).lines()[1]
-  line.words().list().last_items(3).join(" ")
-}
-
-test "half of a tenth is rounded away from zero, whichever side floats put it on" {
-  expect charge_degrees(100.0, 100.05) == "100.0 100.1 +0.1"
-  expect charge_degrees(100.25, 100.0) == "100.3 100.0 -0.3"
-  expect charge_degrees(100.06, 100.04) == "100.1 100.0 0.0"
-}
-
-test "a temperature that's a hair under a half is rounded down" {
-  expect charge_degrees(200.0, 200.0499996) == "200.0 200.0 0.0"
-}
-
-test "percentages that differ by half of a tenth are rounded apart, though neither is exact" {
-  // Drying takes 200 1/3 of 600 seconds, and then 401 4/15 of 1200.
-  logs = ["200,149 201,152,fc 600,,drop", "401,149.6 402,151.1,fc 1200,,drop"]
-  stages = logs.map(rows => Stages(milestones.find(probe_from("0,,charge {rows}"), none)))
-  expect stage_table(stages[0], stages[1]).lines()[1].ends_with("+0.1")
-  expect stage_table(stages[1], stages[0]).lines()[1].ends_with("-0.1")
-}
-
 fn batch_report(reference: Curve, batch: Curve, shows_milestones: Bool, dry_end: F64?) -> Text {
   resolution = Resolution { step: 10 * second, window: 20 * second }
-  settings = Settings { resolution, tolerance: 1.0, shows_rows: true, shows_milestones, dry_end }
+  milestones = if shows_milestones { some(MilestoneSettings { dry_end }) } else { none }
+  settings = Settings { resolution, tolerance: 1.0, shows_rows: true, milestones }
   on_batch("b", reference, batch, settings)
 }
 
@@ -389,9 +344,7 @@ fn averages_and_rest(reference: Curve, batch: Curve, dry_end: F64?) -> (Text, Te
     resolution: Resolution { step: 10 * second, window: 20 * second },
     tolerance: 1.0,
     shows_rows: true,
-    shows_milestones: true,
-    shows_averages: true,
-    dry_end,
+    milestones: MilestoneSettings { dry_end, shows_averages: true },
   }
 
   var parts = on_batch("b", reference, batch, settings).split_text("\n\n").map(part => "{part}")
