@@ -14,8 +14,11 @@ pub fn every_few(gap: Int, start: Int, end: Int) -> List<Int> {
   times
 }
 
+// Gains 12 degrees a minute throughout.
+pub fn steady_rise(time: F64) -> F64 { 100.0 + time / 5.0 }
+
 // A roast without its dip. It gains over 21 degrees a minute at first, and about 7 by 10:00.
-pub fn climb(time: F64) -> F64 { 65.0 + 0.36 * time - 0.0002 * time * time }
+pub fn easing_rise(time: F64) -> F64 { 65.0 + 0.36 * time - 0.0002 * time * time }
 
 // The fall after charge, which fades with the first time constant. A slow probe lags by the second,
 // so that its dip starts gently. Both are in seconds.
@@ -24,11 +27,16 @@ pub type Depth = Int where 0 <= it <= 250
 pub type Fade = Int where 15 <= it <= 45
 pub type Lag = Int where 0 <= it <= 10
 
-// How far the dip is above the climb.
+// How far the dip is above the rest of the roast.
 pub fn Dip.degrees_at(self, time: F64) -> F64 {
   (fade, lag) = (F64(@fade), F64(@lag))
   held_back = if @lag == 0 { 0.0 } else { lag * (-time / lag).exp() }
   F64(@depth) * (fade * (-time / fade).exp() - held_back) / (fade - lag)
+}
+
+// Falls steeply from 200 degrees, and turns at about 1:10.
+pub fn steep_dip(time: F64) -> F64 {
+  easing_rise(time) + Dip { depth: 135, fade: 25, lag: 0 }.degrees_at(time)
 }
 
 // Has a reading at each of the times, which are in milliseconds from charge. The last is the drop.
@@ -84,10 +92,11 @@ pub type Filter = repeats | averages
 // A ten-minute roast with a steep dip, which ends at first crack. It has a reading every `gap`
 // milliseconds, and each value's noise lasts for `count` of them.
 pub fn filtered_curve(seed: Int, noise: F64, gap: Int, filter: Filter, count: Int) -> Curve {
+  dip = Dip { depth: 112, fade: 20, lag: 0 }
   var rng = random.new(u64(seed)), raw = List<F64>(), readings = List<Reading>()
   for tick in -count..=600_000 / gap {
     time = F64(max(tick, 0) * gap) / 1000.0
-    raw.push(88.0 + time / 5.0 + 112.0 * (-time / 20.0).exp() + noise * rng.normal())
+    raw.push(88.0 + time / 5.0 + dip.degrees_at(time) + noise * rng.normal())
     if tick < 0 { continue }
     degrees = match filter {
       :repeats => raw[raw.size - 1 - (tick + seed / 2) % count]

@@ -1,7 +1,7 @@
 // These tests run the real main on a simulated machine.
 import random
 import server/scenarios { CommandResult, run_command, write_file }
-import ./helpers { climb, every_few, log_text, log_text_from }
+import ./helpers { easing_rise, every_few, log_text, log_text_from, steady_rise, steep_dip }
 
 // The reference gains 12 degrees a minute throughout. The batch gains 9 until its first crack, and
 // then 15, and misses one reading.
@@ -152,8 +152,8 @@ test "--rows, --step and --window work together" with scenarios {
 
     """
   with_logs(() => {
-    write_file("ref.csv", full_log(climbing))
-    write_file("eased.csv", full_log(time => min(climbing(time), 124.0 + time / 10.0)))
+    write_file("ref.csv", full_log(steady_rise))
+    write_file("eased.csv", full_log(time => min(steady_rise(time), 124.0 + time / 10.0)))
     expect run_command("ref.csv eased.csv --rows --step 60 --window 120")
       == CommandResult { stdout: steady_reference + expected }
   })
@@ -195,8 +195,11 @@ test "--rows shows the tolerance as the margin, and a row for each probe's dropo
 
     """
   with_logs(() => {
-    write_file("ref.csv", log_at(every_few(10, 0, 180) + every_few(10, 240, 600), 480, climbing))
-    write_file("batch.csv", log_at(every_few(10, 0, 210) + every_few(10, 270, 600), 480, climbing))
+    write_file("ref.csv", log_at(every_few(10, 0, 180) + every_few(10, 240, 600), 480, steady_rise))
+    write_file(
+      "batch.csv",
+      log_at(every_few(10, 0, 210) + every_few(10, 270, 600), 480, steady_rise),
+    )
     expect run_command("ref.csv batch.csv --rows --step 120 --tolerance 2.5")
       == CommandResult { stdout: expected }
   })
@@ -245,12 +248,13 @@ fn log_with_outage(last: Int, back: Int?, degrees_at: fn(F64) -> F64) -> Text {
   log_at(times, 480, degrees_at).replace("drop", "") + "480,,first crack\n"
 }
 
-fn fahrenheit(time: F64) -> F64 { climbing(time) * 1.8 + 32.0 }
+fn fahrenheit(time: F64) -> F64 { steady_rise(time) * 1.8 + 32.0 }
 
 test "a log that has only just passed 300 at first crack seems °F" with scenarios {
   with_logs(() => {
     low = full_log(time => fahrenheit(time) - 75.0)
-    expect milestone_lines(full_log(climbing), low)[3] == "first crack 8:00 8:00 0:00 196.0 309.8 ?"
+    expect milestone_lines(full_log(steady_rise), low)[3]
+      == "first crack 8:00 8:00 0:00 196.0 309.8 ?"
     expect run_command("a b").stdout.contains("Probe dropouts: none\n{mixed_units}\n")
   })
 }
@@ -258,7 +262,7 @@ test "a log that has only just passed 300 at first crack seems °F" with scenari
 test "a log whose probe was out around first crack still seems °F" with scenarios {
   with_logs(() => {
     out = log_with_outage(400, 560, fahrenheit)
-    expect milestone_lines(full_log(climbing), out)[0] == "charge 0:00 0:00 0:00 100.0 212.0 ?"
+    expect milestone_lines(full_log(steady_rise), out)[0] == "charge 0:00 0:00 0:00 100.0 212.0 ?"
     expect run_command("a b").stdout.contains("Probe dropouts: 6:40-9:20\n{no_drop}{mixed_units}\n")
   })
 }
@@ -268,7 +272,7 @@ test "a cool log seems °C unless its probe died over a minute before first crac
     each<(Int, Int?, Bool)>((400, 560, true), (420, none, true), (410, none, false))
   with_logs(() => {
     write_file("a", full_log(fahrenheit))
-    write_file("b", log_with_outage(last, back, climbing) + "600,,drop\n")
+    write_file("b", log_with_outage(last, back, steady_rise) + "600,,drop\n")
     run = run_command("a b")
     expect run.exit_code == 0 and run.stdout.contains(mixed_units) == is_warned
   })
@@ -312,12 +316,12 @@ test "a log whose drop is only a note, or is left out, is warned of" with scenar
         9:00-10:00  9:00-10:00  slower by 41.6°/min
 
     """
-  cooling = full_log(time => min(climbing(time), 784.0 - time))
+  cooling = full_log(time => min(steady_rise(time), 784.0 - time))
     .replace("drop", "")
     .replace("570,214.0,", "570,214.0,{each("drop (214)", "drop 下豆", "drop gas", "")}")
   with_logs(() => {
-    write_file("ref", full_log(climbing).replace("drop", ""))
-    write_file("marked", full_log(climbing))
+    write_file("ref", full_log(steady_rise).replace("drop", ""))
+    write_file("marked", full_log(steady_rise))
     write_file("cooling", cooling)
     expect run_command("ref marked cooling") == CommandResult { stdout: expected }
   })
@@ -334,7 +338,7 @@ test "a refused reference ends the run" with scenarios {
 
 test "a reference that lacks charge is refused" with scenarios {
   with_logs(() => {
-    write_file("uncharged", full_log(climbing).replace("charge", ""))
+    write_file("uncharged", full_log(steady_rise).replace("charge", ""))
     run = run_command("uncharged good")
     expect run.exit_code == 1 and run.stdout.is_empty()
     expect run.stderr.contains("uncharged is refused: charge isn't marked")
@@ -367,8 +371,8 @@ test "a quicker batch is compared after one that lacks first crack" with scenari
 
     """
   with_logs(() => {
-    write_file("ref.csv", full_log(climbing))
-    write_file("uncracked", full_log(climbing).replace("first crack", ""))
+    write_file("ref.csv", full_log(steady_rise))
+    write_file("uncracked", full_log(steady_rise).replace("first crack", ""))
     write_file("quick.csv", log_at(every_few(10, 0, 500), 400, time => 100.0 + time / 4.0))
     expect run_command("ref.csv uncracked quick.csv")
       == CommandResult { exit_code: 1, stdout: steady_reference + expected, stderr: no_crack }
@@ -455,7 +459,7 @@ test "exports with semicolons or bars are compared like any log" with scenarios 
 
     """
   with_logs(() => {
-    write_file("ref.csv", full_log(climbing))
+    write_file("ref.csv", full_log(steady_rise))
     write_file("semicolons.csv", exported(15.0, ";"))
     write_file("bars.csv", exported(9.0, "|").replace("130,0|3:20", "n/a|3:20"))
     expect run_command("ref.csv semicolons.csv bars.csv")
@@ -514,10 +518,8 @@ fn log_at(times: [Int], first_crack: Int, degrees_at: fn(F64) -> F64, places: In
   text
 }
 
-fn climbing(time: F64) -> F64 { 100.0 + time / 5.0 }
-
 // Falls from 200 degrees to under 108, and from 2:00 gains 12 degrees a minute.
-fn dipping(time: F64) -> F64 {
+fn brief_dip(time: F64) -> F64 {
   88.0 + time / 5.0 + 112.0 * max(1.0 - time / 120.0, 0.0).powi(3)
 }
 
@@ -534,8 +536,8 @@ fn findings(reference: Str, batch: Str, options: Str = "") -> List<Text> {
 
 test "a log that's kept each minute says nothing about the dip after charge" with scenarios {
   with_logs(() => {
-    logger = log_at(every_few(5, 0, 600), 480, dipping)
-    expect findings(logger, log_at(every_few(60, 0, 600), 480, dipping)) == [
+    logger = log_at(every_few(5, 0, 600), 480, brief_dip)
+    expect findings(logger, log_at(every_few(60, 0, 600), 480, brief_dip)) == [
       "Probe dropouts: none",
       "Probe dropouts: none",
       "0:00-2:00 0:00-2:00 unknown: too few readings to measure",
@@ -547,7 +549,7 @@ test "a log that's kept each minute says nothing about the dip after charge" wit
 
 test "in the dip, readings may be 12 seconds apart but not 13" with scenarios {
   with_logs(() => {
-    reference = log_at(every_few(5, 0, 320), 260, climbing)
+    reference = log_at(every_few(5, 0, 320), 260, steady_rise)
     development = every_few(10, 290, 350)
     twelve = log_at(every_few(12, 30, 282) + development, 290, time => 85.0 + time / 2.0)
     expect findings(reference, twelve) == [
@@ -570,21 +572,18 @@ test "in the dip, readings may be 12 seconds apart but not 13" with scenarios {
 
 test "a roast doesn't differ from itself, however often it's read" with scenarios {
   with_logs(() => {
-    logger = log_at(every_few(1, 0, 600), 480, dipping)
+    logger = log_at(every_few(1, 0, 600), 480, brief_dip)
     for gap in 2..=90 {
-      sparse = log_at(every_few(gap, 0, 479) + every_few(gap, 480, 660), 480, dipping)
+      sparse = log_at(every_few(gap, 0, 479) + every_few(gap, 480, 660), 480, brief_dip)
       expect not findings(logger, sparse).any(line => line.contains("er by"))
     }
   })
 }
 
-// Falls steeply from 200 degrees, and turns at about 1:10.
-fn smooth_roast(time: F64) -> F64 { climb(time) + 135.0 * (-time / 25.0).exp() }
-
 test "a steep dip isn't slower for being read less often" with scenarios {
   with_logs(() => {
     logs = [1, 5, 10, 12].map(gap => {
-      log_at(every_few(gap, 0, 600), 480, time => smooth_roast(time) * 1.8 + 32.0)
+      log_at(every_few(gap, 0, 600), 480, time => steep_dip(time) * 1.8 + 32.0)
     })
 
     for (batch, amount) in [(1, "-0.1"), (2, "-0.4"), (3, "-0.6")] {
@@ -600,8 +599,8 @@ test "a steep dip isn't slower for being read less often" with scenarios {
 
 test "a plain difference shows in a steep dip" with scenarios {
   with_logs(() => {
-    hot = log_at(every_few(10, 0, 600), 480, time => smooth_roast(time) + time / 5.0)
-    expect findings(log_at(every_few(5, 0, 600), 480, smooth_roast), hot) == [
+    hot = log_at(every_few(10, 0, 600), 480, time => steep_dip(time) + time / 5.0)
+    expect findings(log_at(every_few(5, 0, 600), 480, steep_dip), hot) == [
       "Probe dropouts: none",
       "Probe dropouts: none",
       "0:00-8:00 0:00-8:00 faster by 11.8°/min",
@@ -642,7 +641,7 @@ test "the dip doesn't hide a plain difference in a log that's kept by hand" with
 fn slow_probe_log(times: [Int], extra: F64) -> Text {
   log_at(times, 480, time => {
     dip = 178.0 * (-time / 25.0).exp() - 43.0 * (-time / 6.0).exp()
-    climb(time) + dip + extra * max(time - 180.0, 0.0) / 60.0
+    easing_rise(time) + dip + extra * max(time - 180.0, 0.0) / 60.0
   })
 }
 
@@ -671,7 +670,7 @@ test "a dip that's read unevenly, or more closely, doesn't hide a plain differen
 }
 
 // Has a reading every 5 seconds, first crack at 4:00 and drop at 5:00.
-fn plain_log() -> Text { log_at(every_few(5, 0, 300), 240, climbing) }
+fn plain_log() -> Text { log_at(every_few(5, 0, 300), 240, steady_rise) }
 
 test "a lone spike is a missing reading, and its event keeps its time" with scenarios {
   with_logs(() => {
@@ -735,14 +734,14 @@ test "a change of pace isn't a dropout, but a reading that's missing there is" w
 test "five like gaps in a row are a pace, and four are a dropout" with scenarios {
   with_logs(() => {
     (early, late) = (every_few(2, 0, 130), every_few(2, 190, 300))
-    expect findings(plain_log(), log_at(early + [140, 152, 167, 178] + late, 240, climbing)) == [
+    expect findings(plain_log(), log_at(early + [140, 152, 167, 178] + late, 240, steady_rise)) == [
       "Probe dropouts: none",
       "Probe dropouts: none",
       "0:00-4:00 0:00-4:00 no clear difference (0.0°/min)",
       "4:00-5:00 4:00-5:00 no clear difference (0.0°/min)",
     ]
 
-    expect findings(plain_log(), log_at(early + [145, 160, 175] + late, 240, climbing)) == [
+    expect findings(plain_log(), log_at(early + [145, 160, 175] + late, 240, steady_rise)) == [
       "Probe dropouts: none",
       "Probe dropouts: 2:10-3:10",
       "0:00-2:10 0:00-2:10 no clear difference (0.0°/min)",
@@ -755,7 +754,7 @@ test "five like gaps in a row are a pace, and four are a dropout" with scenarios
 
 test "at either end of a log, the probe is blamed only if a reading was due" with scenarios {
   with_logs(() => {
-    whole = log_at(every_few(10, 0, 300), 240, climbing)
+    whole = log_at(every_few(10, 0, 300), 240, steady_rise)
     near =
       whole.replace("0,100.0,charge", "4,100.8,").replace("300,160.0,drop", "0,,charge\n300,,drop")
     expect findings(plain_log(), near) == [
@@ -787,8 +786,8 @@ test "at either end of a log, the probe is blamed only if a reading was due" wit
 
 test "a dropout isn't blamed for the unknown time beside it" with scenarios {
   with_logs(() => {
-    by_hand = log_at(every_few(60, 0, 600), 480, dipping).replace("\n180,124.0", "\n180,")
-    expect findings(log_at(every_few(5, 0, 600), 480, dipping), by_hand) == [
+    by_hand = log_at(every_few(60, 0, 600), 480, brief_dip).replace("\n180,124.0", "\n180,")
+    expect findings(log_at(every_few(5, 0, 600), 480, brief_dip), by_hand) == [
       "Probe dropouts: none",
       "Probe dropouts: 2:00-4:00",
       "0:00-2:00 0:00-2:00 unknown: too few readings to measure",
@@ -1287,9 +1286,9 @@ test "a batch that's dropped at first crack has no last average, or time after i
         nothing to compare
 
     """
-  pulled = log_at(every_few(10, 0, 480), 480, climbing).replace("first crackdrop", "drop")
+  pulled = log_at(every_few(10, 0, 480), 480, steady_rise).replace("first crackdrop", "drop")
   with_logs(() => {
-    write_file("ref.csv", full_log(climbing))
+    write_file("ref.csv", full_log(steady_rise))
     write_file("pulled.csv", "{pulled}480,,first crack\n")
     expect run_command("ref.csv pulled.csv --averages")
       == CommandResult { stdout: steady_reference + expected }
@@ -1333,7 +1332,7 @@ test "an average's half is rounded away from zero, wherever an unmarked dry end 
 
 test "a note with no letters isn't a lost reading, even at the end of the file" with scenarios {
   with_logs(() => {
-    plain = full_log(climbing)
+    plain = full_log(steady_rise)
     noted =
       each(plain.replace("\n310,", "\n302,,+\n310,"), plain + "302,,+\n345,,↑\n425,,?\n545,,🔥\n")
     expect average_cells(plain, noted) == ["12.0 12.0 0.0", "12.0 12.0 0.0", "12.0 12.0 0.0"]

@@ -29,10 +29,11 @@ test "a log kept by hand has no dropouts, but one with hardly any readings does"
   expect dropouts_in("0,90,charge 240,150 480,196,fc") == [seconds(0, 480)]
 }
 
-type Pace = Int where 1 <= it <= 90
+// The seconds between readings, up to the longest that needn't be a dropout.
+type TrustedGap = Int where 1 <= it <= 90
 
 test "a logger that keeps each pace for five gaps or more loses nothing" (
-  paces: List<(Pace, Few)>,
+  paces: List<(TrustedGap, Few)>,
 ) {
   var rows = "0,90,charge 0.5,,fc", time = 0
   for (gap, count) in paces {
@@ -81,7 +82,7 @@ test "before the first reading and after the last, a reading that's missing make
 }
 
 test "a logger that misses nothing has no dropout, wherever charge and drop fall" (
-  gap: Pace,
+  gap: TrustedGap,
   lead: u16,
   tail: u16,
 ) {

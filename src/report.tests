@@ -1,7 +1,7 @@
 import random
 import ./helpers {
-  Burst, Dip, Filter, climb, every_few, filtered_curve, flaky_curve, curve_at, probe_from, curve_of,
-  rough_curve, seconds,
+  Burst, Dip, Filter, easing_rise, every_few, filtered_curve, flaky_curve, curve_at, probe_from,
+  curve_of, rough_curve, steep_dip, seconds,
 }
 import ./input/log_file
 import ./roast_log { Reading, RoastLog }
@@ -142,7 +142,7 @@ type DipGap = Int where 500 <= it <= 12_000
 fn dipping_curve(dip: Dip, gap: DipGap, extra: F64 = 0.0) -> Curve {
   times = every_few(gap, 0, 480_000 - gap / 2) + [480_000]
   curve_at(times, 480_000, time => {
-    ((climb(time) + dip.degrees_at(time) + extra * time / 60.0) * 10.0).round() / 10.0
+    ((easing_rise(time) + dip.degrees_at(time) + extra * time / 60.0) * 10.0).round() / 10.0
   })
 }
 
@@ -163,23 +163,24 @@ test "12 degrees a minute shows in every row of a usual dip, at any two paces" (
   expect verdicts(hot, cool).all(judged => judged is :slower)
 }
 
-type Pace = Int where 1 <= it <= 60
+// The time between readings after the dip.
+type PaceInSeconds = Int where 1 <= it <= 60
 
 // Is read at each of the gaps in turn until 2:00, and then at a steady pace, in seconds. It gains
 // `extra` degrees a minute from 3:00.
-fn unevenly_read(dip: Dip, gaps: [DipGap], pace: Pace, extra: F64) -> Curve {
+fn unevenly_read(dip: Dip, gaps: [DipGap], pace: PaceInSeconds, extra: F64) -> Curve {
   var times: List<Int> = [0]
   for gap in gaps { times.push(times[times.size - 1] + gap) }
   later = every_few(pace * second, 2 * minute, 10 * minute)
   curve_at(times.filter(time => time < 2 * minute) + later, later[later.size - 1], time => {
-    climb(time) + dip.degrees_at(time) + extra * max(time - 180.0, 0.0) / 60.0
+    easing_rise(time) + dip.degrees_at(time) + extra * max(time - 180.0, 0.0) / 60.0
   })
 }
 
 test "4 degrees a minute shows later in a smooth roast, whatever its dip and however it's read" (
   dip: Dip,
   gaps: (List<DipGap>, List<DipGap>),
-  pace: Pace,
+  pace: PaceInSeconds,
 ) {
   reference = unevenly_read(dip, gaps.0, pace, extra: 0.0)
   batch = unevenly_read(dip, gaps.1, pace, extra: 4.0)
@@ -193,7 +194,7 @@ fn sparse_curve(seed: Int, noise: F64, gaps: (Int, Int), end: Int) -> Curve {
   times = (every_few(gaps.0, 0, 119) + every_few(gaps.1, 120, end)).map(time => time * second)
   curve_at(times, end * second, time => {
     error = errors[(time / 5.0).to_int() else panic("a roast lasts minutes")]
-    climb(time) + 135.0 * (-time / 25.0).exp() + error
+    steep_dip(time) + error
   })
 }
 

@@ -1,5 +1,5 @@
 import random
-import ./helpers { climb, every_few, noisy_curve, curve_at, curve_of, seconds }
+import ./helpers { easing_rise, every_few, noisy_curve, curve_at, curve_of, seconds }
 import ./roast_log { Events, RoastLog }
 
 test "a window shrinks on both sides near a boundary" {
@@ -46,24 +46,24 @@ test "a rate's standard error is within a twentieth of how far noise really move
   expect ((actual / predicted).sqrt() - 1.0).abs() < 0.05
 }
 
-// The milliseconds between readings after the dip.
-type Pace = Int where 1000 <= it <= 60_000
+// The time between readings after the dip.
+type PaceInMillis = Int where 1000 <= it <= 60_000
 
 // A noisy roast of at least eight minutes. Until 2:00, it has just the readings that are given,
 // each as an eighth of a second and a temperature.
-fn curve_with_dip(dip: [(u16, u8)], pace: Pace, seed: u8) -> Curve {
+fn curve_with_dip(dip: [(u16, u8)], pace: PaceInMillis, seed: u8) -> Curve {
   var rng = random.new(seed)
   later = every_few(pace, 120_000, 480_000 + pace)
   early = Map.of(dip, ((eighth, degrees)) => (Int(eighth) % 960 * 125, F64(degrees) + 1.0))
   curve_at(early.keys().sorted() + later, later[later.size - 1], time => {
     millis = (time * 1000.0).round().to_int() else panic("a roast lasts minutes")
-    early.get(millis) else (climb(time) + 0.3 * rng.normal())
+    early.get(millis) else (easing_rise(time) + 0.3 * rng.normal())
   })
 }
 
 test "nothing in the dip changes a later rate, or how far it may be off" (
   dips: (List<(u16, u8)>, List<(u16, u8)>),
-  pace: Pace,
+  pace: PaceInMillis,
   seed: u8,
 ) {
   (one, other) = (curve_with_dip(dips.0, pace, seed), curve_with_dip(dips.1, pace, seed))
@@ -75,7 +75,7 @@ test "nothing in the dip changes a later rate, or how far it may be off" (
 
 test "a rate and how far it may be off are the same whenever the log's clock was started" (
   dip: List<(u16, u8)>,
-  pace: Pace,
+  pace: PaceInMillis,
   seed: u8,
   charge: i32,
 ) {
