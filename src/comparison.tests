@@ -10,11 +10,11 @@ fn rows_before_crack(reference: Curve, batch: Curve) -> List<Row> {
   rows_in(alignment.before_crack(reference.events(), batch.events()), reference, batch)
 }
 
-fn steady() -> Curve { curve_of(130, 200, time => 90.0 + time / 5.0) }
+fn steady() -> Curve { curve_of(130s, 200s, time => 90.0 + time / 5.0) }
 
 test "a stretched batch's rate is per minute of its own time" {
   // Once it's lined up, this batch has the reference's temperatures, but it took twice as long.
-  rows = rows_before_crack(steady(), curve_of(260, 400, time => 90.0 + time / 10.0))
+  rows = rows_before_crack(steady(), curve_of(260s, 400s, time => 90.0 + time / 10.0))
   expect rows.map(row => row.span.batch)
     == [seconds(0, 60), seconds(60, 120), seconds(120, 180), seconds(180, 260)]
   for row in rows {
@@ -25,14 +25,14 @@ test "a stretched batch's rate is per minute of its own time" {
 }
 
 test "the batch's window is stretched like its row" {
-  rows = rows_before_crack(steady(), curve_of(260, 400, time => 90.0 + time / 10.0))
+  rows = rows_before_crack(steady(), curve_of(260s, 400s, time => 90.0 + time / 10.0))
   expect rows[1].outcome is :measured(rates)
     and rates.reference.window == seconds(15, 75)
     and rates.batch.window == seconds(30, 150)
 }
 
 test "a change at first crack shows on neither the wrong side of it, nor late" {
-  batch = curve_of(130, 200, time => 90.0 + min(time, 130.0) / 5.0)
+  batch = curve_of(130s, 200s, time => 90.0 + min(time, 130.0) / 5.0)
   before = rows_before_crack(steady(), batch)
   after = rows_in(alignment.after_crack(steady().events(), batch.events()), steady(), batch)
   expect before.count(row => row.outcome is :measured(rates) and rates.batch.rate == 12.0) == 4
@@ -40,7 +40,7 @@ test "a change at first crack shows on neither the wrong side of it, nor late" {
 }
 
 test "a flickering probe is blamed for just its dropouts, and the rest is measured if it can be" {
-  batch = curve_of(130, 200, time => {
+  batch = curve_of(130s, 200s, time => {
     if time == 50.0 or time == 54.0 { none } else { 90.0 + time / 5.0 }
   })
 
@@ -60,8 +60,9 @@ test "a flickering probe is blamed for just its dropouts, and the rest is measur
 }
 
 test "both probes are blamed only where their dropouts overlap" {
-  reference = curve_of(130, 200, time => if 40.0 < time < 70.0 { none } else { 90.0 + time / 5.0 })
-  batch = curve_of(130, 200, time => if 60.0 < time < 80.0 { none } else { 90.0 + time / 5.0 })
+  reference =
+    curve_of(130s, 200s, time => if 40.0 < time < 70.0 { none } else { 90.0 + time / 5.0 })
+  batch = curve_of(130s, 200s, time => if 60.0 < time < 80.0 { none } else { 90.0 + time / 5.0 })
   unknown = rows_before_crack(reference, batch).filter(row => row.outcome is :unknown(_))
   expect unknown.map(row => (row.span.reference, row.outcome)) == [
     (seconds(40, 60), :unknown(Dropped { reference: true })),
@@ -71,14 +72,14 @@ test "both probes are blamed only where their dropouts overlap" {
 }
 
 test "the reference's dropout is named even where it takes up no time in the batch" {
-  reference = curve_of(130, 200, time => if time == 50.0 { none } else { 90.0 + time / 5.0 })
+  reference = curve_of(130s, 200s, time => if time == 50.0 { none } else { 90.0 + time / 5.0 })
   instant = Curve(log_file.parse("time,bt,event\n0,90,charge\n0.01,91,fc"))
   expect rows_before_crack(reference, instant).map(row => row.outcome)
     == [:unknown(Dropped {}), :unknown(Dropped { reference: true }), :unknown(Dropped {})]
 }
 
 test "a mistyped time that makes a huge gap is a single row" {
-  typo = curve_of(999_999_999_999, 40, time => 90.0 + time)
+  typo = curve_of(999_999_999_999s, 40s, time => 90.0 + time)
   expect rows_before_crack(typo, typo).size == 2
   expect rows_before_crack(typo, steady()).map(row => row.outcome)
     == [:unknown(Dropped {}), :unknown(Dropped { reference: true })]

@@ -1,4 +1,5 @@
-// Builds logs for the other tests, with times in seconds.
+// Builds logs for the other tests. A builder's times are Durations, and count from charge. Its
+// `degrees_at` is the roast's shape, which takes the seconds since charge.
 import random
 import ./curve { Curve }
 import ./input/log_file
@@ -8,10 +9,8 @@ import ./timeline { Span }
 
 pub fn seconds(start: Int, end: Int) -> Span { Span { start: start * 1000, end: end * 1000 } }
 
-pub fn every_few(gap: Int, start: Int, end: Int) -> List<Int> {
-  var times = List<Int>()
-  for time in start..=end by gap { times.push(time) }
-  times
+pub fn every_few(gap: Duration, start: Duration, end: Duration) -> List<Duration> {
+  List.filled_by((end - start) / gap + 1, i => start + gap * i)
 }
 
 // Gains 12 degrees a minute throughout.
@@ -39,30 +38,74 @@ pub fn steep_dip(time: F64) -> F64 {
   easing_rise(time) + Dip { depth: 135, fade: 25, lag: 0 }.degrees_at(time)
 }
 
-// Has a reading at each of the times, which are in milliseconds from charge. The last is the drop.
-pub fn curve_at(times: [Int], first_crack: Int, degrees_at: fn(F64) -> F64) -> Curve {
-  readings = times.map(time => Reading { time, degrees: degrees_at(F64(time) / 1000.0) })
-  events = Events { charge: 0, first_crack, end: times[times.size - 1], has_drop: true }
+// Has a reading at each of the times, and no spike is taken out. The last is the drop.
+pub fn curve_at(times: [Duration], first_crack: Duration, degrees_at: fn(F64) -> F64) -> Curve {
+  readings =
+    times.map(time => Reading { time: time.ms(), degrees: degrees_at(time.float_seconds()) })
+  end = readings[readings.size - 1].time
+  events = Events { charge: 0, first_crack: first_crack.ms(), end, has_drop: true }
   Curve(RoastLog { events, readings, missing: [], bare_labels: [] })
 }
 
-// A log with a row for each second from charge to `end`. All times but `charge` count from it.
-pub fn log_text_from(charge: Int, first_crack: Int, end: Int, degrees_at: fn(F64) -> F64?) -> Text {
-  var text = "time,temperature,event\n{charge},,charge\n{charge + first_crack},,first crack\n"
-  for elapsed in 0..=end {
-    cell = if degrees_at(F64(elapsed)) is some(degrees) { "{degrees}" } else { "" }
-    text.add("{charge + elapsed},{cell}\n")
+pub type Drop = at_last_row | at(Duration) | unmarked
+
+// A log with a row at each of the times, whose clock shows `charge` at charge. An event is written
+// beside the reading at its time if there's room, and otherwise on a row of its own at the end.
+// Temperatures are rounded to `places`, unless that's none.
+pub fn csv_at(
+  times: [Duration],
+  first_crack: Duration,
+  degrees_at: fn(F64) -> F64?,
+  drop: Drop = :at_last_row,
+  charge: Duration = 0s,
+  places: Int? = 1,
+) -> Text {
+  var events: List<(Duration, Text)> = [(0s, "charge"), (first_crack, "first crack")]
+  match drop {
+    :at_last_row => events.insert(1, (times[times.size - 1], "drop"))
+    :at(time) => events.insert(1, (time, "drop"))
+    :unmarked => {}
   }
 
+  var text = "time,temperature,event\n"
+  for time in times {
+    text.add("{(charge + time).float_seconds()},")
+    if degrees_at(time.float_seconds()) is some(degrees) {
+      text.add(if places is some(count) { "{degrees.to_fixed(count)}," } else { "{degrees}," })
+      if events.find_where(event => event.0 == time) is some(at) { text.add(events.remove(at).1) }
+    }
+
+    text.push('\n')
+  }
+
+  for (time, name) in events { text.add("{(charge + time).float_seconds()},,{name}\n") }
   text
 }
 
-pub fn log_text(first_crack: Int, end: Int, degrees_at: fn(F64) -> F64?) -> Text {
-  log_text_from(0, first_crack, end, degrees_at)
+// Has a reading every 10 seconds, first crack at 8:00 and drop at 10:00.
+pub fn usual_csv(degrees_at: fn(F64) -> F64?) -> Text {
+  csv_at(every_few(10s, 0s, 10m), 8m, degrees_at)
 }
 
-pub fn curve_of(first_crack: Int, end: Int, degrees_at: fn(F64) -> F64?) -> Curve {
-  Curve(log_file.parse(log_text(first_crack, end, degrees_at)))
+// Has an exact reading each second, and marks no drop.
+pub fn csv_of(
+  first_crack: Duration,
+  end: Duration,
+  degrees_at: fn(F64) -> F64?,
+  charge: Duration = 0s,
+) -> Text {
+  csv_at(every_few(1s, 0s, end), first_crack, degrees_at, :unmarked, charge, places: none)
+}
+
+// Has these readings, `gap` apart. The last is the drop.
+pub fn listed_csv(gap: Duration, first_crack: Duration, degrees: [F64]) -> Text {
+  csv_at(every_few(gap, 0s, gap * (degrees.size - 1)), first_crack, time => {
+    degrees[(time / gap.float_seconds()).to_int() else panic("a roast lasts minutes")]
+  })
+}
+
+pub fn curve_of(first_crack: Duration, end: Duration, degrees_at: fn(F64) -> F64?) -> Curve {
+  Curve(log_file.parse(csv_of(first_crack, end, degrees_at)))
 }
 
 // The rows are separated by line breaks.

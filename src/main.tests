@@ -1,13 +1,15 @@
 // These tests run the real main on a simulated machine.
 import random
 import server/scenarios { CommandResult, run_command, write_file }
-import ./helpers { easing_rise, every_few, log_text, log_text_from, steady_rise, steep_dip }
+import ./helpers {
+  csv_at, csv_of, easing_rise, every_few, listed_csv, steady_rise, steep_dip, usual_csv,
+}
 
 // The reference gains 12 degrees a minute throughout. The batch gains 9 until its first crack, and
 // then 15, and misses one reading.
 fn with_logs(scene: fn()) {
-  good = log_text(480, 600, time => 90.0 + time / 5.0)
-  batch = log_text(600, 690, time => {
+  good = csv_of(480s, 600s, time => 90.0 + time / 5.0)
+  batch = csv_of(600s, 690s, time => {
     if time == 300.0 { none } else { 90.0 + time * 0.15 + max(time - 600.0, 0.0) * 0.1 }
   })
 
@@ -81,13 +83,13 @@ test "times count from each log's own charge, and each dropout names its probe" 
         5:01-6:00  9:01-10:00  slower by 6.0°/min
 
     """
-  reference = log_text_from(each(0, 45, 1_799_213_938), 240, 360, time => {
+  reference = csv_of(240s, 360s, time => {
     if time == 60.0 or time == 300.0 { none } else { 90.0 + time / 5.0 }
-  })
+  }, charge: each(0s, 45s, 1_799_213_938s))
 
-  batch = log_text_from(each(-20, 0, 100), 480, 630, time => {
+  batch = csv_of(480s, 630s, time => {
     if 359.0 <= time <= 361.0 or time == 540.0 { none } else { 90.0 + time / 10.0 }
-  })
+  }, charge: each(-20s, 0s, 100s))
 
   with_logs(() => {
     write_file("a", reference)
@@ -113,7 +115,7 @@ test "--window sets how far to either side a change is blurred" with scenarios {
   with_logs(() => {
     write_file(
       "jump",
-      log_text(480, 600, time => 90.0 + time / 5.0 + (time - 240.0).clamp(0.0, 30.0)),
+      csv_of(480s, 600s, time => 90.0 + time / 5.0 + (time - 240.0).clamp(0.0, 30.0)),
     )
     expect run_command("good jump").stdout.contains("3:30-5:00  faster")
     expect run_command("good jump --window 30").stdout.contains("4:00-4:30  faster by 60.0")
@@ -152,8 +154,8 @@ test "--rows, --step and --window work together" with scenarios {
 
     """
   with_logs(() => {
-    write_file("ref.csv", full_log(steady_rise))
-    write_file("eased.csv", full_log(time => min(steady_rise(time), 124.0 + time / 10.0)))
+    write_file("ref.csv", usual_csv(steady_rise))
+    write_file("eased.csv", usual_csv(time => min(steady_rise(time), 124.0 + time / 10.0)))
     expect run_command("ref.csv eased.csv --rows --step 60 --window 120")
       == CommandResult { stdout: steady_reference + expected }
   })
@@ -195,10 +197,13 @@ test "--rows shows the tolerance as the margin, and a row for each probe's dropo
 
     """
   with_logs(() => {
-    write_file("ref.csv", log_at(every_few(10, 0, 180) + every_few(10, 240, 600), 480, steady_rise))
+    write_file(
+      "ref.csv",
+      csv_at(every_few(10s, 0s, 180s) + every_few(10s, 240s, 600s), 480s, steady_rise),
+    )
     write_file(
       "batch.csv",
-      log_at(every_few(10, 0, 210) + every_few(10, 270, 600), 480, steady_rise),
+      csv_at(every_few(10s, 0s, 210s) + every_few(10s, 270s, 600s), 480s, steady_rise),
     )
     expect run_command("ref.csv batch.csv --rows --step 120 --tolerance 2.5")
       == CommandResult { stdout: expected }
@@ -207,7 +212,7 @@ test "--rows shows the tolerance as the margin, and a row for each probe's dropo
 
 test "the defaults are those that the README gives" with scenarios {
   with_logs(() => {
-    write_file("wavy", log_text(480, 600, time => 90.0 + time / 5.0 + 3.0 * (time / 20.0).sin()))
+    write_file("wavy", csv_of(480s, 600s, time => 90.0 + time / 5.0 + 3.0 * (time / 20.0).sin()))
     expect run_command("good wavy --rows")
       == run_command("good wavy --rows --tolerance 1.0 --step 30 --window 60")
   })
@@ -224,8 +229,8 @@ test "nothing differs from itself, or within the tolerance" with scenarios {
 test "a noisy probe doesn't make up a difference, or hide a real one" with scenarios {
   with_logs(() => {
     var rng = random.new(each(1..=5))
-    write_file("same", log_text(480, 600, time => 89.0 + time / 5.0 + 3.0 * rng.float()))
-    write_file("slow", log_text(480, 600, time => 89.0 + time * 0.15 + 3.0 * rng.float()))
+    write_file("same", csv_of(480s, 600s, time => 89.0 + time / 5.0 + 3.0 * rng.float()))
+    write_file("slow", csv_of(480s, 600s, time => 89.0 + time * 0.15 + 3.0 * rng.float()))
     expect not run_command("good same").stdout.contains("er by")
     expect run_command("good slow").stdout.contains("slower by")
   })
@@ -233,7 +238,7 @@ test "a noisy probe doesn't make up a difference, or hide a real one" with scena
 
 test "mixing Celsius and Fahrenheit gets a warning" with scenarios {
   with_logs(() => {
-    write_file("fahrenheit", log_text(480, 600, time => 194.0 + time * 0.36))
+    write_file("fahrenheit", csv_of(480s, 600s, time => 194.0 + time * 0.36))
     expect run_command(each("good fahrenheit", "fahrenheit good")).stdout.contains("°F")
     expect not run_command("fahrenheit fahrenheit").stdout.contains("°F")
   })
@@ -243,17 +248,17 @@ const mixed_units =
   "  Warning: one log seems to be in °C and the other in °F. Nothing is converted.\n"
 
 // The probe is out from just after `last` until `back`, or else for good.
-fn log_with_outage(last: Int, back: Int?, degrees_at: fn(F64) -> F64) -> Text {
-  times = every_few(10, 0, last) + (back.map(time => every_few(10, time, 600)) else [])
-  log_at(times, 480, degrees_at).replace("drop", "") + "480,,first crack\n"
+fn csv_with_outage(last: Duration, back: Duration?, degrees_at: fn(F64) -> F64) -> Text {
+  times = every_few(10s, 0s, last) + (back.map(time => every_few(10s, time, 600s)) else [])
+  csv_at(times, 480s, degrees_at, drop: :unmarked)
 }
 
 fn fahrenheit(time: F64) -> F64 { steady_rise(time) * 1.8 + 32.0 }
 
 test "a log that has only just passed 300 at first crack seems °F" with scenarios {
   with_logs(() => {
-    low = full_log(time => fahrenheit(time) - 75.0)
-    expect milestone_lines(full_log(steady_rise), low)[3]
+    low = usual_csv(time => fahrenheit(time) - 75.0)
+    expect milestone_lines(usual_csv(steady_rise), low)[3]
       == "first crack 8:00 8:00 0:00 196.0 309.8 ?"
     expect run_command("a b").stdout.contains("Probe dropouts: none\n{mixed_units}\n")
   })
@@ -261,18 +266,18 @@ test "a log that has only just passed 300 at first crack seems °F" with scenari
 
 test "a log whose probe was out around first crack still seems °F" with scenarios {
   with_logs(() => {
-    out = log_with_outage(400, 560, fahrenheit)
-    expect milestone_lines(full_log(steady_rise), out)[0] == "charge 0:00 0:00 0:00 100.0 212.0 ?"
+    out = csv_with_outage(400s, 560s, fahrenheit)
+    expect milestone_lines(usual_csv(steady_rise), out)[0] == "charge 0:00 0:00 0:00 100.0 212.0 ?"
     expect run_command("a b").stdout.contains("Probe dropouts: 6:40-9:20\n{no_drop}{mixed_units}\n")
   })
 }
 
 test "a cool log seems °C unless its probe died over a minute before first crack" with scenarios {
   (last, back, is_warned) =
-    each<(Int, Int?, Bool)>((400, 560, true), (420, none, true), (410, none, false))
+    each<(Duration, Duration?, Bool)>((400s, 560s, true), (420s, none, true), (410s, none, false))
   with_logs(() => {
-    write_file("a", full_log(fahrenheit))
-    write_file("b", log_with_outage(last, back, steady_rise) + "600,,drop\n")
+    write_file("a", usual_csv(fahrenheit))
+    write_file("b", csv_with_outage(last, back, steady_rise) + "600,,drop\n")
     run = run_command("a b")
     expect run.exit_code == 0 and run.stdout.contains(mixed_units) == is_warned
   })
@@ -316,12 +321,12 @@ test "a log whose drop is only a note, or is left out, is warned of" with scenar
         9:00-10:00  9:00-10:00  slower by 41.6°/min
 
     """
-  cooling = full_log(time => min(steady_rise(time), 784.0 - time))
+  cooling = usual_csv(time => min(steady_rise(time), 784.0 - time))
     .replace("drop", "")
     .replace("570,214.0,", "570,214.0,{each("drop (214)", "drop 下豆", "drop gas", "")}")
   with_logs(() => {
-    write_file("ref", full_log(steady_rise).replace("drop", ""))
-    write_file("marked", full_log(steady_rise))
+    write_file("ref", usual_csv(steady_rise).replace("drop", ""))
+    write_file("marked", usual_csv(steady_rise))
     write_file("cooling", cooling)
     expect run_command("ref marked cooling") == CommandResult { stdout: expected }
   })
@@ -338,7 +343,7 @@ test "a refused reference ends the run" with scenarios {
 
 test "a reference that lacks charge is refused" with scenarios {
   with_logs(() => {
-    write_file("uncharged", full_log(steady_rise).replace("charge", ""))
+    write_file("uncharged", usual_csv(steady_rise).replace("charge", ""))
     run = run_command("uncharged good")
     expect run.exit_code == 1 and run.stdout.is_empty()
     expect run.stderr.contains("uncharged is refused: charge isn't marked")
@@ -371,9 +376,9 @@ test "a quicker batch is compared after one that lacks first crack" with scenari
 
     """
   with_logs(() => {
-    write_file("ref.csv", full_log(steady_rise))
-    write_file("uncracked", full_log(steady_rise).replace("first crack", ""))
-    write_file("quick.csv", log_at(every_few(10, 0, 500), 400, time => 100.0 + time / 4.0))
+    write_file("ref.csv", usual_csv(steady_rise))
+    write_file("uncracked", usual_csv(steady_rise).replace("first crack", ""))
+    write_file("quick.csv", csv_at(every_few(10s, 0s, 500s), 400s, time => 100.0 + time / 4.0))
     expect run_command("ref.csv uncracked quick.csv")
       == CommandResult { exit_code: 1, stdout: steady_reference + expected, stderr: no_crack }
   })
@@ -381,7 +386,7 @@ test "a quicker batch is compared after one that lacks first crack" with scenari
 
 test "control characters in a log or its name don't reach the terminal" with scenarios {
   with_logs(() => {
-    write_file("a\u{1b}b", log_text(480, 600, time => 90.0 + time / 5.0))
+    write_file("a\u{1b}b", csv_of(480s, 600s, time => 90.0 + time / 5.0))
     stdout = run_command("good a\u{1b}b").stdout
     expect stdout.contains("Batch: a") and not stdout.contains("\u{1b}")
 
@@ -459,7 +464,7 @@ test "exports with semicolons or bars are compared like any log" with scenarios 
 
     """
   with_logs(() => {
-    write_file("ref.csv", full_log(steady_rise))
+    write_file("ref.csv", usual_csv(steady_rise))
     write_file("semicolons.csv", exported(15.0, ";"))
     write_file("bars.csv", exported(9.0, "|").replace("130,0|3:20", "n/a|3:20"))
     expect run_command("ref.csv semicolons.csv bars.csv")
@@ -504,20 +509,6 @@ test "a damaged log is refused or compared, and never crashes the program" (
   expect report.on_batch("b", damaged, good, settings).contains("After first crack")
 }
 
-// A log with a reading at each of the times. The first is charge, and the last is drop.
-fn log_at(times: [Int], first_crack: Int, degrees_at: fn(F64) -> F64, places: Int = 1) -> Text {
-  var text = "time,temperature,event\n"
-  for i, time in times {
-    text.add("{time},{degrees_at(F64(time)).to_fixed(places)},")
-    if i == 0 { text.add("charge") }
-    if time == first_crack { text.add("first crack") }
-    if i == times.size - 1 { text.add("drop") }
-    text.push('\n')
-  }
-
-  text
-}
-
 // Falls from 200 degrees to under 108, and from 2:00 gains 12 degrees a minute.
 fn brief_dip(time: F64) -> F64 {
   88.0 + time / 5.0 + 112.0 * max(1.0 - time / 120.0, 0.0).powi(3)
@@ -536,8 +527,8 @@ fn findings(reference: Str, batch: Str, options: Str = "") -> List<Text> {
 
 test "a log that's kept each minute says nothing about the dip after charge" with scenarios {
   with_logs(() => {
-    logger = log_at(every_few(5, 0, 600), 480, brief_dip)
-    expect findings(logger, log_at(every_few(60, 0, 600), 480, brief_dip)) == [
+    logger = csv_at(every_few(5s, 0s, 600s), 480s, brief_dip)
+    expect findings(logger, csv_at(every_few(60s, 0s, 600s), 480s, brief_dip)) == [
       "Probe dropouts: none",
       "Probe dropouts: none",
       "0:00-2:00 0:00-2:00 unknown: too few readings to measure",
@@ -549,9 +540,10 @@ test "a log that's kept each minute says nothing about the dip after charge" wit
 
 test "in the dip, readings may be 12 seconds apart but not 13" with scenarios {
   with_logs(() => {
-    reference = log_at(every_few(5, 0, 320), 260, steady_rise)
-    development = every_few(10, 290, 350)
-    twelve = log_at(every_few(12, 30, 282) + development, 290, time => 85.0 + time / 2.0)
+    reference = csv_at(every_few(5s, 0s, 320s), 260s, steady_rise)
+    development = every_few(10s, 260s, 320s)
+    twelve =
+      csv_at(every_few(12s, 0s, 252s) + development, 260s, time => 100.0 + time / 2.0, charge: 30s)
     expect findings(reference, twelve) == [
       "Probe dropouts: none",
       "Probe dropouts: none",
@@ -559,7 +551,8 @@ test "in the dip, readings may be 12 seconds apart but not 13" with scenarios {
       "4:20-5:20 4:20-5:20 faster by 18.0°/min",
     ]
 
-    thirteen = log_at(every_few(13, 30, 277) + development, 290, time => 85.0 + time / 2.0)
+    thirteen =
+      csv_at(every_few(13s, 0s, 247s) + development, 260s, time => 100.0 + time / 2.0, charge: 30s)
     expect findings(reference, thirteen) == [
       "Probe dropouts: none",
       "Probe dropouts: none",
@@ -572,9 +565,9 @@ test "in the dip, readings may be 12 seconds apart but not 13" with scenarios {
 
 test "a roast doesn't differ from itself, however often it's read" with scenarios {
   with_logs(() => {
-    logger = log_at(every_few(1, 0, 600), 480, brief_dip)
-    for gap in 2..=90 {
-      sparse = log_at(every_few(gap, 0, 479) + every_few(gap, 480, 660), 480, brief_dip)
+    logger = csv_at(every_few(1s, 0s, 600s), 480s, brief_dip)
+    for gap in every_few(1s, 2s, 90s) {
+      sparse = csv_at(every_few(gap, 0s, 479s) + every_few(gap, 480s, 660s), 480s, brief_dip)
       expect not findings(logger, sparse).any(line => line.contains("er by"))
     }
   })
@@ -582,8 +575,8 @@ test "a roast doesn't differ from itself, however often it's read" with scenario
 
 test "a steep dip isn't slower for being read less often" with scenarios {
   with_logs(() => {
-    logs = [1, 5, 10, 12].map(gap => {
-      log_at(every_few(gap, 0, 600), 480, time => steep_dip(time) * 1.8 + 32.0)
+    logs = [1s, 5s, 10s, 12s].map(gap => {
+      csv_at(every_few(gap, 0s, 600s), 480s, time => steep_dip(time) * 1.8 + 32.0)
     })
 
     for (batch, amount) in [(1, "-0.1"), (2, "-0.4"), (3, "-0.6")] {
@@ -599,8 +592,8 @@ test "a steep dip isn't slower for being read less often" with scenarios {
 
 test "a plain difference shows in a steep dip" with scenarios {
   with_logs(() => {
-    hot = log_at(every_few(10, 0, 600), 480, time => steep_dip(time) + time / 5.0)
-    expect findings(log_at(every_few(5, 0, 600), 480, steep_dip), hot) == [
+    hot = csv_at(every_few(10s, 0s, 600s), 480s, time => steep_dip(time) + time / 5.0)
+    expect findings(csv_at(every_few(5s, 0s, 600s), 480s, steep_dip), hot) == [
       "Probe dropouts: none",
       "Probe dropouts: none",
       "0:00-8:00 0:00-8:00 faster by 11.8°/min",
@@ -609,18 +602,11 @@ test "a plain difference shows in a steep dip" with scenarios {
   })
 }
 
-// Has a reading each minute. The last is the drop.
-fn hand_log(degrees: [F64], first_crack: Int) -> Text {
-  log_at(every_few(60, 0, 60 * (degrees.size - 1)), first_crack, time => {
-    degrees[(time / 60.0).to_int() else panic("a log has a row for each minute")]
-  }, places: 0)
-}
-
 test "the dip doesn't hide a plain difference in a log that's kept by hand" with scenarios {
   with_logs(() => {
-    reference = hand_log([200, 98, 109, 127, 144, 158, 171, 182, 193, 201, 209], 480)
-    slow = hand_log([200, 98, 109, 127, 140, 150, 159, 166, 173, 177, 181], 480)
-    expect findings(reference, slow.replace("420,166", "420,")) == [
+    reference = listed_csv(1m, 480s, [200, 98, 109, 127, 144, 158, 171, 182, 193, 201, 209])
+    slow = listed_csv(1m, 480s, [200, 98, 109, 127, 140, 150, 159, 166, 173, 177, 181])
+    expect findings(reference, slow.replace("420,166.0", "420,")) == [
       "Probe dropouts: none",
       "Probe dropouts: 6:00-8:00",
       "0:00-2:00 0:00-2:00 unknown: too few readings to measure",
@@ -630,16 +616,16 @@ test "the dip doesn't hide a plain difference in a log that's kept by hand" with
       "8:00-10:00 8:00-10:00 slower by 4.0°/min",
     ]
 
-    short = hand_log([200, 98, 109, 127, 145, 163, 181, 199], 360)
-    fast = hand_log([200, 98, 109, 127, 150, 173, 196, 219], 360)
+    short = listed_csv(1m, 360s, [200, 98, 109, 127, 145, 163, 181, 199])
+    fast = listed_csv(1m, 360s, [200, 98, 109, 127, 150, 173, 196, 219])
     expect findings(short, fast).last_items(2)
       == ["3:00-6:00 3:00-6:00 faster by 4.9°/min", "6:00-7:00 6:00-7:00 faster by 5.0°/min"]
   })
 }
 
 // Its dip starts gently, and it gains `extra` degrees a minute from 3:00.
-fn slow_probe_log(times: [Int], extra: F64) -> Text {
-  log_at(times, 480, time => {
+fn slow_probe_csv(times: [Duration], extra: F64) -> Text {
+  csv_at(times, 480s, time => {
     dip = 178.0 * (-time / 25.0).exp() - 43.0 * (-time / 6.0).exp()
     easing_rise(time) + dip + extra * max(time - 180.0, 0.0) / 60.0
   })
@@ -647,8 +633,8 @@ fn slow_probe_log(times: [Int], extra: F64) -> Text {
 
 test "a dip that's read unevenly, or more closely, doesn't hide a plain difference" with scenarios {
   with_logs(() => {
-    reference = slow_probe_log(every_few(5, 0, 600), 0.0)
-    var early = slow_probe_log(every_few(5, 0, 600), 5.0)
+    reference = slow_probe_csv(every_few(5s, 0s, 600s), 0.0)
+    var early = slow_probe_csv(every_few(5s, 0s, 600s), 5.0)
     for time in 5..50 by 10 { early = early.replace("\n{time},", "\n{time - 1}.999,") }
     expect findings(reference, early) == [
       "Probe dropouts: none",
@@ -658,7 +644,7 @@ test "a dip that's read unevenly, or more closely, doesn't hide a plain differen
       "8:00-10:00 8:00-10:00 faster by 5.0°/min",
     ]
 
-    close = slow_probe_log(every_few(2, 0, 28) + every_few(5, 30, 600), 2.0)
+    close = slow_probe_csv(every_few(2s, 0s, 28s) + every_few(5s, 30s, 600s), 2.0)
     expect findings(reference, close) == [
       "Probe dropouts: none",
       "Probe dropouts: none",
@@ -670,12 +656,12 @@ test "a dip that's read unevenly, or more closely, doesn't hide a plain differen
 }
 
 // Has a reading every 5 seconds, first crack at 4:00 and drop at 5:00.
-fn plain_log() -> Text { log_at(every_few(5, 0, 300), 240, steady_rise) }
+fn plain_csv() -> Text { csv_at(every_few(5s, 0s, 300s), 240s, steady_rise) }
 
 test "a lone spike is a missing reading, and its event keeps its time" with scenarios {
   with_logs(() => {
-    spiked = plain_log().replace("\n100,120.0", "\n100,850").replace("\n240,148.0", "\n240,20")
-    expect findings(plain_log(), spiked) == [
+    spiked = plain_csv().replace("\n100,120.0", "\n100,850").replace("\n240,148.0", "\n240,20")
+    expect findings(plain_csv(), spiked) == [
       "Probe dropouts: none",
       "Probe dropouts: 1:35-1:45, 3:55-4:05",
       "0:00-1:35 0:00-1:35 no clear difference (0.0°/min)",
@@ -690,16 +676,16 @@ test "a lone spike is a missing reading, and its event keeps its time" with scen
 
 test "a spike is over 10 degrees from both of its neighbors" with scenarios {
   with_logs(() => {
-    ten = plain_log().replace("\n150,130.0", "\n150,141")
-    expect findings(plain_log(), ten, " --tolerance 20") == [
+    ten = plain_csv().replace("\n150,130.0", "\n150,141")
+    expect findings(plain_csv(), ten, " --tolerance 20") == [
       "Probe dropouts: none",
       "Probe dropouts: none",
       "0:00-4:00 0:00-4:00 no clear difference (0.0°/min)",
       "4:00-5:00 4:00-5:00 no clear difference (0.0°/min)",
     ]
 
-    more = plain_log().replace("\n150,130.0", "\n150,141.5")
-    expect findings(plain_log(), more, " --tolerance 20") == [
+    more = plain_csv().replace("\n150,130.0", "\n150,141.5")
+    expect findings(plain_csv(), more, " --tolerance 20") == [
       "Probe dropouts: none",
       "Probe dropouts: 2:25-2:35",
       "0:00-2:25 0:00-2:25 no clear difference (0.0°/min)",
@@ -712,15 +698,16 @@ test "a spike is over 10 degrees from both of its neighbors" with scenarios {
 
 test "a change of pace isn't a dropout, but a reading that's missing there is" with scenarios {
   with_logs(() => {
-    paced = log_at(every_few(10, 0, 190) + every_few(2, 200, 300), 240, time => 100.0 + time * 0.4)
-    expect findings(plain_log(), paced) == [
+    paced =
+      csv_at(every_few(10s, 0s, 190s) + every_few(2s, 200s, 300s), 240s, time => 100.0 + time * 0.4)
+    expect findings(plain_csv(), paced) == [
       "Probe dropouts: none",
       "Probe dropouts: none",
       "0:00-4:00 0:00-4:00 faster by 12.0°/min",
       "4:00-5:00 4:00-5:00 faster by 12.0°/min",
     ]
 
-    expect findings(plain_log(), paced.replace("\n100,140.0", "\n100,")) == [
+    expect findings(plain_csv(), paced.replace("\n100,140.0", "\n100,")) == [
       "Probe dropouts: none",
       "Probe dropouts: 1:30-1:50",
       "0:00-1:30 0:00-1:30 faster by 12.0°/min",
@@ -733,15 +720,16 @@ test "a change of pace isn't a dropout, but a reading that's missing there is" w
 
 test "five like gaps in a row are a pace, and four are a dropout" with scenarios {
   with_logs(() => {
-    (early, late) = (every_few(2, 0, 130), every_few(2, 190, 300))
-    expect findings(plain_log(), log_at(early + [140, 152, 167, 178] + late, 240, steady_rise)) == [
-      "Probe dropouts: none",
-      "Probe dropouts: none",
-      "0:00-4:00 0:00-4:00 no clear difference (0.0°/min)",
-      "4:00-5:00 4:00-5:00 no clear difference (0.0°/min)",
-    ]
+    (early, late) = (every_few(2s, 0s, 130s), every_few(2s, 190s, 300s))
+    expect findings(plain_csv(), csv_at(early + [140s, 152s, 167s, 178s] + late, 240s, steady_rise))
+      == [
+        "Probe dropouts: none",
+        "Probe dropouts: none",
+        "0:00-4:00 0:00-4:00 no clear difference (0.0°/min)",
+        "4:00-5:00 4:00-5:00 no clear difference (0.0°/min)",
+      ]
 
-    expect findings(plain_log(), log_at(early + [145, 160, 175] + late, 240, steady_rise)) == [
+    expect findings(plain_csv(), csv_at(early + [145s, 160s, 175s] + late, 240s, steady_rise)) == [
       "Probe dropouts: none",
       "Probe dropouts: 2:10-3:10",
       "0:00-2:10 0:00-2:10 no clear difference (0.0°/min)",
@@ -754,10 +742,10 @@ test "five like gaps in a row are a pace, and four are a dropout" with scenarios
 
 test "at either end of a log, the probe is blamed only if a reading was due" with scenarios {
   with_logs(() => {
-    whole = log_at(every_few(10, 0, 300), 240, steady_rise)
+    whole = csv_at(every_few(10s, 0s, 300s), 240s, steady_rise)
     near =
       whole.replace("0,100.0,charge", "4,100.8,").replace("300,160.0,drop", "0,,charge\n300,,drop")
-    expect findings(plain_log(), near) == [
+    expect findings(plain_csv(), near) == [
       "Probe dropouts: none",
       "Probe dropouts: none",
       "0:00-0:04 0:00-0:04 unknown: too few readings to measure",
@@ -766,7 +754,7 @@ test "at either end of a log, the probe is blamed only if a reading was due" wit
       "4:50-5:00 4:50-5:00 unknown: too few readings to measure",
     ]
 
-    expect findings(plain_log(), whole.replace("290,158.0,\n300,160.0,drop", "291,,drop")) == [
+    expect findings(plain_csv(), whole.replace("290,158.0,\n300,160.0,drop", "291,,drop")) == [
       "Probe dropouts: none",
       "Probe dropouts: 4:40-4:51",
       "0:00-4:00 0:00-4:00 no clear difference (0.0°/min)",
@@ -774,7 +762,7 @@ test "at either end of a log, the probe is blamed only if a reading was due" wit
       "4:40-4:51 4:40-4:51 unknown: batch probe dropped out",
     ]
 
-    expect findings(plain_log(), whole.replace("300,160.0,drop", "296,NaN,drop")) == [
+    expect findings(plain_csv(), whole.replace("300,160.0,drop", "296,NaN,drop")) == [
       "Probe dropouts: none",
       "Probe dropouts: 4:50-4:56",
       "0:00-4:00 0:00-4:00 no clear difference (0.0°/min)",
@@ -786,8 +774,8 @@ test "at either end of a log, the probe is blamed only if a reading was due" wit
 
 test "a dropout isn't blamed for the unknown time beside it" with scenarios {
   with_logs(() => {
-    by_hand = log_at(every_few(60, 0, 600), 480, brief_dip).replace("\n180,124.0", "\n180,")
-    expect findings(log_at(every_few(5, 0, 600), 480, brief_dip), by_hand) == [
+    by_hand = csv_at(every_few(60s, 0s, 600s), 480s, brief_dip).replace("\n180,124.0", "\n180,")
+    expect findings(csv_at(every_few(5s, 0s, 600s), 480s, brief_dip), by_hand) == [
       "Probe dropouts: none",
       "Probe dropouts: 2:00-4:00",
       "0:00-2:00 0:00-2:00 unknown: too few readings to measure",
@@ -832,10 +820,7 @@ const second_repeated = """
 
 fn written_three_times(values: Str) -> Text {
   degrees = values.words().filter_map(value => value.to_float())
-  log_at(every_few(1, 0, 618), 508, time => {
-    tick = time.to_int() else panic("a log has a row for each second")
-    degrees[tick / 3]
-  })
+  listed_csv(1s, 508s, List.filled_by(619, tick => degrees[tick / 3]))
 }
 
 test "noise that a logger repeats isn't a difference" with scenarios {
@@ -866,18 +851,17 @@ const second_close_dip = """
   """
 
 // The dip is read each second, but its noise is only new with each value.
-fn closely_read_dip(values: Str, charge: Int) -> Text {
+fn closely_read_dip(values: Str, charge: Duration) -> Text {
   degrees = values.words().filter_map(value => value.to_float())
-  times = every_few(1, 0, 119) + every_few(10, 120, 600)
-  log_at(times.map(time => charge + time), charge + 480, time => {
-    tick = (time.to_int() else panic("a roast lasts minutes")) - charge
+  csv_at(every_few(1s, 0s, 119s) + every_few(10s, 120s, 600s), 480s, time => {
+    tick = time.to_int() else panic("a roast lasts minutes")
     if tick < 120 { degrees[tick / 5] + F64(tick % 5) / 5.0 } else { degrees[12 + tick / 10] }
-  })
+  }, charge: charge)
 }
 
 test "noise in a closely read dip isn't a difference, whenever the clocks were started"
     with scenarios {
-  charges = each((300, 600), (0, 0))
+  charges = each((300s, 600s), (0s, 0s))
   with_logs(() => {
     reference = closely_read_dip(first_close_dip, charges.0)
     expect findings(reference, closely_read_dip(second_close_dip, charges.1)) == [
@@ -891,9 +875,6 @@ test "noise in a closely read dip isn't a difference, whenever the clocks were s
 
 // Falls to 100 degrees at 1:20, and then gains 12 degrees a minute.
 fn turning(time: F64) -> F64 { max(120.0 - time / 4.0, 84.0 + time / 5.0) }
-
-// Has a reading every 10 seconds, first crack at 8:00 and drop at 10:00.
-fn full_log(degrees_at: fn(F64) -> F64) -> Text { log_at(every_few(10, 0, 600), 480, degrees_at) }
 
 test "--milestones puts its tables after each batch's opening lines" with scenarios {
   expected = """
@@ -957,11 +938,11 @@ test "--milestones puts its tables after each batch's opening lines" with scenar
         8:00-9:30  9:00-10:30  no clear difference (0.0°/min)
 
     """
-  slow = log_at(every_few(10, 30, 660), 570, time => turning(time - 40.0) - 5.0)
+  slow = csv_at(every_few(10s, 0s, 630s), 540s, time => turning(time - 10.0) - 5.0, charge: 30s)
     .replace("event\n", "event\n0,90,\n10,100,\n20,110,\n")
   with_logs(() => {
-    write_file("ref.csv", full_log(turning))
-    write_file("hot.csv", full_log(time => turning(time) + 10.0))
+    write_file("ref.csv", usual_csv(turning))
+    write_file("hot.csv", usual_csv(time => turning(time) + 10.0))
     write_file("slow.csv", "{slow}670,205.0,\n680,207.0,\n690,209.0,\n")
     expect run_command("ref.csv hot.csv slow.csv --milestones")
       == CommandResult { stdout: expected }
@@ -982,11 +963,11 @@ fn milestone_lines(reference: Str, batch: Str, options: Str = "--milestones") ->
 
 test "a flat dip turns at its middle reading" with scenarios {
   with_logs(() => {
-    batch = full_log(time => {
+    batch = usual_csv(time => {
       if 70.0 <= time <= 100.0 { 100.0 } else if time == 110.0 { 104.0 } else { turning(time) }
     })
 
-    expect milestone_lines(full_log(turning), batch) == [
+    expect milestone_lines(usual_csv(turning), batch) == [
       "charge 0:00 0:00 0:00 120.0 120.0 0.0",
       "turning point 1:20 1:20 0:00 100.0 100.0 0.0",
       "dry end 5:30 5:30 0:00 150.0 150.0 0.0",
@@ -1001,8 +982,8 @@ test "a flat dip turns at its middle reading" with scenarios {
 
 test "a cold start turns at charge" with scenarios {
   with_logs(() => {
-    batch = full_log(time => 25.0 + time * 0.3)
-    expect milestone_lines(full_log(turning), batch) == [
+    batch = usual_csv(time => 25.0 + time * 0.3)
+    expect milestone_lines(usual_csv(turning), batch) == [
       "charge 0:00 0:00 0:00 120.0 25.0 -95.0",
       "turning point 1:20 0:00 -1:20 100.0 25.0 -75.0",
       "dry end 5:30 6:57 +1:27 150.0 150.0 0.0",
@@ -1018,9 +999,10 @@ test "a cold start turns at charge" with scenarios {
 test "a dropout hides the turning point that's near it, or the dry end that's in it"
     with scenarios {
   with_logs(() => {
-    times = every_few(10, 0, 90) + [94] + every_few(10, 130, 310) + every_few(10, 350, 600)
-    batch = log_at(times, 480, turning)
-    expect milestone_lines(full_log(turning), batch) == [
+    times =
+      every_few(10s, 0s, 90s) + [94s] + every_few(10s, 130s, 310s) + every_few(10s, 350s, 600s)
+    batch = csv_at(times, 480s, turning)
+    expect milestone_lines(usual_csv(turning), batch) == [
       "charge 0:00 0:00 0:00 120.0 120.0 0.0",
       "turning point 1:20 ? ? 100.0 ? ?",
       "dry end 5:30 ? ? 150.0 ? ?",
@@ -1035,9 +1017,10 @@ test "a dropout hides the turning point that's near it, or the dry end that's in
 
 test "a dropout hides no milestone that it only touches" with scenarios {
   with_logs(() => {
-    times = every_few(10, 0, 90) + [95] + every_few(10, 130, 330) + every_few(10, 370, 600)
-    batch = log_at(times, 480, turning)
-    expect milestone_lines(full_log(turning), batch) == [
+    times =
+      every_few(10s, 0s, 90s) + [95s] + every_few(10s, 130s, 330s) + every_few(10s, 370s, 600s)
+    batch = csv_at(times, 480s, turning)
+    expect milestone_lines(usual_csv(turning), batch) == [
       "charge 0:00 0:00 0:00 120.0 120.0 0.0",
       "turning point 1:20 1:20 0:00 100.0 100.0 0.0",
       "dry end 5:30 5:30 0:00 150.0 150.0 0.0",
@@ -1052,11 +1035,11 @@ test "a dropout hides no milestone that it only touches" with scenarios {
 
 test "a spike is never a milestone, or the temperature at one" with scenarios {
   with_logs(() => {
-    batch = full_log(turning)
+    batch = usual_csv(turning)
       .replace("\n200,124.0", "\n200,20")
       .replace("\n260,136.0", "\n260,400")
       .replace("\n480,180.0", "\n480,850")
-    expect milestone_lines(full_log(turning), batch) == [
+    expect milestone_lines(usual_csv(turning), batch) == [
       "charge 0:00 0:00 0:00 120.0 120.0 0.0",
       "turning point 1:20 1:20 0:00 100.0 100.0 0.0",
       "dry end 5:30 5:30 0:00 150.0 150.0 0.0",
@@ -1071,8 +1054,8 @@ test "a spike is never a milestone, or the temperature at one" with scenarios {
 
 test "a log that's kept by hand, with no drop, shows only what can be told" with scenarios {
   with_logs(() => {
-    batch = log_at(every_few(30, 0, 600), 495, turning).replace("drop", "\n495,,first crack")
-    expect milestone_lines(full_log(turning), batch) == [
+    batch = csv_at(every_few(30s, 0s, 600s), 495s, turning, drop: :unmarked)
+    expect milestone_lines(usual_csv(turning), batch) == [
       "charge 0:00 0:00 0:00 120.0 120.0 0.0",
       "turning point 1:20 ? ? 100.0 ? ?",
       "dry end 5:30 5:30 0:00 150.0 150.0 0.0",
@@ -1087,8 +1070,8 @@ test "a log that's kept by hand, with no drop, shows only what can be told" with
 
 test "temperatures in mixed units have no difference" with scenarios {
   with_logs(() => {
-    batch = full_log(time => turning(time) * 1.8 + 32.0)
-    expect milestone_lines(full_log(turning), batch) == [
+    batch = usual_csv(time => turning(time) * 1.8 + 32.0)
+    expect milestone_lines(usual_csv(turning), batch) == [
       "charge 0:00 0:00 0:00 120.0 248.0 ?",
       "turning point 1:20 1:20 0:00 100.0 212.0 ?",
       "dry end 5:30 5:24 -0:06 150.0 300.0 ?",
@@ -1104,8 +1087,8 @@ test "temperatures in mixed units have no difference" with scenarios {
 
 test "--dry-end turns on the tables, and places only a dry end that isn't marked" with scenarios {
   with_logs(() => {
-    marked = full_log(turning).replace("\n320,148.0,", "\n320,148.0,dry end") + "305,,Dry End\n"
-    late = full_log(turning).replace("\n500,184.0,", "\n500,184.0,yellow")
+    marked = usual_csv(turning).replace("\n320,148.0,", "\n320,148.0,dry end") + "305,,Dry End\n"
+    late = usual_csv(turning).replace("\n500,184.0,", "\n500,184.0,yellow")
     expect milestone_lines(marked, late, "--dry-end 160.4") == [
       "charge 0:00 0:00 0:00 120.0 120.0 0.0",
       "turning point 1:20 1:20 0:00 100.0 100.0 0.0",
@@ -1117,7 +1100,8 @@ test "--dry-end turns on the tables, and places only a dry end that isn't marked
       "development 2:00 2:00 0:00 20.0 20.0 0.0",
     ]
 
-    hidden = log_at(every_few(10, 0, 270) + every_few(10, 310, 600), 480, turning) + "290,,DRYe\n"
+    hidden =
+      csv_at(every_few(10s, 0s, 270s) + every_few(10s, 310s, 600s), 480s, turning) + "290,,DRYe\n"
     expect milestone_lines(marked, hidden, "--dry-end 160.4") == [
       "charge 0:00 0:00 0:00 120.0 120.0 0.0",
       "turning point 1:20 1:20 0:00 100.0 100.0 0.0",
@@ -1153,9 +1137,9 @@ fn planned(time: F64, last_rate: F64) -> F64 {
   max(120.0 - time / 4.0, min(80.0 + time / 4.0, 94.0 + time / 5.0))
 }
 
-fn planned_log(drop: Int = 600, drop_degrees: F64 = 206.0) -> Text {
-  last_rate = (drop_degrees - 190.0) * 60.0 / F64(drop - 480)
-  log_at(every_few(10, 0, drop - 1) + [drop], 480, time => planned(time, last_rate), places: 2)
+fn planned_csv(drop: Duration = 600s, drop_degrees: F64 = 206.0) -> Text {
+  last_rate = (drop_degrees - 190.0) * 60.0 / (drop - 480s).float_seconds()
+  csv_at(every_few(10s, 0s, drop - 1s) + [drop], 480s, time => planned(time, last_rate), places: 2)
 }
 
 test "--averages turns on the milestones, and puts its table after the stages" with scenarios {
@@ -1201,12 +1185,12 @@ test "--averages turns on the milestones, and puts its table after the stages" w
         8:00-9:30  9:30-11:00  faster by 2.0°/min
 
     """
-  slow = log_at(every_few(10, 30, 690), 600, time => {
-    max(127.5 - time / 4.0, min(78.0 + time / 5.0, 90.0 + time / 6.0))
-  }, places: 2)
+  slow = csv_at(every_few(10s, 0s, 660s), 570s, time => {
+    max(120.0 - time / 4.0, min(84.0 + time / 5.0, 95.0 + time / 6.0))
+  }, charge: 30s, places: 2)
 
   with_logs(() => {
-    write_file("ref.csv", planned_log())
+    write_file("ref.csv", planned_csv())
     write_file("slow.csv", slow)
     expect run_command("ref.csv slow.csv --averages") == CommandResult { stdout: expected }
     expect run_command("--help").stdout.contains("--averages")
@@ -1222,31 +1206,31 @@ fn average_cells(reference: Str, batch: Str, options: Str = "--averages") -> Lis
 
 test "averages follow a marked dry end, and --dry-end" with scenarios {
   with_logs(() => {
-    marked = planned_log() + "245,,yellow\n"
-    expect average_cells(planned_log(), marked, "--averages --dry-end 170")
+    marked = planned_csv() + "245,,yellow\n"
+    expect average_cells(planned_csv(), marked, "--averages --dry-end 170")
       == ["14.0 15.0 +1.0", "12.0 12.4 +0.4", "8.0 8.0 0.0"]
   })
 }
 
 test "an average that falls has a minus sign, unless it shows as zero" with scenarios {
   with_logs(() => {
-    expect average_cells(planned_log(), planned_log(600, 187.5), "--milestones --averages")
+    expect average_cells(planned_csv(), planned_csv(600s, 187.5), "--milestones --averages")
       == ["15.0 15.0 0.0", "12.0 12.0 0.0", "8.0 -1.3 -9.3"]
-    expect average_cells(planned_log(), planned_log(660, 189.9), "--milestones --averages")
+    expect average_cells(planned_csv(), planned_csv(660s, 189.9), "--milestones --averages")
       == ["15.0 15.0 0.0", "12.0 12.0 0.0", "8.0 0.0 -8.0"]
   })
 }
 
 test "an average needs both of its milestones, in order and 5 seconds apart" with scenarios {
   with_logs(() => {
-    plan = planned_log()
+    plan = planned_csv()
     expect average_cells(plan, plan.replace("drop", ""))
       == ["15.0 15.0 0.0", "12.0 12.0 0.0", "8.0 ? ?"]
     expect average_cells(plan, plan.replace("\n60,105.00,", "\n60,105.00,dry end"))
       == ["15.0 ? ?", "12.0 12.1 +0.1", "8.0 8.0 0.0"]
-    expect average_cells(plan, planned_log(485, 190.7))
+    expect average_cells(plan, planned_csv(485s, 190.7))
       == ["15.0 15.0 0.0", "12.0 12.0 0.0", "8.0 8.4 +0.4"]
-    expect average_cells(plan, planned_log(484, 190.6))
+    expect average_cells(plan, planned_csv(484s, 190.6))
       == ["15.0 15.0 0.0", "12.0 12.0 0.0", "8.0 ? ?"]
   })
 }
@@ -1286,10 +1270,10 @@ test "a batch that's dropped at first crack has no last average, or time after i
         nothing to compare
 
     """
-  pulled = log_at(every_few(10, 0, 480), 480, steady_rise).replace("first crackdrop", "drop")
+  pulled = csv_at(every_few(10s, 0s, 480s), 480s, steady_rise)
   with_logs(() => {
-    write_file("ref.csv", full_log(steady_rise))
-    write_file("pulled.csv", "{pulled}480,,first crack\n")
+    write_file("ref.csv", usual_csv(steady_rise))
+    write_file("pulled.csv", pulled)
     expect run_command("ref.csv pulled.csv --averages")
       == CommandResult { stdout: steady_reference + expected }
   })
@@ -1297,7 +1281,7 @@ test "a batch that's dropped at first crack has no last average, or time after i
 
 test "a dropout hides just the average that would cross it" with scenarios {
   with_logs(() => {
-    plan = planned_log()
+    plan = planned_csv()
     expect average_cells(plan.replace("\n200,130.00", "\n200,"), plan.replace("174.00", "NaN"))
       == ["? 15.0 ?", "12.0 ? ?", "8.0 8.0 0.0"]
   })
@@ -1305,14 +1289,14 @@ test "a dropout hides just the average that would cross it" with scenarios {
 
 test "averages in mixed units have no difference" with scenarios {
   with_logs(() => {
-    batch = log_at(every_few(10, 0, 600), 480, time => planned(time, 8.0) * 1.8 + 32.0)
-    expect average_cells(planned_log(), batch) == ["15.0 27.0 ?", "12.0 21.7 ?", "8.0 14.4 ?"]
+    batch = csv_at(every_few(10s, 0s, 600s), 480s, time => planned(time, 8.0) * 1.8 + 32.0)
+    expect average_cells(planned_csv(), batch) == ["15.0 27.0 ?", "12.0 21.7 ?", "8.0 14.4 ?"]
   })
 }
 
 test "a difference of averages is taken before rounding" with scenarios {
   with_logs(() => {
-    expect average_cells(planned_log(580, 203.4), planned_log(590, 204.8))
+    expect average_cells(planned_csv(580s, 203.4), planned_csv(590s, 204.8))
       == ["15.0 15.0 0.0", "12.0 12.0 0.0", "8.0 8.1 0.0"]
   })
 }
@@ -1332,7 +1316,7 @@ test "an average's half is rounded away from zero, wherever an unmarked dry end 
 
 test "a note with no letters isn't a lost reading, even at the end of the file" with scenarios {
   with_logs(() => {
-    plain = full_log(steady_rise)
+    plain = usual_csv(steady_rise)
     noted =
       each(plain.replace("\n310,", "\n302,,+\n310,"), plain + "302,,+\n345,,↑\n425,,?\n545,,🔥\n")
     expect average_cells(plain, noted) == ["12.0 12.0 0.0", "12.0 12.0 0.0", "12.0 12.0 0.0"]

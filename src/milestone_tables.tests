@@ -6,7 +6,7 @@ fn line_of(name: Str, reference: Probe, batch: Probe) -> Text {
 }
 
 fn charge_degrees(reference: F64, batch: F64) -> Text {
-  probes = [reference, batch].map(degrees => curve_of(1, 1, _ => degrees).probe)
+  probes = [reference, batch].map(degrees => curve_of(1s, 1s, _ => degrees).probe)
   line_of("charge", probes[0], probes[1]).words().list().last_items(3).join(" ")
 }
 

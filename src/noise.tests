@@ -13,7 +13,7 @@ test "the scatter is about the same whichever readings are missing" (pattern: [B
   if not pattern.has(true) { return }
 
   var rng = random.new(1)
-  curve = curve_of(3000, 3000, time => {
+  curve = curve_of(3000s, 3000s, time => {
     tick = time.to_int() else panic("a log has a row for each second")
     if pattern[tick % pattern.size] { 90.0 + time / 5.0 + rng.normal() } else { none }
   })
@@ -31,11 +31,11 @@ test "uneven sampling isn't noise" {
 }
 
 test "a smooth bend isn't noise" {
-  expect curve_of(10, 20, time => 90.0 + time * time).noise.scatter == 0.0
+  expect curve_of(10s, 20s, time => 90.0 + time * time).noise.scatter == 0.0
 }
 
 test "a jump across a dropout isn't noise" {
-  curve = curve_of(50, 99, time => {
+  curve = curve_of(50s, 99s, time => {
     if time % 5.0 == 4.0 { none } else if time % 10.0 < 5.0 { 90.0 } else { 150.0 }
   })
 
@@ -43,7 +43,7 @@ test "a jump across a dropout isn't noise" {
 }
 
 test "a jump across a short log's only dropout isn't noise" {
-  curve = curve_of(10, 10, time => {
+  curve = curve_of(10s, 10s, time => {
     if time == 5.0 { none } else if time < 5.0 { 90.0 } else { 150.0 }
   })
 
@@ -51,7 +51,7 @@ test "a jump across a short log's only dropout isn't noise" {
 }
 
 test "a jump across a dropout isn't noise that lasts" {
-  curve = curve_of(400, 400, time => {
+  curve = curve_of(400s, 400s, time => {
     if time % 50.0 == 49.0 { none } else if time % 100.0 < 50.0 { 90.0 } else { 150.0 }
   })
 

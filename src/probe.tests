@@ -1,4 +1,4 @@
-import ./helpers { Burst, Few, every_few, flaky_curve, probe_from, seconds }
+import ./helpers { Burst, Few, flaky_curve, probe_from, seconds }
 
 fn dropouts_in(rows: Str) -> List<Span> { probe_from(rows).dropouts() }
 
@@ -87,7 +87,7 @@ test "a logger that misses nothing has no dropout, wherever charge and drop fall
   tail: u16,
 ) {
   (charge, drop) = (100 - Int(lead) % (gap + 1), 100 + 3 * gap + Int(tail) % (gap + 1))
-  readings = every_few(gap, 100, 100 + 3 * gap).map(time => "{time},90").join(" ")
+  readings = List.filled_by(4, i => "{100 + i * gap},90").join(" ")
   expect dropouts_in("{charge},,charge {100 + gap},,fc {drop},,drop {readings}").is_empty()
 }
 

@@ -1,11 +1,10 @@
 import random
 import ./helpers {
-  Burst, Dip, Filter, easing_rise, every_few, filtered_curve, flaky_curve, curve_at, probe_from,
-  curve_of, rough_curve, steep_dip, seconds,
+  Burst, Dip, Filter, csv_at, easing_rise, every_few, filtered_curve, flaky_curve, curve_at,
+  probe_from, curve_of, rough_curve, steep_dip, seconds,
 }
 import ./input/log_file
 import ./roast_log { Reading, RoastLog }
-import ./timeline { minute }
 import ./verdict { Verdict }
 
 fn whole_report(reference: Curve, batch: Curve, shows_rows: Bool = true) -> Text {
@@ -64,7 +63,7 @@ test "a batch's events are earlier, later or the same" {
 
 test "a difference within the margin is shown with its sign" {
   (steady, quicker) =
-    (curve_of(60, 60, time => 90.0 + time / 5.0), curve_of(60, 60, time => 90.0 + time * 0.21))
+    (curve_of(60s, 60s, time => 90.0 + time / 5.0), curve_of(60s, 60s, time => 90.0 + time * 0.21))
   expect whole_report(steady, quicker).contains("no clear difference (+0.6°/min)")
   expect whole_report(quicker, steady).contains("no clear difference (-0.6°/min)")
 }
@@ -135,27 +134,27 @@ fn verdicts(reference: Curve, batch: Curve, step: Int = 30) -> List<Verdict> {
   Phase { reference, batch, span, resolution }.rows().map(row => verdict.judge(row, 1.0))
 }
 
-// The milliseconds between readings that are close enough to give a rate in the dip.
-type DipGap = Int where 500 <= it <= 12_000
+// The time between readings that are close enough to give a rate in the dip.
+type DipGapInMillis = Int where 500 <= it <= 12_000
 
 // A roast with no noise, which is read to a tenth of a degree. It gains `extra` degrees a minute.
-fn dipping_curve(dip: Dip, gap: DipGap, extra: F64 = 0.0) -> Curve {
-  times = every_few(gap, 0, 480_000 - gap / 2) + [480_000]
-  curve_at(times, 480_000, time => {
+fn dipping_curve(dip: Dip, gap: DipGapInMillis, extra: F64 = 0.0) -> Curve {
+  times = every_few(gap * 1ms, 0s, 8m - gap / 2 * 1ms) + [8m]
+  curve_at(times, 8m, time => {
     ((easing_rise(time) + dip.degrees_at(time) + extra * time / 60.0) * 10.0).round() / 10.0
   })
 }
 
 test "a roast is never faster or slower than itself, whatever its dip and its two paces" (
   dip: Dip,
-  gaps: (DipGap, DipGap),
+  gaps: (DipGapInMillis, DipGapInMillis),
 ) {
   (reference, batch) = (dipping_curve(dip, gaps.0), dipping_curve(dip, gaps.1))
   expect verdicts(reference, batch, each(10, 30, 60)).all(judged => judged is :similar)
 }
 
 test "12 degrees a minute shows in every row of a usual dip, at any two paces" (
-  gaps: (DipGap, DipGap),
+  gaps: (DipGapInMillis, DipGapInMillis),
 ) {
   dip = Dip { depth: 120, fade: each(25, 45), lag: 0 }
   (cool, hot) = (dipping_curve(dip, gaps.0), dipping_curve(dip, gaps.1, extra: 12.0))
@@ -166,20 +165,20 @@ test "12 degrees a minute shows in every row of a usual dip, at any two paces" (
 // The time between readings after the dip.
 type PaceInSeconds = Int where 1 <= it <= 60
 
-// Is read at each of the gaps in turn until 2:00, and then at a steady pace, in seconds. It gains
-// `extra` degrees a minute from 3:00.
-fn unevenly_read(dip: Dip, gaps: [DipGap], pace: PaceInSeconds, extra: F64) -> Curve {
-  var times: List<Int> = [0]
-  for gap in gaps { times.push(times[times.size - 1] + gap) }
-  later = every_few(pace * second, 2 * minute, 10 * minute)
-  curve_at(times.filter(time => time < 2 * minute) + later, later[later.size - 1], time => {
+// Is read at each of the gaps in turn until 2:00, and then at a steady pace. It gains `extra`
+// degrees a minute from 3:00.
+fn unevenly_read(dip: Dip, gaps: [DipGapInMillis], pace: PaceInSeconds, extra: F64) -> Curve {
+  var times: List<Duration> = [0s]
+  for gap in gaps { times.push(times[times.size - 1] + gap * 1ms) }
+  later = every_few(pace * 1s, 2m, 10m)
+  curve_at(times.filter(time => time < 2m) + later, later[later.size - 1], time => {
     easing_rise(time) + dip.degrees_at(time) + extra * max(time - 180.0, 0.0) / 60.0
   })
 }
 
 test "4 degrees a minute shows later in a smooth roast, whatever its dip and however it's read" (
   dip: Dip,
-  gaps: (List<DipGap>, List<DipGap>),
+  gaps: (List<DipGapInMillis>, List<DipGapInMillis>),
   pace: PaceInSeconds,
 ) {
   reference = unevenly_read(dip, gaps.0, pace, extra: 0.0)
@@ -191,8 +190,8 @@ test "4 degrees a minute shows later in a smooth roast, whatever its dip and how
 fn sparse_curve(seed: Int, noise: F64, gaps: (Int, Int), end: Int) -> Curve {
   var rng = random.new(u64(seed))
   errors = List.filled_by(end / 5 + 1, _ => noise * rng.normal())
-  times = (every_few(gaps.0, 0, 119) + every_few(gaps.1, 120, end)).map(time => time * second)
-  curve_at(times, end * second, time => {
+  times = every_few(gaps.0 * 1s, 0s, 119s) + every_few(gaps.1 * 1s, 2m, end * 1s)
+  curve_at(times, end * 1s, time => {
     error = errors[(time / 5.0).to_int() else panic("a roast lasts minutes")]
     steep_dip(time) + error
   })
@@ -210,8 +209,8 @@ test "noise is a difference in at most 1 row in 50, however few readings follow 
 
 fn warns(reference_degrees: F64?, batch_degrees: F64?) -> Bool {
   // Both logs are cool until just over a minute before first crack.
-  reference = curve_of(100, 100, time => if time < 40.0 { some(90.0) } else { reference_degrees })
-  batch = curve_of(100, 100, time => if time < 40.0 { some(90.0) } else { batch_degrees })
+  reference = curve_of(100s, 100s, time => if time < 40.0 { some(90.0) } else { reference_degrees })
+  batch = curve_of(100s, 100s, time => if time < 40.0 { some(90.0) } else { batch_degrees })
   whole_report(reference, batch).contains("°F")
 }
 
@@ -280,20 +279,20 @@ test "a log is warned of, right after its dropouts, exactly when it marks no dro
 }
 
 // Has a reading each minute. First crack and drop have rows of their own, between readings.
-fn kept_by_hand(degrees_at: fn(Int) -> Int) -> Curve {
-  var text = "time,bt,event\n0,,charge\n505,,fc\n745,,drop\n"
-  for time in 0..=840 by 60 { text.add("{time},{degrees_at(time)}\n") }
-  Curve(log_file.parse(text))
+fn events_between_readings(degrees_at: fn(F64) -> F64?) -> Curve {
+  Curve(log_file.parse(csv_at(every_few(1m, 0s, 14m), 505s, degrees_at, drop: :at(745s))))
 }
 
 test "a probe that cools after the drop doesn't make the batch slower" {
-  cooled = kept_by_hand(time => if time <= 745 { 90 + time / 5 } else { 150 })
-  expect not whole_report(kept_by_hand(time => 90 + time / 5), cooled).contains("slower")
+  cooled = events_between_readings(time => if time <= 745.0 { 90.0 + time / 5.0 } else { 150.0 })
+  expect not whole_report(events_between_readings(time => 90.0 + time / 5.0), cooled)
+    .contains("slower")
 }
 
 test "a batch that stalls at first crack isn't slower before it" {
-  stalled = kept_by_hand(time => 90 + min(time, 505) / 5)
-  text = whole_report(kept_by_hand(time => 90 + time / 5), stalled, shows_rows: false)
+  stalled = events_between_readings(time => 90.0 + min(time, 505.0) / 5.0)
+  text =
+    whole_report(events_between_readings(time => 90.0 + time / 5.0), stalled, shows_rows: false)
   (before, after) = text.cut_text("After first crack")
   expect not before.contains("slower")
   expect after is some(rest) and rest.contains("slower by 12.0°/min")

@@ -12,7 +12,7 @@ test "a window shrinks on both sides near a boundary" {
 
 test "a falling rate of rise is measured with no lag" {
   // The true rate is 30 degrees a minute at first, and falls by 0.1 each second.
-  curve = curve_of(200, 300, time => 90.0 + time / 2.0 - time * time / 1200.0)
+  curve = curve_of(200s, 300s, time => 90.0 + time / 2.0 - time * time / 1200.0)
   reach = each(1, 15, 30)
   for center in 30..=270 {
     expect measure(curve, seconds(center - reach, center + reach))?.rate == Rate.units(300 - center)
@@ -27,7 +27,7 @@ test "a sharp turn stays where it is, even if readings are denser on one side" {
 }
 
 test "noise is smoothed away" {
-  curve = curve_of(200, 300, time => 90.0 + time / 5.0 + 0.5 * (2.0 * time).sin())
+  curve = curve_of(200s, 300s, time => 90.0 + time / 5.0 + 0.5 * (2.0 * time).sin())
   expect measure(curve, seconds(100, 160))?.rate == 12.0
 }
 
@@ -53,12 +53,16 @@ type PaceInMillis = Int where 1000 <= it <= 60_000
 // each as an eighth of a second and a temperature.
 fn curve_with_dip(dip: [(u16, u8)], pace: PaceInMillis, seed: u8) -> Curve {
   var rng = random.new(seed)
-  later = every_few(pace, 120_000, 480_000 + pace)
+  later = every_few(pace * 1ms, 2m, 8m + pace * 1ms)
   early = Map.of(dip, ((eighth, degrees)) => (Int(eighth) % 960 * 125, F64(degrees) + 1.0))
-  curve_at(early.keys().sorted() + later, later[later.size - 1], time => {
-    millis = (time * 1000.0).round().to_int() else panic("a roast lasts minutes")
-    early.get(millis) else (easing_rise(time) + 0.3 * rng.normal())
-  })
+  curve_at(
+    early.keys().sorted().map(millis => millis * 1ms) + later,
+    later[later.size - 1],
+    time => {
+      millis = (time * 1000.0).round().to_int() else panic("a roast lasts minutes")
+      early.get(millis) else (easing_rise(time) + 0.3 * rng.normal())
+    },
+  )
 }
 
 test "nothing in the dip changes a later rate, or how far it may be off" (
@@ -92,7 +96,7 @@ test "a rate and how far it may be off are the same whenever the log's clock was
 }
 
 test "nothing leaks across a dropout" {
-  curve = curve_of(200, 300, time => {
+  curve = curve_of(200s, 300s, time => {
     if time == 100.0 { return none }
     time / 5.0 + if time < 100.0 { 90.0 } else { 400.0 }
   })
