@@ -116,29 +116,33 @@ pub fn probe_from(rows: Str) -> Probe {
   Probe(log_file.parse("time,bt,event\n" + rows.replace(" ", "\n")))
 }
 
-// Gains 12 degrees a minute, with normal noise whose standard deviation is `noise`. It has a
-// reading every `gap` seconds, and ends at first crack.
-pub fn noisy_curve(seed: u64, noise: F64, gap: Int, end: Int) -> Curve {
-  var rng = random.new(seed), readings = List<Reading>()
-  for time in 0..=end by gap {
-    degrees = 90.0 + F64(time) / 5.0 + noise * rng.normal()
-    readings.push(Reading { time: time * 1000, degrees })
-  }
-
-  events = Events { charge: 0, first_crack: end * 1000, end: end * 1000 }
-  Curve(RoastLog { events, readings, missing: [], bare_labels: [] })
+// Adds normal noise whose standard deviation is `noise`, and which is new after each `lasts`. The
+// last of the times is first crack.
+pub fn noisy_curve(
+  seed: Int,
+  noise: F64,
+  lasts: Duration,
+  times: [Duration],
+  degrees_at: fn(F64) -> F64,
+) -> Curve {
+  var rng = random.new(u64(seed))
+  end = times[times.size - 1]
+  errors = List.filled_by(end / lasts + 1, _ => noise * rng.normal())
+  curve_at(times, end, time => {
+    degrees_at(time) + errors[(time / lasts.float_seconds()).to_int() else panic("times are small")]
+  })
 }
 
 // How a logger makes one value's noise last for several readings.
 pub type Filter = repeats | averages
 
-// A ten-minute roast with a steep dip, which ends at first crack. It has a reading every `gap`
-// milliseconds, and each value's noise lasts for `count` of them.
-pub fn filtered_curve(seed: Int, noise: F64, gap: Int, filter: Filter, count: Int) -> Curve {
+// A ten-minute roast with a steep dip, which ends at first crack. It has a reading every `gap`, and
+// each value's noise lasts for `count` of them.
+pub fn filtered_curve(seed: Int, noise: F64, gap: Duration, filter: Filter, count: Int) -> Curve {
   dip = Dip { depth: 112, fade: 20, lag: 0 }
   var rng = random.new(u64(seed)), raw = List<F64>(), readings = List<Reading>()
-  for tick in -count..=600_000 / gap {
-    time = F64(max(tick, 0) * gap) / 1000.0
+  for tick in -count..=10m / gap {
+    time = (gap * max(tick, 0)).float_seconds()
     raw.push(88.0 + time / 5.0 + dip.degrees_at(time) + noise * rng.normal())
     if tick < 0 { continue }
     degrees = match filter {
@@ -146,7 +150,7 @@ pub fn filtered_curve(seed: Int, noise: F64, gap: Int, filter: Filter, count: In
       :averages => raw.last_items(count).sum() / F64(count)
     }
 
-    readings.push(Reading { time: tick * gap, degrees })
+    readings.push(Reading { time: tick * gap.ms(), degrees })
   }
 
   events = Events { charge: 0, first_crack: 600_000, end: 600_000 }
@@ -159,9 +163,9 @@ pub type Burst = readings(count: Few, gain: i8) | missing | silence(Few)
 pub type Few = Int where 1 <= it <= 40
 
 // First crack may fall between readings, in a dropout or after the last row.
-pub fn flaky_curve(bursts: [Burst], crack_millis: u16, charge: Int = 0) -> Curve {
-  crack = F64(charge * 1000 + Int(crack_millis) + 1) / 1000.0
-  var text = "time,bt,event\n{charge},,charge\n{crack},,fc\n", time = charge
+pub fn flaky_curve(bursts: [Burst], crack_millis: u16, charge: Duration = 0s) -> Curve {
+  crack = (charge + (Int(crack_millis) + 1) * 1ms).float_seconds()
+  var time = charge.seconds(), text = "time,bt,event\n{time},,charge\n{crack},,fc\n"
   for burst in bursts {
     match burst {
       :readings(count, gain) => for i in 0..count {

@@ -1,11 +1,11 @@
 import random
 import ./curve { Curve }
-import ./helpers { curve_of, filtered_curve, noisy_curve, probe_from }
+import ./helpers { curve_of, filtered_curve, every_few, noisy_curve, probe_from, steady_rise }
 import ./roast_log { Events, RoastLog }
 
 test "the scatter is the standard deviation of a reading's noise" {
-  noise = each(0.1, 2.0)
-  curve = noisy_curve(each(1, 2), noise, gap: each(1, 5), end: 50_000)
+  (noise, gap) = (each(0.1, 2.0), each(1s, 5s))
+  curve = noisy_curve(each(1, 2), noise, gap, every_few(gap, 0s, 50_000s), steady_rise)
   expect (curve.noise.scatter / noise - 1.0).abs() < 0.04
 }
 
@@ -59,7 +59,7 @@ test "a jump across a dropout isn't noise that lasts" {
 }
 
 test "noise that lasts isn't counted before charge or after drop" {
-  log = filtered_curve(1, 1.0, 1000, :repeats, 5).probe.log
+  log = filtered_curve(1, 1.0, 1s, :repeats, 5).probe.log
   events = Events { charge: 200_000, first_crack: 250_000, end: 300_000 }
   readings = log.readings.map(reading => {
     if 200_000 <= reading.time <= 300_000 { Reading { ..reading, degrees: 90.0 } } else { reading }
@@ -69,12 +69,12 @@ test "noise that lasts isn't counted before charge or after drop" {
 }
 
 test "readings that are five seconds apart share no noise" {
-  curve = filtered_curve(each(1..=10), 1.0, 5000, :repeats, 1)
+  curve = filtered_curve(each(1..=10), 1.0, 5s, :repeats, 1)
   expect curve.noise.effective_scatter == curve.noise.scatter
 }
 
 test "allowing for noise that lasts adds at most a third where each reading's is its own" {
-  (gap, noise) = (each(250, 1000, 2000, 4000, 5000, 10_000), each(0.05, 1.0))
+  (gap, noise) = (each(250ms, 1s, 2s, 4s, 5s, 10s), each(0.05, 1.0))
   var growth = 0.0
   for seed in 0..100 {
     curve = filtered_curve(seed, noise, gap, :repeats, count: 1)

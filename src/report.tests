@@ -1,7 +1,6 @@
-import random
 import ./helpers {
-  Burst, Dip, Filter, csv_at, easing_rise, every_few, filtered_curve, flaky_curve, curve_at,
-  probe_from, curve_of, rough_curve, steep_dip, seconds,
+  Burst, Dip, Filter, csv_at, noisy_curve, steady_rise, easing_rise, every_few, filtered_curve,
+  flaky_curve, curve_at, probe_from, curve_of, rough_curve, steep_dip, seconds,
 }
 import ./input/log_file
 import ./roast_log { Reading, RoastLog }
@@ -20,8 +19,8 @@ test "a report is the same whenever either log's clock was started" (
 ) {
   from_zero = whole_report(flaky_curve(reference.0, reference.1), flaky_curve(batch.0, batch.1))
   shifted = whole_report(
-    flaky_curve(reference.0, reference.1, charges.0),
-    flaky_curve(batch.0, batch.1, charges.1),
+    flaky_curve(reference.0, reference.1, Duration.from_seconds(charges.0)),
+    flaky_curve(batch.0, batch.1, Duration.from_seconds(charges.1)),
   )
   expect shifted == from_zero
 }
@@ -46,8 +45,8 @@ test "the printed stretches cover the compared time once, on both clocks" (
   reference_log: (List<Burst>, u16),
   batch_log: (List<Burst>, u16),
 ) {
-  reference = flaky_curve(reference_log.0, reference_log.1, charge: 7)
-  batch = flaky_curve(batch_log.0, batch_log.1, charge: 100)
+  reference = flaky_curve(reference_log.0, reference_log.1, charge: 7s)
+  batch = flaky_curve(batch_log.0, batch_log.1, charge: 100s)
   (a, b) = (reference.events(), batch.events())
   development = min(a.end - a.first_crack, b.end - b.first_crack)
   text = whole_report(reference, batch, shows_rows: false)
@@ -68,18 +67,6 @@ test "a difference within the margin is shown with its sign" {
   expect whole_report(quicker, steady).contains("no clear difference (-0.6°/min)")
 }
 
-// Gains 12 degrees a minute until its first crack at 10:00, with normal noise.
-fn noisy_log(seed: Int, noise: F64, has_reading: fn(Int) -> Bool) -> Curve {
-  var rng = random.new(u64(seed)), text = "time,bt,event\n0,,charge\n600,,fc\n"
-  for time in 0..=600 {
-    if has_reading(time) {
-      text.add("{time},{90.0 + F64(time) / 5.0 + noise * rng.normal()}\n")
-    }
-  }
-
-  Curve(log_file.parse(text))
-}
-
 // The share of measured rows that are called faster or slower, when only noise tells two logs
 // apart. At three standard errors, it should be about 0.3%.
 fn share_of_false_findings(log_for: fn(Int) -> Curve, pairs: Int = 100) -> F64 {
@@ -97,21 +84,18 @@ fn share_of_false_findings(log_for: fn(Int) -> Curve, pairs: Int = 100) -> F64 {
 }
 
 test "noise isn't called a difference where a logger took fewer readings" {
-  share = share_of_false_findings(seed => {
-    noisy_log(seed, 1.5, time => time % (if time < 400 { 5 } else { 2 }) == 0)
-  })
-
-  expect share < 0.01
+  times = every_few(5s, 0s, 395s) + every_few(2s, 400s, 600s)
+  expect share_of_false_findings(seed => noisy_curve(seed, 1.5, 1s, times, steady_rise)) < 0.01
 }
 
 test "noise isn't called a difference where the probe keeps dropping out" {
-  expect share_of_false_findings(seed => noisy_log(seed, 0.5, time => time % 20 is 0 | 4 | 8))
-    < 0.01
+  times = every_few(1s, 0s, 600s).filter(time => time.seconds() % 20 is 0 | 4 | 8)
+  expect share_of_false_findings(seed => noisy_curve(seed, 0.5, 1s, times, steady_rise)) < 0.01
 }
 
 test "noise that lasts up to five seconds is called a difference in at most 1 row in 50" {
-  // Each case has the milliseconds between readings, and the readings that noise lasts for.
-  (gap, count) = each((1000, 2), (1000, 3), (1000, 4), (1000, 5), (2000, 2), (2500, 2), (250, 20))
+  // Each case has the time between readings, and the readings that noise lasts for.
+  (gap, count) = each((1s, 2), (1s, 3), (1s, 4), (1s, 5), (2s, 2), (2.5s, 2), (250ms, 20))
   filter = each(Filter.all)
   expect share_of_false_findings(seed => filtered_curve(seed, 1.0, gap, filter, count)) <= 0.02
 }
@@ -119,7 +103,7 @@ test "noise that lasts up to five seconds is called a difference in at most 1 ro
 test "noise that lasts isn't called a difference where the probe keeps dropping out" {
   filter = each(Filter.all)
   share = share_of_false_findings(seed => {
-    log = filtered_curve(seed, 1.0, 1000, filter, 5).probe.log
+    log = filtered_curve(seed, 1.0, 1s, filter, 5).probe.log
     readings = log.readings.filter(reading => reading.time % 20_000 < 17_000)
     Curve(RoastLog { ..log, readings })
   })
@@ -186,22 +170,12 @@ test "4 degrees a minute shows later in a smooth roast, whatever its dip and how
   expect verdicts(reference, batch).last_items(9).all(judged => judged is :faster)
 }
 
-// Its noise is new every five seconds. The two gaps are in the dip and after it, in seconds.
-fn sparse_curve(seed: Int, noise: F64, gaps: (Int, Int), end: Int) -> Curve {
-  var rng = random.new(u64(seed))
-  errors = List.filled_by(end / 5 + 1, _ => noise * rng.normal())
-  times = every_few(gaps.0 * 1s, 0s, 119s) + every_few(gaps.1 * 1s, 2m, end * 1s)
-  curve_at(times, end * 1s, time => {
-    error = errors[(time / 5.0).to_int() else panic("a roast lasts minutes")]
-    steep_dip(time) + error
-  })
-}
-
 test "noise is a difference in at most 1 row in 50, however few readings follow the dip" {
-  gaps = each((60, 60), (30, 30), (15, 15), (1, 10), (1, 60))
-  (end, other_noise) = (each(180, 300, 360, 600), each(0.0, 1.5))
+  (gap_in_dip, later_gap) = each((1m, 1m), (30s, 30s), (15s, 15s), (1s, 10s), (1s, 1m))
+  (end, other_noise) = (each(3m, 5m, 6m, 10m), each(0.0, 1.5))
+  times = every_few(gap_in_dip, 0s, 119s) + every_few(later_gap, 2m, end)
   share = share_of_false_findings(seed => {
-    sparse_curve(seed, if seed % 2 == 0 { 1.5 } else { other_noise }, gaps, end)
+    noisy_curve(seed, if seed % 2 == 0 { 1.5 } else { other_noise }, 5s, times, steep_dip)
   }, pairs: 500)
 
   expect share <= 0.02

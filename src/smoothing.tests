@@ -1,5 +1,5 @@
 import random
-import ./helpers { easing_rise, every_few, noisy_curve, curve_at, curve_of, seconds }
+import ./helpers { easing_rise, every_few, noisy_curve, curve_at, curve_of, seconds, steady_rise }
 import ./roast_log { Events, RoastLog }
 
 test "a window shrinks on both sides near a boundary" {
@@ -32,10 +32,10 @@ test "noise is smoothed away" {
 }
 
 test "a rate's standard error is within a twentieth of how far noise really moves it" {
-  // Each case has the seconds between readings, and the seconds in a window.
-  (gap, width) = each((1, 60), (1, 10), (5, 30), (10, 5))
+  // Each case has the time between readings, and the seconds in a window.
+  (gap, width) = each((1s, 60), (1s, 10), (5s, 30), (10s, 5))
   count = 2000
-  curve = noisy_curve(1, noise: 2.0, gap: gap, end: count * width)
+  curve = noisy_curve(1, 2.0, gap, every_few(gap, 0s, count * width * 1s), steady_rise)
   var actual = 0.0, predicted = 0.0
   for i in 0..count {
     measured = measure(curve, seconds(i * width, (i + 1) * width)) else panic("no reading is lost")
