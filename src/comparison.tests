@@ -1,14 +1,6 @@
-import ./helpers { Burst, flaky_curve, curve_of, seconds }
+import ./helpers { Burst, curve_of, flaky_curve, seconds }
 import ./input/log_file
-
-fn rows_in(span: Aligned, reference: Curve, batch: Curve, step: Int = 30) -> List<Row> {
-  resolution = Resolution { step: step * second, window: 60 * second }
-  Phase { reference, batch, span, resolution }.rows()
-}
-
-fn rows_before_crack(reference: Curve, batch: Curve) -> List<Row> {
-  rows_in(alignment.before_crack(reference.events(), batch.events()), reference, batch)
-}
+import ./run_helpers { rows_before_crack, rows_in }
 
 fn steady() -> Curve { curve_of(130s, 200s, time => 90.0 + time / 5.0) }
 
@@ -95,7 +87,7 @@ test "with flaky probes, a dropout is unknown, and time far from any hole in a c
   (a, b) = (reference.events(), batch.events())
   for phase in [alignment.before_crack(a, b), alignment.after_crack(a, b)] {
     var batch_reached = phase.batch.start
-    for row in rows_in(phase, reference, batch, step: 15) {
+    for row in rows_in(phase, reference, batch, step: 15s) {
       expect row.span.batch.start == batch_reached
       batch_reached = row.span.batch.end
       if row.outcome is :measured(_) {

@@ -1,4 +1,4 @@
-import ./helpers { every_few, curve_at, seconds, steep_dip }
+import ./helpers { curve_at, every_few, seconds, steep_dip }
 
 fn allowance_for(times: [Duration], window: Span, degrees_at: fn(F64) -> F64) -> F64 {
   bend_allowance(curve_at(times, times[times.size - 1], degrees_at).probe.log, window)

@@ -88,7 +88,7 @@ fn load(file: cli.File) -> Curve? {
 
 fn shown_name(file: cli.File) -> Text { printf.replace_control_chars(file.text()) }
 
-fn main() -> u8 {
+pub fn main() -> u8 {
   options = cli.read<Options>("roastcmp") catch e { return cli.report(e) }
   settings = options.settings()
   reference = load(options.reference) else return exit_refused

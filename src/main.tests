@@ -2,31 +2,11 @@
 import random
 import server/scenarios { CommandResult, run_command, write_file }
 import ./helpers {
-  csv_at, csv_of, easing_rise, every_few, listed_csv, steady_rise, steep_dip, usual_csv,
+  Drop, csv_at, csv_of, easing_rise, every_few, listed_csv, steady_rise, steep_dip, usual_csv,
 }
-
-// The reference gains 12 degrees a minute throughout. The batch gains 9 until its first crack, and
-// then 15, and misses one reading.
-fn with_logs(scene: fn()) {
-  good = csv_of(480s, 600s, time => 90.0 + time / 5.0)
-  batch = csv_of(600s, 690s, time => {
-    if time == 300.0 { none } else { 90.0 + time * 0.15 + max(time - 600.0, 0.0) * 0.1 }
-  })
-
-  uncracked = "time,temperature,event\n0,90,charge\n1,91,\n"
-  files: [(Str, [u8])] = [("good", good), ("batch", batch), ("uncracked", uncracked)]
-  scenarios.run(main, autostart: false, files: files, scene)
+import ./run_helpers {
+  average_cells, batch_report, findings, milestone_lines, no_drop, steady_reference, with_logs,
 }
-
-// How a report starts if the reference is ref.csv, and has no dropouts.
-const steady_reference = """
-  Reference: ref.csv
-    First crack: 8:00 after charge
-    Development: 2:00 after first crack
-    Probe dropouts: none
-
-
-  """
 
 test "the report says where a batch was slower, faster and unknown" with scenarios {
   expected = """
@@ -283,9 +263,6 @@ test "a cool log seems °C unless its probe died over a minute before first crac
   })
 }
 
-const no_drop =
-  "  Warning: no drop is marked, so the last row ends the roast. It may include cooling.\n"
-
 test "a log whose drop is only a note, or is left out, is warned of" with scenarios {
   expected = """
     Reference: ref
@@ -503,26 +480,13 @@ test "a damaged log is refused or compared, and never crashes the program" (
   }
 
   (damaged, good) = (Curve(log), Curve(log_file.parse(intact)))
-  resolution = Resolution { step: 10 * second, window: 20 * second }
-  settings = report.Settings { resolution, tolerance: 1.0, shows_rows: true }
-  expect report.on_batch("a", good, damaged, settings).contains("After first crack")
-  expect report.on_batch("b", damaged, good, settings).contains("After first crack")
+  expect batch_report(good, damaged).contains("After first crack")
+  expect batch_report(damaged, good).contains("After first crack")
 }
 
 // Falls from 200 degrees to under 108, and from 2:00 gains 12 degrees a minute.
 fn brief_dip(time: F64) -> F64 {
   88.0 + time / 5.0 + 112.0 * max(1.0 - time / 120.0, 0.0).powi(3)
-}
-
-// Compares two logs, and returns both lists of dropouts and each stretch.
-fn findings(reference: Str, batch: Str, options: Str = "") -> List<Text> {
-  write_file("a", reference)
-  write_file("b", batch)
-  run = run_command("a b{options}")
-  expect run.exit_code == 0 and run.stderr.is_empty()
-  run.stdout.lines()
-    .map(line => line.words().list().join(" "))
-    .filter(line => line.starts_with("Probe") or (line.size > 0 and line[0].is_digit()))
 }
 
 test "a log that's kept each minute says nothing about the dip after charge" with scenarios {
@@ -677,7 +641,7 @@ test "a lone spike is a missing reading, and its event keeps its time" with scen
 test "a spike is over 10 degrees from both of its neighbors" with scenarios {
   with_logs(() => {
     ten = plain_csv().replace("\n150,130.0", "\n150,141")
-    expect findings(plain_csv(), ten, " --tolerance 20") == [
+    expect findings(plain_csv(), ten, "--tolerance 20") == [
       "Probe dropouts: none",
       "Probe dropouts: none",
       "0:00-4:00 0:00-4:00 no clear difference (0.0°/min)",
@@ -685,7 +649,7 @@ test "a spike is over 10 degrees from both of its neighbors" with scenarios {
     ]
 
     more = plain_csv().replace("\n150,130.0", "\n150,141.5")
-    expect findings(plain_csv(), more, " --tolerance 20") == [
+    expect findings(plain_csv(), more, "--tolerance 20") == [
       "Probe dropouts: none",
       "Probe dropouts: 2:25-2:35",
       "0:00-2:25 0:00-2:25 no clear difference (0.0°/min)",
@@ -949,18 +913,6 @@ test "--milestones puts its tables after each batch's opening lines" with scenar
   })
 }
 
-// Compares two logs, and returns the lines of the tables that --milestones adds.
-fn milestone_lines(reference: Str, batch: Str, options: Str = "--milestones") -> List<Text> {
-  write_file("a", reference)
-  write_file("b", batch)
-  run = run_command("a b {options}")
-  expect run.exit_code == 0 and run.stderr.is_empty()
-  run.stdout.cut_text("Charge to first crack").0
-    .lines()
-    .filter(line => line.starts_with("    ") and not line.contains("reference"))
-    .map(line => line.words().list().join(" "))
-}
-
 test "a flat dip turns at its middle reading" with scenarios {
   with_logs(() => {
     batch = usual_csv(time => {
@@ -1195,13 +1147,6 @@ test "--averages turns on the milestones, and puts its table after the stages" w
     expect run_command("ref.csv slow.csv --averages") == CommandResult { stdout: expected }
     expect run_command("--help").stdout.contains("--averages")
   })
-}
-
-// Compares two logs, and returns the numbers in each line of the table of averages.
-fn average_cells(reference: Str, batch: Str, options: Str = "--averages") -> List<Text> {
-  milestone_lines(reference, batch, options)
-    .filter(line => line.contains(" to "))
-    .map(line => line.words().list().last_items(3).join(" "))
 }
 
 test "averages follow a marked dry end, and --dry-end" with scenarios {

@@ -1,6 +1,6 @@
 import random
 import ./curve { Curve }
-import ./helpers { curve_of, filtered_curve, every_few, noisy_curve, probe_from, steady_rise }
+import ./helpers { curve_of, every_few, filtered_curve, noisy_curve, probe_from, steady_rise }
 import ./roast_log { Events, RoastLog }
 
 test "the scatter is the standard deviation of a reading's noise" {

@@ -1,16 +1,10 @@
 import ./helpers {
-  Burst, Dip, Filter, csv_at, noisy_curve, steady_rise, easing_rise, every_few, filtered_curve,
-  flaky_curve, curve_at, probe_from, curve_of, rough_curve, steep_dip, seconds,
+  Burst, Dip, Filter, csv_at, curve_at, curve_of, easing_rise, every_few, filtered_curve,
+  flaky_curve, noisy_curve, rough_curve, steady_rise, steep_dip,
 }
 import ./input/log_file
 import ./roast_log { Reading, RoastLog }
-import ./verdict { Verdict }
-
-fn whole_report(reference: Curve, batch: Curve, shows_rows: Bool = true) -> Text {
-  resolution = Resolution { step: 10 * second, window: 20 * second }
-  settings = Settings { resolution, tolerance: 1.0, shows_rows }
-  on_reference("a", reference) + on_batch("b", reference, batch, settings)
-}
+import ./run_helpers { batch_report, verdicts, whole_report }
 
 test "a report is the same whenever either log's clock was started" (
   reference: (List<Burst>, u16),
@@ -69,15 +63,12 @@ test "a difference within the margin is shown with its sign" {
 
 // The share of measured rows that are called faster or slower, when only noise tells two logs
 // apart. At three standard errors, it should be about 0.3%.
-fn share_of_false_findings(log_for: fn(Int) -> Curve, pairs: Int = 100) -> F64 {
-  resolution = Resolution { step: 30 * second, window: 60 * second }
+fn share_of_false_findings(curve_for: fn(Int) -> Curve, pairs: Int = 100) -> F64 {
   var measured = 0, mistaken = 0
   for seed in 0..pairs {
-    (reference, batch) = (log_for(2 * seed), log_for(2 * seed + 1))
-    span = alignment.before_crack(reference.events(), batch.events())
-    rows = Phase { reference, batch, span, resolution }.rows()
-    measured += rows.count(row => row.outcome is :measured(_))
-    mistaken += rows.count(row => verdict.judge(row, 1.0) is :faster | :slower)
+    found = verdicts(curve_for(2 * seed), curve_for(2 * seed + 1))
+    measured += found.count(judged => judged is not :unknown(_))
+    mistaken += found.count(judged => judged is :faster | :slower)
   }
 
   F64(mistaken) / F64(measured)
@@ -111,13 +102,6 @@ test "noise that lasts isn't called a difference where the probe keeps dropping 
   expect share <= 0.02
 }
 
-// The verdicts up to first crack, in the default rows unless a step is given.
-fn verdicts(reference: Curve, batch: Curve, step: Int = 30) -> List<Verdict> {
-  resolution = Resolution { step: step * second, window: 60 * second }
-  span = alignment.before_crack(reference.events(), batch.events())
-  Phase { reference, batch, span, resolution }.rows().map(row => verdict.judge(row, 1.0))
-}
-
 // The time between readings that are close enough to give a rate in the dip.
 type DipGapInMillis = Int where 500 <= it <= 12_000
 
@@ -134,7 +118,7 @@ test "a roast is never faster or slower than itself, whatever its dip and its tw
   gaps: (DipGapInMillis, DipGapInMillis),
 ) {
   (reference, batch) = (dipping_curve(dip, gaps.0), dipping_curve(dip, gaps.1))
-  expect verdicts(reference, batch, each(10, 30, 60)).all(judged => judged is :similar)
+  expect verdicts(reference, batch, each(10s, 30s, 60s)).all(judged => judged is :similar)
 }
 
 test "12 degrees a minute shows in every row of a usual dip, at any two paces" (
@@ -272,27 +256,20 @@ test "a batch that stalls at first crack isn't slower before it" {
   expect after is some(rest) and rest.contains("slower by 12.0°/min")
 }
 
-fn batch_report(reference: Curve, batch: Curve, shows_milestones: Bool, dry_end: F64?) -> Text {
-  resolution = Resolution { step: 10 * second, window: 20 * second }
-  milestones = if shows_milestones { some(MilestoneSettings { dry_end }) } else { none }
-  settings = Settings { resolution, tolerance: 1.0, shows_rows: true, milestones }
-  on_batch("b", reference, batch, settings)
-}
-
 test "the rest of the report is the same with milestones as without" (seeds: (u16, u16)) {
   (reference, batch) = (rough_curve(seeds.0), rough_curve(seeds.1))
-  var parts = batch_report(reference, batch, true, each(none, some(152.5)))
+  var parts = batch_report(reference, batch, MilestoneSettings { dry_end: each(none, some(152.5)) })
     .split_text("\n\n")
     .map(part => "{part}")
   expect parts[1].starts_with("  Milestones:") and parts[2].starts_with("  Stages:")
   parts.remove_range(1, 3)
-  expect parts.join("\n\n") == batch_report(reference, batch, false, none)
+  expect parts.join("\n\n") == batch_report(reference, batch)
 }
 
 // Reads one log's cells back from both tables. `column` is 0 for the reference, and 1 for the
 // batch.
 fn own_cells(reference: Curve, batch: Curve, dry_end: F64?, column: Int) -> List<Text> {
-  text = batch_report(reference, batch, true, dry_end)
+  text = batch_report(reference, batch, MilestoneSettings { dry_end })
   var cells = List<Text>()
   for part in text.split_text("\n\n").list()[1..3] {
     for line in part.lines()[2..] {
@@ -314,14 +291,8 @@ test "a log's milestones and stages are the same whatever it's compared with, on
 
 // Splits a batch's report into its table of averages and the rest.
 fn averages_and_rest(reference: Curve, batch: Curve, dry_end: F64?) -> (Text, Text) {
-  settings = Settings {
-    resolution: Resolution { step: 10 * second, window: 20 * second },
-    tolerance: 1.0,
-    shows_rows: true,
-    milestones: MilestoneSettings { dry_end, shows_averages: true },
-  }
-
-  var parts = on_batch("b", reference, batch, settings).split_text("\n\n").map(part => "{part}")
+  text = batch_report(reference, batch, MilestoneSettings { dry_end, shows_averages: true })
+  var parts = text.split_text("\n\n").map(part => "{part}")
   averages = parts.remove(3)
   expect averages.starts_with("  Average rate of rise:") and averages.lines().size == 5
   (averages, parts.join("\n\n"))
@@ -331,7 +302,7 @@ test "the rest of the report is the same with averages as with milestones" (seed
   (reference, batch) = (rough_curve(seeds.0), rough_curve(seeds.1))
   dry_end = each(none, some(152.5))
   expect averages_and_rest(reference, batch, dry_end).1
-    == batch_report(reference, batch, true, dry_end)
+    == batch_report(reference, batch, MilestoneSettings { dry_end })
 }
 
 // `column` is 0 for the reference, and 1 for the batch.

@@ -1,5 +1,5 @@
 import random
-import ./helpers { easing_rise, every_few, noisy_curve, curve_at, curve_of, seconds, steady_rise }
+import ./helpers { curve_at, curve_of, easing_rise, every_few, noisy_curve, seconds, steady_rise }
 import ./roast_log { Events, RoastLog }
 
 test "a window shrinks on both sides near a boundary" {
