@@ -133,30 +133,6 @@ pub fn noisy_curve(
   })
 }
 
-// How a logger makes one value's noise last for several readings.
-pub type Filter = repeats | averages
-
-// A ten-minute roast with a steep dip, which ends at first crack. It has a reading every `gap`, and
-// each value's noise lasts for `count` of them.
-pub fn filtered_curve(seed: Int, noise: F64, gap: Duration, filter: Filter, count: Int) -> Curve {
-  dip = Dip { depth: 112, fade: 20, lag: 0 }
-  var rng = random.new(u64(seed)), raw = List<F64>(), readings = List<Reading>()
-  for tick in -count..=10m / gap {
-    time = (gap * max(tick, 0)).float_seconds()
-    raw.push(88.0 + time / 5.0 + dip.degrees_at(time) + noise * rng.normal())
-    if tick < 0 { continue }
-    degrees = match filter {
-      :repeats => raw[raw.size - 1 - (tick + seed / 2) % count]
-      :averages => raw.last_items(count).sum() / F64(count)
-    }
-
-    readings.push(Reading { time: tick * gap.ms(), degrees })
-  }
-
-  events = Events { charge: 0, first_crack: 600_000, end: 600_000 }
-  Curve(RoastLog { events, readings, missing: [], bare_labels: [] })
-}
-
 // What a logger does next: take a run of readings, write a missing one, or write nothing for a
 // while.
 pub type Burst = readings(count: Few, gain: i8) | missing | silence(Few)

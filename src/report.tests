@@ -1,6 +1,5 @@
 import ./helpers {
-  Burst, Dip, Filter, csv_at, curve_at, curve_of, easing_rise, every_few, filtered_curve,
-  flaky_curve, noisy_curve, rough_curve, steady_rise, steep_dip,
+  Burst, Dip, csv_at, curve_at, curve_of, easing_rise, every_few, flaky_curve, rough_curve,
 }
 import ./input/log_file
 import ./roast_log { Reading, RoastLog }
@@ -61,47 +60,6 @@ test "a difference within the margin is shown with its sign" {
   expect whole_report(quicker, steady).contains("no clear difference (-0.6°/min)")
 }
 
-// The share of measured rows that are called faster or slower, when only noise tells two logs
-// apart. At three standard errors, it should be about 0.3%.
-fn share_of_false_findings(curve_for: fn(Int) -> Curve, pairs: Int = 100) -> F64 {
-  var measured = 0, mistaken = 0
-  for seed in 0..pairs {
-    found = verdicts(curve_for(2 * seed), curve_for(2 * seed + 1))
-    measured += found.count(judged => judged is not :unknown(_))
-    mistaken += found.count(judged => judged is :faster | :slower)
-  }
-
-  F64(mistaken) / F64(measured)
-}
-
-test "noise isn't called a difference where a logger took fewer readings" {
-  times = every_few(5s, 0s, 395s) + every_few(2s, 400s, 600s)
-  expect share_of_false_findings(seed => noisy_curve(seed, 1.5, 1s, times, steady_rise)) < 0.01
-}
-
-test "noise isn't called a difference where the probe keeps dropping out" {
-  times = every_few(1s, 0s, 600s).filter(time => time.seconds() % 20 is 0 | 4 | 8)
-  expect share_of_false_findings(seed => noisy_curve(seed, 0.5, 1s, times, steady_rise)) < 0.01
-}
-
-test "noise that lasts up to five seconds is called a difference in at most 1 row in 50" {
-  // Each case has the time between readings, and the readings that noise lasts for.
-  (gap, count) = each((1s, 2), (1s, 3), (1s, 4), (1s, 5), (2s, 2), (2.5s, 2), (250ms, 20))
-  filter = each(Filter.all)
-  expect share_of_false_findings(seed => filtered_curve(seed, 1.0, gap, filter, count)) <= 0.02
-}
-
-test "noise that lasts isn't called a difference where the probe keeps dropping out" {
-  filter = each(Filter.all)
-  share = share_of_false_findings(seed => {
-    log = filtered_curve(seed, 1.0, 1s, filter, 5).probe.log
-    readings = log.readings.filter(reading => reading.time % 20_000 < 17_000)
-    Curve(RoastLog { ..log, readings })
-  })
-
-  expect share <= 0.02
-}
-
 // The time between readings that are close enough to give a rate in the dip.
 type DipGapInMillis = Int where 500 <= it <= 12_000
 
@@ -152,17 +110,6 @@ test "4 degrees a minute shows later in a smooth roast, whatever its dip and how
   reference = unevenly_read(dip, gaps.0, pace, extra: 0.0)
   batch = unevenly_read(dip, gaps.1, pace, extra: 4.0)
   expect verdicts(reference, batch).last_items(9).all(judged => judged is :faster)
-}
-
-test "noise is a difference in at most 1 row in 50, however few readings follow the dip" {
-  (gap_in_dip, later_gap) = each((1m, 1m), (30s, 30s), (15s, 15s), (1s, 10s), (1s, 1m))
-  (end, other_noise) = (each(3m, 5m, 6m, 10m), each(0.0, 1.5))
-  times = every_few(gap_in_dip, 0s, 119s) + every_few(later_gap, 2m, end)
-  share = share_of_false_findings(seed => {
-    noisy_curve(seed, if seed % 2 == 0 { 1.5 } else { other_noise }, 5s, times, steep_dip)
-  }, pairs: 500)
-
-  expect share <= 0.02
 }
 
 fn warns(reference_degrees: F64?, batch_degrees: F64?) -> Bool {

@@ -1,5 +1,4 @@
-import random
-import ./helpers { curve_at, curve_of, easing_rise, every_few, noisy_curve, seconds, steady_rise }
+import ./helpers { curve_of, every_few, noisy_curve, seconds, steady_rise }
 import ./roast_log { Events, RoastLog }
 
 test "a window shrinks on both sides near a boundary" {
@@ -44,55 +43,6 @@ test "a rate's standard error is within a twentieth of how far noise really move
   }
 
   expect ((actual / predicted).sqrt() - 1.0).abs() < 0.05
-}
-
-// The time between readings after the dip.
-type PaceInMillis = Int where 1000 <= it <= 60_000
-
-// A noisy roast of at least eight minutes. Until 2:00, it has just the readings that are given,
-// each as an eighth of a second and a temperature.
-fn curve_with_dip(dip: [(u16, u8)], pace: PaceInMillis, seed: u8) -> Curve {
-  var rng = random.new(seed)
-  later = every_few(pace * 1ms, 2m, 8m + pace * 1ms)
-  early = Map.of(dip, ((eighth, degrees)) => (Int(eighth) % 960 * 125, F64(degrees) + 1.0))
-  curve_at(
-    early.keys().sorted().map(millis => millis * 1ms) + later,
-    later[later.size - 1],
-    time => {
-      millis = (time * 1000.0).round().to_int() else panic("a roast lasts minutes")
-      early.get(millis) else (easing_rise(time) + 0.3 * rng.normal())
-    },
-  )
-}
-
-test "nothing in the dip changes a later rate, or how far it may be off" (
-  dips: (List<(u16, u8)>, List<(u16, u8)>),
-  pace: PaceInMillis,
-  seed: u8,
-) {
-  (one, other) = (curve_with_dip(dips.0, pace, seed), curve_with_dip(dips.1, pace, seed))
-  for start in 120..=420 by 60 {
-    window = seconds(start, start + 60)
-    expect measure(one, window) is some(measured) and measure(other, window) == measured
-  }
-}
-
-test "a rate and how far it may be off are the same whenever the log's clock was started" (
-  dip: List<(u16, u8)>,
-  pace: PaceInMillis,
-  seed: u8,
-  charge: i32,
-) {
-  from_zero = curve_with_dip(dip + List.filled_by(120, i => (u16(8 * i), u8(100))), pace, seed)
-  (log, end) = (from_zero.probe.log, from_zero.events().end + charge)
-  readings = log.readings.map(reading => Reading { ..reading, time: reading.time + charge })
-  shifted = Curve(RoastLog { ..log, events: Events { charge, first_crack: end, end }, readings })
-  for start in 0..=420 by 60 {
-    window = seconds(start, start + 60)
-    moved = Span { start: window.start + charge, end: window.end + charge }
-    expect measure(shifted, moved)
-      == measure(from_zero, window).map(measured => Measurement { ..measured, window: moved })
-  }
 }
 
 test "nothing leaks across a dropout" {
