@@ -38,6 +38,11 @@ pub fn steep_dip(time: F64) -> F64 {
   easing_rise(time) + Dip { depth: 135, fade: 25, lag: 0 }.degrees_at(time)
 }
 
+// Falls from 200 degrees to under 108, and from 2:00 gains 12 degrees a minute.
+pub fn brief_dip(time: F64) -> F64 {
+  88.0 + time / 5.0 + 112.0 * max(1.0 - time / 120.0, 0.0).powi(3)
+}
+
 // Has a reading at each of the times, and no spike is taken out. The last is the drop.
 pub fn curve_at(times: [Duration], first_crack: Duration, degrees_at: fn(F64) -> F64) -> Curve {
   readings =

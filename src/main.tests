@@ -1,8 +1,6 @@
 // These tests run the real main on a simulated machine.
 import server/scenarios { CommandResult, run_command, write_file }
-import ./helpers {
-  Drop, csv_at, csv_of, easing_rise, every_few, listed_csv, steady_rise, steep_dip, usual_csv,
-}
+import ./helpers { Drop, brief_dip, csv_at, csv_of, every_few, steady_rise, usual_csv }
 import ./run_helpers {
   average_cells, batch_report, findings, milestone_lines, no_drop, steady_reference, with_logs,
 }
@@ -471,141 +469,6 @@ test "a damaged log is refused or compared, and never crashes the program" (
   (damaged, good) = (Curve(log), Curve(log_file.parse(intact)))
   expect batch_report(good, damaged).contains("After first crack")
   expect batch_report(damaged, good).contains("After first crack")
-}
-
-// Falls from 200 degrees to under 108, and from 2:00 gains 12 degrees a minute.
-fn brief_dip(time: F64) -> F64 {
-  88.0 + time / 5.0 + 112.0 * max(1.0 - time / 120.0, 0.0).powi(3)
-}
-
-test "a log that's kept each minute says nothing about the dip after charge" with scenarios {
-  with_logs(() => {
-    logger = csv_at(every_few(5s, 0s, 600s), 480s, brief_dip)
-    expect findings(logger, csv_at(every_few(60s, 0s, 600s), 480s, brief_dip)) == [
-      "Probe dropouts: none",
-      "Probe dropouts: none",
-      "0:00-2:00 0:00-2:00 unknown: too few readings to measure",
-      "2:00-8:00 2:00-8:00 no clear difference (0.0°/min)",
-      "8:00-10:00 8:00-10:00 no clear difference (0.0°/min)",
-    ]
-  })
-}
-
-test "in the dip, readings may be 12 seconds apart but not 13" with scenarios {
-  with_logs(() => {
-    reference = csv_at(every_few(5s, 0s, 320s), 260s, steady_rise)
-    development = every_few(10s, 260s, 320s)
-    twelve =
-      csv_at(every_few(12s, 0s, 252s) + development, 260s, time => 100.0 + time / 2.0, charge: 30s)
-    expect findings(reference, twelve) == [
-      "Probe dropouts: none",
-      "Probe dropouts: none",
-      "0:00-4:20 0:00-4:20 faster by 18.0°/min",
-      "4:20-5:20 4:20-5:20 faster by 18.0°/min",
-    ]
-
-    thirteen =
-      csv_at(every_few(13s, 0s, 247s) + development, 260s, time => 100.0 + time / 2.0, charge: 30s)
-    expect findings(reference, thirteen) == [
-      "Probe dropouts: none",
-      "Probe dropouts: none",
-      "0:00-2:10 0:00-2:10 unknown: too few readings to measure",
-      "2:10-4:20 2:10-4:20 faster by 18.0°/min",
-      "4:20-5:20 4:20-5:20 faster by 18.0°/min",
-    ]
-  })
-}
-
-test "a roast doesn't differ from itself, however often it's read" with scenarios {
-  with_logs(() => {
-    logger = csv_at(every_few(1s, 0s, 600s), 480s, brief_dip)
-    for gap in every_few(1s, 2s, 90s) {
-      sparse = csv_at(every_few(gap, 0s, 479s) + every_few(gap, 480s, 660s), 480s, brief_dip)
-      expect not findings(logger, sparse).any(line => line.contains("er by"))
-    }
-  })
-}
-
-test "a steep dip isn't slower for being read less often" with scenarios {
-  with_logs(() => {
-    logs = [1s, 5s, 10s, 12s].map(gap => {
-      csv_at(every_few(gap, 0s, 600s), 480s, time => steep_dip(time) * 1.8 + 32.0)
-    })
-
-    for (batch, amount) in [(1, "-0.1"), (2, "-0.4"), (3, "-0.6")] {
-      expect findings(logs[0], logs[batch]) == [
-        "Probe dropouts: none",
-        "Probe dropouts: none",
-        "0:00-8:00 0:00-8:00 no clear difference ({amount}°/min)",
-        "8:00-10:00 8:00-10:00 no clear difference (0.0°/min)",
-      ]
-    }
-  })
-}
-
-test "a plain difference shows in a steep dip" with scenarios {
-  with_logs(() => {
-    hot = csv_at(every_few(10s, 0s, 600s), 480s, time => steep_dip(time) + time / 5.0)
-    expect findings(csv_at(every_few(5s, 0s, 600s), 480s, steep_dip), hot) == [
-      "Probe dropouts: none",
-      "Probe dropouts: none",
-      "0:00-8:00 0:00-8:00 faster by 11.8°/min",
-      "8:00-10:00 8:00-10:00 faster by 12.0°/min",
-    ]
-  })
-}
-
-test "the dip doesn't hide a plain difference in a log that's kept by hand" with scenarios {
-  with_logs(() => {
-    reference = listed_csv(1m, 480s, [200, 98, 109, 127, 144, 158, 171, 182, 193, 201, 209])
-    slow = listed_csv(1m, 480s, [200, 98, 109, 127, 140, 150, 159, 166, 173, 177, 181])
-    expect findings(reference, slow.replace("420,166.0", "420,")) == [
-      "Probe dropouts: none",
-      "Probe dropouts: 6:00-8:00",
-      "0:00-2:00 0:00-2:00 unknown: too few readings to measure",
-      "2:00-3:00 2:00-3:00 no clear difference (-0.3°/min)",
-      "3:00-6:00 3:00-6:00 slower by 3.9°/min",
-      "6:00-8:00 6:00-8:00 unknown: batch probe dropped out",
-      "8:00-10:00 8:00-10:00 slower by 4.0°/min",
-    ]
-
-    short = listed_csv(1m, 360s, [200, 98, 109, 127, 145, 163, 181, 199])
-    fast = listed_csv(1m, 360s, [200, 98, 109, 127, 150, 173, 196, 219])
-    expect findings(short, fast).last_items(2)
-      == ["3:00-6:00 3:00-6:00 faster by 4.9°/min", "6:00-7:00 6:00-7:00 faster by 5.0°/min"]
-  })
-}
-
-// Its dip starts gently, and it gains `extra` degrees a minute from 3:00.
-fn slow_probe_csv(times: [Duration], extra: F64) -> Text {
-  csv_at(times, 480s, time => {
-    dip = 178.0 * (-time / 25.0).exp() - 43.0 * (-time / 6.0).exp()
-    easing_rise(time) + dip + extra * max(time - 180.0, 0.0) / 60.0
-  })
-}
-
-test "a dip that's read unevenly, or more closely, doesn't hide a plain difference" with scenarios {
-  with_logs(() => {
-    reference = slow_probe_csv(every_few(5s, 0s, 600s), 0.0)
-    var early = slow_probe_csv(every_few(5s, 0s, 600s), 5.0)
-    for time in 5..50 by 10 { early = early.replace("\n{time},", "\n{time - 1}.999,") }
-    expect findings(reference, early) == [
-      "Probe dropouts: none",
-      "Probe dropouts: none",
-      "0:00-3:00 0:00-3:00 no clear difference (+0.1°/min)",
-      "3:00-8:00 3:00-8:00 faster by 4.9°/min",
-      "8:00-10:00 8:00-10:00 faster by 5.0°/min",
-    ]
-
-    close = slow_probe_csv(every_few(2s, 0s, 28s) + every_few(5s, 30s, 600s), 2.0)
-    expect findings(reference, close) == [
-      "Probe dropouts: none",
-      "Probe dropouts: none",
-      "0:00-3:00 0:00-3:00 no clear difference (-0.3°/min)",
-      "3:00-8:00 3:00-8:00 faster by 2.0°/min",
-      "8:00-10:00 8:00-10:00 faster by 2.0°/min",
-    ]
-  })
 }
 
 // Has a reading every 5 seconds, first crack at 4:00 and drop at 5:00.

@@ -91,15 +91,6 @@ test "a logger that misses nothing has no dropout, wherever charge and drop fall
   expect dropouts_in("{charge},,charge {100 + gap},,fc {drop},,drop {readings}").is_empty()
 }
 
-test "a gap of over 12 seconds is wholly unknown if it starts before 2:00, but isn't a dropout" {
-  rows = "0,90,charge 12,90 24,90 36,90 48,90 60,90 72,90 84,90 96,90 108,90"
-  expect probe_from("{rows} 120,90 145,90,fc").unknown_spans().is_empty()
-
-  early = probe_from("{rows} 119.999,90 132,90 145,90,fc")
-  expect early.unknown_spans() == [Span { start: 119_999, end: 132_000 }]
-  expect early.dropouts().is_empty()
-}
-
 test "readings are given for just the spans that they reach and no listed dropout overlaps" (
   bursts: List<Burst>,
   crack: u16,

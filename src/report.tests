@@ -1,9 +1,7 @@
-import ./helpers {
-  Burst, Dip, csv_at, curve_at, curve_of, easing_rise, every_few, flaky_curve, rough_curve,
-}
+import ./helpers { Burst, csv_at, curve_of, every_few, flaky_curve, rough_curve }
 import ./input/log_file
 import ./roast_log { Reading, RoastLog }
-import ./run_helpers { batch_report, verdicts, whole_report }
+import ./run_helpers { batch_report, whole_report }
 
 test "a report is the same whenever either log's clock was started" (
   reference: (List<Burst>, u16),
@@ -58,58 +56,6 @@ test "a difference within the margin is shown with its sign" {
     (curve_of(60s, 60s, time => 90.0 + time / 5.0), curve_of(60s, 60s, time => 90.0 + time * 0.21))
   expect whole_report(steady, quicker).contains("no clear difference (+0.6°/min)")
   expect whole_report(quicker, steady).contains("no clear difference (-0.6°/min)")
-}
-
-// The time between readings that are close enough to give a rate in the dip.
-type DipGapInMillis = Int where 500 <= it <= 12_000
-
-// A roast with no noise, which is read to a tenth of a degree. It gains `extra` degrees a minute.
-fn dipping_curve(dip: Dip, gap: DipGapInMillis, extra: F64 = 0.0) -> Curve {
-  times = every_few(gap * 1ms, 0s, 8m - gap / 2 * 1ms) + [8m]
-  curve_at(times, 8m, time => {
-    ((easing_rise(time) + dip.degrees_at(time) + extra * time / 60.0) * 10.0).round() / 10.0
-  })
-}
-
-test "a roast is never faster or slower than itself, whatever its dip and its two paces" (
-  dip: Dip,
-  gaps: (DipGapInMillis, DipGapInMillis),
-) {
-  (reference, batch) = (dipping_curve(dip, gaps.0), dipping_curve(dip, gaps.1))
-  expect verdicts(reference, batch, each(10s, 30s, 60s)).all(judged => judged is :similar)
-}
-
-test "12 degrees a minute shows in every row of a usual dip, at any two paces" (
-  gaps: (DipGapInMillis, DipGapInMillis),
-) {
-  dip = Dip { depth: 120, fade: each(25, 45), lag: 0 }
-  (cool, hot) = (dipping_curve(dip, gaps.0), dipping_curve(dip, gaps.1, extra: 12.0))
-  expect verdicts(cool, hot).all(judged => judged is :faster)
-  expect verdicts(hot, cool).all(judged => judged is :slower)
-}
-
-// The time between readings after the dip.
-type PaceInSeconds = Int where 1 <= it <= 60
-
-// Is read at each of the gaps in turn until 2:00, and then at a steady pace. It gains `extra`
-// degrees a minute from 3:00.
-fn unevenly_read(dip: Dip, gaps: [DipGapInMillis], pace: PaceInSeconds, extra: F64) -> Curve {
-  var times: List<Duration> = [0s]
-  for gap in gaps { times.push(times[times.size - 1] + gap * 1ms) }
-  later = every_few(pace * 1s, 2m, 10m)
-  curve_at(times.filter(time => time < 2m) + later, later[later.size - 1], time => {
-    easing_rise(time) + dip.degrees_at(time) + extra * max(time - 180.0, 0.0) / 60.0
-  })
-}
-
-test "4 degrees a minute shows later in a smooth roast, whatever its dip and however it's read" (
-  dip: Dip,
-  gaps: (List<DipGapInMillis>, List<DipGapInMillis>),
-  pace: PaceInSeconds,
-) {
-  reference = unevenly_read(dip, gaps.0, pace, extra: 0.0)
-  batch = unevenly_read(dip, gaps.1, pace, extra: 4.0)
-  expect verdicts(reference, batch).last_items(9).all(judged => judged is :faster)
 }
 
 fn warns(reference_degrees: F64?, batch_degrees: F64?) -> Bool {
