@@ -43,6 +43,15 @@ pub fn brief_dip(time: F64) -> F64 {
   88.0 + time / 5.0 + 112.0 * max(1.0 - time / 120.0, 0.0).powi(3)
 }
 
+// Falls to 100 degrees at 1:20, and then gains 12 degrees a minute.
+pub fn turning(time: F64) -> F64 { max(120.0 - time / 4.0, 84.0 + time / 5.0) }
+
+// Falls to 100 degrees at 1:20, gains 15 a minute to 150, and then 12 to first crack at 8:00.
+pub fn planned(time: F64, last_rate: F64) -> F64 {
+  if time > 480.0 { return 190.0 + last_rate * (time - 480.0) / 60.0 }
+  max(120.0 - time / 4.0, min(80.0 + time / 4.0, 94.0 + time / 5.0))
+}
+
 // Has a reading at each of the times, and no spike is taken out. The last is the drop.
 pub fn curve_at(times: [Duration], first_crack: Duration, degrees_at: fn(F64) -> F64) -> Curve {
   readings =
@@ -107,6 +116,12 @@ pub fn listed_csv(gap: Duration, first_crack: Duration, degrees: [F64]) -> Text 
   csv_at(every_few(gap, 0s, gap * (degrees.size - 1)), first_crack, time => {
     degrees[(time / gap.float_seconds()).to_int() else panic("a roast lasts minutes")]
   })
+}
+
+// The planned roast, which goes on evenly from first crack to this drop.
+pub fn planned_csv(drop: Duration = 600s, drop_degrees: F64 = 206.0) -> Text {
+  last_rate = (drop_degrees - 190.0) * 60.0 / (drop - 480s).float_seconds()
+  csv_at(every_few(10s, 0s, drop - 1s) + [drop], 480s, time => planned(time, last_rate), places: 2)
 }
 
 pub fn curve_of(first_crack: Duration, end: Duration, degrees_at: fn(F64) -> F64?) -> Curve {

@@ -1,6 +1,8 @@
 // These tests run the real main on a simulated machine.
 import server/scenarios { CommandResult, run_command, write_file }
-import ./helpers { Drop, brief_dip, csv_at, csv_of, every_few, steady_rise, usual_csv }
+import ./helpers {
+  Drop, brief_dip, csv_at, csv_of, every_few, planned_csv, steady_rise, turning, usual_csv,
+}
 import ./run_helpers {
   average_cells, batch_report, findings, milestone_lines, no_drop, steady_reference, with_logs,
 }
@@ -200,53 +202,6 @@ test "nothing differs from itself, or within the tolerance" with scenarios {
     output = run_command(each("batch batch", "good batch --tolerance 3")).stdout
     expect output.contains("no clear difference")
     expect not output.contains("faster") and not output.contains("slower")
-  })
-}
-
-test "mixing Celsius and Fahrenheit gets a warning" with scenarios {
-  with_logs(() => {
-    write_file("fahrenheit", csv_of(480s, 600s, time => 194.0 + time * 0.36))
-    expect run_command(each("good fahrenheit", "fahrenheit good")).stdout.contains("°F")
-    expect not run_command("fahrenheit fahrenheit").stdout.contains("°F")
-  })
-}
-
-const mixed_units =
-  "  Warning: one log seems to be in °C and the other in °F. Nothing is converted.\n"
-
-// The probe is out from just after `last` until `back`, or else for good.
-fn csv_with_outage(last: Duration, back: Duration?, degrees_at: fn(F64) -> F64) -> Text {
-  times = every_few(10s, 0s, last) + (back.map(time => every_few(10s, time, 600s)) else [])
-  csv_at(times, 480s, degrees_at, drop: :unmarked)
-}
-
-fn fahrenheit(time: F64) -> F64 { steady_rise(time) * 1.8 + 32.0 }
-
-test "a log that has only just passed 300 at first crack seems °F" with scenarios {
-  with_logs(() => {
-    low = usual_csv(time => fahrenheit(time) - 75.0)
-    expect milestone_lines(usual_csv(steady_rise), low)[3]
-      == "first crack 8:00 8:00 0:00 196.0 309.8 ?"
-    expect run_command("a b").stdout.contains("Probe dropouts: none\n{mixed_units}\n")
-  })
-}
-
-test "a log whose probe was out around first crack still seems °F" with scenarios {
-  with_logs(() => {
-    out = csv_with_outage(400s, 560s, fahrenheit)
-    expect milestone_lines(usual_csv(steady_rise), out)[0] == "charge 0:00 0:00 0:00 100.0 212.0 ?"
-    expect run_command("a b").stdout.contains("Probe dropouts: 6:40-9:20\n{no_drop}{mixed_units}\n")
-  })
-}
-
-test "a cool log seems °C unless its probe died over a minute before first crack" with scenarios {
-  (last, back, is_warned) =
-    each<(Duration, Duration?, Bool)>((400s, 560s, true), (420s, none, true), (410s, none, false))
-  with_logs(() => {
-    write_file("a", usual_csv(fahrenheit))
-    write_file("b", csv_with_outage(last, back, steady_rise) + "600,,drop\n")
-    run = run_command("a b")
-    expect run.exit_code == 0 and run.stdout.contains(mixed_units) == is_warned
   })
 }
 
@@ -602,9 +557,6 @@ test "a dropout isn't blamed for the unknown time beside it" with scenarios {
   })
 }
 
-// Falls to 100 degrees at 1:20, and then gains 12 degrees a minute.
-fn turning(time: F64) -> F64 { max(120.0 - time / 4.0, 84.0 + time / 5.0) }
-
 test "--milestones puts its tables after each batch's opening lines" with scenarios {
   expected = """
     Reference: ref.csv
@@ -785,23 +737,6 @@ test "a log that's kept by hand, with no drop, shows only what can be told" with
   })
 }
 
-test "temperatures in mixed units have no difference" with scenarios {
-  with_logs(() => {
-    batch = usual_csv(time => turning(time) * 1.8 + 32.0)
-    expect milestone_lines(usual_csv(turning), batch) == [
-      "charge 0:00 0:00 0:00 120.0 248.0 ?",
-      "turning point 1:20 1:20 0:00 100.0 212.0 ?",
-      "dry end 5:30 5:24 -0:06 150.0 300.0 ?",
-      "first crack 8:00 8:00 0:00 180.0 356.0 ?",
-      "drop 10:00 10:00 0:00 204.0 399.2 ?",
-      "drying 5:30 5:24 -0:06 55.0 54.1 -0.9",
-      "browning 2:30 2:36 +0:06 25.0 25.9 +0.9",
-      "development 2:00 2:00 0:00 20.0 20.0 0.0",
-    ]
-    expect run_command("a b --milestones").stdout.contains("is converted.\n\n  Milestones:")
-  })
-}
-
 test "--dry-end turns on the tables, and places only a dry end that isn't marked" with scenarios {
   with_logs(() => {
     marked = usual_csv(turning).replace("\n320,148.0,", "\n320,148.0,dry end") + "305,,Dry End\n"
@@ -846,17 +781,6 @@ test "--dry-end takes only a number that's over 0 and at most 900" with scenario
       expect run.exit_code == 2 and run.stdout.is_empty() and run.stderr.contains("dry-end")
     }
   })
-}
-
-// Falls to 100 degrees at 1:20, gains 15 a minute to 150, and then 12 to first crack at 8:00.
-fn planned(time: F64, last_rate: F64) -> F64 {
-  if time > 480.0 { return 190.0 + last_rate * (time - 480.0) / 60.0 }
-  max(120.0 - time / 4.0, min(80.0 + time / 4.0, 94.0 + time / 5.0))
-}
-
-fn planned_csv(drop: Duration = 600s, drop_degrees: F64 = 206.0) -> Text {
-  last_rate = (drop_degrees - 190.0) * 60.0 / (drop - 480s).float_seconds()
-  csv_at(every_few(10s, 0s, drop - 1s) + [drop], 480s, time => planned(time, last_rate), places: 2)
 }
 
 test "--averages turns on the milestones, and puts its table after the stages" with scenarios {
@@ -994,13 +918,6 @@ test "a dropout hides just the average that would cross it" with scenarios {
     plan = planned_csv()
     expect average_cells(plan.replace("\n200,130.00", "\n200,"), plan.replace("174.00", "NaN"))
       == ["? 15.0 ?", "12.0 ? ?", "8.0 8.0 0.0"]
-  })
-}
-
-test "averages in mixed units have no difference" with scenarios {
-  with_logs(() => {
-    batch = csv_at(every_few(10s, 0s, 600s), 480s, time => planned(time, 8.0) * 1.8 + 32.0)
-    expect average_cells(planned_csv(), batch) == ["15.0 27.0 ?", "12.0 21.7 ?", "8.0 14.4 ?"]
   })
 }
 

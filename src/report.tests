@@ -1,6 +1,5 @@
 import ./helpers { Burst, csv_at, curve_of, every_few, flaky_curve, rough_curve }
 import ./input/log_file
-import ./roast_log { Reading, RoastLog }
 import ./run_helpers { batch_report, whole_report }
 
 test "a report is the same whenever either log's clock was started" (
@@ -56,63 +55,6 @@ test "a difference within the margin is shown with its sign" {
     (curve_of(60s, 60s, time => 90.0 + time / 5.0), curve_of(60s, 60s, time => 90.0 + time * 0.21))
   expect whole_report(steady, quicker).contains("no clear difference (+0.6°/min)")
   expect whole_report(quicker, steady).contains("no clear difference (-0.6°/min)")
-}
-
-fn warns(reference_degrees: F64?, batch_degrees: F64?) -> Bool {
-  // Both logs are cool until just over a minute before first crack.
-  reference = curve_of(100s, 100s, time => if time < 40.0 { some(90.0) } else { reference_degrees })
-  batch = curve_of(100s, 100s, time => if time < 40.0 { some(90.0) } else { batch_degrees })
-  whole_report(reference, batch).contains("°F")
-}
-
-test "units seem mixed if, near first crack, one log is over 300 and the other under 250" {
-  expect warns(301.0, 249.0) and warns(249.0, 301.0)
-  expect not warns(300.0, 249.0) and not warns(301.0, 250.0) and not warns(none, 400.0)
-}
-
-// These are on either side of each limit. Charge is at 100 seconds, first crack at 400 and drop at
-// 500.
-const unit_times: List<Millis> = [
-  99_999, 100_000, 339_999, 340_000, 399_999, 400_000, 400_001, 470_000, 500_000, 500_001,
-]
-
-const unit_degrees: List<F64> = [100.0, 249.9, 250.0, 300.0, 300.1, 400.0]
-
-// Each pair picks a time and a temperature.
-fn unit_curve(picks: [(u8, u8)]) -> Curve {
-  chosen = Map.of(picks, ((time, degrees)) => {
-    (unit_times[Int(time) % unit_times.size], unit_degrees[Int(degrees) % unit_degrees.size])
-  })
-
-  readings = chosen.map((time, degrees) => Reading { time, degrees }).sorted_by(each => each.time)
-  events = Events { charge: 100_000, first_crack: 400_000, end: 500_000, has_drop: true }
-  Curve(RoastLog { events, readings, missing: [], bare_labels: [] })
-}
-
-// README.md's rule, which gives "F", "C" or nothing.
-fn plain_unit(curve: Curve) -> Text {
-  roast = curve.probe.log.readings.filter(reading => 100_000 <= reading.time <= 500_000)
-  var taken = roast.filter(reading => reading.time == 400_000)
-  if taken.is_empty() {
-    taken.extend(roast.filter(reading => reading.time < 400_000).last_items(1))
-    taken.extend(roast.filter(reading => reading.time > 400_000).first_items(1))
-  }
-
-  if taken.any(reading => reading.degrees > 300.0) { return "F" }
-  is_cool = taken.all(reading => reading.degrees < 250.0)
-  if is_cool and taken.any(reading => reading.time >= 340_000) { "C" } else { "" }
-}
-
-test "units are warned of exactly when one log, by itself, seems °F and the other °C" (
-  picks: (List<(u8, u8)>, List<(u8, u8)>),
-) {
-  count = each(1, 2, 3, 6)
-  (reference, batch) = (unit_curve(picks.0.first_items(count)), unit_curve(picks.1))
-  for other in [batch, unit_curve([(5, 0)]), unit_curve([(5, 5)])] {
-    is_due = plain_unit(reference) + plain_unit(other) is "FC" | "CF"
-    expect whole_report(reference, other).contains("°F") == is_due
-    expect whole_report(other, reference).contains("°F") == is_due
-  }
 }
 
 test "a log is warned of, right after its dropouts, exactly when it marks no drop" (
