@@ -1,5 +1,9 @@
-import ./helpers { probe_from, rough_curve }
+import server/scenarios { CommandResult, run_command, write_file }
+import ./helpers {
+  csv_at, every_few, planned_csv, probe_from, rough_curve, steady_rise, turning, usual_csv,
+}
 import ./milestone_model { Point, at, model_point, model_turn_and_dry_end }
+import ./run_helpers { average_cells, steady_reference, with_logs }
 
 fn averages_in(rows: Str) -> Averages {
   probe = probe_from(rows)
@@ -67,4 +71,78 @@ test "averages agree with a plain model" {
     expect_average(found.to_first_crack, model_average(probe, dry, crack))
     expect_average(found.to_drop, model_average(probe, crack, drop))
   }
+}
+
+test "averages follow a marked dry end, and --dry-end" with scenarios {
+  with_logs(() => {
+    marked = planned_csv() + "245,,yellow\n"
+    expect average_cells(planned_csv(), marked, "--averages --dry-end 170")
+      == ["14.0 15.0 +1.0", "12.0 12.4 +0.4", "8.0 8.0 0.0"]
+  })
+}
+
+test "an average needs both of its milestones, in order and 5 seconds apart" with scenarios {
+  with_logs(() => {
+    plan = planned_csv()
+    expect average_cells(plan, plan.replace("drop", ""))
+      == ["15.0 15.0 0.0", "12.0 12.0 0.0", "8.0 ? ?"]
+    expect average_cells(plan, plan.replace("\n60,105.00,", "\n60,105.00,dry end"))
+      == ["15.0 ? ?", "12.0 12.1 +0.1", "8.0 8.0 0.0"]
+    expect average_cells(plan, planned_csv(485s, 190.7))
+      == ["15.0 15.0 0.0", "12.0 12.0 0.0", "8.0 8.4 +0.4"]
+    expect average_cells(plan, planned_csv(484s, 190.6))
+      == ["15.0 15.0 0.0", "12.0 12.0 0.0", "8.0 ? ?"]
+  })
+}
+
+test "a batch that's dropped at first crack has no last average, or time after it" with scenarios {
+  expected = """
+    Batch: pulled.csv
+      First crack: 8:00, the same as the reference
+      Development: 0:00, 2:00 shorter than the reference
+      Probe dropouts: none
+
+      Milestones:
+        milestone      reference  batch  difference  ref °  batch °  difference
+        charge              0:00   0:00        0:00  100.0    100.0         0.0
+        turning point       0:00   0:00        0:00  100.0    100.0         0.0
+        dry end             4:10   4:10        0:00  150.0    150.0         0.0
+        first crack         8:00   8:00        0:00  196.0    196.0         0.0
+        drop               10:00   8:00       -2:00  220.0    196.0       -24.0
+
+      Stages:
+        stage        reference  batch  difference  ref %  batch %  difference
+        drying            4:10   4:10        0:00   41.7     52.1       +10.4
+        browning          3:50   3:50        0:00   38.3     47.9        +9.6
+        development       2:00   0:00       -2:00   20.0      0.0       -20.0
+
+      Average rate of rise:
+        span                      ref °/min  batch °/min  difference
+        turning point to dry end       12.0         12.0         0.0
+        dry end to first crack         12.0         12.0         0.0
+        first crack to drop            12.0            ?           ?
+
+      Charge to first crack, stretched to line up:
+        reference  batch      the batch's rate of rise
+        0:00-8:00  0:00-8:00  no clear difference (0.0°/min)
+
+      After first crack, until either roast ends:
+        nothing to compare
+
+    """
+  pulled = csv_at(every_few(10s, 0s, 480s), 480s, steady_rise)
+  with_logs(() => {
+    write_file("ref.csv", usual_csv(steady_rise))
+    write_file("pulled.csv", pulled)
+    expect run_command("ref.csv pulled.csv --averages")
+      == CommandResult { stdout: steady_reference + expected }
+  })
+}
+
+test "a dropout hides just the average that would cross it" with scenarios {
+  with_logs(() => {
+    plan = planned_csv()
+    expect average_cells(plan.replace("\n200,130.00", "\n200,"), plan.replace("174.00", "NaN"))
+      == ["? 15.0 ?", "12.0 ? ?", "8.0 8.0 0.0"]
+  })
 }

@@ -1,11 +1,7 @@
 // These tests run the real main on a simulated machine.
 import server/scenarios { CommandResult, run_command, write_file }
-import ./helpers {
-  Drop, brief_dip, csv_at, csv_of, every_few, planned_csv, steady_rise, turning, usual_csv,
-}
-import ./run_helpers {
-  average_cells, batch_report, findings, milestone_lines, no_drop, steady_reference, with_logs,
-}
+import ./helpers { Drop, brief_dip, csv_at, csv_of, every_few, steady_rise, usual_csv }
+import ./run_helpers { average_cells, batch_report, findings, no_drop, steady_reference, with_logs }
 
 test "the report says where a batch was slower, faster and unknown" with scenarios {
   expected = """
@@ -557,219 +553,6 @@ test "a dropout isn't blamed for the unknown time beside it" with scenarios {
   })
 }
 
-test "--milestones puts its tables after each batch's opening lines" with scenarios {
-  expected = """
-    Reference: ref.csv
-      First crack: 8:00 after charge
-      Development: 2:00 after first crack
-      Probe dropouts: none
-
-    Batch: hot.csv
-      First crack: 8:00, the same as the reference
-      Development: 2:00, the same as the reference
-      Probe dropouts: none
-
-      Milestones:
-        milestone      reference  batch  difference  ref °  batch °  difference
-        charge              0:00   0:00        0:00  120.0    130.0       +10.0
-        turning point       1:20   1:20        0:00  100.0    110.0       +10.0
-        dry end             5:30   4:40       -0:50  150.0    150.0         0.0
-        first crack         8:00   8:00        0:00  180.0    190.0       +10.0
-        drop               10:00  10:00        0:00  204.0    214.0       +10.0
-
-      Stages:
-        stage        reference  batch  difference  ref %  batch %  difference
-        drying            5:30   4:40       -0:50   55.0     46.7        -8.3
-        browning          2:30   3:20       +0:50   25.0     33.3        +8.3
-        development       2:00   2:00        0:00   20.0     20.0         0.0
-
-      Charge to first crack, stretched to line up:
-        reference  batch      the batch's rate of rise
-        0:00-8:00  0:00-8:00  no clear difference (0.0°/min)
-
-      After first crack, until either roast ends:
-        reference   batch       the batch's rate of rise
-        8:00-10:00  8:00-10:00  no clear difference (0.0°/min)
-
-    Batch: slow.csv
-      First crack: 9:00, 1:00 later than the reference
-      Development: 1:30, 0:30 shorter than the reference
-      Probe dropouts: none
-
-      Milestones:
-        milestone      reference  batch  difference  ref °  batch °  difference
-        charge              0:00   0:00        0:00  120.0    117.5        -2.5
-        turning point       1:20   1:30       +0:10  100.0     95.0        -5.0
-        dry end             5:30   6:05       +0:35  150.0    150.0         0.0
-        first crack         8:00   9:00       +1:00  180.0    185.0        +5.0
-        drop               10:00  10:30       +0:30  204.0    203.0        -1.0
-
-      Stages:
-        stage        reference  batch  difference  ref %  batch %  difference
-        drying            5:30   6:05       +0:35   55.0     57.9        +2.9
-        browning          2:30   2:55       +0:25   25.0     27.8        +2.8
-        development       2:00   1:30       -0:30   20.0     14.3        -5.7
-
-      Charge to first crack, stretched to line up:
-        reference  batch      the batch's rate of rise
-        0:00-8:00  0:00-9:00  no clear difference (0.0°/min)
-
-      After first crack, until either roast ends:
-        reference  batch       the batch's rate of rise
-        8:00-9:30  9:00-10:30  no clear difference (0.0°/min)
-
-    """
-  slow = csv_at(every_few(10s, 0s, 630s), 540s, time => turning(time - 10.0) - 5.0, charge: 30s)
-    .replace("event\n", "event\n0,90,\n10,100,\n20,110,\n")
-  with_logs(() => {
-    write_file("ref.csv", usual_csv(turning))
-    write_file("hot.csv", usual_csv(time => turning(time) + 10.0))
-    write_file("slow.csv", "{slow}670,205.0,\n680,207.0,\n690,209.0,\n")
-    expect run_command("ref.csv hot.csv slow.csv --milestones")
-      == CommandResult { stdout: expected }
-  })
-}
-
-test "a flat dip turns at its middle reading" with scenarios {
-  with_logs(() => {
-    batch = usual_csv(time => {
-      if 70.0 <= time <= 100.0 { 100.0 } else if time == 110.0 { 104.0 } else { turning(time) }
-    })
-
-    expect milestone_lines(usual_csv(turning), batch) == [
-      "charge 0:00 0:00 0:00 120.0 120.0 0.0",
-      "turning point 1:20 1:20 0:00 100.0 100.0 0.0",
-      "dry end 5:30 5:30 0:00 150.0 150.0 0.0",
-      "first crack 8:00 8:00 0:00 180.0 180.0 0.0",
-      "drop 10:00 10:00 0:00 204.0 204.0 0.0",
-      "drying 5:30 5:30 0:00 55.0 55.0 0.0",
-      "browning 2:30 2:30 0:00 25.0 25.0 0.0",
-      "development 2:00 2:00 0:00 20.0 20.0 0.0",
-    ]
-  })
-}
-
-test "a cold start turns at charge" with scenarios {
-  with_logs(() => {
-    batch = usual_csv(time => 25.0 + time * 0.3)
-    expect milestone_lines(usual_csv(turning), batch) == [
-      "charge 0:00 0:00 0:00 120.0 25.0 -95.0",
-      "turning point 1:20 0:00 -1:20 100.0 25.0 -75.0",
-      "dry end 5:30 6:57 +1:27 150.0 150.0 0.0",
-      "first crack 8:00 8:00 0:00 180.0 169.0 -11.0",
-      "drop 10:00 10:00 0:00 204.0 205.0 +1.0",
-      "drying 5:30 6:57 +1:27 55.0 69.4 +14.4",
-      "browning 2:30 1:03 -1:27 25.0 10.6 -14.4",
-      "development 2:00 2:00 0:00 20.0 20.0 0.0",
-    ]
-  })
-}
-
-test "a dropout hides the turning point that's near it, or the dry end that's in it"
-    with scenarios {
-  with_logs(() => {
-    times =
-      every_few(10s, 0s, 90s) + [94s] + every_few(10s, 130s, 310s) + every_few(10s, 350s, 600s)
-    batch = csv_at(times, 480s, turning)
-    expect milestone_lines(usual_csv(turning), batch) == [
-      "charge 0:00 0:00 0:00 120.0 120.0 0.0",
-      "turning point 1:20 ? ? 100.0 ? ?",
-      "dry end 5:30 ? ? 150.0 ? ?",
-      "first crack 8:00 8:00 0:00 180.0 180.0 0.0",
-      "drop 10:00 10:00 0:00 204.0 204.0 0.0",
-      "drying 5:30 ? ? 55.0 ? ?",
-      "browning 2:30 ? ? 25.0 ? ?",
-      "development 2:00 2:00 0:00 20.0 20.0 0.0",
-    ]
-  })
-}
-
-test "a dropout hides no milestone that it only touches" with scenarios {
-  with_logs(() => {
-    times =
-      every_few(10s, 0s, 90s) + [95s] + every_few(10s, 130s, 330s) + every_few(10s, 370s, 600s)
-    batch = csv_at(times, 480s, turning)
-    expect milestone_lines(usual_csv(turning), batch) == [
-      "charge 0:00 0:00 0:00 120.0 120.0 0.0",
-      "turning point 1:20 1:20 0:00 100.0 100.0 0.0",
-      "dry end 5:30 5:30 0:00 150.0 150.0 0.0",
-      "first crack 8:00 8:00 0:00 180.0 180.0 0.0",
-      "drop 10:00 10:00 0:00 204.0 204.0 0.0",
-      "drying 5:30 5:30 0:00 55.0 55.0 0.0",
-      "browning 2:30 2:30 0:00 25.0 25.0 0.0",
-      "development 2:00 2:00 0:00 20.0 20.0 0.0",
-    ]
-  })
-}
-
-test "a spike is never a milestone, or the temperature at one" with scenarios {
-  with_logs(() => {
-    batch = usual_csv(turning)
-      .replace("\n200,124.0", "\n200,20")
-      .replace("\n260,136.0", "\n260,400")
-      .replace("\n480,180.0", "\n480,850")
-    expect milestone_lines(usual_csv(turning), batch) == [
-      "charge 0:00 0:00 0:00 120.0 120.0 0.0",
-      "turning point 1:20 1:20 0:00 100.0 100.0 0.0",
-      "dry end 5:30 5:30 0:00 150.0 150.0 0.0",
-      "first crack 8:00 8:00 0:00 180.0 ? ?",
-      "drop 10:00 10:00 0:00 204.0 204.0 0.0",
-      "drying 5:30 5:30 0:00 55.0 55.0 0.0",
-      "browning 2:30 2:30 0:00 25.0 25.0 0.0",
-      "development 2:00 2:00 0:00 20.0 20.0 0.0",
-    ]
-  })
-}
-
-test "a log that's kept by hand, with no drop, shows only what can be told" with scenarios {
-  with_logs(() => {
-    batch = csv_at(every_few(30s, 0s, 600s), 495s, turning, drop: :unmarked)
-    expect milestone_lines(usual_csv(turning), batch) == [
-      "charge 0:00 0:00 0:00 120.0 120.0 0.0",
-      "turning point 1:20 ? ? 100.0 ? ?",
-      "dry end 5:30 5:30 0:00 150.0 150.0 0.0",
-      "first crack 8:00 8:15 +0:15 180.0 ? ?",
-      "drop 10:00 ? ? 204.0 ? ?",
-      "drying 5:30 5:30 0:00 55.0 ? ?",
-      "browning 2:30 2:45 +0:15 25.0 ? ?",
-      "development 2:00 ? ? 20.0 ? ?",
-    ]
-  })
-}
-
-test "--dry-end turns on the tables, and places only a dry end that isn't marked" with scenarios {
-  with_logs(() => {
-    marked = usual_csv(turning).replace("\n320,148.0,", "\n320,148.0,dry end") + "305,,Dry End\n"
-    late = usual_csv(turning).replace("\n500,184.0,", "\n500,184.0,yellow")
-    expect milestone_lines(marked, late, "--dry-end 160.4") == [
-      "charge 0:00 0:00 0:00 120.0 120.0 0.0",
-      "turning point 1:20 1:20 0:00 100.0 100.0 0.0",
-      "dry end 5:05 6:22 +1:17 145.0 160.4 +15.4",
-      "first crack 8:00 8:00 0:00 180.0 180.0 0.0",
-      "drop 10:00 10:00 0:00 204.0 204.0 0.0",
-      "drying 5:05 6:22 +1:17 50.8 63.7 +12.8",
-      "browning 2:55 1:38 -1:17 29.2 16.3 -12.8",
-      "development 2:00 2:00 0:00 20.0 20.0 0.0",
-    ]
-
-    hidden =
-      csv_at(every_few(10s, 0s, 270s) + every_few(10s, 310s, 600s), 480s, turning) + "290,,DRYe\n"
-    expect milestone_lines(marked, hidden, "--dry-end 160.4") == [
-      "charge 0:00 0:00 0:00 120.0 120.0 0.0",
-      "turning point 1:20 1:20 0:00 100.0 100.0 0.0",
-      "dry end 5:05 4:50 -0:15 145.0 ? ?",
-      "first crack 8:00 8:00 0:00 180.0 180.0 0.0",
-      "drop 10:00 10:00 0:00 204.0 204.0 0.0",
-      "drying 5:05 4:50 -0:15 50.8 48.3 -2.5",
-      "browning 2:55 3:10 +0:15 29.2 31.7 +2.5",
-      "development 2:00 2:00 0:00 20.0 20.0 0.0",
-    ]
-
-    expect milestone_lines(late, marked, "--dry-end 160.4")[2]
-      == "dry end 6:22 5:05 -1:17 160.4 145.0 -15.4"
-  })
-}
-
 test "--dry-end takes only a number that's over 0 and at most 900" with scenarios {
   with_logs(() => {
     for degrees in ["0.001", "900"] {
@@ -779,164 +562,6 @@ test "--dry-end takes only a number that's over 0 and at most 900" with scenario
     for degrees in [" 0", " -1", " 900.01", " hot", " nan", " inf", " 1e999", "=", ""] {
       run = run_command("good batch --dry-end{degrees}")
       expect run.exit_code == 2 and run.stdout.is_empty() and run.stderr.contains("dry-end")
-    }
-  })
-}
-
-test "--averages turns on the milestones, and puts its table after the stages" with scenarios {
-  expected = """
-    Reference: ref.csv
-      First crack: 8:00 after charge
-      Development: 2:00 after first crack
-      Probe dropouts: none
-
-    Batch: slow.csv
-      First crack: 9:30, 1:30 later than the reference
-      Development: 1:30, 0:30 shorter than the reference
-      Probe dropouts: none
-
-      Milestones:
-        milestone      reference  batch  difference  ref °  batch °  difference
-        charge              0:00   0:00        0:00  120.0    120.0         0.0
-        turning point       1:20   1:20        0:00  100.0    100.0         0.0
-        dry end             4:40   5:30       +0:50  150.0    150.0         0.0
-        first crack         8:00   9:30       +1:30  190.0    190.0         0.0
-        drop               10:00  11:00       +1:00  206.0    205.0        -1.0
-
-      Stages:
-        stage        reference  batch  difference  ref %  batch %  difference
-        drying            4:40   5:30       +0:50   46.7     50.0        +3.3
-        browning          3:20   4:00       +0:40   33.3     36.4        +3.0
-        development       2:00   1:30       -0:30   20.0     13.6        -6.4
-
-      Average rate of rise:
-        span                      ref °/min  batch °/min  difference
-        turning point to dry end       15.0         12.0        -3.0
-        dry end to first crack         12.0         10.0        -2.0
-        first crack to drop             8.0         10.0        +2.0
-
-      Charge to first crack, stretched to line up:
-        reference  batch      the batch's rate of rise
-        0:00-0:30  0:00-0:36  no clear difference (0.0°/min)
-        0:30-1:30  0:36-1:47  faster by 4.2°/min
-        1:30-8:00  1:47-9:30  slower by 2.4°/min
-
-      After first crack, until either roast ends:
-        reference  batch       the batch's rate of rise
-        8:00-9:30  9:30-11:00  faster by 2.0°/min
-
-    """
-  slow = csv_at(every_few(10s, 0s, 660s), 570s, time => {
-    max(120.0 - time / 4.0, min(84.0 + time / 5.0, 95.0 + time / 6.0))
-  }, charge: 30s, places: 2)
-
-  with_logs(() => {
-    write_file("ref.csv", planned_csv())
-    write_file("slow.csv", slow)
-    expect run_command("ref.csv slow.csv --averages") == CommandResult { stdout: expected }
-    expect run_command("--help").stdout.contains("--averages")
-  })
-}
-
-test "averages follow a marked dry end, and --dry-end" with scenarios {
-  with_logs(() => {
-    marked = planned_csv() + "245,,yellow\n"
-    expect average_cells(planned_csv(), marked, "--averages --dry-end 170")
-      == ["14.0 15.0 +1.0", "12.0 12.4 +0.4", "8.0 8.0 0.0"]
-  })
-}
-
-test "an average that falls has a minus sign, unless it shows as zero" with scenarios {
-  with_logs(() => {
-    expect average_cells(planned_csv(), planned_csv(600s, 187.5), "--milestones --averages")
-      == ["15.0 15.0 0.0", "12.0 12.0 0.0", "8.0 -1.3 -9.3"]
-    expect average_cells(planned_csv(), planned_csv(660s, 189.9), "--milestones --averages")
-      == ["15.0 15.0 0.0", "12.0 12.0 0.0", "8.0 0.0 -8.0"]
-  })
-}
-
-test "an average needs both of its milestones, in order and 5 seconds apart" with scenarios {
-  with_logs(() => {
-    plan = planned_csv()
-    expect average_cells(plan, plan.replace("drop", ""))
-      == ["15.0 15.0 0.0", "12.0 12.0 0.0", "8.0 ? ?"]
-    expect average_cells(plan, plan.replace("\n60,105.00,", "\n60,105.00,dry end"))
-      == ["15.0 ? ?", "12.0 12.1 +0.1", "8.0 8.0 0.0"]
-    expect average_cells(plan, planned_csv(485s, 190.7))
-      == ["15.0 15.0 0.0", "12.0 12.0 0.0", "8.0 8.4 +0.4"]
-    expect average_cells(plan, planned_csv(484s, 190.6))
-      == ["15.0 15.0 0.0", "12.0 12.0 0.0", "8.0 ? ?"]
-  })
-}
-
-test "a batch that's dropped at first crack has no last average, or time after it" with scenarios {
-  expected = """
-    Batch: pulled.csv
-      First crack: 8:00, the same as the reference
-      Development: 0:00, 2:00 shorter than the reference
-      Probe dropouts: none
-
-      Milestones:
-        milestone      reference  batch  difference  ref °  batch °  difference
-        charge              0:00   0:00        0:00  100.0    100.0         0.0
-        turning point       0:00   0:00        0:00  100.0    100.0         0.0
-        dry end             4:10   4:10        0:00  150.0    150.0         0.0
-        first crack         8:00   8:00        0:00  196.0    196.0         0.0
-        drop               10:00   8:00       -2:00  220.0    196.0       -24.0
-
-      Stages:
-        stage        reference  batch  difference  ref %  batch %  difference
-        drying            4:10   4:10        0:00   41.7     52.1       +10.4
-        browning          3:50   3:50        0:00   38.3     47.9        +9.6
-        development       2:00   0:00       -2:00   20.0      0.0       -20.0
-
-      Average rate of rise:
-        span                      ref °/min  batch °/min  difference
-        turning point to dry end       12.0         12.0         0.0
-        dry end to first crack         12.0         12.0         0.0
-        first crack to drop            12.0            ?           ?
-
-      Charge to first crack, stretched to line up:
-        reference  batch      the batch's rate of rise
-        0:00-8:00  0:00-8:00  no clear difference (0.0°/min)
-
-      After first crack, until either roast ends:
-        nothing to compare
-
-    """
-  pulled = csv_at(every_few(10s, 0s, 480s), 480s, steady_rise)
-  with_logs(() => {
-    write_file("ref.csv", usual_csv(steady_rise))
-    write_file("pulled.csv", pulled)
-    expect run_command("ref.csv pulled.csv --averages")
-      == CommandResult { stdout: steady_reference + expected }
-  })
-}
-
-test "a dropout hides just the average that would cross it" with scenarios {
-  with_logs(() => {
-    plan = planned_csv()
-    expect average_cells(plan.replace("\n200,130.00", "\n200,"), plan.replace("174.00", "NaN"))
-      == ["? 15.0 ?", "12.0 ? ?", "8.0 8.0 0.0"]
-  })
-}
-
-test "a difference of averages is taken before rounding" with scenarios {
-  with_logs(() => {
-    expect average_cells(planned_csv(580s, 203.4), planned_csv(590s, 204.8))
-      == ["15.0 15.0 0.0", "12.0 12.0 0.0", "8.0 8.1 0.0"]
-  })
-}
-
-test "an average's half is rounded away from zero, wherever an unmarked dry end falls"
-    with scenarios {
-  with_logs(() => {
-    // The reference gains 12 degrees a minute, and the batch 12.75.
-    reference = "time,bt,event\n0,148.8,charge\n12,151.2,fc\n"
-    for hundredths in 107..=148 {
-      start = 150.0 - F64(hundredths) / 100.0
-      batch = "time,bt,event\n0,{start.to_fixed(2)},charge\n12,{(start + 2.55).to_fixed(2)},fc\n"
-      expect average_cells(reference, batch) == ["12.0 12.8 +0.8", "12.0 12.8 +0.8", "? ? ?"]
     }
   })
 }

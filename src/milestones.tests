@@ -1,5 +1,7 @@
-import ./helpers { probe_from, rough_curve }
+import server/scenarios
+import ./helpers { csv_at, every_few, probe_from, rough_curve, turning, usual_csv }
 import ./milestone_model { Point, at, model_point, model_turn_and_dry_end }
+import ./run_helpers { milestone_lines, with_logs }
 
 fn found_in(rows: Str, chosen: F64? = none) -> Milestones { find(probe_from(rows), chosen) }
 
@@ -135,4 +137,144 @@ test "milestones agree with a plain model" {
     expect_at(probe, found.first_crack, model_point(probe, events.first_crack))
     expect_at(probe, found.drop, drop)
   }
+}
+
+test "a flat dip turns at its middle reading" with scenarios {
+  with_logs(() => {
+    batch = usual_csv(time => {
+      if 70.0 <= time <= 100.0 { 100.0 } else if time == 110.0 { 104.0 } else { turning(time) }
+    })
+
+    expect milestone_lines(usual_csv(turning), batch) == [
+      "charge 0:00 0:00 0:00 120.0 120.0 0.0",
+      "turning point 1:20 1:20 0:00 100.0 100.0 0.0",
+      "dry end 5:30 5:30 0:00 150.0 150.0 0.0",
+      "first crack 8:00 8:00 0:00 180.0 180.0 0.0",
+      "drop 10:00 10:00 0:00 204.0 204.0 0.0",
+      "drying 5:30 5:30 0:00 55.0 55.0 0.0",
+      "browning 2:30 2:30 0:00 25.0 25.0 0.0",
+      "development 2:00 2:00 0:00 20.0 20.0 0.0",
+    ]
+  })
+}
+
+test "a cold start turns at charge" with scenarios {
+  with_logs(() => {
+    batch = usual_csv(time => 25.0 + time * 0.3)
+    expect milestone_lines(usual_csv(turning), batch) == [
+      "charge 0:00 0:00 0:00 120.0 25.0 -95.0",
+      "turning point 1:20 0:00 -1:20 100.0 25.0 -75.0",
+      "dry end 5:30 6:57 +1:27 150.0 150.0 0.0",
+      "first crack 8:00 8:00 0:00 180.0 169.0 -11.0",
+      "drop 10:00 10:00 0:00 204.0 205.0 +1.0",
+      "drying 5:30 6:57 +1:27 55.0 69.4 +14.4",
+      "browning 2:30 1:03 -1:27 25.0 10.6 -14.4",
+      "development 2:00 2:00 0:00 20.0 20.0 0.0",
+    ]
+  })
+}
+
+test "a dropout hides the turning point that's near it, or the dry end that's in it"
+    with scenarios {
+  with_logs(() => {
+    times =
+      every_few(10s, 0s, 90s) + [94s] + every_few(10s, 130s, 310s) + every_few(10s, 350s, 600s)
+    batch = csv_at(times, 480s, turning)
+    expect milestone_lines(usual_csv(turning), batch) == [
+      "charge 0:00 0:00 0:00 120.0 120.0 0.0",
+      "turning point 1:20 ? ? 100.0 ? ?",
+      "dry end 5:30 ? ? 150.0 ? ?",
+      "first crack 8:00 8:00 0:00 180.0 180.0 0.0",
+      "drop 10:00 10:00 0:00 204.0 204.0 0.0",
+      "drying 5:30 ? ? 55.0 ? ?",
+      "browning 2:30 ? ? 25.0 ? ?",
+      "development 2:00 2:00 0:00 20.0 20.0 0.0",
+    ]
+  })
+}
+
+test "a dropout hides no milestone that it only touches" with scenarios {
+  with_logs(() => {
+    times =
+      every_few(10s, 0s, 90s) + [95s] + every_few(10s, 130s, 330s) + every_few(10s, 370s, 600s)
+    batch = csv_at(times, 480s, turning)
+    expect milestone_lines(usual_csv(turning), batch) == [
+      "charge 0:00 0:00 0:00 120.0 120.0 0.0",
+      "turning point 1:20 1:20 0:00 100.0 100.0 0.0",
+      "dry end 5:30 5:30 0:00 150.0 150.0 0.0",
+      "first crack 8:00 8:00 0:00 180.0 180.0 0.0",
+      "drop 10:00 10:00 0:00 204.0 204.0 0.0",
+      "drying 5:30 5:30 0:00 55.0 55.0 0.0",
+      "browning 2:30 2:30 0:00 25.0 25.0 0.0",
+      "development 2:00 2:00 0:00 20.0 20.0 0.0",
+    ]
+  })
+}
+
+test "a spike is never a milestone, or the temperature at one" with scenarios {
+  with_logs(() => {
+    batch = usual_csv(turning)
+      .replace("\n200,124.0", "\n200,20")
+      .replace("\n260,136.0", "\n260,400")
+      .replace("\n480,180.0", "\n480,850")
+    expect milestone_lines(usual_csv(turning), batch) == [
+      "charge 0:00 0:00 0:00 120.0 120.0 0.0",
+      "turning point 1:20 1:20 0:00 100.0 100.0 0.0",
+      "dry end 5:30 5:30 0:00 150.0 150.0 0.0",
+      "first crack 8:00 8:00 0:00 180.0 ? ?",
+      "drop 10:00 10:00 0:00 204.0 204.0 0.0",
+      "drying 5:30 5:30 0:00 55.0 55.0 0.0",
+      "browning 2:30 2:30 0:00 25.0 25.0 0.0",
+      "development 2:00 2:00 0:00 20.0 20.0 0.0",
+    ]
+  })
+}
+
+test "a log that's kept by hand, with no drop, shows only what can be told" with scenarios {
+  with_logs(() => {
+    batch = csv_at(every_few(30s, 0s, 600s), 495s, turning, drop: :unmarked)
+    expect milestone_lines(usual_csv(turning), batch) == [
+      "charge 0:00 0:00 0:00 120.0 120.0 0.0",
+      "turning point 1:20 ? ? 100.0 ? ?",
+      "dry end 5:30 5:30 0:00 150.0 150.0 0.0",
+      "first crack 8:00 8:15 +0:15 180.0 ? ?",
+      "drop 10:00 ? ? 204.0 ? ?",
+      "drying 5:30 5:30 0:00 55.0 ? ?",
+      "browning 2:30 2:45 +0:15 25.0 ? ?",
+      "development 2:00 ? ? 20.0 ? ?",
+    ]
+  })
+}
+
+test "--dry-end turns on the tables, and places only a dry end that isn't marked" with scenarios {
+  with_logs(() => {
+    marked = usual_csv(turning).replace("\n320,148.0,", "\n320,148.0,dry end") + "305,,Dry End\n"
+    late = usual_csv(turning).replace("\n500,184.0,", "\n500,184.0,yellow")
+    expect milestone_lines(marked, late, "--dry-end 160.4") == [
+      "charge 0:00 0:00 0:00 120.0 120.0 0.0",
+      "turning point 1:20 1:20 0:00 100.0 100.0 0.0",
+      "dry end 5:05 6:22 +1:17 145.0 160.4 +15.4",
+      "first crack 8:00 8:00 0:00 180.0 180.0 0.0",
+      "drop 10:00 10:00 0:00 204.0 204.0 0.0",
+      "drying 5:05 6:22 +1:17 50.8 63.7 +12.8",
+      "browning 2:55 1:38 -1:17 29.2 16.3 -12.8",
+      "development 2:00 2:00 0:00 20.0 20.0 0.0",
+    ]
+
+    hidden =
+      csv_at(every_few(10s, 0s, 270s) + every_few(10s, 310s, 600s), 480s, turning) + "290,,DRYe\n"
+    expect milestone_lines(marked, hidden, "--dry-end 160.4") == [
+      "charge 0:00 0:00 0:00 120.0 120.0 0.0",
+      "turning point 1:20 1:20 0:00 100.0 100.0 0.0",
+      "dry end 5:05 4:50 -0:15 145.0 ? ?",
+      "first crack 8:00 8:00 0:00 180.0 180.0 0.0",
+      "drop 10:00 10:00 0:00 204.0 204.0 0.0",
+      "drying 5:05 4:50 -0:15 50.8 48.3 -2.5",
+      "browning 2:55 3:10 +0:15 29.2 31.7 +2.5",
+      "development 2:00 2:00 0:00 20.0 20.0 0.0",
+    ]
+
+    expect milestone_lines(late, marked, "--dry-end 160.4")[2]
+      == "dry end 6:22 5:05 -1:17 160.4 145.0 -15.4"
+  })
 }

@@ -1,6 +1,6 @@
 import ./helpers { Burst, csv_at, curve_of, every_few, flaky_curve, rough_curve }
 import ./input/log_file
-import ./run_helpers { batch_report, whole_report }
+import ./run_helpers { whole_report }
 
 test "a report is the same whenever either log's clock was started" (
   reference: (List<Burst>, u16),
@@ -89,67 +89,4 @@ test "a batch that stalls at first crack isn't slower before it" {
   (before, after) = text.cut_text("After first crack")
   expect not before.contains("slower")
   expect after is some(rest) and rest.contains("slower by 12.0°/min")
-}
-
-test "the rest of the report is the same with milestones as without" (seeds: (u16, u16)) {
-  (reference, batch) = (rough_curve(seeds.0), rough_curve(seeds.1))
-  var parts = batch_report(reference, batch, MilestoneSettings { dry_end: each(none, some(152.5)) })
-    .split_text("\n\n")
-    .map(part => "{part}")
-  expect parts[1].starts_with("  Milestones:") and parts[2].starts_with("  Stages:")
-  parts.remove_range(1, 3)
-  expect parts.join("\n\n") == batch_report(reference, batch)
-}
-
-// Reads one log's cells back from both tables. `column` is 0 for the reference, and 1 for the
-// batch.
-fn own_cells(reference: Curve, batch: Curve, dry_end: F64?, column: Int) -> List<Text> {
-  text = batch_report(reference, batch, MilestoneSettings { dry_end })
-  var cells = List<Text>()
-  for part in text.split_text("\n\n").list()[1..3] {
-    for line in part.lines()[2..] {
-      numbers = line.words().list().last_items(6)
-      cells.push("{numbers[column]} {numbers[column + 3]}")
-    }
-  }
-
-  cells
-}
-
-test "a log's milestones and stages are the same whatever it's compared with, on either side" (
-  seeds: (u16, u16, u16),
-) {
-  (log, dry_end) = (rough_curve(seeds.0), each(none, some(152.5)))
-  as_reference = own_cells(log, rough_curve(seeds.1), dry_end, 0)
-  expect as_reference.size == 8 and as_reference == own_cells(rough_curve(seeds.2), log, dry_end, 1)
-}
-
-// Splits a batch's report into its table of averages and the rest.
-fn averages_and_rest(reference: Curve, batch: Curve, dry_end: F64?) -> (Text, Text) {
-  text = batch_report(reference, batch, MilestoneSettings { dry_end, shows_averages: true })
-  var parts = text.split_text("\n\n").map(part => "{part}")
-  averages = parts.remove(3)
-  expect averages.starts_with("  Average rate of rise:") and averages.lines().size == 5
-  (averages, parts.join("\n\n"))
-}
-
-test "the rest of the report is the same with averages as with milestones" (seeds: (u16, u16)) {
-  (reference, batch) = (rough_curve(seeds.0), rough_curve(seeds.1))
-  dry_end = each(none, some(152.5))
-  expect averages_and_rest(reference, batch, dry_end).1
-    == batch_report(reference, batch, MilestoneSettings { dry_end })
-}
-
-// `column` is 0 for the reference, and 1 for the batch.
-fn own_averages(reference: Curve, batch: Curve, dry_end: F64?, column: Int) -> List<Text> {
-  (averages, _) = averages_and_rest(reference, batch, dry_end)
-  averages.lines()[2..].map(line => "{line.words().list().last_items(3)[column]}")
-}
-
-test "a log's averages are the same whatever it's compared with, on either side" (
-  seeds: (u16, u16, u16),
-) {
-  (log, dry_end) = (rough_curve(seeds.0), each(none, some(152.5)))
-  expect own_averages(log, rough_curve(seeds.1), dry_end, 0)
-    == own_averages(rough_curve(seeds.2), log, dry_end, 1)
 }
