@@ -1,6 +1,6 @@
-import ./helpers { Burst, curve_of, flaky_curve, seconds }
+import ./helpers { Burst, csv_at, curve_of, every_few, flaky_curve, seconds }
 import ./input/log_file
-import ./run_helpers { rows_before_crack, rows_in }
+import ./run_helpers { rows_before_crack, rows_in, whole_report }
 
 fn steady() -> Curve { curve_of(130s, 200s, time => 90.0 + time / 5.0) }
 
@@ -118,4 +118,24 @@ test "between readings on either side of an event, the rate is unknown and no pr
     == [seconds(0, 3), seconds(128, 130), seconds(130, 133), seconds(198, 200)]
   expect unknown.all(row => row.outcome == :unknown(Dropped {}))
     and offbeat.probe.dropouts().is_empty()
+}
+
+// Has a reading each minute. First crack and drop have rows of their own, between readings.
+fn events_between_readings(degrees_at: fn(F64) -> F64?) -> Curve {
+  Curve(log_file.parse(csv_at(every_few(1m, 0s, 14m), 505s, degrees_at, drop: :at(745s))))
+}
+
+test "a probe that cools after the drop doesn't make the batch slower" {
+  cooled = events_between_readings(time => if time <= 745.0 { 90.0 + time / 5.0 } else { 150.0 })
+  expect not whole_report(events_between_readings(time => 90.0 + time / 5.0), cooled)
+    .contains("slower")
+}
+
+test "a batch that stalls at first crack isn't slower before it" {
+  stalled = events_between_readings(time => 90.0 + min(time, 505.0) / 5.0)
+  text =
+    whole_report(events_between_readings(time => 90.0 + time / 5.0), stalled, shows_rows: false)
+  (before, after) = text.cut_text("After first crack")
+  expect not before.contains("slower")
+  expect after is some(rest) and rest.contains("slower by 12.0°/min")
 }

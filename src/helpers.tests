@@ -101,6 +101,9 @@ pub fn usual_csv(degrees_at: fn(F64) -> F64?) -> Text {
   csv_at(every_few(10s, 0s, 10m), 8m, degrees_at)
 }
 
+// Has a reading every 5 seconds, first crack at 4:00 and drop at 5:00.
+pub fn plain_csv() -> Text { csv_at(every_few(5s, 0s, 300s), 240s, steady_rise) }
+
 // Has an exact reading each second, and marks no drop.
 pub fn csv_of(
   first_crack: Duration,

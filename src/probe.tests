@@ -1,4 +1,9 @@
-import ./helpers { Burst, Few, flaky_curve, probe_from, seconds }
+import server/scenarios
+import ./helpers {
+  Burst, Few, brief_dip, csv_at, every_few, flaky_curve, plain_csv, probe_from, seconds,
+  steady_rise,
+}
+import ./run_helpers { findings, with_logs }
 
 fn dropouts_in(rows: Str) -> List<Span> { probe_from(rows).dropouts() }
 
@@ -110,4 +115,94 @@ test "readings are given for just the spans that they reach and no listed dropou
       expect readings[readings.size - 2].time < span.end <= readings[readings.size - 1].time
     }
   }
+}
+
+test "a change of pace isn't a dropout, but a reading that's missing there is" with scenarios {
+  with_logs(() => {
+    paced =
+      csv_at(every_few(10s, 0s, 190s) + every_few(2s, 200s, 300s), 240s, time => 100.0 + time * 0.4)
+    expect findings(plain_csv(), paced) == [
+      "Probe dropouts: none",
+      "Probe dropouts: none",
+      "0:00-4:00 0:00-4:00 faster by 12.0°/min",
+      "4:00-5:00 4:00-5:00 faster by 12.0°/min",
+    ]
+
+    expect findings(plain_csv(), paced.replace("\n100,140.0", "\n100,")) == [
+      "Probe dropouts: none",
+      "Probe dropouts: 1:30-1:50",
+      "0:00-1:30 0:00-1:30 faster by 12.0°/min",
+      "1:30-1:50 1:30-1:50 unknown: batch probe dropped out",
+      "1:50-4:00 1:50-4:00 faster by 12.0°/min",
+      "4:00-5:00 4:00-5:00 faster by 12.0°/min",
+    ]
+  })
+}
+
+test "five like gaps in a row are a pace, and four are a dropout" with scenarios {
+  with_logs(() => {
+    (early, late) = (every_few(2s, 0s, 130s), every_few(2s, 190s, 300s))
+    expect findings(plain_csv(), csv_at(early + [140s, 152s, 167s, 178s] + late, 240s, steady_rise))
+      == [
+        "Probe dropouts: none",
+        "Probe dropouts: none",
+        "0:00-4:00 0:00-4:00 no clear difference (0.0°/min)",
+        "4:00-5:00 4:00-5:00 no clear difference (0.0°/min)",
+      ]
+
+    expect findings(plain_csv(), csv_at(early + [145s, 160s, 175s] + late, 240s, steady_rise)) == [
+      "Probe dropouts: none",
+      "Probe dropouts: 2:10-3:10",
+      "0:00-2:10 0:00-2:10 no clear difference (0.0°/min)",
+      "2:10-3:10 2:10-3:10 unknown: batch probe dropped out",
+      "3:10-4:00 3:10-4:00 no clear difference (0.0°/min)",
+      "4:00-5:00 4:00-5:00 no clear difference (0.0°/min)",
+    ]
+  })
+}
+
+test "at either end of a log, the probe is blamed only if a reading was due" with scenarios {
+  with_logs(() => {
+    whole = csv_at(every_few(10s, 0s, 300s), 240s, steady_rise)
+    near =
+      whole.replace("0,100.0,charge", "4,100.8,").replace("300,160.0,drop", "0,,charge\n300,,drop")
+    expect findings(plain_csv(), near) == [
+      "Probe dropouts: none",
+      "Probe dropouts: none",
+      "0:00-0:04 0:00-0:04 unknown: too few readings to measure",
+      "0:04-4:00 0:04-4:00 no clear difference (0.0°/min)",
+      "4:00-4:50 4:00-4:50 no clear difference (0.0°/min)",
+      "4:50-5:00 4:50-5:00 unknown: too few readings to measure",
+    ]
+
+    expect findings(plain_csv(), whole.replace("290,158.0,\n300,160.0,drop", "291,,drop")) == [
+      "Probe dropouts: none",
+      "Probe dropouts: 4:40-4:51",
+      "0:00-4:00 0:00-4:00 no clear difference (0.0°/min)",
+      "4:00-4:40 4:00-4:40 no clear difference (0.0°/min)",
+      "4:40-4:51 4:40-4:51 unknown: batch probe dropped out",
+    ]
+
+    expect findings(plain_csv(), whole.replace("300,160.0,drop", "296,NaN,drop")) == [
+      "Probe dropouts: none",
+      "Probe dropouts: 4:50-4:56",
+      "0:00-4:00 0:00-4:00 no clear difference (0.0°/min)",
+      "4:00-4:50 4:00-4:50 no clear difference (0.0°/min)",
+      "4:50-4:56 4:50-4:56 unknown: batch probe dropped out",
+    ]
+  })
+}
+
+test "a dropout isn't blamed for the unknown time beside it" with scenarios {
+  with_logs(() => {
+    by_hand = csv_at(every_few(60s, 0s, 600s), 480s, brief_dip).replace("\n180,124.0", "\n180,")
+    expect findings(csv_at(every_few(5s, 0s, 600s), 480s, brief_dip), by_hand) == [
+      "Probe dropouts: none",
+      "Probe dropouts: 2:00-4:00",
+      "0:00-2:00 0:00-2:00 unknown: too few readings to measure",
+      "2:00-4:00 2:00-4:00 unknown: batch probe dropped out",
+      "4:00-8:00 4:00-8:00 no clear difference (0.0°/min)",
+      "8:00-10:00 8:00-10:00 no clear difference (0.0°/min)",
+    ]
+  })
 }

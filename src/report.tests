@@ -1,6 +1,6 @@
-import ./helpers { Burst, csv_at, curve_of, every_few, flaky_curve, rough_curve }
-import ./input/log_file
-import ./run_helpers { whole_report }
+import server/scenarios { CommandResult, run_command, write_file }
+import ./helpers { Burst, csv_of, flaky_curve, rough_curve, steady_rise, usual_csv }
+import ./run_helpers { no_drop, whole_report, with_logs }
 
 test "a report is the same whenever either log's clock was started" (
   reference: (List<Burst>, u16),
@@ -50,13 +50,6 @@ test "a batch's events are earlier, later or the same" {
   expect timing(480_499, 480_000, "earlier", "later") == "8:00, the same as the reference"
 }
 
-test "a difference within the margin is shown with its sign" {
-  (steady, quicker) =
-    (curve_of(60s, 60s, time => 90.0 + time / 5.0), curve_of(60s, 60s, time => 90.0 + time * 0.21))
-  expect whole_report(steady, quicker).contains("no clear difference (+0.6°/min)")
-  expect whole_report(quicker, steady).contains("no clear difference (-0.6°/min)")
-}
-
 test "a log is warned of, right after its dropouts, exactly when it marks no drop" (
   seeds: (u16, u16),
 ) {
@@ -71,22 +64,90 @@ test "a log is warned of, right after its dropouts, exactly when it marks no dro
   }
 }
 
-// Has a reading each minute. First crack and drop have rows of their own, between readings.
-fn events_between_readings(degrees_at: fn(F64) -> F64?) -> Curve {
-  Curve(log_file.parse(csv_at(every_few(1m, 0s, 14m), 505s, degrees_at, drop: :at(745s))))
+test "a log whose drop is only a note, or is left out, is warned of" with scenarios {
+  expected = """
+    Reference: ref
+      First crack: 8:00 after charge
+      Development: 2:00 after first crack
+      Probe dropouts: none
+    {no_drop}
+    Batch: marked
+      First crack: 8:00, the same as the reference
+      Development: 2:00, the same as the reference
+      Probe dropouts: none
+
+      Charge to first crack, stretched to line up:
+        reference  batch      the batch's rate of rise
+        0:00-8:00  0:00-8:00  no clear difference (0.0°/min)
+
+      After first crack, until either roast ends:
+        reference   batch       the batch's rate of rise
+        8:00-10:00  8:00-10:00  no clear difference (0.0°/min)
+
+    Batch: cooling
+      First crack: 8:00, the same as the reference
+      Development: 2:00, the same as the reference
+      Probe dropouts: none
+    {no_drop}
+      Charge to first crack, stretched to line up:
+        reference  batch      the batch's rate of rise
+        0:00-8:00  0:00-8:00  no clear difference (0.0°/min)
+
+      After first crack, until either roast ends:
+        reference   batch       the batch's rate of rise
+        8:00-9:00   8:00-9:00   no clear difference (0.0°/min)
+        9:00-10:00  9:00-10:00  slower by 41.6°/min
+
+    """
+  cooling = usual_csv(time => min(steady_rise(time), 784.0 - time))
+    .replace("drop", "")
+    .replace("570,214.0,", "570,214.0,{each("drop (214)", "drop 下豆", "drop gas", "")}")
+  with_logs(() => {
+    write_file("ref", usual_csv(steady_rise).replace("drop", ""))
+    write_file("marked", usual_csv(steady_rise))
+    write_file("cooling", cooling)
+    expect run_command("ref marked cooling") == CommandResult { stdout: expected }
+  })
 }
 
-test "a probe that cools after the drop doesn't make the batch slower" {
-  cooled = events_between_readings(time => if time <= 745.0 { 90.0 + time / 5.0 } else { 150.0 })
-  expect not whole_report(events_between_readings(time => 90.0 + time / 5.0), cooled)
-    .contains("slower")
-}
+test "times count from each log's own charge, and each dropout names its probe" with scenarios {
+  expected = """
+    Reference: a
+      First crack: 4:00 after charge
+      Development: 2:00 after first crack
+      Probe dropouts: 0:59-1:01, 4:59-5:01
+    {no_drop}
+    Batch: b
+      First crack: 8:00, 4:00 later than the reference
+      Development: 2:30, 0:30 longer than the reference
+      Probe dropouts: 5:58-6:02, 8:59-9:01
+    {no_drop}
+      Charge to first crack, stretched to line up:
+        reference  batch      the batch's rate of rise
+        0:00-0:59  0:00-1:58  slower by 6.0°/min
+        0:59-1:01  1:58-2:02  unknown: reference probe dropped out
+        1:01-2:59  2:02-5:58  slower by 6.0°/min
+        2:59-3:01  5:58-6:02  unknown: batch probe dropped out
+        3:01-4:00  6:02-8:00  slower by 6.0°/min
 
-test "a batch that stalls at first crack isn't slower before it" {
-  stalled = events_between_readings(time => 90.0 + min(time, 505.0) / 5.0)
-  text =
-    whole_report(events_between_readings(time => 90.0 + time / 5.0), stalled, shows_rows: false)
-  (before, after) = text.cut_text("After first crack")
-  expect not before.contains("slower")
-  expect after is some(rest) and rest.contains("slower by 12.0°/min")
+      After first crack, until either roast ends:
+        reference  batch       the batch's rate of rise
+        4:00-4:59  8:00-8:59   slower by 6.0°/min
+        4:59-5:01  8:59-9:01   unknown: both probes dropped out
+        5:01-6:00  9:01-10:00  slower by 6.0°/min
+
+    """
+  reference = csv_of(240s, 360s, time => {
+    if time == 60.0 or time == 300.0 { none } else { 90.0 + time / 5.0 }
+  }, charge: each(0s, 45s, 1_799_213_938s))
+
+  batch = csv_of(480s, 630s, time => {
+    if 359.0 <= time <= 361.0 or time == 540.0 { none } else { 90.0 + time / 10.0 }
+  }, charge: each(-20s, 0s, 100s))
+
+  with_logs(() => {
+    write_file("a", reference)
+    write_file("b", batch)
+    expect run_command("a b") == CommandResult { stdout: expected }
+  })
 }

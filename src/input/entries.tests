@@ -1,5 +1,8 @@
-import ../helpers { parse_rows }
+import server/scenarios { CommandResult, run_command, write_file }
+import ../helpers { Drop, parse_rows, steady_rise, usual_csv }
 import ../roast_log { Reading, RoastLog }
+import ../run_helpers { average_cells, findings, steady_reference, with_logs }
+import ../timeline { second }
 import ./log_file { parse }
 
 test "a spreadsheet's export is read" {
@@ -60,4 +63,72 @@ test "any note that names no event is read just as gas is" (codes: List<u8>, oth
 
   separator = each(",", ";", "\t", "|")
   expect log_with_note(note, separator) == log_with_note("gas", separator)
+}
+
+test "a note with no letters isn't a lost reading, even at the end of the file" with scenarios {
+  with_logs(() => {
+    plain = usual_csv(steady_rise)
+    noted =
+      each(plain.replace("\n310,", "\n302,,+\n310,"), plain + "302,,+\n345,,↑\n425,,?\n545,,🔥\n")
+    expect average_cells(plain, noted) == ["12.0 12.0 0.0", "12.0 12.0 0.0", "12.0 12.0 0.0"]
+    expect findings(plain, noted) == findings(plain, plain)
+  })
+}
+
+// A spreadsheet's export, with decimal commas. It gains `rate` degrees a minute.
+fn exported(rate: F64, separator: Str) -> Text {
+  var text = "Event;ET;BT (°C);Time (mm:ss)\r\n"
+  for time in 0..=600 by 10 {
+    event = match time {
+      0 => "CHARGE"
+      480 => "FCs"
+      600 => "Drop"
+      else => ""
+    }
+
+    degrees = (100.0 + rate * F64(time) / 60.0).to_fixed(1).replace(".", ",")
+    text.add("{event};230;{degrees};{timeline.clock(time * second)}\r\n")
+  }
+
+  text.replace(";", separator)
+}
+
+test "exports with semicolons or bars are compared like any log" with scenarios {
+  expected = """
+    Batch: semicolons.csv
+      First crack: 8:00, the same as the reference
+      Development: 2:00, the same as the reference
+      Probe dropouts: none
+
+      Charge to first crack, stretched to line up:
+        reference  batch      the batch's rate of rise
+        0:00-8:00  0:00-8:00  faster by 3.0°/min
+
+      After first crack, until either roast ends:
+        reference   batch       the batch's rate of rise
+        8:00-10:00  8:00-10:00  faster by 3.0°/min
+
+    Batch: bars.csv
+      First crack: 8:00, the same as the reference
+      Development: 2:00, the same as the reference
+      Probe dropouts: 3:10-3:30
+
+      Charge to first crack, stretched to line up:
+        reference  batch      the batch's rate of rise
+        0:00-3:10  0:00-3:10  slower by 3.0°/min
+        3:10-3:30  3:10-3:30  unknown: batch probe dropped out
+        3:30-8:00  3:30-8:00  slower by 3.0°/min
+
+      After first crack, until either roast ends:
+        reference   batch       the batch's rate of rise
+        8:00-10:00  8:00-10:00  slower by 3.0°/min
+
+    """
+  with_logs(() => {
+    write_file("ref.csv", usual_csv(steady_rise))
+    write_file("semicolons.csv", exported(15.0, ";"))
+    write_file("bars.csv", exported(9.0, "|").replace("130,0|3:20", "n/a|3:20"))
+    expect run_command("ref.csv semicolons.csv bars.csv")
+      == CommandResult { stdout: steady_reference + expected }
+  })
 }

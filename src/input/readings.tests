@@ -1,4 +1,6 @@
-import ../helpers { parse_rows }
+import server/scenarios
+import ../helpers { parse_rows, plain_csv }
+import ../run_helpers { findings, with_logs }
 
 // The rule for a spike, worked out in whole millionths of a degree.
 fn spike_times(readings: [Reading]) -> List<Time> {
@@ -108,4 +110,42 @@ test "a log is read as if NaN were written for each spike, and for nothing else"
 
   // Writing NaN gives the readings beside it new neighbors, which may make spikes of them.
   if spike_times(log.readings).is_empty() { expect log == parse_rows(blanked) }
+}
+
+test "a lone spike is a missing reading, and its event keeps its time" with scenarios {
+  with_logs(() => {
+    spiked = plain_csv().replace("\n100,120.0", "\n100,850").replace("\n240,148.0", "\n240,20")
+    expect findings(plain_csv(), spiked) == [
+      "Probe dropouts: none",
+      "Probe dropouts: 1:35-1:45, 3:55-4:05",
+      "0:00-1:35 0:00-1:35 no clear difference (0.0°/min)",
+      "1:35-1:45 1:35-1:45 unknown: batch probe dropped out",
+      "1:45-3:55 1:45-3:55 no clear difference (0.0°/min)",
+      "3:55-4:00 3:55-4:00 unknown: batch probe dropped out",
+      "4:00-4:05 4:00-4:05 unknown: batch probe dropped out",
+      "4:05-5:00 4:05-5:00 no clear difference (0.0°/min)",
+    ]
+  })
+}
+
+test "a spike is over 10 degrees from both of its neighbors" with scenarios {
+  with_logs(() => {
+    ten = plain_csv().replace("\n150,130.0", "\n150,141")
+    expect findings(plain_csv(), ten, "--tolerance 20") == [
+      "Probe dropouts: none",
+      "Probe dropouts: none",
+      "0:00-4:00 0:00-4:00 no clear difference (0.0°/min)",
+      "4:00-5:00 4:00-5:00 no clear difference (0.0°/min)",
+    ]
+
+    more = plain_csv().replace("\n150,130.0", "\n150,141.5")
+    expect findings(plain_csv(), more, "--tolerance 20") == [
+      "Probe dropouts: none",
+      "Probe dropouts: 2:25-2:35",
+      "0:00-2:25 0:00-2:25 no clear difference (0.0°/min)",
+      "2:25-2:35 2:25-2:35 unknown: batch probe dropped out",
+      "2:35-4:00 2:35-4:00 no clear difference (0.0°/min)",
+      "4:00-5:00 4:00-5:00 no clear difference (0.0°/min)",
+    ]
+  })
 }
