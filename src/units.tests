@@ -56,7 +56,7 @@ fn unit_curve(picks: [(u8, u8)]) -> Curve {
   Curve(RoastLog { events, readings, missing: [], bare_labels: [] })
 }
 
-// README.md's rule, which gives "F", "C" or nothing.
+// NOTES.md's rule, which gives "F", "C" or nothing.
 fn plain_unit(curve: Curve) -> Text {
   roast = curve.probe.log.readings.filter(reading => 100_000 <= reading.time <= 500_000)
   var taken = roast.filter(reading => reading.time == 400_000)
